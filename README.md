@@ -1,0 +1,2 @@
+# counters
+Keyed counters that replicas raise, lower and reset independently, and that converge.
