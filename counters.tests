@@ -1,0 +1,47 @@
+fn Permanent.update(self) -> Update {
+  @share(_ => {})
+}
+
+data DiskFull {}
+
+test "a counter starts at 0, and can be raised and lowered past it" {
+  var hub = Permanent("hub")
+  expect hub.value("votes") == 0
+  hub.add("votes", 3)
+  hub.add("votes", -5)
+  expect hub.value("votes") == -2 and hub.value("views") == 0
+}
+
+test "late and repeated updates count each change once" {
+  var east = Permanent("east"), west = Permanent("west")
+  east.add("votes", 5)
+  early = east.update()
+  east.add("votes", -2)
+  west.add("votes", 10)
+  for update in [east.update(), early, east.update(), west.update()] { west.merge(update) }
+  east.merge(west.update())
+  expect east.value("votes") == 13 and west.value("votes") == 13
+}
+
+test "the keys that aren't 0 are listed in order" {
+  var hub = Permanent("hub")
+  for (key, amount) in [("b", 1), ("c", 2), ("", -1), ("a", 1), ("c", -2), ("d", 0)] {
+    hub.add(key, amount)
+  }
+
+  expect hub.keys() == ["", "a", "b"]
+}
+
+test "a counter stays exact beyond 64 bits" {
+  var east = Permanent("east"), west = Permanent("west")
+  for _ in 0..3 { east.add("bytes", Int.max_value()) }
+  expect east.value("bytes") fails TooLarge { key: "bytes" }
+  expect "{east.exact_value("bytes")}" == "27670116110564327421"
+  for _ in 0..3 { west.add("bytes", Int.min_value()) }
+  east.merge(west.update())
+  expect east.value("bytes") == -3
+}
+
+test "nothing is shared unless it was saved" {
+  expect Permanent("hub").share(_ => fail DiskFull {}) fails DiskFull {}
+}
