@@ -1,4 +1,4 @@
-// Keyed counters that replicas raise and lower independently, and that converge.
+// Keyed counters that replicas raise, lower and reset independently, and that converge.
 //
 // Each call that makes a message takes a `save` function, and calls it first. A replica that forgot
 // in a crash what it had already told others would go on to contradict itself.
@@ -41,6 +41,9 @@ pub fn Permanent.keys(self) -> List<Text> { @state.nonzero_keys() }
 pub fn Permanent.add(edit self, key: Str, amount: Int) {
   @state.add(:permanent(@name), key, amount)
 }
+
+// Clears the changes to a counter that this replica has heard of. Any others still count.
+pub fn Permanent.reset(edit self, key: Str) { @state.reset(key) }
 
 // Saves this replica, and returns an update for any other.
 pub fn Permanent.share<E>(self, save: fn(Permanent) fails E) -> Update fails E {

@@ -45,3 +45,37 @@ test "a counter stays exact beyond 64 bits" {
 test "nothing is shared unless it was saved" {
   expect Permanent("hub").share(_ => fail DiskFull {}) fails DiskFull {}
 }
+
+test "a reset clears one key, which can then be used again" {
+  var hub = Permanent("hub")
+  hub.add("votes", 3)
+  hub.add("views", 4)
+  hub.reset("votes")
+  hub.reset("never used")
+  expect hub.keys() == ["views"]
+  hub.add("votes", 1)
+  expect hub.value("votes") == 1 and hub.value("views") == 4
+}
+
+test "a change that a reset hadn't seen survives it" {
+  amount = each(2, -2)
+  var east = Permanent("east"), west = Permanent("west")
+  east.add("votes", 5)
+  west.merge(east.update())
+  west.reset("votes")
+  east.add("votes", amount)
+  east.merge(west.update())
+  west.merge(east.update())
+  expect east.value("votes") == amount and west.value("votes") == amount
+}
+
+test "two resets that saw the same change clear it once" {
+  var east = Permanent("east"), west = Permanent("west")
+  east.add("votes", 5)
+  west.merge(east.update())
+  west.add("votes", 1)
+  east.reset("votes")
+  west.reset("votes")
+  east.merge(west.update())
+  expect east.value("votes") == 0
+}
