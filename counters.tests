@@ -2,6 +2,14 @@ fn Permanent.update(self) -> Update {
   @share(_ => {})
 }
 
+fn Device.update(self) -> Update {
+  @share(_ => {})
+}
+
+fn Permanent.new_device(edit self) -> Device {
+  @enroll(_ => {})
+}
+
 data DiskFull {}
 
 test "a counter starts at 0, and can be raised and lowered past it" {
@@ -44,6 +52,7 @@ test "a counter stays exact beyond 64 bits" {
 
 test "nothing is shared unless it was saved" {
   expect Permanent("hub").share(_ => fail DiskFull {}) fails DiskFull {}
+  expect Device.unenrolled("kiosk").share(_ => fail DiskFull {}) fails DiskFull {}
 }
 
 test "a reset clears one key, which can then be used again" {
@@ -78,4 +87,33 @@ test "two resets that saw the same change clear it once" {
   west.reset("votes")
   east.merge(west.update())
   expect east.value("votes") == 0
+}
+
+test "an enrolled device starts with the hub's counts, and an id of its own" {
+  var hub = Permanent("hub")
+  hub.add("votes", 5)
+  phone = hub.new_device()
+  expect phone.value("votes") == 5 and phone.keys() == ["votes"]
+  expect [phone.id, hub.new_device().id, Device.unenrolled("hub").id].map(id => id.number)
+    == [1, 2, 0]
+}
+
+test "an id is only given out once the hub has saved that it's taken" {
+  var hub = Permanent("hub"), saved = 0
+  expect hub.enroll(_ => fail DiskFull {}) fails DiskFull {}
+  phone = hub.enroll(replica => { saved = replica.enrolled })
+  expect phone.id.number == saved
+}
+
+test "devices pass changes on to each other, with no hub in reach" {
+  var hub = Permanent("hub")
+  var phone = hub.new_device(), tablet = hub.new_device(), kiosk = Device.unenrolled("kiosk")
+  phone.add("votes", 1)
+  tablet.merge(phone.update())
+  tablet.reset("votes")
+  tablet.add("votes", 10)
+  phone.add("votes", 100)
+  kiosk.merge(tablet.update())
+  kiosk.merge(phone.update())
+  expect kiosk.value("votes") == 110 and kiosk.exact_value("votes").to_int() == 110
 }

@@ -1,7 +1,8 @@
 // All that one replica has heard, about every key.
 
 import big { Integer }
-import ./tallies { ReplicaId, Tallies }
+import ./ids { ReplicaId }
+import ./tallies { Tallies }
 
 // A reset subtracts nothing. It copies `counted` to `cleared`, and the value is their difference.
 // So two resets that saw the same change clear it once, and a change that neither saw survives.

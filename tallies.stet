@@ -1,8 +1,7 @@
 // What each replica has added to one counter.
 
 import big { Integer, Nat }
-
-pub type ReplicaId = permanent(Text)
+import ./ids { ReplicaId }
 
 // Both totals only grow, and only one replica changes them, so the larger is always the newer.
 type Tally { raised: Nat = Nat.zero(), lowered: Nat = Nat.zero() }
