@@ -1,0 +1,76 @@
+// A set of numbers that's kept as runs, so a million in a row take no more room than one.
+
+pub type Number = Int where it >= 0
+
+data Run { first: Number, last: Number } where first <= last
+
+pub type NumberSet { runs: List<Run> = [] }
+  // The runs are in order and never touch, so none could be joined.
+  claim are_apart(@runs)
+
+pub fn NumberSet.new() -> NumberSet {
+  claim every number: Number { not result.contains(number) }
+
+  NumberSet {}
+}
+
+pub fn NumberSet.has(self, number: Number) -> Bool {
+  claim result == @contains(number)
+
+  at = @runs.partition_point(run => run.last < number)
+  @runs.get(at) is some(run) and run.first <= number
+}
+
+pub fn NumberSet.add(edit self, number: Number) {
+  claim every other: Number {
+    @contains(other) == (other == number or (old self).contains(other))
+  }
+
+  @merge(NumberSet { runs: [Run { first: number, last: number }] })
+}
+
+pub fn NumberSet.merge(edit self, other: NumberSet) {
+  claim every number: Number {
+    @contains(number) == ((old self).contains(number) or other.contains(number))
+  }
+
+  if @runs == other.runs { return }
+  var runs = @runs + other.runs
+  runs.sort_by_int(run => run.first)
+  @runs = joined(runs)
+}
+
+// Joins the runs that overlap or touch.
+fn joined(runs: [Run]) -> List<Run> {
+  proved require every j in 0..runs.size {
+    every i in 0..j { runs[i].first <= runs[j].first }
+  }
+
+  claim are_apart(result)
+  claim every number: Number { covers(result, number) == covers(runs, number) }
+
+  var apart = List<Run>()
+  for at, run in runs {
+    invariant are_apart(apart)
+    invariant apart.is_empty() or (at > 0 and apart[apart.size - 1].first <= runs[at - 1].first)
+    invariant every number: Number { covers(apart, number) == covers(runs[..at], number) }
+
+    if apart.last() is some(latest) and run.first - 1 <= latest.last {
+      apart[apart.size - 1] = Run { first: latest.first, last: max(latest.last, run.last) }
+    } else {
+      apart.push(run)
+    }
+  }
+
+  apart
+}
+
+pub spec fn NumberSet.contains(self, number: Int) -> Bool { covers(@runs, number) }
+
+spec fn covers(runs: [Run], number: Int) -> Bool {
+  any run in runs { run.first <= number <= run.last }
+}
+
+spec fn are_apart(runs: [Run]) -> Bool {
+  every i in 1..runs.size { runs[i - 1].last < runs[i].first - 1 }
+}

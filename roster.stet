@@ -1,0 +1,51 @@
+// The devices that have handed off their tallies.
+//
+// It's all that is left of them, and it stops an old update from bringing their tallies back. An
+// issuer's numbers are consecutive, so its size depends on how many haven't left, and not on how
+// many have.
+
+import ./ids { DeviceId, ReplicaId }
+import ./number_set { NumberSet }
+
+pub type Roster { by_issuer: Map<Text, NumberSet> = Map() }
+
+pub fn Roster.new() -> Roster {
+  claim every replica: ReplicaId { not result.contains(replica) }
+
+  Roster {}
+}
+
+pub fn Roster.has(self, replica: ReplicaId) -> Bool {
+  claim result == @contains(replica)
+
+  replica is :device(id) and @by_issuer.get(id.issuer) is some(numbers) and numbers.has(id.number)
+}
+
+pub fn Roster.add(edit self, device: DeviceId) {
+  claim every replica: ReplicaId {
+    @contains(replica) == (replica == :device(device) or (old self).contains(replica))
+  }
+
+  @by_issuer.get_or_insert(device.issuer, NumberSet.new()).add(device.number)
+}
+
+pub fn Roster.merge(edit self, other: Roster) {
+  claim every replica: ReplicaId {
+    @contains(replica) == ((old self).contains(replica) or other.contains(replica))
+  }
+
+  for issuer, numbers in other.by_issuer {
+    invariant every replica: ReplicaId {
+      spec is_done = replica is :device(id) and not _rest.has(id.issuer)
+      @contains(replica) == ((old self).contains(replica) or (is_done and other.contains(replica)))
+    }
+
+    @by_issuer.get_or_insert(issuer, NumberSet.new()).merge(numbers)
+  }
+}
+
+pub spec fn Roster.contains(self, replica: ReplicaId) -> Bool {
+  replica is :device(id)
+    and @by_issuer.get(id.issuer) is some(numbers)
+    and numbers.contains(id.number)
+}
