@@ -1,14 +1,23 @@
 // All that one replica has heard, about every key.
 
 import big { Integer }
-import ./ids { ReplicaId }
+import ./ids { DeviceId, ReplicaId }
+import ./roster { Roster }
 import ./tallies { Tallies }
 
 // A reset subtracts nothing. It copies `counted` to `cleared`, and the value is their difference.
 // So two resets that saw the same change clear it once, and a change that neither saw survives.
-type Counter { counted: Tallies = Tallies.new(), cleared: Tallies = Tallies.new() }
+type Counter {
+  counted: Tallies = Tallies.new(),
+  cleared: Tallies = Tallies.new(),
+  // The devices whose tallies `cleared` has under a permanent replica's name. Any other device's
+  // entry has to stay in `cleared` even after it leaves, or what was cleared would come back.
+  departed_at_reset: Roster = Roster.new(),
+}
 
-pub type State { counters: Map<Text, Counter> = Map() }
+// A device joins `departed` in the same step as its tallies move to a permanent replica, and states
+// only travel whole. So whoever drops a device's entries also has the tallies that replace them.
+pub type State { counters: Map<Text, Counter> = Map(), departed: Roster = Roster.new() }
 
 pub fn State.new() -> State { State {} }
 
@@ -22,6 +31,8 @@ pub fn State.nonzero_keys(self) -> List<Text> {
   @counters.keys().filter(key => not @value(key).is_zero()).sorted()
 }
 
+pub fn State.has_departed(self, device: DeviceId) -> Bool { @departed.has(:device(device)) }
+
 pub fn State.add(edit self, author: ReplicaId, key: Str, amount: Int) {
   if amount == 0 { return }
   @counters.get_or_insert(key, Counter {}).counted.add(author, amount)
@@ -30,12 +41,25 @@ pub fn State.add(edit self, author: ReplicaId, key: Str, amount: Int) {
 pub fn State.reset(edit self, key: Str) {
   edit counter = @counters.get(key) else return
   counter.cleared = counter.counted
+  counter.departed_at_reset = @departed
 }
 
 pub fn State.merge(edit self, other: State) {
-  for key, theirs in other.counters {
-    edit ours = @counters.get_or_insert(key, Counter {})
-    ours.counted.merge(theirs.counted)
-    ours.cleared.merge(theirs.cleared)
-  }
+  @departed.merge(other.departed)
+  for key, theirs in other.counters { @counters.get_or_insert(key, Counter {}).merge(theirs) }
+  for _, edit counter in @counters { counter.counted.drop_departed(@departed) }
+}
+
+fn Counter.merge(edit self, other: Counter) {
+  @counted.merge(other.counted)
+  @cleared.merge(other.cleared)
+  @departed_at_reset.merge(other.departed_at_reset)
+  @cleared.drop_departed(@departed_at_reset)
+}
+
+// Moves a device's final tallies to a permanent replica. Only that replica may do this, and no
+// other may do it for the same device. Doing it again changes nothing.
+pub fn State.retire(edit self, device: DeviceId, heir: Str) {
+  for _, edit counter in @counters { counter.counted.transfer(:device(device), :permanent(heir)) }
+  @departed.add(device)
 }

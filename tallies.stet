@@ -2,6 +2,7 @@
 
 import big { Integer, Nat }
 import ./ids { ReplicaId }
+import ./roster { Roster }
 
 // Both totals only grow, and only one replica changes them, so the larger is always the newer.
 type Tally { raised: Nat = Nat.zero(), lowered: Nat = Nat.zero() }
@@ -27,6 +28,18 @@ pub fn Tallies.merge(edit self, other: Tallies) {
     if theirs.raised.compare(ours.raised) > 0 { ours.raised = theirs.raised }
     if theirs.lowered.compare(ours.lowered) > 0 { ours.lowered = theirs.lowered }
   }
+}
+
+// Adds one replica's tally to another's, and drops its entry.
+pub fn Tallies.transfer(edit self, giver: ReplicaId, heir: ReplicaId) {
+  given = @by_replica.swap_remove(giver) else return
+  edit tally = @by_replica.get_or_insert(heir, Tally {})
+  tally.raised = tally.raised.add(given.raised)
+  tally.lowered = tally.lowered.add(given.lowered)
+}
+
+pub fn Tallies.drop_departed(edit self, departed: Roster) {
+  @by_replica.retain((replica, _) => not departed.has(replica))
 }
 
 pub fn Tallies.total(self) -> Integer {
