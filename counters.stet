@@ -1,4 +1,5 @@
-// Keyed counters that replicas raise, lower and reset independently, and that converge.
+// Keyed counters that replicas raise, lower and reset independently, and that converge. A device
+// that leaves hands its tally to a permanent replica, so that the state stays small.
 //
 // Each call that makes a message takes a `save` function, and calls it first. A replica that forgot
 // in a crash what it had already told others would go on to contradict itself.
@@ -13,6 +14,31 @@ pub type DeviceId = ids.DeviceId
 
 // All that a replica has heard. Any replica can merge it, late, out of order or more than once.
 pub type Update { state: State }
+
+// A device's request that one permanent replica take over its tally. Any replica may carry it.
+pub type Offer { pub readonly device: DeviceId, pub readonly recipient: Text, state: State }
+
+// A permanent replica's word that it has saved a device's tally as its own.
+pub type Receipt { pub readonly device: DeviceId, pub readonly keeper: Text }
+
+// The device has begun its handoff, so its tally is final.
+pub data Leaving {}
+
+Leaving is Shown {
+  fn text(self) -> Text { "the device is leaving, and can't make any more changes" }
+}
+
+pub type HandoffError = already_offered_to(Text) | offer_is_for(Text) | wrong_receipt
+
+HandoffError is Shown {
+  fn text(self) -> Text {
+    match self {
+      :already_offered_to(name) => "the device has already offered its tally to {name}"
+      :offer_is_for(name) => "the offer is for another replica, {name}"
+      :wrong_receipt => "the receipt doesn't answer this device's offer"
+    }
+  }
+}
 
 // A counter's value doesn't fit in an Int. `exact_value` still returns it.
 pub data TooLarge { key: Text }
@@ -61,16 +87,32 @@ pub fn Permanent.merge(edit self, update: Update) { @state.merge(update.state) }
 pub fn Permanent.enroll<E>(edit self, save: fn(Permanent) fails E) -> Device fails E {
   @enrolled += 1
   save(self)
-  Device { id: DeviceId { issuer: @name, number: @enrolled }, state: @state }
+  Device { id: DeviceId { issuer: @name, number: @enrolled }, stage: :counting, state: @state }
 }
 
+// Takes over a device's tally, saves this replica, and returns the receipt for the device. An offer
+// that's repeated gets another receipt, and isn't counted again.
+pub fn Permanent.accept<E>(edit self, offer: Offer, save: fn(Permanent) fails E) -> Receipt
+    fails HandoffError | E {
+  if offer.recipient != @name { fail HandoffError.offer_is_for(offer.recipient) }
+  @state.merge(offer.state)
+  @state.retire(offer.device, @name)
+
+  // A repeat is saved too, since the first save may have failed.
+  save(self)
+  Receipt { device: offer.device, keeper: @name }
+}
+
+// The Text is the name of the permanent replica that the device chose.
+type Stage = counting | offered(Text) | released(Text)
+
 // A short-lived replica, such as a phone or a session. Like a Permanent, it can't be copied.
-pub unique type Device { pub readonly id: DeviceId, state: State }
+pub unique type Device { pub readonly id: DeviceId, stage: Stage, state: State }
 
 // Starts a device that can't reach a permanent replica to enroll. No other such device may ever
-// have had this name.
+// have had this name. Every replica remembers the name for good, so enroll devices where you can.
 pub fn Device.unenrolled(name: Str) -> Device {
-  Device { id: DeviceId { issuer: name, number: 0 }, state: State.new() }
+  Device { id: DeviceId { issuer: name, number: 0 }, stage: :counting, state: State.new() }
 }
 
 // Returns a counter's value, which is 0 for a key that was never used.
@@ -82,10 +124,16 @@ pub fn Device.exact_value(self, key: Str) -> Integer { @state.value(key) }
 pub fn Device.keys(self) -> List<Text> { @state.nonzero_keys() }
 
 // Raises a counter, or lowers it if the amount is negative.
-pub fn Device.add(edit self, key: Str, amount: Int) { @state.add(:device(@id), key, amount) }
+pub fn Device.add(edit self, key: Str, amount: Int) fails Leaving {
+  if @is_leaving() { fail Leaving {} }
+  @state.add(:device(@id), key, amount)
+}
 
 // Clears the changes to a counter that this device has heard of. Any others still count.
-pub fn Device.reset(edit self, key: Str) { @state.reset(key) }
+pub fn Device.reset(edit self, key: Str) fails Leaving {
+  if @is_leaving() { fail Leaving {} }
+  @state.reset(key)
+}
 
 // Saves this device, and returns an update for any other replica.
 pub fn Device.share<E>(self, save: fn(Device) fails E) -> Update fails E {
@@ -94,3 +142,37 @@ pub fn Device.share<E>(self, save: fn(Device) fails E) -> Update fails E {
 }
 
 pub fn Device.merge(edit self, update: Update) { @state.merge(update.state) }
+
+// Makes this device's tally final, saves the device, and returns an offer for the permanent replica
+// of that name. Send it, or call this again for another, until a receipt comes back.
+pub fn Device.hand_off<E>(edit self, recipient: Str, save: fn(Device) fails E) -> Offer
+    fails HandoffError | E {
+  match @recipient() {
+    none => @stage = :offered(recipient)
+    // The first may have taken the tally already, and a second would count it again.
+    some(chosen) => if chosen != recipient { fail HandoffError.already_offered_to(chosen) }
+  }
+
+  save(self)
+  Offer { device: @id, recipient, state: @state }
+}
+
+// Returns the name of the permanent replica that this device has offered its tally to, if any.
+pub fn Device.recipient(self) -> Text? {
+  match @stage {
+    :counting => none
+    :offered(name) | :released(name) => name
+  }
+}
+
+// Takes the answer to this device's offer, after which it may leave. A repeat does no harm.
+pub fn Device.confirm(edit self, receipt: Receipt) fails HandoffError {
+  if receipt.device != @id or @recipient() != receipt.keeper { fail HandoffError.wrong_receipt }
+  @stage = :released(receipt.keeper)
+}
+
+// Whether this device's changes are saved at a permanent replica, so that it can be thrown away.
+pub fn Device.may_leave(self) -> Bool { @stage is :released(_) }
+
+// A device that was restored from an old backup may only learn from others that it has left.
+fn Device.is_leaving(self) -> Bool { @stage is not :counting or @state.has_departed(@id) }

@@ -10,6 +10,14 @@ fn Permanent.new_device(edit self) -> Device {
   @enroll(_ => {})
 }
 
+fn Device.offer_to(edit self, recipient: Str) -> Offer {
+  @hand_off(recipient, _ => {})
+}
+
+fn Permanent.receipt_for(edit self, offer: Offer) -> Receipt {
+  @accept(offer, _ => {})
+}
+
 data DiskFull {}
 
 test "a counter starts at 0, and can be raised and lowered past it" {
@@ -116,4 +124,73 @@ test "devices pass changes on to each other, with no hub in reach" {
   kiosk.merge(tablet.update())
   kiosk.merge(phone.update())
   expect kiosk.value("votes") == 110 and kiosk.exact_value("votes").to_int() == 110
+}
+
+test "a handoff counts once, though its messages are lost and repeated" {
+  var hub = Permanent("hub"), phone = hub.new_device()
+  phone.add("votes", 5)
+  stale = phone.update()
+  phone.add("votes", 3)
+  _ = phone.offer_to("hub")
+  offer = phone.offer_to("hub")
+  _ = hub.receipt_for(offer)
+  expect not phone.may_leave()
+
+  hub.merge(stale)
+  receipt = hub.receipt_for(offer)
+  for _ in 0..2 { phone.confirm(receipt) }
+  _ = hub.receipt_for(phone.offer_to("hub"))
+  phone.merge(hub.update())
+  expect phone.may_leave() and hub.value("votes") == 8 and phone.value("votes") == 8
+}
+
+test "a device's resets are handed off too, to any permanent replica" {
+  var east = Permanent("east"), west = Permanent("west")
+  east.add("votes", 5)
+  var phone = east.new_device()
+  phone.reset("votes")
+  phone.add("votes", 1)
+  phone.confirm(west.receipt_for(phone.offer_to("west")))
+  east.merge(west.update())
+  expect east.value("votes") == 1
+}
+
+test "a device that has made an offer makes no more changes, and no offer to another" {
+  var phone = Device.unenrolled("phone")
+  phone.add("votes", 1)
+  _ = phone.offer_to("east")
+  expect phone.add("votes", 1) fails Leaving {}
+  expect phone.reset("votes") fails Leaving {}
+  expect phone.offer_to("west") fails :already_offered_to("east")
+  expect phone.value("votes") == 1 and phone.recipient() == "east"
+}
+
+test "a message that reaches the wrong replica is refused" {
+  var east = Permanent("east"), west = Permanent("west")
+  var phone = east.new_device(), tablet = east.new_device()
+  phone.add("votes", 1)
+  offer = phone.offer_to("east")
+  expect west.receipt_for(offer) fails :offer_is_for("east")
+  expect west.value("votes") == 0
+
+  _ = tablet.offer_to("east")
+  expect tablet.confirm(east.receipt_for(offer)) fails :wrong_receipt
+  expect tablet.confirm(Receipt { device: tablet.id, keeper: "west" }) fails :wrong_receipt
+  expect not tablet.may_leave()
+}
+
+test "there's no offer or receipt without a save, even for a repeat" {
+  var hub = Permanent("hub"), phone = hub.new_device(), saved = 0
+  phone.add("votes", 5)
+  for _ in 0..2 {
+    expect phone.hand_off("hub", _ => fail DiskFull {}) fails DiskFull {}
+  }
+
+  offer = phone.offer_to("hub")
+  for _ in 0..2 {
+    expect hub.accept(offer, _ => fail DiskFull {}) fails DiskFull {}
+  }
+
+  _ = hub.accept(offer, replica => { saved = replica.value("votes") })
+  expect saved == 5
 }
