@@ -7,6 +7,7 @@
 pub module
 
 import big { Integer }
+import bytes { Bytes }
 import ./ids
 import ./state { State }
 
@@ -20,6 +21,10 @@ pub type Offer { pub readonly device: DeviceId, pub readonly recipient: Text, st
 
 // A permanent replica's word that it has saved a device's tally as its own.
 pub type Receipt { pub readonly device: DeviceId, pub readonly keeper: Text }
+
+pub Update is Bytes
+pub Offer is Bytes
+pub Receipt is Bytes
 
 // The device has begun its handoff, so its tally is final.
 pub data Leaving {}
@@ -54,6 +59,20 @@ fn value_as_int(state: State, key: Str) -> Int fails TooLarge {
 // A replica that stays for good, such as a server. It can't be copied, since two replicas with one
 // name would overwrite each other's counts.
 pub unique type Permanent { pub readonly name: Text, enrolled: Size, state: State }
+
+data SavedPermanent { name: Text, enrolled: Size, state: State }
+
+pub Permanent is StandIn {
+  fn stand_in(self) -> SavedPermanent {
+    SavedPermanent { name: @name, enrolled: @enrolled, state: @state }
+  }
+
+  fn from_stand_in(take saved: SavedPermanent) -> Permanent? {
+    Permanent { name: saved.name, enrolled: saved.enrolled, state: saved.state }
+  }
+}
+
+pub Permanent is Bytes
 
 // Starts a replica. No other permanent replica may ever have had this name.
 pub fn Permanent.new(name: Str) -> Permanent { Permanent { name, enrolled: 0, state: State.new() } }
@@ -108,6 +127,18 @@ type Stage = counting | offered(Text) | released(Text)
 
 // A short-lived replica, such as a phone or a session. Like a Permanent, it can't be copied.
 pub unique type Device { pub readonly id: DeviceId, stage: Stage, state: State }
+
+data SavedDevice { id: DeviceId, stage: Stage, state: State }
+
+pub Device is StandIn {
+  fn stand_in(self) -> SavedDevice { SavedDevice { id: @id, stage: @stage, state: @state } }
+
+  fn from_stand_in(take saved: SavedDevice) -> Device? {
+    Device { id: saved.id, stage: saved.stage, state: saved.state }
+  }
+}
+
+pub Device is Bytes
 
 // Starts a device that can't reach a permanent replica to enroll. No other such device may ever
 // have had this name. Every replica remembers the name for good, so enroll devices where you can.

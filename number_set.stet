@@ -1,5 +1,7 @@
 // A set of numbers that's kept as runs, so a million in a row take no more room than one.
 
+import bytes { Bytes }
+
 pub type Number = Int where it >= 0
 
 data Run { first: Number, last: Number } where first <= last
@@ -7,6 +9,8 @@ data Run { first: Number, last: Number } where first <= last
 pub type NumberSet { runs: List<Run> = [] }
   // The runs are in order and never touch, so none could be joined.
   claim are_apart(@runs)
+
+pub NumberSet is Bytes
 
 pub fn NumberSet.new() -> NumberSet {
   claim every number: Number { not result.contains(number) }

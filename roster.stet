@@ -4,10 +4,13 @@
 // issuer's numbers are consecutive, so its size depends on how many haven't left, and not on how
 // many have.
 
+import bytes { Bytes }
 import ./ids { DeviceId, ReplicaId }
 import ./number_set { NumberSet }
 
 pub type Roster { by_issuer: Map<Text, NumberSet> = Map() }
+
+pub Roster is Bytes
 
 pub fn Roster.new() -> Roster {
   claim every replica: ReplicaId { not result.contains(replica) }

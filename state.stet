@@ -1,13 +1,14 @@
 // All that one replica has heard, about every key.
 
 import big { Integer }
+import bytes { Bytes }
 import ./ids { DeviceId, ReplicaId }
 import ./roster { Roster }
 import ./tallies { Tallies }
 
 // A reset subtracts nothing. It copies `counted` to `cleared`, and the value is their difference.
 // So two resets that saw the same change clear it once, and a change that neither saw survives.
-type Counter {
+data Counter {
   counted: Tallies = Tallies.new(),
   cleared: Tallies = Tallies.new(),
   // The devices whose tallies `cleared` has under a permanent replica's name. Any other device's
@@ -18,6 +19,8 @@ type Counter {
 // A device joins `departed` in the same step as its tallies move to a permanent replica, and states
 // only travel whole. So whoever drops a device's entries also has the tallies that replace them.
 pub type State { counters: Map<Text, Counter> = Map(), departed: Roster = Roster.new() }
+
+pub State is Bytes
 
 pub fn State.new() -> State { State {} }
 

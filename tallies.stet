@@ -1,13 +1,16 @@
 // What each replica has added to one counter.
 
 import big { Integer, Nat }
+import bytes { Bytes }
 import ./ids { ReplicaId }
 import ./roster { Roster }
 
 // Both totals only grow, and only one replica changes them, so the larger is always the newer.
-type Tally { raised: Nat = Nat.zero(), lowered: Nat = Nat.zero() }
+data Tally { raised: Nat = Nat.zero(), lowered: Nat = Nat.zero() }
 
 pub type Tallies { by_replica: Map<ReplicaId, Tally> = Map() }
+
+pub Tallies is Bytes
 
 pub fn Tallies.new() -> Tallies { Tallies {} }
 
