@@ -1,0 +1,295 @@
+// Runs the package beside a plain model, on a network that loses, repeats and reorders messages,
+// with replicas that crash and saves that fail.
+
+import bytes
+import counters { Device, HandoffError, Leaving, Offer, Permanent, Receipt, Update }
+import random
+
+const hub_names: List<Text> = ["east", "west"]
+const keys: List<Text> = ["votes", "views"]
+
+// The model remembers every change for ever, so to it a handoff is just another message.
+data Change { serial: Int, key: Text, amount: Int }
+data Model { heard: Set<Change> = Set(), cleared: Set<Change> = Set() }
+
+fn Model.value(self, key: Str) -> Int {
+  var total = 0
+  for change in @heard {
+    if change.key == key and not @cleared.has(change) { total += change.amount }
+  }
+
+  total
+}
+
+fn Model.reset(edit self, key: Str) {
+  for change in @heard {
+    if change.key == key { @cleared.add(change) }
+  }
+}
+
+fn Model.hear(edit self, other: Model) {
+  @heard.add_all(other.heard)
+  @cleared.add_all(other.cleared)
+}
+
+type Replica = hub(Permanent) | device(Device)
+type Message = update(Update) | offer(Offer) | receipt(Receipt)
+
+// The model goes wherever the real state does: to the disk, and over the network.
+data Disk { contents: List<u8>, model: Model }
+data Packet { message: Message, model: Model }
+
+// `final` is what a device had heard when it made its first offer.
+type Node { replica: Replica, model: Model, disk: Disk, final: Model? = none }
+type World { nodes: List<Node>, packets: List<Packet> = [], changes: Int = 0 }
+
+data DiskFailed {}
+
+// A save that reports a failure may still have reached the disk.
+type SaveOutcome = saved | lost | saved_but_failed
+
+fn Disk.save(edit self, take contents: List<u8>, model: Model, outcome: SaveOutcome) {
+  if outcome is not :lost { self = Disk { contents, model } }
+  if outcome is not :saved { fail DiskFailed {} }
+}
+
+// Each u8 picks one of the nodes, keys, hubs or packets that there are. A packet stays on the
+// network after it's delivered.
+type Step =
+  | add(u8, u8, i8)
+  | reset(u8, u8)
+  | share(u8, SaveOutcome)
+  | enroll(u8, SaveOutcome)
+  | start_unenrolled
+  | hand_off(u8, u8, SaveOutcome)
+  | deliver(u8, u8, SaveOutcome)
+  | crash(u8)
+
+fn World.new() -> World {
+  nodes = hub_names.map(name => {
+    hub = Permanent(name)
+    disk = Disk { contents: bytes.encode(hub), model: Model {} }
+    Node { replica: :hub(hub), model: Model {}, disk }
+  })
+
+  World { nodes }
+}
+
+fn World.join(edit self, take device: Device, model: Model) {
+  disk = Disk { contents: bytes.encode(device), model }
+  @nodes.push(Node { replica: :device(device), model, disk })
+}
+
+fn World.node_at(self, pick: u8) -> Size { Int(pick) % @nodes.size }
+
+fn World.run(edit self, step: Step) {
+  match step {
+    :add(node, key, amount) => {
+      @changes += 1
+      change = Change { serial: @changes, key: keys[Int(key) % keys.size], amount }
+      @nodes[@node_at(node)].add(change)
+    }
+    :reset(node, key) => @nodes[@node_at(node)].reset(keys[Int(key) % keys.size])
+    :share(node, outcome) => @packets.push(@nodes[@node_at(node)].share(outcome))
+    :enroll(hub, outcome) => {
+      (device, model) = @nodes[Int(hub) % hub_names.size].enroll(outcome)
+      @join(device, model)
+    }
+    :start_unenrolled => @join(Device.unenrolled("kiosk {@nodes.size}"), Model {})
+    :hand_off(node, hub, outcome) => {
+      offer = @nodes[@node_at(node)].hand_off(hub_names[Int(hub) % hub_names.size], outcome)
+      if offer is some(packet) { @packets.push(packet) }
+    }
+    :deliver(age, node, outcome) => if not @packets.is_empty() {
+      packet = copy @packets[@packets.size - 1 - Int(age) % @packets.size]
+      if @nodes[@node_at(node)].receive(packet, outcome) is some(reply) { @packets.push(reply) }
+    }
+    :crash(node) => @nodes[@node_at(node)].restart()
+  }
+}
+
+fn Node.add(edit self, change: Change) {
+  match edit @replica {
+    :hub(hub) => hub.add(change.key, change.amount)
+    :device(device) => if device.recipient() is none {
+      device.add(change.key, change.amount)
+    } else {
+      expect device.add(change.key, change.amount) fails Leaving {}
+      return
+    }
+  }
+
+  @model.heard.add(change)
+}
+
+fn Node.reset(edit self, key: Str) {
+  match edit @replica {
+    :hub(hub) => hub.reset(key)
+    :device(device) => if device.recipient() is none {
+      device.reset(key)
+    } else {
+      expect device.reset(key) fails Leaving {}
+      return
+    }
+  }
+
+  @model.reset(key)
+}
+
+fn Node.share(edit self, outcome: SaveOutcome) -> Packet {
+  update = match @replica {
+    :hub(hub) => hub.share(saved => @disk.save(bytes.encode(saved), @model, outcome))
+    :device(device) => device.share(saved => @disk.save(bytes.encode(saved), @model, outcome))
+  }
+
+  Packet { message: :update(update), model: @model }
+}
+
+fn Node.enroll(edit self, outcome: SaveOutcome) -> (Device, Model) {
+  :hub(hub) = edit @replica else panic("the first nodes are hubs")
+  (hub.enroll(saved => @disk.save(bytes.encode(saved), @model, outcome)), @model)
+}
+
+fn Node.hand_off(edit self, recipient: Str, outcome: SaveOutcome) -> Packet? {
+  :device(device) = edit @replica else return none
+  if device.recipient() is some(chosen) and chosen != recipient {
+    expect device.hand_off(recipient, _ => {}) fails :already_offered_to(_)
+    return none
+  }
+
+  if device.recipient() is none { @final = @model }
+  offer = device.hand_off(recipient, saved => @disk.save(bytes.encode(saved), @model, outcome))
+  Packet { message: :offer(offer), model: @model }
+}
+
+fn Node.receive(edit self, packet: Packet, outcome: SaveOutcome) -> Packet? {
+  match packet.message {
+    :update(update) => {
+      match edit @replica {
+        :hub(hub) => hub.merge(update)
+        :device(device) => device.merge(update)
+      }
+
+      @model.hear(packet.model)
+    }
+    :offer(offer) => if edit @replica is :hub(hub) {
+      if offer.recipient != hub.name {
+        expect hub.accept(offer, _ => {}) fails :offer_is_for(_)
+        return none
+      }
+
+      @model.hear(packet.model)
+      receipt = hub.accept(offer, saved => @disk.save(bytes.encode(saved), @model, outcome))
+      return Packet { message: :receipt(receipt), model: Model {} }
+    }
+    :receipt(receipt) => if edit @replica is :device(device) {
+      if receipt.device == device.id {
+        device.confirm(receipt)
+      } else {
+        expect device.confirm(receipt) fails :wrong_receipt
+      }
+    }
+  }
+
+  none
+}
+
+fn Node.restart(edit self) {
+  @model = @disk.model
+  @replica = match @replica {
+    :hub(_) => :hub(bytes.try_decode<Permanent>(@disk.contents) else panic("a hub was saved"))
+    :device(_) => :device(bytes.try_decode<Device>(@disk.contents) else panic("a device was saved"))
+  }
+}
+
+fn Node.value(self, key: Str) -> Int {
+  match @replica {
+    :hub(hub) => hub.value(key)
+    :device(device) => device.value(key)
+  }
+}
+
+fn Node.has_left(self) -> Bool { @replica is :device(device) and device.may_leave() }
+
+fn World.check(self) {
+  for node in @nodes {
+    for key in keys { expect node.value(key) == node.model.value(key) }
+
+    // All that a departed device did is on some hub's disk.
+    if node.has_left() {
+      final = node.final else panic("it made an offer")
+      expect @nodes[..hub_names.size].any(
+        hub => hub.disk.model.heard.has_all(final.heard)
+          and hub.disk.model.cleared.has_all(final.cleared)
+      )
+    }
+  }
+}
+
+// Once the faults stop, every device can leave, and the hubs alone have every count.
+fn World.finish(edit self) {
+  var everything = Model {}
+  for node in @nodes { everything.hear(node.model) }
+
+  for at in hub_names.size..@nodes.size {
+    for hub, name in hub_names {
+      offer = @nodes[at].hand_off(name, :saved) else continue
+      receipt = @nodes[hub].receive(offer, :saved) else panic("the offer is for this hub")
+      _ = @nodes[at].receive(receipt, :saved)
+    }
+
+    expect @nodes[at].has_left()
+  }
+
+  for (from, to) in [(0, 1), (1, 0)] {
+    update = @nodes[from].share(:saved)
+    _ = @nodes[to].receive(update, :saved)
+    for key in keys { expect @nodes[to].value(key) == everything.value(key) }
+  }
+
+  @check()
+}
+
+fn agrees_with_model(steps: [Step]) {
+  var world = World()
+  for step in steps {
+    world.run(step) catch DiskFailed(_) {}
+    world.check()
+  }
+
+  world.finish()
+}
+
+test "replicas agree with a model that remembers every change" (steps: List<Step>) {
+  agrees_with_model(steps)
+}
+
+// Generated lists are short, and seldom get through a handoff. These favor recent packets and add
+// few devices, so that resets, handoffs and crashes keep running into each other.
+fn busy_step(edit rng: random.Rng) -> Step {
+  (node, pick) = (u8(rng.below(256)), u8(rng.below(256)))
+  outcome: SaveOutcome = match rng.below(10) {
+    0 => :lost
+    1 => :saved_but_failed
+    else => :saved
+  }
+
+  match rng.below(100) {
+    0..=19 => :add(node, pick, i8(rng.below(150) - 50))
+    20..=27 => :reset(node, pick)
+    28..=42 => :share(node, outcome)
+    43..=44 => :enroll(node, outcome)
+    45 => :start_unenrolled
+    46..=50 => :hand_off(node, pick, outcome)
+    51..=53 => :crash(node)
+    54..=63 => :deliver(pick, node, outcome)
+    else => :deliver(pick % 4, node, outcome)
+  }
+}
+
+test "they agree through long, busy runs too" (seed: Int) {
+  set_time_limit(120s)
+  var rng = random.new(seed), steps: List<Step> = [:enroll(0, :saved), :enroll(1, :saved)]
+  for _ in 0..250 { steps.push(busy_step(edit rng)) }
+  agrees_with_model(steps)
+}
