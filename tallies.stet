@@ -12,9 +12,21 @@ pub type Tallies { by_replica: Map<ReplicaId, Tally> = Map() }
 
 pub Tallies is Bytes
 
-pub fn Tallies.new() -> Tallies { Tallies {} }
+pub fn Tallies.new() -> Tallies {
+  claim result.net() == 0
+  claim every replica: ReplicaId { not result.lists(replica) }
+
+  Tallies {}
+}
 
 pub fn Tallies.add(edit self, author: ReplicaId, amount: Int) {
+  claim @net() == (old self).net() + amount
+  claim @of(author) == (old self).of(author).plus(totals_of(amount))
+  claim every other: ReplicaId {
+    other == author
+      or (@of(other) == (old self).of(other) and @lists(other) == (old self).lists(other))
+  }
+
   size = Integer.from_int(amount).magnitude
   edit tally = @by_replica.get_or_insert(author, Tally {})
   if amount < 0 {
@@ -26,7 +38,16 @@ pub fn Tallies.add(edit self, author: ReplicaId, amount: Int) {
 
 // Keeps the newer of each replica's two tallies.
 pub fn Tallies.merge(edit self, other: Tallies) {
+  claim every replica: ReplicaId {
+    @of(replica) == (old self).of(replica).newer(other.of(replica))
+  }
+
   for replica, theirs in other.by_replica {
+    invariant every each: ReplicaId {
+      spec before = (old self).of(each)
+      @of(each) == if _rest.has(each) { before } else { before.newer(other.of(each)) }
+    }
+
     edit ours = @by_replica.get_or_insert(replica, Tally {})
     if theirs.raised.compare(ours.raised) > 0 { ours.raised = theirs.raised }
     if theirs.lowered.compare(ours.lowered) > 0 { ours.lowered = theirs.lowered }
@@ -35,6 +56,15 @@ pub fn Tallies.merge(edit self, other: Tallies) {
 
 // Adds one replica's tally to another's, and drops its entry.
 pub fn Tallies.transfer(edit self, giver: ReplicaId, heir: ReplicaId) {
+  proved require giver != heir
+  claim @net() == (old self).net() and not @lists(giver)
+  claim @of(heir) == (old self).of(heir).plus((old self).of(giver))
+  claim every other: ReplicaId {
+    other == giver
+      or other == heir
+      or (@of(other) == (old self).of(other) and @lists(other) == (old self).lists(other))
+  }
+
   given = @by_replica.swap_remove(giver) else return
   edit tally = @by_replica.get_or_insert(heir, Tally {})
   tally.raised = tally.raised.add(given.raised)
@@ -42,15 +72,113 @@ pub fn Tallies.transfer(edit self, giver: ReplicaId, heir: ReplicaId) {
 }
 
 pub fn Tallies.drop_departed(edit self, departed: Roster) {
+  claim every replica: ReplicaId {
+    if departed.contains(replica) {
+      not @lists(replica)
+    } else {
+      @of(replica) == (old self).of(replica)
+    }
+  }
+
   @by_replica.retain((replica, _) => not departed.has(replica))
 }
 
 pub fn Tallies.total(self) -> Integer {
+  claim result.value() == @net()
+
   var raised = Nat.zero(), lowered = Nat.zero()
-  for _, tally in @by_replica {
+  for at in 0..@by_replica.size {
+    invariant raised.value() - lowered.value()
+      == @by_replica.entry_list()[..at].sum(entry => entry.value.totals().net())
+
+    tally = @by_replica.value_at(at)
     raised = raised.add(tally.raised)
     lowered = lowered.add(tally.lowered)
   }
 
   raised.to_integer().sub(lowered.to_integer())
+}
+
+// The claims are written in terms of these definitions, which are never compiled.
+
+// A tally, as plain numbers.
+pub spec data Totals { raised: Int, lowered: Int }
+
+pub spec fn totals_of(amount: Int) -> Totals {
+  Totals { raised: max(amount, 0), lowered: max(-amount, 0) }
+}
+
+pub spec fn Totals.net(self) -> Int { @raised - @lowered }
+
+pub spec fn Totals.plus(self, other: Totals) -> Totals {
+  Totals { raised: @raised + other.raised, lowered: @lowered + other.lowered }
+}
+
+pub spec fn Totals.newer(self, other: Totals) -> Totals {
+  Totals { raised: max(@raised, other.raised), lowered: max(@lowered, other.lowered) }
+}
+
+spec fn Tally.totals(self) -> Totals {
+  Totals { raised: @raised.value(), lowered: @lowered.value() }
+}
+
+// Whether a replica has an entry, even one of 0.
+pub spec fn Tallies.lists(self, replica: ReplicaId) -> Bool { @by_replica.has(replica) }
+
+pub spec fn Tallies.of(self, replica: ReplicaId) -> Totals {
+  if @by_replica.get(replica) is some(tally) { tally.totals() } else { totals_of(0) }
+}
+
+pub spec fn Tallies.net(self) -> Int { sum_of(SpecMap.of(@by_replica)) }
+
+spec fn sum_of(tallies: SpecMap<ReplicaId, Tally>) -> Int {
+  tallies.entry_list().sum(entry => entry.value.totals().net())
+}
+
+spec fn net_in(tallies: SpecMap<ReplicaId, Tally>, replica: ReplicaId) -> Int {
+  if tallies.get(replica) is some(tally) { tally.totals().net() } else { 0 }
+}
+
+// A sum doesn't depend on the order of the entries, or on those that are 0.
+pub proof fn same_nets(a: Tallies, b: Tallies) {
+  require every replica: ReplicaId { a.of(replica).net() == b.of(replica).net() }
+  claim a.net() == b.net()
+
+  same_sums(SpecMap.of(a.by_replica), SpecMap.of(b.by_replica))
+}
+
+// If only two replicas' tallies differ, the sums differ by as much as they do.
+pub proof fn nets_differ_at(a: Tallies, b: Tallies, one: ReplicaId, two: ReplicaId) {
+  require every replica: ReplicaId {
+    replica == one or replica == two or a.of(replica).net() == b.of(replica).net()
+  }
+
+  claim a.net() - b.net()
+    == a.of(one).net()
+      - b.of(one).net()
+      + if one == two { 0 } else { a.of(two).net() - b.of(two).net() }
+
+  (ours, theirs) = (SpecMap.of(a.by_replica), SpecMap.of(b.by_replica))
+  sum_without_one(ours, one)
+  sum_without_one(theirs, one)
+  sum_without_one(ours.without(one), two)
+  sum_without_one(theirs.without(one), two)
+  same_sums(ours.without(one).without(two), theirs.without(one).without(two))
+}
+
+proof fn same_sums(a: SpecMap<ReplicaId, Tally>, b: SpecMap<ReplicaId, Tally>) {
+  require every replica: ReplicaId { net_in(a, replica) == net_in(b, replica) }
+  claim sum_of(a) == sum_of(b)
+  decreases a.size() + b.size()
+
+  if a.size() + b.size() > 0 {
+    replica = if a.size() > 0 { a.entry_list()[0].key } else { b.entry_list()[0].key }
+    sum_without_one(a, replica)
+    sum_without_one(b, replica)
+    same_sums(a.without(replica), b.without(replica))
+  }
+}
+
+proof fn sum_without_one(tallies: SpecMap<ReplicaId, Tally>, replica: ReplicaId) {
+  claim sum_of(tallies) == sum_of(tallies.without(replica)) + net_in(tallies, replica)
 }
