@@ -25,6 +25,37 @@ pub fn NumberSet.has(self, number: Number) -> Bool {
   @runs.get(at) is some(run) and run.first <= number
 }
 
+pub fn NumberSet.has_all(self, other: NumberSet) -> Bool {
+  claim result == every number: Number {
+    if other.contains(number) { @contains(number) }
+  }
+
+  for run in other.runs {
+    if @first_missing(run) is not none { return false }
+  }
+
+  true
+}
+
+// Returns the first number of a run that isn't in this set.
+fn NumberSet.first_missing(self, wanted: Run) -> Number? {
+  claim if result is some(number) {
+    wanted.first <= number <= wanted.last and not @contains(number)
+  } else {
+    every number in wanted.first..=wanted.last { @contains(number) }
+  }
+
+  at = @runs.partition_point(run => run.last < wanted.first)
+  run = @runs.get(at) else return wanted.first
+  if run.first > wanted.first {
+    wanted.first
+  } else if run.last < wanted.last {
+    run.last + 1
+  } else {
+    none
+  }
+}
+
 pub fn NumberSet.add(edit self, number: Number) {
   claim every other: Number {
     @contains(other) == (other == number or (old self).contains(other))

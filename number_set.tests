@@ -24,3 +24,8 @@ test "the largest number doesn't overflow" {
   for number in [Int.max_value(), 0, Int.max_value() - 1, Int.max_value()] { set.add(number) }
   expect set.runs.size == 2 and set.has(Int.max_value()) and not set.has(1)
 }
+
+test "has_all compares two sets" (ours: List<Small>, theirs: List<Small>) {
+  expect set_of(ours).has_all(set_of(theirs)) == theirs.all(number => ours.has(number))
+  expect set_of(ours + theirs).has_all(set_of(theirs))
+}

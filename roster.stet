@@ -6,7 +6,7 @@
 
 import bytes { Bytes }
 import ./ids { DeviceId, ReplicaId }
-import ./number_set { NumberSet }
+import ./number_set { Number, NumberSet }
 
 pub type Roster { by_issuer: Map<Text, NumberSet> = Map() }
 
@@ -22,6 +22,26 @@ pub fn Roster.has(self, replica: ReplicaId) -> Bool {
   claim result == @contains(replica)
 
   replica is :device(id) and @by_issuer.get(id.issuer) is some(numbers) and numbers.has(id.number)
+}
+
+pub fn Roster.has_all(self, other: Roster) -> Bool {
+  claim result == every replica: ReplicaId {
+    if other.contains(replica) { @contains(replica) }
+  }
+
+  nobody = NumberSet.new()
+  for issuer, theirs in other.by_issuer {
+    ours = @by_issuer.get(issuer) else nobody
+    prove every number: Number {
+      spec replica = ReplicaId.device(DeviceId { issuer, number })
+      @contains(replica) == ours.contains(number)
+        and other.contains(replica) == theirs.contains(number)
+    }
+
+    if not ours.has_all(theirs) { return false }
+  }
+
+  true
 }
 
 pub fn Roster.add(edit self, device: DeviceId) {

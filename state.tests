@@ -1,3 +1,5 @@
+import bytes
+
 const phone_id = DeviceId { issuer: "hub", number: 1 }
 
 fn state_with_votes(amount: Int) -> State {
@@ -38,4 +40,25 @@ test "a reset that saw the handoff drops the device's last entry, for good" {
   hub.reset("votes")
   hub.merge(late)
   expect hub.votes() == 0 and hub.counters["votes"].cleared == hub.counters["votes"].counted
+}
+
+// This is written as a State is, but needn't make sense.
+data Forged { counters: Map<Text, Counter>, departed: Roster }
+Forged is Bytes
+
+fn is_readable(take counter: Counter, take departed: Roster) -> Bool {
+  forged = Forged { counters: Map.of_pairs([("votes", counter)]), departed }
+  bytes.try_decode<State>(bytes.encode(forged)) is not none
+}
+
+test "a state that contradicts itself can't be read" {
+  var five = Tallies.new(), gone = Roster.new()
+  five.add(:device(phone_id), 5)
+  gone.add(phone_id)
+  expect is_readable(Counter { counted: five, cleared: five }, Roster.new())
+  expect is_readable(Counter { cleared: five }, gone)
+  expect not is_readable(Counter { cleared: five }, Roster.new())
+  expect not is_readable(Counter { counted: five }, gone)
+  expect not is_readable(Counter { departed_at_reset: gone }, Roster.new())
+  expect not is_readable(Counter { cleared: five, departed_at_reset: gone }, gone)
 }

@@ -83,6 +83,26 @@ pub fn Tallies.drop_departed(edit self, departed: Roster) {
   @by_replica.retain((replica, _) => not departed.has(replica))
 }
 
+pub fn Tallies.lists_any(self, departed: Roster) -> Bool {
+  claim result == any replica: ReplicaId { @lists(replica) and departed.contains(replica) }
+
+  @by_replica.any((replica, _) => departed.has(replica))
+}
+
+// Whether each of the other's tallies is no newer than the one here, or is of a departed device.
+pub fn Tallies.covers(self, other: Tallies, departed: Roster) -> Bool {
+  claim result == every replica: ReplicaId {
+    departed.contains(replica) or @of(replica).covers(other.of(replica))
+  }
+
+  nothing_added = Tally {}
+  other.by_replica.all((replica, theirs) => {
+    ours = @by_replica.get(replica) else nothing_added
+    departed.has(replica)
+      or (ours.raised.compare(theirs.raised) >= 0 and ours.lowered.compare(theirs.lowered) >= 0)
+  })
+}
+
 pub fn Tallies.total(self) -> Integer {
   claim result.value() == @net()
 
@@ -116,6 +136,10 @@ pub spec fn Totals.plus(self, other: Totals) -> Totals {
 
 pub spec fn Totals.newer(self, other: Totals) -> Totals {
   Totals { raised: max(@raised, other.raised), lowered: max(@lowered, other.lowered) }
+}
+
+pub spec fn Totals.covers(self, other: Totals) -> Bool {
+  @raised >= other.raised and @lowered >= other.lowered
 }
 
 spec fn Tally.totals(self) -> Totals {
