@@ -4,7 +4,7 @@ import big { Integer }
 import bytes { Bytes }
 import ./ids { DeviceId, ReplicaId }
 import ./roster { Roster }
-import ./tallies { Tallies }
+import ./tallies { Tallies, Totals, totals_of }
 
 // A reset subtracts nothing. It copies `counted` to `cleared`, and the value is their difference.
 // So two resets that saw the same change clear it once, and a change that neither saw survives.
@@ -37,9 +37,16 @@ fn Counter.is_consistent(self, departed: Roster) -> Bool {
     and @counted.covers(@cleared, departed)
 }
 
-pub fn State.new() -> State { State {} }
+pub fn State.new() -> State {
+  claim every key: Text { result.net(key) == 0 }
+  claim every other: State { other.has_heard(result) }
+
+  State {}
+}
 
 pub fn State.value(self, key: Str) -> Integer {
+  claim result.value() == @net(key)
+
   counter = @counters.get(key) else return Integer.from_int(0)
   counter.counted.total().sub(counter.cleared.total())
 }
@@ -53,26 +60,64 @@ pub fn State.has_departed(self, device: DeviceId) -> Bool { @departed.has(:devic
 
 pub fn State.add(edit self, author: ReplicaId, key: Str, amount: Int) {
   proved require not @has_left(author)
+  claim @is_after_add(old self, author, key, amount)
 
   if amount == 0 { return }
   @counters.get_or_insert(key, Counter {}).counted.add(author, amount)
 }
 
 pub fn State.reset(edit self, key: Str) {
+  claim @is_after_reset(old self, key)
+
   edit counter = @counters.get(key) else return
   counter.cleared = counter.counted
   counter.departed_at_reset = @departed
 }
 
 pub fn State.merge(edit self, other: State) {
+  claim @is_merge_of(old self, other)
+
   @departed.merge(other.departed)
   for key, theirs in other.counters {
     invariant every _, counter in @counters { counter.clears_only_counted(@departed) }
+    invariant every each: Text {
+      every replica: ReplicaId {
+        spec (ours, news) = ((old self).counted(each, replica), other.counted(each, replica))
+        @counted(each, replica).totals
+          == if _rest.has(each) { ours.totals } else { ours.totals.newer(news.totals) }
+      }
+    }
+
+    invariant every each: Text {
+      every replica: ReplicaId {
+        spec (ours, news) = ((old self).cleared(each, replica), other.cleared(each, replica))
+        @cleared(each, replica) == if _rest.has(each) { ours } else { ours.newer(news) }
+      }
+    }
 
     @counters.get_or_insert(key, Counter {}).merge(theirs)
   }
 
-  for _, edit counter in @counters { counter.counted.drop_departed(@departed) }
+  drop_departed(edit @counters, @departed)
+}
+
+fn drop_departed(edit counters: Map<Text, Counter>, departed: Roster) {
+  claim every key: Text {
+    counters.has(key) == (old counters).has(key)
+      and if counters.get(key) is some(now) and (old counters).get(key) is some(was) {
+        identical(now.cleared, was.cleared)
+          and identical(now.departed_at_reset, was.departed_at_reset)
+          and every replica: ReplicaId {
+            if departed.contains(replica) {
+              not now.counted.lists(replica)
+            } else {
+              now.counted.of(replica) == was.counted.of(replica)
+            }
+          }
+      }
+  }
+
+  for _, edit counter in counters { counter.counted.drop_departed(departed) }
 }
 
 fn Counter.merge(edit self, other: Counter) {
@@ -85,6 +130,8 @@ fn Counter.merge(edit self, other: Counter) {
 // Moves a device's final tallies to a permanent replica. Only that replica may do this, and no
 // other may do it for the same device. Doing it again changes nothing.
 pub fn State.retire(edit self, device: DeviceId, heir: Str) {
+  claim @is_after_handoff(old self, device, heir)
+
   for _, edit counter in @counters { counter.counted.transfer(:device(device), :permanent(heir)) }
   @departed.add(device)
 }
@@ -96,5 +143,111 @@ spec fn Counter.clears_only_counted(self, departed: Roster) -> Bool {
     (if @departed_at_reset.contains(replica) {
       departed.contains(replica) and not @cleared.lists(replica)
     }) and (departed.contains(replica) or @counted.of(replica).covers(@cleared.of(replica)))
+  }
+}
+
+// What a state knows of one replica's part in one counter. Once a device has left, there's nothing
+// more to know of it.
+pub spec data Entry { has_left: Bool, totals: Totals }
+
+pub spec fn Entry.covers(self, other: Entry) -> Bool {
+  @has_left or (not other.has_left and @totals.covers(other.totals))
+}
+
+pub spec fn Entry.newer(self, other: Entry) -> Entry {
+  has_left = @has_left or other.has_left
+  Entry { has_left, totals: if has_left { totals_of(0) } else { @totals.newer(other.totals) } }
+}
+
+pub spec fn State.counted(self, key: Str, replica: ReplicaId) -> Entry {
+  totals = if @counters.get(key) is some(counter) {
+    counter.counted.of(replica)
+  } else {
+    totals_of(0)
+  }
+
+  Entry { has_left: @has_left(replica), totals }
+}
+
+pub spec fn State.cleared(self, key: Str, replica: ReplicaId) -> Entry {
+  counter = @counters.get(key) else return Entry { has_left: false, totals: totals_of(0) }
+  Entry {
+    has_left: counter.departed_at_reset.contains(replica),
+    totals: counter.cleared.of(replica),
+  }
+}
+
+// A counter's value.
+pub spec fn State.net(self, key: Str) -> Int {
+  if @counters.get(key) is some(counter) {
+    counter.counted.net() - counter.cleared.net()
+  } else {
+    0
+  }
+}
+
+// Whether this state knows of every change, reset and handoff that the other does.
+pub spec fn State.has_heard(self, other: State) -> Bool {
+  every key: Text {
+    every replica: ReplicaId {
+      @counted(key, replica).covers(other.counted(key, replica))
+        and @cleared(key, replica).covers(other.cleared(key, replica))
+    }
+  }
+}
+
+pub spec fn State.is_after_add(
+  self,
+  before: State,
+  author: ReplicaId,
+  key: Str,
+  amount: Int,
+) -> Bool {
+  every each: Text {
+    added = if each == key { amount } else { 0 }
+    @net(each) == before.net(each) + added and every replica: ReplicaId {
+      was = before.counted(each, replica)
+      totals = was.totals.plus(totals_of(if replica == author { added } else { 0 }))
+      @counted(each, replica) == Entry { ..was, totals }
+        and @cleared(each, replica) == before.cleared(each, replica)
+    }
+  }
+}
+
+pub spec fn State.is_after_reset(self, before: State, key: Str) -> Bool {
+  every each: Text {
+    @net(each) == (if each == key { 0 } else { before.net(each) }) and every replica: ReplicaId {
+      seen = before.counted(each, replica)
+      is_cleared = each == key and before.counters.has(key)
+      @counted(each, replica) == seen
+        and @cleared(each, replica) == if is_cleared { seen } else { before.cleared(each, replica) }
+    }
+  }
+}
+
+pub spec fn State.is_merge_of(self, a: State, b: State) -> Bool {
+  every key: Text {
+    every replica: ReplicaId {
+      @counted(key, replica) == a.counted(key, replica).newer(b.counted(key, replica))
+        and @cleared(key, replica) == a.cleared(key, replica).newer(b.cleared(key, replica))
+    }
+  }
+}
+
+pub spec fn State.is_after_handoff(self, before: State, device: DeviceId, heir: Str) -> Bool {
+  every key: Text {
+    given = before.counted(key, :device(device)).totals
+    @net(key) == before.net(key) and every replica: ReplicaId {
+      was = before.counted(key, replica)
+      expected = if replica == :device(device) {
+        Entry { has_left: true, totals: totals_of(0) }
+      } else if replica == :permanent(heir) {
+        Entry { ..was, totals: was.totals.plus(given) }
+      } else {
+        was
+      }
+
+      @counted(key, replica) == expected and @cleared(key, replica) == before.cleared(key, replica)
+    }
   }
 }
