@@ -251,3 +251,33 @@ pub spec fn State.is_after_handoff(self, before: State, device: DeviceId, heir: 
     }
   }
 }
+
+// If two states have cleared the same, and only two replicas' tallies differ, then a counter's
+// values differ by as much as those do.
+pub proof fn values_differ_at(a: State, b: State, key: Text, one: ReplicaId, two: ReplicaId) {
+  require every replica: ReplicaId {
+    a.cleared(key, replica) == b.cleared(key, replica)
+      and (replica == one or replica == two or a.counted(key, replica) == b.counted(key, replica))
+  }
+
+  claim a.net(key) - b.net(key)
+    == a.counted(key, one).totals.net()
+      - b.counted(key, one).totals.net()
+      + if one == two {
+        0
+      } else {
+        a.counted(key, two).totals.net() - b.counted(key, two).totals.net()
+      }
+
+  ours = a.counters.get(key) else Counter {}
+  theirs = b.counters.get(key) else Counter {}
+  tallies.same_nets(ours.cleared, theirs.cleared)
+  tallies.nets_differ_at(ours.counted, theirs.counted, one, two)
+}
+
+pub proof fn same_knowledge_same_values(a: State, b: State, key: Text) {
+  require a.has_heard(b) and b.has_heard(a)
+  claim a.net(key) == b.net(key)
+
+  values_differ_at(a, b, key, :permanent(""), :permanent(""))
+}
