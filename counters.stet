@@ -53,8 +53,17 @@ TooLarge is Shown {
 }
 
 fn value_as_int(state: State, key: Str) -> Int fails TooLarge {
+  claim if Int.min_value() <= state.net(key) <= Int.max_value() {
+    succeeds and result == state.net(key)
+  } else {
+    fails
+  }
+
   state.value(key).to_int() else fail TooLarge { key }
 }
+
+// A claim can't name a callback's calls, so it names this function's.
+fn call_save<Replica: Any, E>(replica: Replica, save: fn(Replica) fails E) fails E { save(replica) }
 
 // A replica that stays for good, such as a server. It can't be copied, since two replicas with one
 // name would overwrite each other's counts.
@@ -78,34 +87,57 @@ pub Permanent is Bytes
 pub fn Permanent.new(name: Str) -> Permanent { Permanent { name, enrolled: 0, state: State.new() } }
 
 // Returns a counter's value, which is 0 for a key that was never used.
-pub fn Permanent.value(self, key: Str) -> Int fails TooLarge { value_as_int(@state, key) }
+pub fn Permanent.value(self, key: Str) -> Int fails TooLarge {
+  claim if succeeds { result == @state.net(key) }
 
-pub fn Permanent.exact_value(self, key: Str) -> Integer { @state.value(key) }
+  value_as_int(@state, key)
+}
+
+pub fn Permanent.exact_value(self, key: Str) -> Integer {
+  claim result.value() == @state.net(key)
+
+  @state.value(key)
+}
 
 // Returns the keys whose values aren't 0, sorted.
 pub fn Permanent.keys(self) -> List<Text> { @state.nonzero_keys() }
 
 // Raises a counter, or lowers it if the amount is negative.
 pub fn Permanent.add(edit self, key: Str, amount: Int) {
+  claim @state.is_after_add(old @state, :permanent(@name), key, amount)
+
   @state.add(:permanent(@name), key, amount)
 }
 
 // Clears the changes to a counter that this replica has heard of. Any others still count.
-pub fn Permanent.reset(edit self, key: Str) { @state.reset(key) }
+pub fn Permanent.reset(edit self, key: Str) {
+  claim @state.is_after_reset(old @state, key)
+
+  @state.reset(key)
+}
 
 // Saves this replica, and returns an update for any other.
 pub fn Permanent.share<E>(self, save: fn(Permanent) fails E) -> Update fails E {
-  save(self)
+  claim if succeeds { call_save returned _ and identical(result.state, @state) }
+
+  call_save(self, save)
   Update { state: @state }
 }
 
-pub fn Permanent.merge(edit self, update: Update) { @state.merge(update.state) }
+pub fn Permanent.merge(edit self, update: Update) {
+  claim @state.is_merge_of(old @state, update.state)
+
+  @state.merge(update.state)
+}
 
 // Saves this replica, and returns a new device that has heard all that it has. Send that to just
 // one place. If it's lost on the way, enroll another.
 pub fn Permanent.enroll<E>(edit self, save: fn(Permanent) fails E) -> Device fails E {
+  claim before call_save<Permanent>(saved, _) { saved.enrolled == old @enrolled + 1 }
+  claim if succeeds { call_save returned _ and result.id.number == @enrolled }
+
   @enrolled += 1
-  save(self)
+  call_save(self, save)
   Device { id: DeviceId { issuer: @name, number: @enrolled }, stage: :counting, state: @state }
 }
 
@@ -113,12 +145,35 @@ pub fn Permanent.enroll<E>(edit self, save: fn(Permanent) fails E) -> Device fai
 // that's repeated gets another receipt, and isn't counted again.
 pub fn Permanent.accept<E>(edit self, offer: Offer, save: fn(Permanent) fails E) -> Receipt
     fails HandoffError | E {
+  // There's no receipt until a replica that has taken the tally has been saved.
+  claim before call_save<Permanent>(saved, _) {
+    saved.state.has_heard(offer.state) and saved.state.has_left(:device(offer.device))
+  }
+
+  claim if succeeds {
+    call_save returned _ and result.device == offer.device and result.keeper == @name
+  }
+
+  claim if offer.recipient == @name {
+    call_save called
+  } else {
+    fails and identical(self, old self)
+  }
+
+  // Every value is as it would be if the offer were only an update.
+  claim if succeeds {
+    any heard: State {
+      heard.is_merge_of(old @state, offer.state)
+        and @state.is_after_handoff(heard, offer.device, @name)
+    }
+  }
+
   if offer.recipient != @name { fail HandoffError.offer_is_for(offer.recipient) }
   @state.merge(offer.state)
   @state.retire(offer.device, @name)
 
   // A repeat is saved too, since the first save may have failed.
-  save(self)
+  call_save(self, save)
   Receipt { device: offer.device, keeper: @name }
 }
 
@@ -127,6 +182,11 @@ type Stage = counting | offered(Text) | released(Text)
 
 // A short-lived replica, such as a phone or a session. Like a Permanent, it can't be copied.
 pub unique type Device { pub readonly id: DeviceId, stage: Stage, state: State }
+  // A device never offers its tally to two replicas, and only a receipt lets it leave.
+  claim every method {
+    if (old self).recipient() is some(name) { @recipient() == name }
+  }
+  claim every method except [confirm] { @may_leave() == (old self).may_leave() }
 
 data SavedDevice { id: DeviceId, stage: Stage, state: State }
 
@@ -147,44 +207,77 @@ pub fn Device.unenrolled(name: Str) -> Device {
 }
 
 // Returns a counter's value, which is 0 for a key that was never used.
-pub fn Device.value(self, key: Str) -> Int fails TooLarge { value_as_int(@state, key) }
+pub fn Device.value(self, key: Str) -> Int fails TooLarge {
+  claim if succeeds { result == @state.net(key) }
 
-pub fn Device.exact_value(self, key: Str) -> Integer { @state.value(key) }
+  value_as_int(@state, key)
+}
+
+pub fn Device.exact_value(self, key: Str) -> Integer {
+  claim result.value() == @state.net(key)
+
+  @state.value(key)
+}
 
 // Returns the keys whose values aren't 0, sorted.
 pub fn Device.keys(self) -> List<Text> { @state.nonzero_keys() }
 
 // Raises a counter, or lowers it if the amount is negative.
 pub fn Device.add(edit self, key: Str, amount: Int) fails Leaving {
+  claim fails == ((old self).recipient() is not none or (old @state).has_left(:device(@id)))
+  claim if succeeds {
+    @state.is_after_add(old @state, :device(@id), key, amount)
+  } else {
+    identical(self, old self)
+  }
+
   if @is_leaving() { fail Leaving {} }
   @state.add(:device(@id), key, amount)
 }
 
 // Clears the changes to a counter that this device has heard of. Any others still count.
 pub fn Device.reset(edit self, key: Str) fails Leaving {
+  claim fails == ((old self).recipient() is not none or (old @state).has_left(:device(@id)))
+  claim if succeeds { @state.is_after_reset(old @state, key) } else { identical(self, old self) }
+
   if @is_leaving() { fail Leaving {} }
   @state.reset(key)
 }
 
 // Saves this device, and returns an update for any other replica.
 pub fn Device.share<E>(self, save: fn(Device) fails E) -> Update fails E {
-  save(self)
+  claim if succeeds { call_save returned _ and identical(result.state, @state) }
+
+  call_save(self, save)
   Update { state: @state }
 }
 
-pub fn Device.merge(edit self, update: Update) { @state.merge(update.state) }
+pub fn Device.merge(edit self, update: Update) {
+  claim @state.is_merge_of(old @state, update.state)
+
+  @state.merge(update.state)
+}
 
 // Makes this device's tally final, saves the device, and returns an offer for the permanent replica
 // of that name. Send it, or call this again for another, until a receipt comes back.
 pub fn Device.hand_off<E>(edit self, recipient: Str, save: fn(Device) fails E) -> Offer
     fails HandoffError | E {
+  // There's no offer until a device whose tally is final has been saved.
+  claim before call_save<Device>(saved, _) { saved.recipient() == recipient }
+  claim if succeeds {
+    call_save returned _
+      and result.device == @id
+      and result.recipient == recipient
+      and identical(result.state, old @state)
+  }
+
   match @recipient() {
     none => @stage = :offered(recipient)
     // The first may have taken the tally already, and a second would count it again.
     some(chosen) => if chosen != recipient { fail HandoffError.already_offered_to(chosen) }
   }
 
-  save(self)
+  call_save(self, save)
   Offer { device: @id, recipient, state: @state }
 }
 
@@ -198,6 +291,9 @@ pub fn Device.recipient(self) -> Text? {
 
 // Takes the answer to this device's offer, after which it may leave. A repeat does no harm.
 pub fn Device.confirm(edit self, receipt: Receipt) fails HandoffError {
+  claim succeeds == (receipt.device == @id and (old self).recipient() == receipt.keeper)
+  claim @may_leave() == (succeeds or (old self).may_leave())
+
   if receipt.device != @id or @recipient() != receipt.keeper { fail HandoffError.wrong_receipt }
   @stage = :released(receipt.keeper)
 }
