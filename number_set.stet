@@ -30,6 +30,7 @@ pub fn NumberSet.has_all(self, other: NumberSet) -> Bool {
     if other.contains(number) { @contains(number) }
   }
 
+  if @runs == other.runs { return true }
   for run in other.runs {
     if @first_missing(run) is not none { return false }
   }
@@ -69,7 +70,6 @@ pub fn NumberSet.merge(edit self, other: NumberSet) {
     @contains(number) == ((old self).contains(number) or other.contains(number))
   }
 
-  if @runs == other.runs { return }
   var runs = @runs + other.runs
   runs.sort_by_int(run => run.first)
   @runs = joined(runs)

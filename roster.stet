@@ -8,14 +8,15 @@ import bytes { Bytes }
 import ./ids { DeviceId, ReplicaId }
 import ./number_set { Number, NumberSet }
 
-pub type Roster { by_issuer: Map<Text, NumberSet> = Map() }
+// It's frozen because every reset keeps a copy, and those should share their memory.
+pub type Roster { by_issuer: Frozen<Map<Text, NumberSet>> }
 
 pub Roster is Bytes
 
 pub fn Roster.new() -> Roster {
   claim every replica: ReplicaId { not result.contains(replica) }
 
-  Roster {}
+  Roster { by_issuer: Frozen.of(Map<Text, NumberSet>()) }
 }
 
 pub fn Roster.has(self, replica: ReplicaId) -> Bool {
@@ -30,7 +31,7 @@ pub fn Roster.has_all(self, other: Roster) -> Bool {
   }
 
   nobody = NumberSet.new()
-  for issuer, theirs in other.by_issuer {
+  for issuer, theirs in other.by_issuer.value {
     ours = @by_issuer.get(issuer) else nobody
     prove every number: Number {
       spec replica = ReplicaId.device(DeviceId { issuer, number })
@@ -49,7 +50,9 @@ pub fn Roster.add(edit self, device: DeviceId) {
     @contains(replica) == (replica == :device(device) or (old self).contains(replica))
   }
 
-  @by_issuer.get_or_insert(device.issuer, NumberSet.new()).add(device.number)
+  var by_issuer = copy @by_issuer.value
+  by_issuer.get_or_insert(device.issuer, NumberSet.new()).add(device.number)
+  @by_issuer = Frozen.of(by_issuer)
 }
 
 pub fn Roster.merge(edit self, other: Roster) {
@@ -57,18 +60,29 @@ pub fn Roster.merge(edit self, other: Roster) {
     @contains(replica) == ((old self).contains(replica) or other.contains(replica))
   }
 
-  for issuer, numbers in other.by_issuer {
+  if @has_all(other) { return }
+  if other.has_all(self) {
+    self = other
+    return
+  }
+
+  var by_issuer = copy @by_issuer.value
+  for issuer, numbers in other.by_issuer.value {
     invariant every replica: ReplicaId {
       spec is_done = replica is :device(id) and not _rest.has(id.issuer)
-      @contains(replica) == ((old self).contains(replica) or (is_done and other.contains(replica)))
+      lists(by_issuer, replica) == (@contains(replica) or (is_done and other.contains(replica)))
     }
 
-    @by_issuer.get_or_insert(issuer, NumberSet.new()).merge(numbers)
+    by_issuer.get_or_insert(issuer, NumberSet.new()).merge(numbers)
   }
+
+  @by_issuer = Frozen.of(by_issuer)
 }
 
-pub spec fn Roster.contains(self, replica: ReplicaId) -> Bool {
+pub spec fn Roster.contains(self, replica: ReplicaId) -> Bool { lists(@by_issuer.value, replica) }
+
+spec fn lists(by_issuer: Map<Text, NumberSet>, replica: ReplicaId) -> Bool {
   replica is :device(id)
-    and @by_issuer.get(id.issuer) is some(numbers)
+    and by_issuer.get(id.issuer) is some(numbers)
     and numbers.contains(id.number)
 }

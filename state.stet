@@ -1,7 +1,8 @@
 // All that one replica has heard, about every key.
 
+part state_format
+
 import big { Integer }
-import bytes { Bytes }
 import ./ids { DeviceId, ReplicaId }
 import ./roster { Roster }
 import ./tallies { Tallies, Totals, totals_of }
@@ -21,8 +22,6 @@ data Counter {
 pub type State { counters: Map<Text, Counter> = Map(), departed: Roster = Roster.new() }
   // A state that's read from bytes is refused unless this holds.
   claim every _, counter in @counters { counter.is_consistent(@departed) }
-
-pub State is Bytes
 
 // No departed device has an entry that it needn't have, and nothing is cleared that isn't counted.
 fn Counter.is_consistent(self, departed: Roster) -> Bool {

@@ -42,13 +42,14 @@ test "a reset that saw the handoff drops the device's last entry, for good" {
   expect hub.votes() == 0 and hub.counters["votes"].cleared == hub.counters["votes"].counted
 }
 
-// This is written as a State is, but needn't make sense.
-data Forged { counters: Map<Text, Counter>, departed: Roster }
-Forged is Bytes
+fn state_from(take counter: WrittenCounter, take departed: Roster, take roster: Roster) -> State? {
+  counters: Map<Text, WrittenCounter> = Map.of_pairs([("votes", counter)])
+  State.from_stand_in(WrittenState { counters, departed, rosters: [roster] })
+}
 
-fn is_readable(take counter: Counter, take departed: Roster) -> Bool {
-  forged = Forged { counters: Map.of_pairs([("votes", counter)]), departed }
-  bytes.try_decode<State>(bytes.encode(forged)) is not none
+fn is_readable(counter: Counter, departed: Roster) -> Bool {
+  written = WrittenCounter { counted: counter.counted, cleared: counter.cleared, roster: 0 }
+  state_from(written, departed, counter.departed_at_reset) is not none
 }
 
 test "a state that contradicts itself can't be read" {
@@ -61,4 +62,22 @@ test "a state that contradicts itself can't be read" {
   expect not is_readable(Counter { counted: five }, gone)
   expect not is_readable(Counter { departed_at_reset: gone }, Roster.new())
   expect not is_readable(Counter { cleared: five, departed_at_reset: gone }, gone)
+}
+
+test "nor can one that names a roster that it doesn't have" {
+  written = WrittenCounter { counted: Tallies.new(), cleared: Tallies.new(), roster: 1 }
+  expect state_from(written, Roster.new(), Roster.new()) is none
+}
+
+test "a state reads back with each key's own roster" {
+  var state = State.new()
+  for number, key in ["a", "b", "c", "a"] {
+    id = DeviceId { issuer: "hub", number }
+    state.add(:device(id), key, 1)
+    if number % 2 == 1 { state.retire(id, "hub") }
+    state.reset(key)
+  }
+
+  expect state.stand_in().rosters.size == 2
+  expect bytes.try_decode<State>(bytes.encode(state)) == state
 }

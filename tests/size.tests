@@ -54,3 +54,20 @@ test "once every device has left, only the hub's tally and one run of ids remain
 
   expect hub.value("votes") == 200 and bytes.encode(hub.share(_ => {})).size < 100
 }
+
+test "resetting every key doesn't multiply the state by the devices that are present" {
+  var hub = Permanent("hub")
+  for turn in 0..400 {
+    var phone = hub.enroll(_ => {})
+    phone.add("key {turn % 100}", 1)
+    if turn % 2 == 0 {
+      hub.merge(phone.share(_ => {}))
+    } else {
+      _ = hub.accept(phone.hand_off("hub", _ => {}), _ => {})
+    }
+  }
+
+  before = bytes.encode(hub).size
+  for key in hub.keys() { hub.reset(key) }
+  expect bytes.encode(hub).size < 2 * before
+}
