@@ -146,26 +146,16 @@ pub fn Permanent.enroll<E>(edit self, save: fn(Permanent) fails E) -> Device fai
 pub fn Permanent.accept<E>(edit self, offer: Offer, save: fn(Permanent) fails E) -> Receipt
     fails HandoffError | E {
   // There's no receipt until a replica that has taken the tally has been saved.
-  claim before call_save<Permanent>(saved, _) {
-    saved.state.has_heard(offer.state) and saved.state.has_left(:device(offer.device))
-  }
+  claim before call_save<Permanent>(saved, _) { has_accepted(saved.state, old @state, offer) }
 
   claim if succeeds {
     call_save returned _ and result.device == offer.device and result.keeper == @name
   }
 
   claim if offer.recipient == @name {
-    call_save called
+    call_save called and has_accepted(@state, old @state, offer)
   } else {
     fails and identical(self, old self)
-  }
-
-  // Every value is as it would be if the offer were only an update.
-  claim if succeeds {
-    any heard: State {
-      heard.is_merge_of(old @state, offer.state)
-        and @state.is_after_handoff(heard, offer.device, @name)
-    }
   }
 
   if offer.recipient != @name { fail HandoffError.offer_is_for(offer.recipient) }
@@ -175,6 +165,14 @@ pub fn Permanent.accept<E>(edit self, offer: Offer, save: fn(Permanent) fails E)
   // A repeat is saved too, since the first save may have failed.
   call_save(self, save)
   Receipt { device: offer.device, keeper: @name }
+}
+
+// The device has left, and every value is as it would be if its offer were only an update.
+spec fn has_accepted(after: State, before: State, offer: Offer) -> Bool {
+  any heard: State {
+    heard.is_merge_of(before, offer.state)
+      and after.is_after_handoff(heard, offer.device, offer.recipient)
+  }
 }
 
 // The Text is the name of the permanent replica that the device chose.
@@ -263,12 +261,17 @@ pub fn Device.merge(edit self, update: Update) {
 pub fn Device.hand_off<E>(edit self, recipient: Str, save: fn(Device) fails E) -> Offer
     fails HandoffError | E {
   // There's no offer until a device whose tally is final has been saved.
-  claim before call_save<Device>(saved, _) { saved.recipient() == recipient }
+  claim before call_save<Device>(saved, _) {
+    saved.recipient() == recipient and identical(saved.state, old @state)
+  }
+
+  claim if ((old self).recipient() else recipient) == recipient { call_save called } else { fails }
+  claim identical(@state, old @state)
   claim if succeeds {
     call_save returned _
       and result.device == @id
       and result.recipient == recipient
-      and identical(result.state, old @state)
+      and identical(result.state, @state)
   }
 
   match @recipient() {

@@ -194,3 +194,10 @@ test "there's no offer or receipt without a save, even for a repeat" {
   _ = hub.accept(offer, replica => { saved = replica.value("votes") })
   expect saved == 5
 }
+
+test "failures say what went wrong" {
+  expect "{Leaving {}}".contains("is leaving")
+  expect "{TooLarge { key: "votes" }}".contains("votes doesn't fit")
+  expect "{HandoffError.already_offered_to("east")}".ends_with("offered its tally to east")
+  expect "{HandoffError.offer_is_for("east")}".ends_with("another replica, east")
+}

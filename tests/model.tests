@@ -1,7 +1,7 @@
 // Runs the package beside a plain model, on a network that loses, repeats and reorders messages,
 // with replicas that crash and saves that fail.
 
-import bytes
+import bytes { Bytes }
 import counters { Device, HandoffError, Leaving, Offer, Permanent, Receipt, Update }
 import random
 
@@ -34,6 +34,7 @@ fn Model.hear(edit self, other: Model) {
 
 type Replica = hub(Permanent) | device(Device)
 type Message = update(Update) | offer(Offer) | receipt(Receipt)
+Message is Bytes
 
 // The model goes wherever the real state does: to the disk, and over the network.
 data Disk { contents: List<u8>, model: Model }
@@ -163,7 +164,8 @@ fn Node.hand_off(edit self, recipient: Str, outcome: SaveOutcome) -> Packet? {
 }
 
 fn Node.receive(edit self, packet: Packet, outcome: SaveOutcome) -> Packet? {
-  match packet.message {
+  message = bytes.try_decode<Message>(bytes.encode(packet.message)) else panic("it can be read")
+  match message {
     :update(update) => {
       match edit @replica {
         :hub(hub) => hub.merge(update)
