@@ -1,2 +1,103 @@
 # counters
-Keyed counters that replicas raise, lower and reset independently, and that converge.
+Keyed counters that replicas raise, lower and reset independently, and that converge. A reset clears
+only what its author had seen. A short-lived *device* hands its tally to a *permanent* replica when
+it leaves, so the state stays small. The package does no input or output: you carry its messages
+and store its replicas.
+
+Add it to a program with `stet add PATH/TO/THIS/FOLDER local/counters`, and then:
+
+```stet
+import bytes
+import io
+import local/counters { Device, Permanent }
+
+fn save_hub(hub: Permanent) { io.save("hub.saved", bytes.encode(hub)) }
+fn save_phone(phone: Device) { io.save("phone.saved", bytes.encode(phone)) }
+
+fn main() {
+  var hub = Permanent("hub")  // After a restart, decode hub.saved instead.
+  var phone = hub.enroll(save_hub)
+
+  phone.add("votes", 5)
+  hub.merge(phone.share(save_phone))
+  hub.reset("votes")
+  phone.add("votes", 3)  // The reset didn't see these.
+
+  while not phone.may_leave() {
+    offer = phone.hand_off("hub", save_phone)
+    phone.confirm(hub.accept(offer, save_hub))
+  }
+
+  Console.print("{hub.value("votes")}")  // 3
+}
+```
+
+demo/main.stet is a longer example, with a restart, a lost receipt and a late reset.
+
+## The calls
+| On either kind of replica | |
+|-|-|
+| `add(key, amount)` | Raises a counter, or lowers it if the amount is negative. |
+| `reset(key)` | Clears the changes to that key that this replica has heard of. |
+| `value(key)` | Returns an Int, which is 0 for an unused key. It fails with `TooLarge` beyond 64 bits, where `exact_value(key)` still gives a `big.Integer`. |
+| `keys()` | Lists the keys whose values aren't 0, sorted. |
+| `share(save)` | Returns an `Update` with all that this replica has heard. |
+| `merge(update)` | Takes in any replica's update, in any order and any number of times. |
+
+| Coming and going | |
+|-|-|
+| `Permanent(name)` | Starts a permanent replica. |
+| `permanent.enroll(save)` | Returns a new `Device`, which starts with the current counts. |
+| `Device.unenrolled(name)` | Starts a device with no permanent replica in reach. Its name is remembered for good. |
+| `device.hand_off(name, save)` | Returns an `Offer` for any one permanent replica. Repeat it until a receipt comes. From the first call on, `add` and `reset` fail with `Leaving`, and `recipient()` can't change. |
+| `permanent.accept(offer, save)` | Takes over the tally, drops the device's entry and returns a `Receipt`. |
+| `device.confirm(receipt)` | Takes the receipt, after which `may_leave()` is true. |
+
+A message that reaches the wrong replica fails with a `HandoffError`, and changes nothing. Write
+replicas and messages with `bytes.encode`, and read them with `bytes.try_decode`.
+
+## What it needs from you
+- **`save` has to store the replica durably, or fail.** Each call that makes a message calls it
+  first. If it fails there's no message, and you can repeat the call. Changes since the last save
+  are lost in a crash, so call your `save` yourself as often as you like. A replica that will never
+  be restarted can pass `_ => {}`.
+- **One replica for each name, restarted from its latest save.** A second copy, or an old backup,
+  can lose counts without notice. If the latest save is lost, start afresh under a new name.
+- **Replicas trust each other.** Messages have no signature or checksum, so carry them over a
+  channel that has both.
+
+## How large the state gets
+Each key has a tally for each permanent replica, and each device still present, that has changed it.
+Devices that have left are only runs of id numbers: after a million came and went, a hub with ten
+keys was under 500 bytes. Updates and offers carry the whole state, which was 4 MB for 100,000 keys.
+These stay:
+- Every key that was ever changed, even if it's 0.
+- The tallies of a device that never hands off, and the name of every unenrolled device.
+- For each key that was reset, the tallies that were cleared and the runs of ids as they were then,
+  until its next reset. That keeps a late reset exact. The runs take about 6 bytes for each gap that
+  a present device leaves in them, and are shared by keys that were reset between the same two
+  departures.
+
+## What's proved
+For every state, taking the claims of Stet's own libraries as given:
+- Two replicas that merge the same updates have the same values, in any order and with any repeats.
+- `add` changes one counter by exactly its amount, and `reset` brings one to 0. An older update
+  doesn't undo a reset.
+- A change counts in full at a replica that hadn't seen it, whatever that replica has reset.
+- Accepting an offer, even a repeated one, leaves every value as merging the device's state would.
+  It makes no difference to the values of a replica that hears of it later, either, even one that
+  has reset the counter meanwhile.
+- No state has a counted entry for a device that it knows has left.
+- A receipt is only returned after `save` succeeded on a replica that had taken the tally. A device
+  only offers to one replica, makes no changes after that, and may leave only on that one's receipt.
+
+The laws about two replicas (proved.stet) suppose that nobody knows more of a replica's tally than it
+does itself, and that no other hub has taken the device's.
+
+## What's only tested
+- That those suppositions hold through whole runs. Runs with lost, repeated and late messages,
+  crashes and failed saves are compared with a model that remembers every change.
+- That the state doesn't grow as enrolled devices come and go.
+- `keys()`, and that replicas and messages read back from bytes.
+
+A state that contradicts itself, as by clearing more than it counts, is refused when it's read.
