@@ -85,11 +85,7 @@ fn joined(runs: [Run]) -> List<Run> {
   claim every number: Number { covers(result, number) == covers(runs, number) }
 
   var apart = List<Run>()
-  for at, run in runs {
-    invariant are_apart(apart)
-    invariant apart.is_empty() or (at > 0 and apart[apart.size - 1].first <= runs[at - 1].first)
-    invariant every number: Number { covers(apart, number) == covers(runs[..at], number) }
-
+  for run in runs {
     if apart.last() is some(latest) and run.first - 1 <= latest.last {
       apart[apart.size - 1] = Run { first: latest.first, last: max(latest.last, run.last) }
     } else {

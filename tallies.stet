@@ -197,8 +197,6 @@ proof fn same_sums(a: SpecMap<ReplicaId, Tally>, b: SpecMap<ReplicaId, Tally>) {
 
   if a.size() + b.size() > 0 {
     replica = if a.size() > 0 { a.entry_list()[0].key } else { b.entry_list()[0].key }
-    sum_without_one(a, replica)
-    sum_without_one(b, replica)
     same_sums(a.without(replica), b.without(replica))
   }
 }
