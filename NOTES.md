@@ -19,3 +19,11 @@
 4. A handoff never loses or doubles a count, whichever messages are lost, repeated or late.
 5. A device is told that it may leave only once a permanent replica has saved its tally.
 6. The state doesn't grow with the number of enrolled devices that have come and gone.
+
+## Other rules
+- A device that learns from an update that it has already left refuses changes with `Leaving`, but
+  still needs a receipt before it may leave.
+- If the save in `hand_off` fails, the device stays leaving, and bound to that recipient. If the one
+  in `accept` fails, the tally stays taken. Either save may have reached the disk.
+- If the save in `enroll` fails, that device number is skipped.
+- Keys and names are any text, even empty, and are compared byte for byte.

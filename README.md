@@ -4,7 +4,8 @@ only what its author had seen. A short-lived *device* hands its tally to a *perm
 it leaves, so the state stays small. The package does no input or output: you carry its messages
 and store its replicas.
 
-Add it to a program with `stet add PATH/TO/THIS/FOLDER local/counters`, and then:
+Add it to a program with `stet add PATH/TO/THIS/FOLDER local/counters`. This one saves two files, so
+its package.stet also needs `may edit hub.saved, phone.saved` in its limits.
 
 ```stet
 import bytes
@@ -80,7 +81,7 @@ These stay:
 
 ## What's proved
 For every state, taking the claims of Stet's own libraries as given:
-- Two replicas that merge the same updates have the same values, in any order and with any repeats.
+- Merging the same updates gives the same values, in any order and with any repeats.
 - `add` changes one counter by exactly its amount, and `reset` brings one to 0. An older update
   doesn't undo a reset.
 - A change counts in full at a replica that hadn't seen it, whatever that replica has reset.
