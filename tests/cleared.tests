@@ -1,0 +1,128 @@
+// A handoff that finds a key wholly cleared leaves no entry under it, and changes no value.
+
+import bytes
+import counters { Device, Permanent }
+
+fn enroll(edit hub: Permanent, count: Size) -> List<Device> {
+  var phones = List<Device>()
+  for _ in 0..count {
+    phones.push(hub.enroll(_ => {}))
+  }
+
+  phones
+}
+
+fn add_and_tell(edit phone: Device, key: Str, amount: Int, edit hub: Permanent) {
+  phone.add(key, amount)
+  hub.merge(phone.share(_ => {}))
+}
+
+fn tell(teller: Permanent, edit hearer: Permanent) {
+  hearer.merge(teller.share(_ => {}))
+}
+
+fn hand_off(edit phone: Device, edit hub: Permanent) {
+  phone.confirm(hub.accept(phone.hand_off(hub.name, _ => {}), _ => {}))
+}
+
+fn size_of(hub: Permanent) -> Int {
+  bytes.encode(hub.share(_ => {})).size
+}
+
+test "a poll that was closed keeps nothing of the devices that then leave" {
+  var hub = Permanent("H"), phones = enroll(edit hub, 2000)
+  for edit phone in phones { add_and_tell(edit phone, "votes", 1, edit hub) }
+  hub.reset("votes")
+  for edit phone in phones { hand_off(edit phone, edit hub) }
+  expect hub.value("votes") == 0
+  expect size_of(hub) < 300
+}
+
+test "nor does each day's key, once it's billed" {
+  var hub = Permanent("H")
+  for day in 1..=100 {
+    var phones = enroll(edit hub, 20)
+    for edit phone in phones { add_and_tell(edit phone, "usage-{day}", 3, edit hub) }
+    hub.reset("usage-{day}")
+    for edit phone in phones { hand_off(edit phone, edit hub) }
+  }
+
+  expect hub.keys().is_empty()
+  expect size_of(hub) < 10_000
+}
+
+test "the reset may be the device's own, and arrive with its offer" {
+  var hub = Permanent("H"), phones = enroll(edit hub, 500)
+  for edit phone in phones {
+    phone.add("votes", 1)
+    phone.reset("votes")
+    hand_off(edit phone, edit hub)
+  }
+
+  expect hub.value("votes") == 0
+  expect size_of(hub) < 300
+}
+
+test "two hubs that share the handoffs each drop the other's entries too" {
+  var hub = Permanent("H"), other = Permanent("G"), phones = enroll(edit hub, 500)
+  for edit phone in phones { add_and_tell(edit phone, "votes", 1, edit hub) }
+  hub.reset("votes")
+  tell(hub, edit other)
+  for turn, edit phone in phones {
+    if turn % 2 == 0 { hand_off(edit phone, edit hub) } else { hand_off(edit phone, edit other) }
+  }
+
+  tell(hub, edit other)
+  tell(other, edit hub)
+  expect hub.value("votes") == 0 and other.value("votes") == 0
+  expect size_of(hub) < 300 and size_of(other) < 300
+}
+
+test "an old update and a second reset of a dropped entry change nothing" {
+  var hub = Permanent("H"), other = Permanent("G")
+  var ann = hub.enroll(_ => {}), bo = hub.enroll(_ => {})
+  ann.add("votes", 5)
+  stale = ann.share(_ => {})
+  hub.merge(stale)
+  other.merge(stale)
+  hub.reset("votes")
+  other.reset("votes")
+  bo.add("votes", 4)
+  hand_off(edit ann, edit hub)
+  hub.merge(stale)
+  expect hub.value("votes") == 0
+  tell(other, edit hub)
+  expect hub.value("votes") == 0
+  hand_off(edit bo, edit hub)
+  expect hub.value("votes") == 4
+  tell(hub, edit other)
+  expect other.value("votes") == 4
+}
+
+test "changes that merely add up to 0 haven't been cleared" {
+  var hub = Permanent("H"), other = Permanent("G")
+  var ann = hub.enroll(_ => {}), bo = hub.enroll(_ => {})
+  add_and_tell(edit ann, "votes", 5, edit other)
+  other.reset("votes")
+  bo.add("votes", -5)
+  hand_off(edit ann, edit hub)
+  hand_off(edit bo, edit hub)
+  expect hub.value("votes") == 0
+  tell(other, edit hub)
+  expect hub.value("votes") == -5
+  tell(hub, edit other)
+  expect other.value("votes") == -5
+}
+
+test "a late reset stays exact on a key that was partly cleared" {
+  var hub = Permanent("H"), other = Permanent("G"), ann = hub.enroll(_ => {})
+  add_and_tell(edit ann, "votes", 5, edit hub)
+  hub.reset("votes")
+  add_and_tell(edit ann, "votes", 2, edit other)
+  other.reset("votes")
+  ann.add("votes", 1)
+  hand_off(edit ann, edit hub)
+  expect hub.value("votes") == 3
+  tell(other, edit hub)
+  expect hub.value("votes") == 1
+}
