@@ -158,6 +158,13 @@ pub fn Permanent.accept<E>(edit self, offer: Offer, save: fn(Permanent) fails E)
     fails and identical(self, old self)
   }
 
+  // The device takes no room under a key that has nothing left to clear.
+  claim every key: Text {
+    if offer.recipient == @name and @state.is_wholly_cleared(key) {
+      not @state.has_entry(key, :device(offer.device))
+    }
+  }
+
   if offer.recipient != @name { fail HandoffError.offer_is_for(offer.recipient) }
   @state.merge(offer.state)
   @state.retire(offer.device, @name)

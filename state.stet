@@ -185,6 +185,17 @@ pub spec fn State.net(self, key: Str) -> Int {
   }
 }
 
+// Whether every change to a key that this state has heard of has been cleared.
+pub spec fn State.is_wholly_cleared(self, key: Str) -> Bool {
+  if @counters.get(key) is some(counter) { counter.counted.gross() == counter.cleared.gross() }
+}
+
+// Whether a replica takes any room under a key.
+pub spec fn State.has_entry(self, key: Str, replica: ReplicaId) -> Bool {
+  @counters.get(key) is some(counter)
+    and (counter.counted.lists(replica) or counter.cleared.lists(replica))
+}
+
 // Whether this state knows of every change, reset and handoff that the other does.
 pub spec fn State.has_heard(self, other: State) -> Bool {
   every key: Text {

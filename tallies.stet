@@ -159,6 +159,16 @@ spec fn sum_of(tallies: SpecMap<ReplicaId, Tally>) -> Int {
   tallies.entry_list().sum(entry => entry.value.totals().net())
 }
 
+// All that was added and all that was taken away, which don't cancel out as they do in `net`.
+pub spec fn Tallies.gross(self) -> Totals { gross_of(SpecMap.of(@by_replica)) }
+
+spec fn gross_of(tallies: SpecMap<ReplicaId, Tally>) -> Totals {
+  Totals {
+    raised: tallies.entry_list().sum(entry => entry.value.raised.value()),
+    lowered: tallies.entry_list().sum(entry => entry.value.lowered.value()),
+  }
+}
+
 spec fn net_in(tallies: SpecMap<ReplicaId, Tally>, replica: ReplicaId) -> Int {
   if tallies.get(replica) is some(tally) { tally.totals().net() } else { 0 }
 }

@@ -2,15 +2,23 @@
 // with replicas that crash and saves that fail.
 
 import bytes { Bytes }
-import counters { Device, HandoffError, Leaving, Offer, Permanent, Receipt, Update }
+import counters { Device, DeviceId, HandoffError, Leaving, Offer, Permanent, Receipt, Update }
 import random
+import ./wire
 
 const hub_names: List<Text> = ["east", "west"]
 const keys: List<Text> = ["votes", "views"]
 
-// The model remembers every change for ever, so to it a handoff is just another message.
+// The model remembers every change for ever, so to its values a handoff is just another message.
 data Change { serial: Int, key: Text, amount: Int }
-data Model { heard: Set<Change> = Set(), cleared: Set<Change> = Set() }
+
+data Model {
+  heard: Set<Change> = Set(),
+  cleared: Set<Change> = Set(),
+  departed: Set<DeviceId> = Set(),
+  // Each key and device for which the real state mustn't have an entry.
+  dropped: Set<(Text, DeviceId)> = Set(),
+}
 
 fn Model.value(self, key: Str) -> Int {
   var total = 0
@@ -25,11 +33,25 @@ fn Model.reset(edit self, key: Str) {
   for change in @heard {
     if change.key == key { @cleared.add(change) }
   }
+
+  for device in @departed { @dropped.add((key, device)) }
+}
+
+fn Model.accept(edit self, device: DeviceId, offer: Model) {
+  @hear(offer)
+  @departed.add(device)
+  for key in keys {
+    if @heard.all(change => change.key != key or @cleared.has(change)) {
+      @dropped.add((key, device))
+    }
+  }
 }
 
 fn Model.hear(edit self, other: Model) {
   @heard.add_all(other.heard)
   @cleared.add_all(other.cleared)
+  @departed.add_all(other.departed)
+  @dropped.add_all(other.dropped)
 }
 
 type Replica = hub(Permanent) | device(Device)
@@ -180,7 +202,7 @@ fn Node.receive(edit self, packet: Packet, outcome: SaveOutcome) -> Packet? {
         return none
       }
 
-      @model.hear(packet.model)
+      @model.accept(offer.device, packet.model)
       receipt = hub.accept(offer, saved => @disk.save(bytes.encode(saved), @model, outcome))
       return Packet { message: :receipt(receipt), model: Model {} }
     }
@@ -211,11 +233,19 @@ fn Node.value(self, key: Str) -> Int {
   }
 }
 
+fn Node.entries(self) -> Set<(Text, DeviceId)> {
+  wire.device_entries(match @replica {
+    :hub(hub) => hub.share(_ => {})
+    :device(device) => device.share(_ => {})
+  })
+}
+
 fn Node.has_left(self) -> Bool { @replica is :device(device) and device.may_leave() }
 
 fn World.check(self) {
   for node in @nodes {
     for key in keys { expect node.value(key) == node.model.value(key) }
+    expect not node.entries().has_any(node.model.dropped)
 
     // All that a departed device did is on some hub's disk.
     if node.has_left() {
@@ -293,5 +323,35 @@ test "they agree through long, busy runs too" (seed: Int) {
   set_time_limit(120s)
   var rng = random.new(seed), steps: List<Step> = [:enroll(0, :saved), :enroll(1, :saved)]
   for _ in 0..250 { steps.push(busy_step(edit rng)) }
+  agrees_with_model(steps)
+}
+
+// Busy runs seldom find a key wholly cleared. In these, every device makes its changes early, and
+// then resets race with the handoffs, so that they arrive before, with and after them.
+fn closing_step(edit rng: random.Rng) -> Step {
+  (node, pick) = (u8(rng.below(256)), u8(rng.below(256)))
+  match rng.below(100) {
+    0..=1 => :add(node, pick, i8(rng.below(5) - 2))
+    2..=11 => :reset(node, pick)
+    12..=31 => :share(node, :saved)
+    32..=43 => :hand_off(node, pick, :saved)
+    44 => :crash(node)
+    45..=54 => :deliver(pick, node, :saved)
+    55..=74 => :deliver(pick % 4, node, :saved)
+    else => :deliver(pick % 4, node % 2, :saved)
+  }
+}
+
+test "and when the keys are closed while the devices leave" (seed: Int) {
+  set_time_limit(120s)
+  var rng = random.new(seed), steps = List<Step>()
+  for at in 0..6 {
+    steps.push(:enroll(u8(at), :saved))
+    for key in 0..2 { steps.push(:add(u8(at + 2), u8(key), i8(rng.below(5) - 2))) }
+    steps.push(:share(u8(at + 2), :saved))
+    steps.push(:deliver(0, u8(rng.below(256)), :saved))
+  }
+
+  for _ in 0..100 { steps.push(closing_step(edit rng)) }
   agrees_with_model(steps)
 }
