@@ -168,6 +168,7 @@ pub fn Permanent.accept<E>(edit self, offer: Offer, save: fn(Permanent) fails E)
   if offer.recipient != @name { fail HandoffError.offer_is_for(offer.recipient) }
   @state.merge(offer.state)
   @state.retire(offer.device, @name)
+  @state.forget_cleared()
 
   // A repeat is saved too, since the first save may have failed.
   call_save(self, save)
@@ -177,8 +178,11 @@ pub fn Permanent.accept<E>(edit self, offer: Offer, save: fn(Permanent) fails E)
 // The device has left, and every value is as it would be if its offer were only an update.
 spec fn has_accepted(after: State, before: State, offer: Offer) -> Bool {
   any heard: State {
-    heard.is_merge_of(before, offer.state)
-      and after.is_after_handoff(heard, offer.device, offer.recipient)
+    any retired: State {
+      heard.is_merge_of(before, offer.state)
+        and retired.is_after_handoff(heard, offer.device, offer.recipient)
+        and after.is_after_forgetting(retired)
+    }
   }
 }
 

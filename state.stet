@@ -13,7 +13,8 @@ data Counter {
   counted: Tallies = Tallies.new(),
   cleared: Tallies = Tallies.new(),
   // The devices whose tallies `cleared` has under a permanent replica's name. Any other device's
-  // entry has to stay in `cleared` even after it leaves, or what was cleared would come back.
+  // entry has to stay in `cleared` even after it leaves, or what was cleared would come back. Only
+  // another reset can drop it.
   departed_at_reset: Roster = Roster.new(),
 }
 
@@ -68,9 +69,12 @@ pub fn State.add(edit self, author: ReplicaId, key: Str, amount: Int) {
 pub fn State.reset(edit self, key: Str) {
   claim @is_after_reset(old self, key)
 
-  edit counter = @counters.get(key) else return
-  counter.cleared = counter.counted
-  counter.departed_at_reset = @departed
+  if edit @counters.get(key) is some(counter) { counter.reset(@departed) }
+}
+
+fn Counter.reset(edit self, departed: Roster) {
+  @cleared = @counted
+  @departed_at_reset = departed
 }
 
 pub fn State.merge(edit self, other: State) {
@@ -134,6 +138,22 @@ pub fn State.retire(edit self, device: DeviceId, heir: Str) {
   for _, edit counter in @counters { counter.counted.transfer(:device(device), :permanent(heir)) }
   @departed.add(device)
 }
+
+// Drops departed devices' entries from the keys that are wholly cleared, by resetting those again.
+// Such a reset has seen no change that an earlier one hadn't, so it clears nothing more anywhere.
+pub fn State.forget_cleared(edit self) {
+  claim @is_after_forgetting(old self)
+
+  for _, edit counter in @counters {
+    if counter.cleared.lists_any(@departed) and counter.is_wholly_cleared() {
+      counter.reset(@departed)
+    }
+  }
+}
+
+// A handoff moves a tally to another name in `counted` alone, so the two can't be compared entry by
+// entry. But only what's counted is ever cleared, so equal sums leave no room for another change.
+fn Counter.is_wholly_cleared(self) -> Bool { @counted.has_same_gross(@cleared) }
 
 pub spec fn State.has_left(self, replica: ReplicaId) -> Bool { @departed.contains(replica) }
 
@@ -259,6 +279,24 @@ pub spec fn State.is_after_handoff(self, before: State, device: DeviceId, heir: 
 
       @counted(key, replica) == expected and @cleared(key, replica) == before.cleared(key, replica)
     }
+  }
+}
+
+// A key that's wholly cleared may have been reset again, and has been if it had an entry to drop.
+pub spec fn State.is_after_forgetting(self, before: State) -> Bool {
+  every key: Text {
+    is_reset = every replica: ReplicaId { @cleared(key, replica) == before.counted(key, replica) }
+    is_kept = every replica: ReplicaId { @cleared(key, replica) == before.cleared(key, replica) }
+    @net(key) == before.net(key)
+      and (is_kept or (is_reset and before.is_wholly_cleared(key)))
+      and every replica: ReplicaId {
+        @counted(key, replica) == before.counted(key, replica)
+          and if before.is_wholly_cleared(key)
+              and before.has_left(replica)
+              and before.has_entry(key, replica) {
+                is_reset
+              }
+      }
   }
 }
 

@@ -106,17 +106,31 @@ pub fn Tallies.covers(self, other: Tallies, departed: Roster) -> Bool {
 pub fn Tallies.total(self) -> Integer {
   claim result.value() == @net()
 
+  sum = @sum()
+  sum.raised.to_integer().sub(sum.lowered.to_integer())
+}
+
+// Whether both have as much raised, and as much lowered, under whichever replicas' names.
+pub fn Tallies.has_same_gross(self, other: Tallies) -> Bool {
+  claim result == (@gross() == other.gross())
+
+  (ours, theirs) = (@sum(), other.sum())
+  ours.raised.compare(theirs.raised) == 0 and ours.lowered.compare(theirs.lowered) == 0
+}
+
+fn Tallies.sum(self) -> Tally {
+  claim result.totals() == @gross()
+
   var raised = Nat.zero(), lowered = Nat.zero()
   for at in 0..@by_replica.size {
-    invariant raised.value() - lowered.value()
-      == @by_replica.entry_list()[..at].sum(entry => entry.value.totals().net())
+    invariant Tally { raised, lowered }.totals() == sum_of(@by_replica.entry_list()[..at])
 
     tally = @by_replica.value_at(at)
     raised = raised.add(tally.raised)
     lowered = lowered.add(tally.lowered)
   }
 
-  raised.to_integer().sub(lowered.to_integer())
+  Tally { raised, lowered }
 }
 
 // The claims are written in terms of these definitions, which are never compiled.
@@ -153,19 +167,17 @@ pub spec fn Tallies.of(self, replica: ReplicaId) -> Totals {
   if @by_replica.get(replica) is some(tally) { tally.totals() } else { totals_of(0) }
 }
 
-pub spec fn Tallies.net(self) -> Int { sum_of(SpecMap.of(@by_replica)) }
-
-spec fn sum_of(tallies: SpecMap<ReplicaId, Tally>) -> Int {
-  tallies.entry_list().sum(entry => entry.value.totals().net())
-}
+pub spec fn Tallies.net(self) -> Int { @gross().net() }
 
 // All that was added and all that was taken away, which don't cancel out as they do in `net`.
 pub spec fn Tallies.gross(self) -> Totals { gross_of(SpecMap.of(@by_replica)) }
 
-spec fn gross_of(tallies: SpecMap<ReplicaId, Tally>) -> Totals {
+spec fn gross_of(tallies: SpecMap<ReplicaId, Tally>) -> Totals { sum_of(tallies.entry_list()) }
+
+spec fn sum_of(entries: [MapEntry<ReplicaId, Tally>]) -> Totals {
   Totals {
-    raised: tallies.entry_list().sum(entry => entry.value.raised.value()),
-    lowered: tallies.entry_list().sum(entry => entry.value.lowered.value()),
+    raised: entries.sum(entry => entry.value.raised.value()),
+    lowered: entries.sum(entry => entry.value.lowered.value()),
   }
 }
 
@@ -202,7 +214,7 @@ pub proof fn nets_differ_at(a: Tallies, b: Tallies, one: ReplicaId, two: Replica
 
 proof fn same_sums(a: SpecMap<ReplicaId, Tally>, b: SpecMap<ReplicaId, Tally>) {
   require every replica: ReplicaId { net_in(a, replica) == net_in(b, replica) }
-  claim sum_of(a) == sum_of(b)
+  claim gross_of(a).net() == gross_of(b).net()
   decreases a.size() + b.size()
 
   if a.size() + b.size() > 0 {
@@ -212,5 +224,6 @@ proof fn same_sums(a: SpecMap<ReplicaId, Tally>, b: SpecMap<ReplicaId, Tally>) {
 }
 
 proof fn sum_without_one(tallies: SpecMap<ReplicaId, Tally>, replica: ReplicaId) {
-  claim sum_of(tallies) == sum_of(tallies.without(replica)) + net_in(tallies, replica)
+  claim gross_of(tallies).net()
+    == gross_of(tallies.without(replica)).net() + net_in(tallies, replica)
 }

@@ -2,6 +2,7 @@
 
 import bytes
 import counters { Device, Permanent }
+import ./wire
 
 fn enroll(edit hub: Permanent, count: Size) -> List<Device> {
   var phones = List<Device>()
@@ -125,4 +126,21 @@ test "a late reset stays exact on a key that was partly cleared" {
   expect hub.value("votes") == 3
   tell(other, edit hub)
   expect hub.value("votes") == 1
+}
+
+test "a reset that arrives late leaves its entry only until a handoff finds the key cleared" {
+  var hub = Permanent("H"), other = Permanent("G")
+  var ann = hub.enroll(_ => {}), bo = hub.enroll(_ => {})
+  add_and_tell(edit ann, "votes", 5, edit other)
+  other.reset("votes")
+  hand_off(edit ann, edit hub)
+  tell(other, edit hub)
+
+  // What was cleared is under Ann's name, and what's counted is under the hub's.
+  bo.add("votes", -2)
+  bo.reset("votes")
+  hand_off(edit bo, edit hub)
+  tell(hub, edit other)
+  expect hub.value("votes") == 0 and other.value("votes") == 0
+  expect wire.device_entries(other.share(_ => {})).is_empty()
 }

@@ -1,7 +1,9 @@
 // Replicas and messages as bytes, used as another package would use them.
 
 import bytes
-import counters { Device, Leaving, Offer, Permanent, Receipt, Update }
+import codec
+import counters { Device, DeviceId, Leaving, Offer, Permanent, Receipt, Update }
+import ./wire
 
 fn read_back<T: bytes.Bytes<bytes.Anywhere> + Owned>(value: T) -> T {
   bytes.try_decode<T>(bytes.encode(value)) else panic("what was written can be read")
@@ -77,4 +79,42 @@ test "a damaged update that can still be read doesn't crash the replica that mer
   }
 
   expect merged > 0
+}
+
+// These were written before handoffs dropped cleared entries. Ann added 5 votes, and Bo 2 votes and
+// 7 views. The hub H heard of those and reset "votes", and then Ann left. The offer is Bo's.
+const old_hub: List<Text> = [
+  "83df30c74a8fdd414883d1035a883dd36445766f74657383c95c26a51af481fb5064c183a682766bd9830241",
+  "4882bc4ab54c41304132c1cf5b414882bc4ab54c413041350081fb5064c183a682766bd98301414882bc4ab5",
+  "4c41304135c183a682766bd98302414882bc4ab54c4130413245766965777383c95c26a51af481fb5062c183",
+  "a682766bd98302414882bc4ab54c413041370081fb5060a1012142608121426241488109f7a102c090f8bb01",
+  "0102",
+]
+
+const old_update: List<Text> = [
+  "81c74a83d1035a883dd36445766f74657383c95c26a51af481fb5064c183a682766bd98302414882bc4ab54c",
+  "41304132c1cf5b414882bc4ab54c413041350081fb5064c183a682766bd98301414882bc4ab54c41304135c1",
+  "83a682766bd98302414882bc4ab54c4130413245766965777383c95c26a51af481fb5062c183a682766bd983",
+  "02414882bc4ab54c413041370081fb5060a1012142608121426241488109f7a102c090f8bb0101",
+]
+
+const old_offer: List<Text> = [
+  "83b805c74a83a6414883d1035a883dd36445766f74657383c95c26a51af481fb5062c183a682766bd9830241",
+  "4882bc4ab54c413041320081fb506045766965777383c95c26a51af481fb5062c183a682766bd98302414882",
+  "bc4ab54c413041370081fb5060a1012142608121426082766bd983024148",
+]
+
+fn from_hex<T: bytes.Bytes<bytes.Anywhere> + Owned>(lines: [Text]) -> T {
+  written = codec.from_hex(lines.join("")) else panic("it's hex")
+  bytes.try_decode<T>(written) else panic("what was saved still opens")
+}
+
+test "a hub that was saved with a departed device's entry drops it at its next handoff" {
+  var hub = from_hex<Permanent>(old_hub)
+  expect wire.device_entries(hub.share(_ => {})).has(("votes", DeviceId { issuer: "H", number: 1 }))
+
+  _ = hub.accept(from_hex<Offer>(old_offer), _ => {})
+  hub.merge(from_hex<Update>(old_update))
+  expect hub.value("votes") == 0 and hub.value("views") == 7
+  expect wire.device_entries(hub.share(_ => {})).is_empty()
 }
