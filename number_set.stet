@@ -57,6 +57,9 @@ fn NumberSet.first_missing(self, wanted: Run) -> Number? {
   }
 }
 
+// A set of every Number has one more than an Int can hold.
+pub fn NumberSet.count(self) -> i128 { @runs.sum(run => i128(run.last - run.first) + 1) }
+
 pub fn NumberSet.add(edit self, number: Number) {
   claim every other: Number {
     @contains(other) == (other == number or (old self).contains(other))

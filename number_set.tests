@@ -25,6 +25,11 @@ test "the largest number doesn't overflow" {
   expect set.runs.size == 2 and set.has(Int.max_value()) and not set.has(1)
 }
 
+test "a set counts its numbers, however many" (numbers: List<Small>) {
+  expect set_of(numbers).count() == Set.of(numbers).size
+  expect NumberSet { runs: [Run { first: 0, last: Int.max_value() }] }.count() == i128(1) << 63
+}
+
 test "has_all compares two sets" (ours: List<Small>, theirs: List<Small>) {
   expect set_of(ours).has_all(set_of(theirs)) == theirs.all(number => ours.has(number))
   expect set_of(ours + theirs).has_all(set_of(theirs))

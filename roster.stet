@@ -45,6 +45,13 @@ pub fn Roster.has_all(self, other: Roster) -> Bool {
   true
 }
 
+// Returns how many devices have left.
+pub fn Roster.count(self) -> i128 {
+  var count: i128 = 0
+  for _, numbers in @by_issuer.value { count += numbers.count() }
+  count
+}
+
 pub fn Roster.add(edit self, device: DeviceId) {
   claim every replica: ReplicaId {
     @contains(replica) == (replica == :device(device) or (old self).contains(replica))

@@ -144,8 +144,29 @@ pub fn State.retire(edit self, device: DeviceId, heir: Str) {
 pub fn State.forget_cleared(edit self) {
   claim @is_after_forgetting(old self)
 
+  var has_dropped = false
   for _, edit counter in @counters {
     if counter.cleared.lists_any(@departed) and counter.is_wholly_cleared() {
+      counter.reset(@departed)
+      has_dropped = true
+    }
+  }
+
+  if has_dropped { @share_roster() }
+}
+
+// Resets the other wholly cleared keys too, or each would be left with a roster of its own, from
+// when its last device left. But a key gains nothing by leaving a roster that one in use still has.
+fn State.share_roster(edit self) {
+  // Rosters are told apart by their counts, which is quick. A false match only leaves a key alone.
+  var in_use: Set<i128> = Set.of([@departed.count()])
+  for _, counter in @counters {
+    count = counter.departed_at_reset.count()
+    if not in_use.has(count) and not counter.is_wholly_cleared() { in_use.add(count) }
+  }
+
+  for _, edit counter in @counters {
+    if not in_use.has(counter.departed_at_reset.count()) and counter.is_wholly_cleared() {
       counter.reset(@departed)
     }
   }

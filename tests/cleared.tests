@@ -144,3 +144,40 @@ test "a reset that arrives late leaves its entry only until a handoff finds the 
   expect hub.value("votes") == 0 and other.value("votes") == 0
   expect wire.device_entries(other.share(_ => {})).is_empty()
 }
+
+// Returns a hub with 100 keys that were reset together, and the 300 devices that are still present.
+// As many have left between them, so the runs of ids are far larger than a key's tallies. Each of
+// the first 100 had changed the key that `key_of` gives it.
+fn hub_with_gaps(key_of: fn(Int) -> Text) -> (Permanent, List<Device>) {
+  var hub = Permanent("H"), present = List<Device>(), phones = enroll(edit hub, 600)
+  for at, phone in take phones {
+    var device = phone
+    if at % 2 == 0 { present.push(device) } else { hand_off(edit device, edit hub) }
+  }
+
+  for at in 0..100 {
+    hub.add("key {at}", 1)
+    add_and_tell(edit present[at], key_of(at), 1, edit hub)
+  }
+
+  for key in hub.keys() { hub.reset(key) }
+  (hub, present)
+}
+
+test "keys that were closed together don't each keep the ids from when their last device left" {
+  var (hub, present) = hub_with_gaps(at => "key {at}")
+  before = size_of(hub)
+  for at in 0..100 { hand_off(edit present[at], edit hub) }
+  expect size_of(hub) < before
+}
+
+test "nor do keys that are used again one by one, while a closed poll's devices leave" {
+  var (hub, present) = hub_with_gaps(_ => "poll")
+  before = size_of(hub)
+  for at in 0..100 {
+    hand_off(edit present[at], edit hub)
+    hub.add("key {at}", 1)
+  }
+
+  expect size_of(hub) < before
+}
