@@ -143,31 +143,52 @@ pub fn State.retire(edit self, device: DeviceId, heir: Str) {
 // Such a reset has seen no change that an earlier one hadn't, so it clears nothing more anywhere.
 pub fn State.forget_cleared(edit self) {
   claim @is_after_forgetting(old self)
+  claim every key: Text {
+    every replica: ReplicaId {
+      if @is_wholly_cleared(key) and @has_left(replica) { not @has_entry(key, replica) }
+    }
+  }
+
+  if drop_cleared(edit @counters, @departed) { share_roster(edit @counters, @departed) }
+}
+
+// Returns whether there was an entry to drop.
+fn drop_cleared(edit counters: Map<Text, Counter>, departed: Roster) -> Bool {
+  claim only_cleared_were_reset(counters, old counters, departed)
+  claim every key: Text {
+    if (old counters).get(key) is some(was) and counters.get(key) is some(now) {
+      if was.counted.gross() == was.cleared.gross() and was.cleared.lists_any(departed) {
+        now.is_reset_of(was, departed)
+      }
+    }
+  }
 
   var has_dropped = false
-  for _, edit counter in @counters {
-    if counter.cleared.lists_any(@departed) and counter.is_wholly_cleared() {
-      counter.reset(@departed)
+  for _, edit counter in counters {
+    if counter.cleared.lists_any(departed) and counter.is_wholly_cleared() {
+      counter.reset(departed)
       has_dropped = true
     }
   }
 
-  if has_dropped { @share_roster() }
+  has_dropped
 }
 
 // Resets the other wholly cleared keys too, or each would be left with a roster of its own, from
 // when its last device left. But a key gains nothing by leaving a roster that one in use still has.
-fn State.share_roster(edit self) {
+fn share_roster(edit counters: Map<Text, Counter>, departed: Roster) {
+  claim only_cleared_were_reset(counters, old counters, departed)
+
   // Rosters are told apart by their counts, which is quick. A false match only leaves a key alone.
-  var in_use: Set<i128> = Set.of([@departed.count()])
-  for _, counter in @counters {
+  var in_use: Set<i128> = Set.of([departed.count()])
+  for _, counter in counters {
     count = counter.departed_at_reset.count()
     if not in_use.has(count) and not counter.is_wholly_cleared() { in_use.add(count) }
   }
 
-  for _, edit counter in @counters {
+  for _, edit counter in counters {
     if not in_use.has(counter.departed_at_reset.count()) and counter.is_wholly_cleared() {
-      counter.reset(@departed)
+      counter.reset(departed)
     }
   }
 }
@@ -183,6 +204,28 @@ spec fn Counter.clears_only_counted(self, departed: Roster) -> Bool {
     (if @departed_at_reset.contains(replica) {
       departed.contains(replica) and not @cleared.lists(replica)
     }) and (departed.contains(replica) or @counted.of(replica).covers(@cleared.of(replica)))
+  }
+}
+
+spec fn Counter.is_reset_of(self, was: Counter, departed: Roster) -> Bool {
+  identical(self, Counter {
+    counted: was.counted,
+    cleared: was.counted,
+    departed_at_reset: departed,
+  })
+}
+
+spec fn only_cleared_were_reset(
+  after: Map<Text, Counter>,
+  before: Map<Text, Counter>,
+  departed: Roster,
+) -> Bool {
+  every key: Text {
+    after.has(key) == before.has(key)
+      and if after.get(key) is some(now) and before.get(key) is some(was) {
+        identical(now, was)
+          or (was.counted.gross() == was.cleared.gross() and now.is_reset_of(was, departed))
+      }
   }
 }
 
