@@ -134,6 +134,9 @@ fn Counter.merge(edit self, other: Counter) {
 // other may do it for the same device. Doing it again changes nothing.
 pub fn State.retire(edit self, device: DeviceId, heir: Str) {
   claim @is_after_handoff(old self, device, heir)
+  claim every key: Text {
+    @all_counted(key).gross() == (old self).all_counted(key).gross()
+  }
 
   for _, edit counter in @counters { counter.counted.transfer(:device(device), :permanent(heir)) }
   @departed.add(device)
@@ -260,6 +263,16 @@ pub spec fn State.cleared(self, key: Str, replica: ReplicaId) -> Entry {
   }
 }
 
+pub spec fn State.has_key(self, key: Str) -> Bool { @counters.has(key) }
+
+pub spec fn State.all_counted(self, key: Str) -> Tallies {
+  (@counters.get(key) else Counter {}).counted
+}
+
+pub spec fn State.all_cleared(self, key: Str) -> Tallies {
+  (@counters.get(key) else Counter {}).cleared
+}
+
 // A counter's value.
 pub spec fn State.net(self, key: Str) -> Int {
   if @counters.get(key) is some(counter) {
@@ -271,7 +284,7 @@ pub spec fn State.net(self, key: Str) -> Int {
 
 // Whether every change to a key that this state has heard of has been cleared.
 pub spec fn State.is_wholly_cleared(self, key: Str) -> Bool {
-  if @counters.get(key) is some(counter) { counter.counted.gross() == counter.cleared.gross() }
+  @all_counted(key).gross() == @all_cleared(key).gross()
 }
 
 // Whether a replica takes any room under a key.

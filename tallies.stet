@@ -57,7 +57,7 @@ pub fn Tallies.merge(edit self, other: Tallies) {
 // Adds one replica's tally to another's, and drops its entry.
 pub fn Tallies.transfer(edit self, giver: ReplicaId, heir: ReplicaId) {
   proved require giver != heir
-  claim @net() == (old self).net() and not @lists(giver)
+  claim @gross() == (old self).gross() and not @lists(giver)
   claim @of(heir) == (old self).of(heir).plus((old self).of(giver))
   claim every other: ReplicaId {
     other == giver
@@ -181,8 +181,8 @@ spec fn sum_of(entries: [MapEntry<ReplicaId, Tally>]) -> Totals {
   }
 }
 
-spec fn net_in(tallies: SpecMap<ReplicaId, Tally>, replica: ReplicaId) -> Int {
-  if tallies.get(replica) is some(tally) { tally.totals().net() } else { 0 }
+spec fn totals_in(tallies: SpecMap<ReplicaId, Tally>, replica: ReplicaId) -> Totals {
+  if tallies.get(replica) is some(tally) { tally.totals() } else { totals_of(0) }
 }
 
 // A sum doesn't depend on the order of the entries, or on those that are 0.
@@ -212,8 +212,36 @@ pub proof fn nets_differ_at(a: Tallies, b: Tallies, one: ReplicaId, two: Replica
   same_sums(ours.without(one).without(two), theirs.without(one).without(two))
 }
 
+// If every tally has grown or stayed, so have the sums, and they only stay if each tally does.
+pub proof fn gross_grows(after: Tallies, before: Tallies) {
+  require every replica: ReplicaId { after.of(replica).covers(before.of(replica)) }
+  claim after.gross().covers(before.gross())
+  claim if after.gross() == before.gross() {
+    every replica: ReplicaId { after.of(replica) == before.of(replica) }
+  }
+
+  sums_grow(SpecMap.of(after.by_replica), SpecMap.of(before.by_replica))
+}
+
+proof fn sums_grow(a: SpecMap<ReplicaId, Tally>, b: SpecMap<ReplicaId, Tally>) {
+  require every replica: ReplicaId { totals_in(a, replica).covers(totals_in(b, replica)) }
+  claim gross_of(a).covers(gross_of(b))
+  claim if gross_of(a) == gross_of(b) {
+    every replica: ReplicaId { totals_in(a, replica) == totals_in(b, replica) }
+  }
+
+  decreases a.size() + b.size()
+
+  if a.size() + b.size() > 0 {
+    replica = if a.size() > 0 { a.entry_list()[0].key } else { b.entry_list()[0].key }
+    sum_without_one(a, replica)
+    sum_without_one(b, replica)
+    sums_grow(a.without(replica), b.without(replica))
+  }
+}
+
 proof fn same_sums(a: SpecMap<ReplicaId, Tally>, b: SpecMap<ReplicaId, Tally>) {
-  require every replica: ReplicaId { net_in(a, replica) == net_in(b, replica) }
+  require every replica: ReplicaId { totals_in(a, replica).net() == totals_in(b, replica).net() }
   claim gross_of(a).net() == gross_of(b).net()
   decreases a.size() + b.size()
 
@@ -224,6 +252,5 @@ proof fn same_sums(a: SpecMap<ReplicaId, Tally>, b: SpecMap<ReplicaId, Tally>) {
 }
 
 proof fn sum_without_one(tallies: SpecMap<ReplicaId, Tally>, replica: ReplicaId) {
-  claim gross_of(tallies).net()
-    == gross_of(tallies.without(replica)).net() + net_in(tallies, replica)
+  claim gross_of(tallies) == gross_of(tallies.without(replica)).plus(totals_in(tallies, replica))
 }
