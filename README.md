@@ -51,7 +51,7 @@ demo/main.stet is a longer example, with a restart, a lost receipt and a late re
 | `permanent.enroll(save)` | Returns a new `Device`, which starts with the current counts. |
 | `Device.unenrolled(name)` | Starts a device with no permanent replica in reach. Its name is remembered for good. |
 | `device.hand_off(name, save)` | Returns an `Offer` for any one permanent replica. Repeat it until a receipt comes. From the first call on, `add` and `reset` fail with `Leaving`, and `recipient()` can't change. |
-| `permanent.accept(offer, save)` | Takes over the tally, drops the device's entry and returns a `Receipt`. |
+| `permanent.accept(offer, save)` | Takes over the tally, drops the device's entries (within the limit below) and returns a `Receipt`. |
 | `device.confirm(receipt)` | Takes the receipt, after which `may_leave()` is true. |
 
 A message that reaches the wrong replica fails with a `HandoffError`, and changes nothing. Write
@@ -71,13 +71,24 @@ replicas and messages with `bytes.encode`, and read them with `bytes.try_decode`
 Each key has a tally for each permanent replica, and each device still present, that has changed it.
 Devices that have left are only runs of id numbers: after a million came and went, a hub with ten
 keys was under 500 bytes. Updates and offers carry the whole state, which was 4 MB for 100,000 keys.
+
+A reset keeps an entry for each device whose changes it cleared. When a permanent replica accepts a
+handoff, and every change to a key that it has then heard of, the offer included, has been cleared,
+that key is *wholly cleared* and keeps no entry for the device. It doesn't matter who made the
+reset, and the same goes for a replica that then hears from that one. A key whose changes merely add
+up to 0 hasn't been cleared. A poll that was closed before its 10,000 voters left took 108 bytes.
+
 These stay:
 - Every key that was ever changed, even if it's 0.
 - The tallies of a device that never hands off, and the name of every unenrolled device.
-- For each key that was reset, the tallies that were cleared and the runs of ids as they were then,
-  until its next reset. That keeps a late reset exact. The runs take about 6 bytes for each gap that
-  a present device leaves in them, and are shared by keys that were reset between the same two
-  departures.
+- Where a key still has changes that weren't cleared, or its reset only arrives after the handoff,
+  the device's entry may stay until that key's next reset. That keeps a late reset exact. The next
+  reset has to come from a replica that has heard of the handoff, or it's a late one too.
+- For each key that was reset, the runs of ids as they were then. They take about 6 bytes for each
+  gap that a present device leaves in them, and are shared by keys that were reset between the same
+  two departures. A handoff that drops an entry counts as a reset of that key, and may count as one
+  of other wholly cleared keys. So keys that stay closed share their runs, but those that go back
+  into use at different times may each keep their own.
 
 ## What's proved
 For every state, taking the claims of Stet's own libraries as given:
@@ -89,16 +100,23 @@ For every state, taking the claims of Stet's own libraries as given:
   It makes no difference to the values of a replica that hears of it later, either, even one that
   has reset the counter meanwhile.
 - No state has a counted entry for a device that it knows has left.
+- After a handoff, a wholly cleared key has no entry for the device. If the device had changed that
+  key, nor has any replica that then hears from that one. In these proofs a key is wholly cleared if
+  the total raised and the total lowered are each the same for what's counted as for what's cleared.
 - A receipt is only returned after `save` succeeded on a replica that had taken the tally. A device
   only offers to one replica, makes no changes after that, and may leave only on that one's receipt.
 
 The laws about two replicas (proved.stet) suppose that nobody knows more of a replica's tally than it
-does itself, and that no other hub has taken the device's.
+does itself, and that no other hub has taken the device's. The law that dropping a cleared entry
+changes no value supposes that what a hub counts came from what it had cleared by changes and
+handoffs, and that any other reset saw each of those handoffs whole or not at all.
 
 ## What's only tested
 - That those suppositions hold through whole runs. Runs with lost, repeated and late messages,
   crashes and failed saves are compared with a model that remembers every change.
-- That the state doesn't grow as enrolled devices come and go.
+- That those totals are the same just when every change has been cleared. The model works out from
+  its own changes which entries must be gone.
+- That the state doesn't grow as enrolled devices come and go, and that keys share runs of ids.
 - `keys()`, and that replicas and messages read back from bytes.
 
 A state that contradicts itself, as by clearing more than it counts, is refused when it's read.

@@ -142,7 +142,8 @@ pub fn Permanent.enroll<E>(edit self, save: fn(Permanent) fails E) -> Device fai
 }
 
 // Takes over a device's tally, saves this replica, and returns the receipt for the device. An offer
-// that's repeated gets another receipt, and isn't counted again.
+// that's repeated gets another receipt, and isn't counted again. A key whose changes have all been
+// cleared keeps no entry for the device.
 pub fn Permanent.accept<E>(edit self, offer: Offer, save: fn(Permanent) fails E) -> Receipt
     fails HandoffError | E {
   // There's no receipt until a replica that has taken the tally has been saved.
