@@ -68,6 +68,9 @@ fn call_save<Replica: Any, E>(replica: Replica, save: fn(Replica) fails E) fails
 // A replica that stays for good, such as a server. It can't be copied, since two replicas with one
 // name would overwrite each other's counts.
 pub unique type Permanent { pub readonly name: Text, enrolled: Size, state: State }
+  // Only `enroll` changes the count of devices, and it raises it. So no id is given out twice.
+  claim every method { @name == old @name }
+  claim every method except [enroll] { @enrolled == old @enrolled }
 
 data SavedPermanent { name: Text, enrolled: Size, state: State }
 
@@ -84,7 +87,11 @@ pub Permanent is StandIn {
 pub Permanent is Bytes
 
 // Starts a replica. No other permanent replica may ever have had this name.
-pub fn Permanent.new(name: Str) -> Permanent { Permanent { name, enrolled: 0, state: State.new() } }
+pub fn Permanent.new(name: Str) -> Permanent {
+  claim result.name == name and result.enrolled == 0 and result.state.is_blank()
+
+  Permanent { name, enrolled: 0, state: State.new() }
+}
 
 // Returns a counter's value, which is 0 for a key that was never used.
 pub fn Permanent.value(self, key: Str) -> Int fails TooLarge {
@@ -134,7 +141,13 @@ pub fn Permanent.merge(edit self, update: Update) {
 // one place. If it's lost on the way, enroll another.
 pub fn Permanent.enroll<E>(edit self, save: fn(Permanent) fails E) -> Device fails E {
   claim before call_save<Permanent>(saved, _) { saved.enrolled == old @enrolled + 1 }
-  claim if succeeds { call_save returned _ and result.id.number == @enrolled }
+  claim @enrolled == old @enrolled + 1 and identical(@state, old @state)
+  claim if succeeds {
+    call_save returned _
+      and result.id == DeviceId { issuer: @name, number: @enrolled }
+      and result.stage is :counting
+      and identical(result.state, @state)
+  }
 
   @enrolled += 1
   call_save(self, save)
@@ -196,7 +209,9 @@ pub unique type Device { pub readonly id: DeviceId, stage: Stage, state: State }
   claim every method {
     if (old self).recipient() is some(name) { @recipient() == name }
   }
+  claim every method except [hand_off] { @recipient() == (old self).recipient() }
   claim every method except [confirm] { @may_leave() == (old self).may_leave() }
+  claim every method { @id == old @id }
 
 data SavedDevice { id: DeviceId, stage: Stage, state: State }
 
@@ -213,6 +228,10 @@ pub Device is Bytes
 // Starts a device that can't reach a permanent replica to enroll. No other such device may ever
 // have had this name. Every replica remembers the name for good, so enroll devices where you can.
 pub fn Device.unenrolled(name: Str) -> Device {
+  // No enrolled device has the number 0.
+  claim result.id == DeviceId { issuer: name, number: 0 }
+  claim result.stage is :counting and result.state.is_blank()
+
   Device { id: DeviceId { issuer: name, number: 0 }, stage: :counting, state: State.new() }
 }
 
@@ -308,6 +327,7 @@ pub fn Device.recipient(self) -> Text? {
 pub fn Device.confirm(edit self, receipt: Receipt) fails HandoffError {
   claim succeeds == (receipt.device == @id and (old self).recipient() == receipt.keeper)
   claim @may_leave() == (succeeds or (old self).may_leave())
+  claim identical(@state, old @state)
 
   if receipt.device != @id or @recipient() != receipt.keeper { fail HandoffError.wrong_receipt }
   @stage = :released(receipt.keeper)

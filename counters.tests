@@ -1,3 +1,5 @@
+import bytes
+
 fn Permanent.update(self) -> Update {
   @share(_ => {})
 }
@@ -111,6 +113,21 @@ test "an id is only given out once the hub has saved that it's taken" {
   expect hub.enroll(_ => fail DiskFull {}) fails DiskFull {}
   phone = hub.enroll(replica => { saved = replica.enrolled })
   expect phone.id.number == saved
+}
+
+test "no id is given out twice, whichever devices have left and after a restart" {
+  var hub = Permanent("hub"), ids = Set<DeviceId>()
+  for turn in 1..=200 {
+    var phone = hub.new_device(), kiosk = Device.unenrolled("kiosk {turn}")
+    ids.add(phone.id)
+    if turn % 2 == 0 { phone.confirm(hub.receipt_for(phone.offer_to("hub"))) }
+    if turn % 3 == 0 { kiosk.confirm(hub.receipt_for(kiosk.offer_to("hub"))) }
+    if turn % 7 == 0 {
+      hub = bytes.try_decode<Permanent>(bytes.encode(hub)) else panic("it reads")
+    }
+  }
+
+  expect ids.size == 200 and ids.all(id => id.issuer == "hub")
 }
 
 test "devices pass changes on to each other, with no hub in reach" {

@@ -40,6 +40,7 @@ fn Counter.is_consistent(self, departed: Roster) -> Bool {
 pub fn State.new() -> State {
   claim every key: Text { result.net(key) == 0 }
   claim every other: State { other.has_heard(result) }
+  claim result.is_blank()
 
   State {}
 }
@@ -291,6 +292,11 @@ pub spec fn State.is_wholly_cleared(self, key: Str) -> Bool {
 pub spec fn State.has_entry(self, key: Str, replica: ReplicaId) -> Bool {
   @counters.get(key) is some(counter)
     and (counter.counted.lists(replica) or counter.cleared.lists(replica))
+}
+
+// Whether this state knows of no change, reset or handoff.
+pub spec fn State.is_blank(self) -> Bool {
+  @counters.is_empty() and every replica: ReplicaId { not @has_left(replica) }
 }
 
 // Whether this state knows of every change, reset and handoff that the other does.
