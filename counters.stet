@@ -74,12 +74,20 @@ pub unique type Permanent { pub readonly name: Text, enrolled: Size, state: Stat
 
 data SavedPermanent { name: Text, enrolled: Size, state: State }
 
+spec fn SavedPermanent.is_copy_of(self, replica: Permanent) -> Bool {
+  identical(replica, Permanent { name: @name, enrolled: @enrolled, state: @state })
+}
+
 pub Permanent is StandIn {
   fn stand_in(self) -> SavedPermanent {
+    claim result.is_copy_of(self)
+
     SavedPermanent { name: @name, enrolled: @enrolled, state: @state }
   }
 
   fn from_stand_in(take saved: SavedPermanent) -> Permanent? {
+    claim result is some(restored) and (old saved).is_copy_of(restored)
+
     Permanent { name: saved.name, enrolled: saved.enrolled, state: saved.state }
   }
 }
@@ -125,7 +133,9 @@ pub fn Permanent.reset(edit self, key: Str) {
 
 // Saves this replica, and returns an update for any other.
 pub fn Permanent.share<E>(self, save: fn(Permanent) fails E) -> Update fails E {
-  claim if succeeds { call_save returned _ and identical(result.state, @state) }
+  claim before call_save<Permanent>(saved, _) { identical(saved, self) }
+  claim succeeds == (call_save returned _)
+  claim if succeeds { identical(result.state, @state) }
 
   call_save(self, save)
   Update { state: @state }
@@ -140,11 +150,14 @@ pub fn Permanent.merge(edit self, update: Update) {
 // Saves this replica, and returns a new device that has heard all that it has. Send that to just
 // one place. If it's lost on the way, enroll another.
 pub fn Permanent.enroll<E>(edit self, save: fn(Permanent) fails E) -> Device fails E {
-  claim before call_save<Permanent>(saved, _) { saved.enrolled == old @enrolled + 1 }
+  claim before call_save<Permanent>(saved, _) {
+    identical(saved, Permanent { ..old self, enrolled: old @enrolled + 1 })
+  }
+
+  claim succeeds == (call_save returned _)
   claim @enrolled == old @enrolled + 1 and identical(@state, old @state)
   claim if succeeds {
-    call_save returned _
-      and result.id == DeviceId { issuer: @name, number: @enrolled }
+    result.id == DeviceId { issuer: @name, number: @enrolled }
       and result.stage is :counting
       and identical(result.state, @state)
   }
@@ -161,9 +174,11 @@ pub fn Permanent.accept<E>(edit self, offer: Offer, save: fn(Permanent) fails E)
     fails HandoffError | E {
   // There's no receipt until a replica that has taken the tally has been saved.
   claim before call_save<Permanent>(saved, _) { has_accepted(saved.state, old @state, offer) }
-
+  claim succeeds == (call_save returned _)
   claim if succeeds {
-    call_save returned _ and result.device == offer.device and result.keeper == @name
+    (last call_save<Permanent>(saved, _) returned _ and identical(saved, self))
+      and result.device == offer.device
+      and result.keeper == @name
   }
 
   claim if offer.recipient == @name {
@@ -215,10 +230,20 @@ pub unique type Device { pub readonly id: DeviceId, stage: Stage, state: State }
 
 data SavedDevice { id: DeviceId, stage: Stage, state: State }
 
+spec fn SavedDevice.is_copy_of(self, device: Device) -> Bool {
+  identical(device, Device { id: @id, stage: @stage, state: @state })
+}
+
 pub Device is StandIn {
-  fn stand_in(self) -> SavedDevice { SavedDevice { id: @id, stage: @stage, state: @state } }
+  fn stand_in(self) -> SavedDevice {
+    claim result.is_copy_of(self)
+
+    SavedDevice { id: @id, stage: @stage, state: @state }
+  }
 
   fn from_stand_in(take saved: SavedDevice) -> Device? {
+    claim result is some(restored) and (old saved).is_copy_of(restored)
+
     Device { id: saved.id, stage: saved.stage, state: saved.state }
   }
 }
@@ -275,7 +300,9 @@ pub fn Device.reset(edit self, key: Str) fails Leaving {
 
 // Saves this device, and returns an update for any other replica.
 pub fn Device.share<E>(self, save: fn(Device) fails E) -> Update fails E {
-  claim if succeeds { call_save returned _ and identical(result.state, @state) }
+  claim before call_save<Device>(saved, _) { identical(saved, self) }
+  claim succeeds == (call_save returned _)
+  claim if succeeds { identical(result.state, @state) }
 
   call_save(self, save)
   Update { state: @state }
@@ -293,16 +320,21 @@ pub fn Device.hand_off<E>(edit self, recipient: Str, save: fn(Device) fails E) -
     fails HandoffError | E {
   // There's no offer until a device whose tally is final has been saved.
   claim before call_save<Device>(saved, _) {
-    saved.recipient() == recipient and identical(saved.state, old @state)
+    saved.recipient() == recipient and saved.id == old @id and identical(saved.state, old @state)
   }
 
-  claim if ((old self).recipient() else recipient) == recipient { call_save called } else { fails }
+  // The device is bound to its recipient even if the save fails, since it may have reached the
+  // disk.
+  claim if ((old self).recipient() else recipient) == recipient {
+    call_save called and @recipient() == recipient
+  } else {
+    fails and identical(self, old self)
+  }
+
   claim identical(@state, old @state)
+  claim succeeds == (call_save returned _)
   claim if succeeds {
-    call_save returned _
-      and result.device == @id
-      and result.recipient == recipient
-      and identical(result.state, @state)
+    result.device == @id and result.recipient == recipient and identical(result.state, @state)
   }
 
   match @recipient() {

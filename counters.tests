@@ -212,6 +212,21 @@ test "there's no offer or receipt without a save, even for a repeat" {
   expect saved == 5
 }
 
+test "a failed save may have reached the disk, so nothing is taken back" {
+  var hub = Permanent("hub")
+  expect hub.enroll(_ => fail DiskFull {}) fails DiskFull {}
+  var phone = hub.new_device()
+  expect phone.id.number == 2
+
+  phone.add("votes", 5)
+  expect phone.hand_off("hub", _ => fail DiskFull {}) fails DiskFull {}
+  expect phone.add("votes", 1) fails Leaving {}
+  expect phone.offer_to("west") fails :already_offered_to("hub")
+
+  expect hub.accept(phone.offer_to("hub"), _ => fail DiskFull {}) fails DiskFull {}
+  expect hub.value("votes") == 5 and not phone.may_leave()
+}
+
 test "failures say what went wrong" {
   expect "{Leaving {}}".contains("is leaving")
   expect "{TooLarge { key: "votes" }}".contains("votes doesn't fit")
