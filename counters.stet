@@ -52,12 +52,10 @@ TooLarge is Shown {
   fn text(self) -> Text { "the counter {@key} doesn't fit in 64 bits" }
 }
 
+spec fn fits_in_int(value: Int) -> Bool { Int.min_value() <= value <= Int.max_value() }
+
 fn value_as_int(state: State, key: Str) -> Int fails TooLarge {
-  claim if Int.min_value() <= state.net(key) <= Int.max_value() {
-    succeeds and result == state.net(key)
-  } else {
-    fails
-  }
+  claim if fits_in_int(state.net(key)) { succeeds and result == state.net(key) } else { fails }
 
   state.value(key).to_int() else fail TooLarge { key }
 }
@@ -103,7 +101,7 @@ pub fn Permanent.new(name: Str) -> Permanent {
 
 // Returns a counter's value, which is 0 for a key that was never used.
 pub fn Permanent.value(self, key: Str) -> Int fails TooLarge {
-  claim if succeeds { result == @state.net(key) }
+  claim if fits_in_int(@state.net(key)) { succeeds and result == @state.net(key) } else { fails }
 
   value_as_int(@state, key)
 }
@@ -115,7 +113,11 @@ pub fn Permanent.exact_value(self, key: Str) -> Integer {
 }
 
 // Returns the keys whose values aren't 0, sorted.
-pub fn Permanent.keys(self) -> List<Text> { @state.nonzero_keys() }
+pub fn Permanent.keys(self) -> List<Text> {
+  claim @state.has_nonzero_keys(result)
+
+  @state.nonzero_keys()
+}
 
 // Raises a counter, or lowers it if the amount is negative.
 pub fn Permanent.add(edit self, key: Str, amount: Int) {
@@ -262,7 +264,7 @@ pub fn Device.unenrolled(name: Str) -> Device {
 
 // Returns a counter's value, which is 0 for a key that was never used.
 pub fn Device.value(self, key: Str) -> Int fails TooLarge {
-  claim if succeeds { result == @state.net(key) }
+  claim if fits_in_int(@state.net(key)) { succeeds and result == @state.net(key) } else { fails }
 
   value_as_int(@state, key)
 }
@@ -274,7 +276,11 @@ pub fn Device.exact_value(self, key: Str) -> Integer {
 }
 
 // Returns the keys whose values aren't 0, sorted.
-pub fn Device.keys(self) -> List<Text> { @state.nonzero_keys() }
+pub fn Device.keys(self) -> List<Text> {
+  claim @state.has_nonzero_keys(result)
+
+  @state.nonzero_keys()
+}
 
 // Raises a counter, or lowers it if the amount is negative.
 pub fn Device.add(edit self, key: Str, amount: Int) fails Leaving {

@@ -60,6 +60,13 @@ test "a counter stays exact beyond 64 bits" {
   expect east.value("bytes") == -3
 }
 
+test "a counter beyond 64 bits is listed, at either kind of replica" {
+  amount = each(Int.max_value(), Int.min_value())
+  var hub = Permanent("hub")
+  for _ in 0..2 { hub.add("bytes", amount) }
+  expect hub.keys() == ["bytes"] and hub.new_device().keys() == ["bytes"]
+}
+
 test "nothing is shared unless it was saved" {
   expect Permanent("hub").share(_ => fail DiskFull {}) fails DiskFull {}
   expect Device.unenrolled("kiosk").share(_ => fail DiskFull {}) fails DiskFull {}

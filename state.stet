@@ -54,7 +54,20 @@ pub fn State.value(self, key: Str) -> Integer {
 
 // The keys are sorted, since replicas hear of them in different orders.
 pub fn State.nonzero_keys(self) -> List<Text> {
-  @counters.keys().filter(key => not @value(key).is_zero()).sorted()
+  claim @has_nonzero_keys(result)
+
+  var keys = List<Text>()
+  for key, _ in @counters {
+    invariant every each: Text { keys.has(each) == (@net(each) != 0 and not _rest.has(each)) }
+    invariant keys.all_distinct(each => each)
+
+    if not @value(key).is_zero() { keys.push(key) }
+  }
+
+  spec found = keys
+  keys.sort()
+  proof permutation_distinct(keys, found, each => each)
+  keys
 }
 
 pub fn State.has_departed(self, device: DeviceId) -> Bool { @departed.has(:device(device)) }
@@ -281,6 +294,12 @@ pub spec fn State.net(self, key: Str) -> Int {
   } else {
     0
   }
+}
+
+// Whether these are just the keys whose values aren't 0, in order and once each.
+pub spec fn State.has_nonzero_keys(self, keys: [Text]) -> Bool {
+  (every key: Text { keys.has(key) == (@net(key) != 0) })
+    and every at in 1..keys.size { keys[at - 1] < keys[at] }
 }
 
 // Whether every change to a key that this state has heard of has been cleared.
