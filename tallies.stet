@@ -148,6 +148,10 @@ pub spec fn Totals.plus(self, other: Totals) -> Totals {
   Totals { raised: @raised + other.raised, lowered: @lowered + other.lowered }
 }
 
+pub spec fn Totals.minus(self, other: Totals) -> Totals {
+  Totals { raised: @raised - other.raised, lowered: @lowered - other.lowered }
+}
+
 pub spec fn Totals.newer(self, other: Totals) -> Totals {
   Totals { raised: max(@raised, other.raised), lowered: max(@lowered, other.lowered) }
 }
@@ -171,6 +175,17 @@ pub spec fn Tallies.net(self) -> Int { @gross().net() }
 
 // All that was added and all that was taken away, which don't cancel out as they do in `net`.
 pub spec fn Tallies.gross(self) -> Totals { gross_of(SpecMap.of(@by_replica)) }
+
+pub spec fn Tallies.replicas(self) -> [ReplicaId] {
+  claim every replica: ReplicaId { result.has(replica) == @lists(replica) }
+
+  SpecMap.of(@by_replica).keys()
+}
+
+pub spec fn Tallies.gross_among(self, replicas: [ReplicaId]) -> Totals {
+  last = replicas.last() else return totals_of(0)
+  @gross_among(replicas[..replicas.size - 1]).plus(@of(last))
+}
 
 spec fn gross_of(tallies: SpecMap<ReplicaId, Tally>) -> Totals { sum_of(tallies.entry_list()) }
 
@@ -221,6 +236,30 @@ pub proof fn gross_grows(after: Tallies, before: Tallies) {
   }
 
   sums_grow(SpecMap.of(after.by_replica), SpecMap.of(before.by_replica))
+}
+
+// A sum can be taken over any list that has each replica once.
+pub proof fn gross_is_among(tallies: Tallies, replicas: [ReplicaId]) {
+  require replicas.all_distinct(replica => replica)
+  require every replica: ReplicaId { replicas.has(replica) or not tallies.lists(replica) }
+  claim tallies.gross() == tallies.gross_among(replicas)
+
+  sum_is_among(SpecMap.of(tallies.by_replica), tallies, replicas)
+}
+
+proof fn sum_is_among(rest: SpecMap<ReplicaId, Tally>, tallies: Tallies, replicas: [ReplicaId]) {
+  require replicas.all_distinct(replica => replica)
+  require every replica: ReplicaId { replicas.has(replica) or not rest.has(replica) }
+  require every replica in replicas { totals_in(rest, replica) == tallies.of(replica) }
+  claim gross_of(rest) == tallies.gross_among(replicas)
+  decreases replicas.size
+
+  if replicas.last() is some(last) {
+    sum_without_one(rest, last)
+    sum_is_among(rest.without(last), tallies, replicas[..replicas.size - 1])
+  } else {
+    prove if rest.size() > 0 { rest.has(rest.entry_list()[0].key) }
+  }
 }
 
 proof fn sums_grow(a: SpecMap<ReplicaId, Tally>, b: SpecMap<ReplicaId, Tally>) {
