@@ -1,6 +1,8 @@
 // Why a counter always has its plain value. Its tallies are the plain ones, except that those of
 // the devices that it knows have left are under their heirs' names. Only the proofs use this.
 
+part history_calls
+
 import ./ids { DeviceId, ReplicaId }
 import ./plain { Plain }
 import ./state { Entry, State }
@@ -69,6 +71,18 @@ pub spec fn History.explains(self, twin: Twin) -> Bool {
   opaque
   @explains_half(@counted(twin)) and @explains_half(@cleared(twin)) and every replica: ReplicaId {
     twin.plain.counted.of(replica).covers(twin.plain.cleared.of(replica))
+  }
+}
+
+// Whether this history explains all that an earlier one did.
+pub spec fn History.extends(self, earlier: History) -> Bool {
+  every twin: Twin { not earlier.explains(twin) or @explains(twin) }
+}
+
+// Whether a twin has all of one replica's changes, and has seen each handoff to it.
+pub spec fn History.is_current(self, twin: Twin, replica: ReplicaId) -> Bool {
+  twin.plain.counted.of(replica) == @changes.of(replica) and every handoff in @handoffs {
+    handoff.heir != replica or twin.state.has_left(handoff.giver)
   }
 }
 

@@ -38,9 +38,7 @@ pub fn Tallies.add(edit self, author: ReplicaId, amount: Int) {
 
 // Keeps the newer of each replica's two tallies.
 pub fn Tallies.merge(edit self, other: Tallies) {
-  claim every replica: ReplicaId {
-    @of(replica) == (old self).of(replica).newer(other.of(replica))
-  }
+  claim @is_merge_of(old self, other)
 
   for replica, theirs in other.by_replica {
     invariant every each: ReplicaId {
@@ -169,6 +167,16 @@ pub spec fn Tallies.lists(self, replica: ReplicaId) -> Bool { @by_replica.has(re
 
 pub spec fn Tallies.of(self, replica: ReplicaId) -> Totals {
   if @by_replica.get(replica) is some(tally) { tally.totals() } else { totals_of(0) }
+}
+
+pub spec fn Tallies.is_after_add(self, before: Tallies, author: ReplicaId, amount: Int) -> Bool {
+  every replica: ReplicaId {
+    @of(replica) == before.of(replica).plus(totals_of(if replica == author { amount } else { 0 }))
+  }
+}
+
+pub spec fn Tallies.is_merge_of(self, a: Tallies, b: Tallies) -> Bool {
+  every replica: ReplicaId { @of(replica) == a.of(replica).newer(b.of(replica)) }
 }
 
 pub spec fn Tallies.net(self) -> Int { @gross().net() }
