@@ -14,10 +14,14 @@ import ./state { State }
 pub type DeviceId = ids.DeviceId
 
 // All that a replica has heard. Any replica can merge it, late, out of order or more than once.
-pub type Update { state: State }
+pub type Update { internal readonly state: State }
 
 // A device's request that one permanent replica take over its tally. Any replica may carry it.
-pub type Offer { pub readonly device: DeviceId, pub readonly recipient: Text, state: State }
+pub type Offer {
+  pub readonly device: DeviceId,
+  pub readonly recipient: Text,
+  internal readonly state: State,
+}
 
 // A permanent replica's word that it has saved a device's tally as its own.
 pub type Receipt { pub readonly device: DeviceId, pub readonly keeper: Text }
@@ -65,7 +69,11 @@ fn call_save<Replica: Any, E>(replica: Replica, save: fn(Replica) fails E) fails
 
 // A replica that stays for good, such as a server. It can't be copied, since two replicas with one
 // name would overwrite each other's counts.
-pub unique type Permanent { pub readonly name: Text, enrolled: Size, state: State }
+pub unique type Permanent {
+  pub readonly name: Text,
+  internal readonly enrolled: Size,
+  internal readonly state: State,
+}
   // Only `enroll` changes the count of devices, and it raises it. So no id is given out twice.
   claim every method { @name == old @name }
   claim every method except [enroll] { @enrolled == old @enrolled }
@@ -206,22 +214,15 @@ pub fn Permanent.accept<E>(edit self, offer: Offer, save: fn(Permanent) fails E)
   Receipt { device: offer.device, keeper: @name }
 }
 
-// The device has left, and every value is as it would be if its offer were only an update.
 spec fn has_accepted(after: State, before: State, offer: Offer) -> Bool {
-  any heard: State {
-    any retired: State {
-      heard.is_merge_of(before, offer.state)
-        and retired.is_after_handoff(heard, offer.device, offer.recipient)
-        and after.is_after_forgetting(retired)
-    }
-  }
+  after.is_after_accepting(before, offer.state, offer.device, offer.recipient)
 }
 
 // The Text is the name of the permanent replica that the device chose.
 type Stage = counting | offered(Text) | released(Text)
 
 // A short-lived replica, such as a phone or a session. Like a Permanent, it can't be copied.
-pub unique type Device { pub readonly id: DeviceId, stage: Stage, state: State }
+pub unique type Device { pub readonly id: DeviceId, stage: Stage, internal readonly state: State }
   // A device never offers its tally to two replicas, and only a receipt lets it leave.
   claim every method {
     if (old self).recipient() is some(name) { @recipient() == name }

@@ -20,6 +20,14 @@ pub spec fn History.has_given(self, replica: ReplicaId) -> Bool {
   any handoff in @handoffs { handoff.giver == replica }
 }
 
+// A repeat isn't noted.
+pub fn History.note_handoff(edit self, device: DeviceId, heir: Text) {
+  claim @has_noted(old self, device, heir)
+
+  if @handoffs.any(handoff => handoff.giver == :device(device)) { return }
+  @handoffs.push(Handoff { giver: :device(device), heir: :permanent(heir), changes: @changes })
+}
+
 // A device hands off only once, and to a permanent replica.
 pub spec fn History.is_sound(self) -> Bool { are_sound(@handoffs) }
 
@@ -133,6 +141,26 @@ pub proof fn has_plain_value(history: History, twin: Twin) {
   has_plain_gross(history, history.cleared(twin))
   tallies.gross_grows(twin.plain.counted, twin.plain.cleared)
   if twin.plain.is_wholly_cleared() { tallies.gross_grows(twin.plain.cleared, twin.plain.counted) }
+}
+
+// Nobody knows of a change or a handoff that hasn't happened.
+pub proof fn invents_nothing(history: History, twin: Twin, replica: ReplicaId) {
+  require history.explains(twin)
+  claim history.changes.of(replica).covers(twin.plain.counted.of(replica))
+  claim if twin.state.has_left(replica) { history.has_given(replica) }
+
+  prove history.explains_entry(history.counted(twin), replica)
+}
+
+pub proof fn has_what_was_given(history: History, twin: Twin) {
+  require history.explains(twin)
+  claim every handoff in history.handoffs {
+    if twin.state.has_left(handoff.giver) {
+      twin.plain.counted.of(handoff.giver) == handoff.changes.of(handoff.giver)
+    }
+  }
+
+  prove history.explains_half(history.counted(twin))
 }
 
 // Handoffs only move tallies. So among replicas that include every giver and heir, none is gained.

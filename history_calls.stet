@@ -15,6 +15,16 @@ pub proof fn explains_merge(history: History, merged: Twin, a: Twin, b: Twin) {
   require history.explains(a) and history.explains(b)
   require merged.state.is_merge_of(a.state, b.state) and merged.plain.is_merge_of(a.plain, b.plain)
   claim history.explains(merged)
+  claim every replica: ReplicaId {
+    if history.is_current(a, replica) or history.is_current(b, replica) {
+      history.is_current(merged, replica)
+    }
+  }
+
+  prove every replica: ReplicaId {
+    history.explains_entry(history.counted(a), replica)
+      and history.explains_entry(history.counted(b), replica)
+  }
 
   halves_merge(history, history.counted(merged), history.counted(a), history.counted(b))
   halves_merge(history, history.cleared(merged), history.cleared(a), history.cleared(b))
@@ -105,7 +115,7 @@ pub proof fn explains_reset(history: History, after: Twin, before: Twin) {
 }
 
 // The plain counter needn't be reset again, since that would leave it as it is.
-pub proof fn explains_forgetting(history: History, after: Twin, before: Twin) {
+proof fn explains_forgetting(history: History, after: Twin, before: Twin) {
   require history.is_sound() and history.explains(before)
   require after.state.is_after_forgetting(before.state) and identical(after.plain, before.plain)
   claim history.explains(after)
@@ -149,14 +159,70 @@ pub proof fn explains_add(
   same_halves(later, history.cleared(after), history.cleared(before))
 }
 
-pub spec fn History.is_after_handoff(self, before: History, device: DeviceId, heir: Text) -> Bool {
+pub spec fn History.has_noted(self, before: History, device: DeviceId, heir: Text) -> Bool {
+  if before.has_given(:device(device)) {
+    identical(self, before)
+  } else {
+    @is_after_handoff(before, device, heir)
+  }
+}
+
+// A hub accepts an offer with a device's final tally, which no other hub has taken.
+pub proof fn explains_accept(
+  later: History,
+  after: Twin,
+  history: History,
+  before: Twin,
+  offer: Twin,
+  device: DeviceId,
+  heir: Text,
+) {
+  require history.is_sound() and history.explains(before) and history.explains(offer)
+  require history.is_current(before, :permanent(heir))
+    and history.is_current(offer, :device(device))
+  require if history.has_given(:device(device)) { before.state.has_left(:device(device)) }
+  require later.has_noted(history, device, heir)
+  require after.state.is_after_accepting(before.state, offer.state, device, heir)
+  require after.plain.is_merge_of(before.plain, offer.plain)
+  claim later.is_sound() and later.explains(after) and later.extends(history)
+  claim later.is_current(after, :permanent(heir))
+
+  prove every heard: State {
+    every retired: State {
+      if heard.is_merge_of(before.state, offer.state)
+          and retired.is_after_handoff(heard, device, heir)
+          and after.state.is_after_forgetting(retired) {
+        later.is_sound()
+          and later.explains(after)
+          and later.extends(history)
+          and later.is_current(after, :permanent(heir))
+      }
+    }
+  } by {
+    (first, second) = (Twin { ..after, state: heard }, Twin { ..after, state: retired })
+    explains_merge(history, first, before, offer)
+    if history.has_given(:device(device)) {
+      explains_same(history, second, first)
+    } else {
+      explains_handoff(later, second, history, first, device, heir)
+    }
+
+    explains_forgetting(later, after, second)
+    prove every replica: ReplicaId {
+      after.state.counted(history.key, replica).has_left
+        == (replica == :device(device) or heard.counted(history.key, replica).has_left)
+    }
+  }
+}
+
+spec fn History.is_after_handoff(self, before: History, device: DeviceId, heir: Text) -> Bool {
   handoff = Handoff { giver: :device(device), heir: :permanent(heir), changes: before.changes }
   identical(self, History { ..before, handoffs: @handoffs })
     and identical(@handoffs, before.handoffs + [handoff])
 }
 
 // A device's first handoff, at a hub that has its final tally.
-pub proof fn explains_handoff(
+proof fn explains_handoff(
   later: History,
   after: Twin,
   history: History,

@@ -1,8 +1,8 @@
 // The laws that span several calls. This file is only here for its proofs, and users can't import
 // it. The claims in counters.stet tie each public call to the State method that's used here.
 
-import ./history
 import ./ids { DeviceId, ReplicaId }
+import ./runs
 import ./state { State }
 import ./tallies
 

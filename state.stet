@@ -402,6 +402,23 @@ pub spec fn State.is_after_forgetting(self, before: State) -> Bool {
   }
 }
 
+// The device has left, and every value is as it would be if its offer were only an update.
+pub spec fn State.is_after_accepting(
+  self,
+  before: State,
+  offer: State,
+  device: DeviceId,
+  heir: Str,
+) -> Bool {
+  any heard: State {
+    any retired: State {
+      heard.is_merge_of(before, offer)
+        and retired.is_after_handoff(heard, device, heir)
+        and @is_after_forgetting(retired)
+    }
+  }
+}
+
 // If two states have cleared the same, and only two replicas' tallies differ, then a counter's
 // values differ by as much as those do.
 pub proof fn values_differ_at(a: State, b: State, key: Text, one: ReplicaId, two: ReplicaId) {
