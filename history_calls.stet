@@ -115,7 +115,7 @@ pub proof fn explains_reset(history: History, after: Twin, before: Twin) {
 }
 
 // The plain counter needn't be reset again, since that would leave it as it is.
-proof fn explains_forgetting(history: History, after: Twin, before: Twin) {
+pub proof fn explains_forgetting(history: History, after: Twin, before: Twin) {
   require history.is_sound() and history.explains(before)
   require after.state.is_after_forgetting(before.state) and identical(after.plain, before.plain)
   claim history.explains(after)
@@ -297,4 +297,16 @@ proof fn seen_handoff(
 
   prove every handoff in later.handoffs { now.sees_all_or_none(handoff) }
   prove now.sees_in_order(later.handoffs)
+}
+
+// Nobody knows more of a replica's tally than a twin that's current for it, unless the replica has
+// left and that twin hasn't heard.
+pub proof fn knows_most(history: History, ours: Twin, theirs: Twin, replica: ReplicaId) {
+  require history.explains(ours) and history.explains(theirs) and history.is_current(ours, replica)
+  require ours.state.has_left(replica) or not history.has_given(replica)
+  claim ours.state.counted(history.key, replica).covers(theirs.state.counted(history.key, replica))
+
+  (a, b) = (history.counted(ours), history.counted(theirs))
+  prove history.explains_entry(a, replica) and history.explains_entry(b, replica)
+  compare_inherited(a, b, history.handoffs, replica)
 }

@@ -1,10 +1,11 @@
 // The laws that span several calls. This file is only here for its proofs, and users can't import
 // it. The claims in counters.stet tie each public call to the State method that's used here.
 
+import ./history { History, Twin }
 import ./ids { DeviceId, ReplicaId }
-import ./runs
+import ./plain { Plain }
+import ./runs { World }
 import ./state { State }
-import ./tallies
 
 fn merged(a: State, b: State) -> State {
   claim result.is_merge_of(a, b)
@@ -111,164 +112,36 @@ pub fn handoff_changes_no_value(
 // with it.
 pub fn forgetting_changes_no_value(
   take hub: State,
+  hub_plain: Plain,
   theirs: State,
-  past: [State],
-  key: Text,
+  their_plain: Plain,
+  past: History,
 ) -> (State, State) {
-  // What the hub has cleared was once counted, and `past` leads from that to what it counts now.
-  proved require is_run(past, theirs, key) and every replica: ReplicaId {
-    past[0].counted(key, replica) == hub.cleared(key, replica)
-      and past[past.size - 1].counted(key, replica) == hub.counted(key, replica)
-  }
+  // Both states come from the same run.
+  proved require past.is_sound()
+    and past.explains(Twin { state: hub, plain: hub_plain })
+    and past.explains(Twin { state: theirs, plain: their_plain })
 
-  claim result.1.net(key) == result.0.net(key)
+  claim result.1.net(past.key) == result.0.net(past.key)
 
-  spec before = hub
+  spec before = Twin { state: hub, plain: hub_plain }
   without = merged(theirs, hub)
   hub.forget_cleared()
   with_drop = merged(theirs, hub)
-  (first, last) = resets_at_both_ends(past, theirs, key)
-  proof tallies.same_nets(with_drop.all_counted(key), without.all_counted(key))
-  proof tallies.same_nets(first.all_cleared(key), without.all_cleared(key))
-  proof same_gross(past[0].all_counted(key), before.all_cleared(key))
-  proof same_gross(past[past.size - 1].all_counted(key), before.all_counted(key))
+
+  // Both results have the value of this one plain counter.
+  var plain = copy their_plain
+  plain.merge(hub_plain)
   proof {
-    if every replica: ReplicaId { hub.cleared(key, replica) == before.cleared(key, replica) } {
-      tallies.same_nets(with_drop.all_cleared(key), without.all_cleared(key))
-    } else {
-      tallies.same_nets(with_drop.all_cleared(key), last.all_cleared(key))
-    }
+    (after, other) = (Twin { ..before, state: hub }, Twin { state: theirs, plain: their_plain })
+    history.explains_forgetting(past, after, before)
+    history.explains_merge(past, Twin { state: without, plain }, other, before)
+    history.explains_merge(past, Twin { state: with_drop, plain }, other, after)
+    history.has_plain_value(past, Twin { state: without, plain })
+    history.has_plain_value(past, Twin { state: with_drop, plain })
   }
 
   (without, with_drop)
-}
-
-proof fn same_gross(a: tallies.Tallies, b: tallies.Tallies) {
-  require every replica: ReplicaId { a.of(replica) == b.of(replica) }
-  claim a.gross() == b.gross()
-
-  tallies.gross_grows(a, b)
-  tallies.gross_grows(b, a)
-}
-
-// Each of these states comes from the one before by new changes to the key, or by one handoff.
-spec fn is_run(past: [State], theirs: State, key: Text) -> Bool {
-  past.size > 0
-    and (every state in past { state.has_key(key) })
-    and every at in 1..past.size { is_step(past[at], past[at - 1], theirs, key) }
-}
-
-spec fn is_step(after: State, before: State, theirs: State, key: Text) -> Bool {
-  has_grown(after, before, key) or any device: DeviceId {
-    any heir: Text { is_handoff(after, before, theirs, key, device, heir) }
-  }
-}
-
-spec fn has_grown(after: State, before: State, key: Text) -> Bool {
-  every replica: ReplicaId {
-    after.has_left(replica) == before.has_left(replica)
-      and after.counted(key, replica).totals.covers(before.counted(key, replica).totals)
-  }
-}
-
-// A handoff that their resets either came before, or saw the whole of.
-spec fn is_handoff(
-  after: State,
-  before: State,
-  theirs: State,
-  key: Text,
-  device: DeviceId,
-  heir: Text,
-) -> Bool {
-  (giver, taker) = (ReplicaId.device(device), ReplicaId.permanent(heir))
-  after.is_after_handoff(before, device, heir)
-    and after.all_counted(key).gross() == before.all_counted(key).gross()
-    and if theirs.cleared(key, giver).has_left {
-      theirs.cleared(key, taker).covers(after.counted(key, taker))
-    } else {
-      before.counted(key, giver).covers(theirs.cleared(key, giver))
-        and before.counted(key, taker).covers(theirs.cleared(key, taker))
-    }
-}
-
-spec fn has_reset(heard: State, theirs: State, seen: State, key: Text) -> Bool {
-  every replica: ReplicaId {
-    heard.cleared(key, replica) == theirs.cleared(key, replica).newer(seen.counted(key, replica))
-  }
-}
-
-fn hear_reset(theirs: State, take seen: State, key: Text) -> State {
-  proved require seen.has_key(key)
-  claim has_reset(result, theirs, old seen, key)
-
-  seen.reset(key)
-  merged(theirs, seen)
-}
-
-// If nothing was added during a run, a reset at its end clears as much as one at its start.
-fn resets_at_both_ends(past: [State], theirs: State, key: Text) -> (State, State) {
-  proved require is_run(past, theirs, key)
-  claim has_reset(result.0, theirs, past[0], key)
-  claim has_reset(result.1, theirs, past[past.size - 1], key)
-  claim if past[past.size - 1].all_counted(key).gross() == past[0].all_counted(key).gross() {
-    result.1.all_cleared(key).net() == result.0.all_cleared(key).net()
-  }
-
-  first = hear_reset(theirs, past[0], key)
-  var last = copy first
-  for at in 1..past.size {
-    invariant has_reset(last, theirs, past[at - 1], key)
-    invariant past[at - 1].all_counted(key).gross().covers(past[0].all_counted(key).gross())
-    invariant if past[at - 1].all_counted(key).gross() == past[0].all_counted(key).gross() {
-      last.all_cleared(key).net() == first.all_cleared(key).net()
-    }
-
-    next = hear_reset(theirs, past[at], key)
-    proof step_clears_no_more(past[at], past[at - 1], next, last, theirs, key)
-    last = next
-  }
-
-  (first, last)
-}
-
-proof fn step_clears_no_more(
-  after: State,
-  before: State,
-  next: State,
-  last: State,
-  theirs: State,
-  key: Text,
-) {
-  require is_step(after, before, theirs, key)
-  require has_reset(next, theirs, after, key) and has_reset(last, theirs, before, key)
-  claim after.all_counted(key).gross().covers(before.all_counted(key).gross())
-  claim if after.all_counted(key).gross() == before.all_counted(key).gross() {
-    next.all_cleared(key).net() == last.all_cleared(key).net()
-  }
-
-  if has_grown(after, before, key) {
-    tallies.gross_grows(after.all_counted(key), before.all_counted(key))
-    if after.all_counted(key).gross() == before.all_counted(key).gross() {
-      tallies.same_nets(next.all_cleared(key), last.all_cleared(key))
-    }
-  } else {
-    prove every device: DeviceId {
-      every heir: Text {
-        if is_handoff(after, before, theirs, key, device, heir) {
-          next.all_cleared(key).net() == last.all_cleared(key).net()
-        }
-      }
-    } by {
-      if is_handoff(after, before, theirs, key, device, heir) {
-        tallies.nets_differ_at(
-          next.all_cleared(key),
-          last.all_cleared(key),
-          :device(device),
-          :permanent(heir),
-        )
-      }
-    }
-  }
 }
 
 // Once a handoff has found a key wholly cleared, the device's entry is gone from the hub, and from
@@ -282,4 +155,57 @@ pub fn entry_stays_dropped(edit hub: State, theirs: State, device: DeviceId, key
 
   hub.forget_cleared()
   merged(theirs, hub)
+}
+
+// The laws above, for any two replicas at any point of a run. These suppose nothing about the two
+// states, so their proofs show that the calls keep each law's suppositions true.
+
+pub fn change_survives_in_a_run(
+  world: World,
+  author: ReplicaId,
+  other: ReplicaId,
+  amount: Int,
+) -> (State, State) {
+  proved require world.nodes.has(author) and world.nodes.has(other)
+  proved require world.nodes[author].is_counting()
+  claim result.1.net(world.history.key) == result.0.net(world.history.key) + amount
+
+  (ours, theirs) = (world.nodes[author], world.nodes[other])
+  proof history.invents_nothing(world.history, ours.twin(), author)
+  proof history.knows_most(world.history, ours.twin(), theirs.twin(), author)
+  unseen_change_survives(ours.state(), theirs.state(), author, world.history.key, amount)
+}
+
+pub fn handoff_is_harmless_in_a_run(world: World, at: Size, other: ReplicaId) -> (State, State) {
+  proved require at < world.offers.size and world.nodes.has(other)
+  proved require world.nodes.has(:permanent(world.offers[at].offer.recipient))
+  claim result.1.net(world.history.key) == result.0.net(world.history.key)
+
+  (sent, theirs) = (world.offers[at], world.nodes[other])
+  (device, name) = (sent.offer.device, sent.offer.recipient)
+  ours = world.nodes[:permanent(name)]
+  hub = merged(ours.state(), sent.offer.state)
+  var plain = copy ours.plain
+  plain.merge(sent.plain)
+  proof {
+    heard = Twin { state: hub, plain }
+    history.explains_merge(world.history, heard, ours.twin(), sent.twin())
+    history.knows_most(world.history, heard, theirs.twin(), :device(device))
+    history.knows_most(world.history, heard, theirs.twin(), :permanent(name))
+  }
+
+  handoff_changes_no_value(hub, theirs.state(), device, name, world.history.key)
+}
+
+// The hub may have merged any resets, by any number of replicas.
+pub fn forgetting_is_harmless_in_a_run(
+  world: World,
+  hub: ReplicaId,
+  other: ReplicaId,
+) -> (State, State) {
+  proved require world.nodes.has(hub) and world.nodes.has(other)
+  claim result.1.net(world.history.key) == result.0.net(world.history.key)
+
+  (ours, theirs) = (world.nodes[hub], world.nodes[other])
+  forgetting_changes_no_value(ours.state(), ours.plain, theirs.state(), theirs.plain, world.history)
 }

@@ -10,15 +10,15 @@ import ./state { State }
 import ./tallies { totals_of }
 
 type Replica = hub(Permanent) | device(Device)
-type Node { replica: Replica, plain: Plain }
+pub type Node { replica: Replica, pub readonly plain: Plain }
 data SentUpdate { update: Update, plain: Plain }
-data SentOffer { offer: Offer, plain: Plain }
+pub data SentOffer { offer: Offer, plain: Plain }
 
 pub type World {
-  history: History,
-  nodes: Map<ReplicaId, Node> = Map(),
+  pub readonly history: History,
+  pub readonly nodes: Map<ReplicaId, Node> = Map(),
   updates: List<SentUpdate> = [],
-  offers: List<SentOffer> = [],
+  pub readonly offers: List<SentOffer> = [],
   receipts: List<Receipt> = [],
 }
   // One history explains every state, at a replica or on the network.
@@ -78,17 +78,23 @@ spec fn Node.id(self) -> ReplicaId {
   }
 }
 
-spec fn Node.twin(self) -> Twin {
+pub fn Node.state(self) -> read State {
   match @replica {
-    :hub(hub) => Twin { state: hub.state, plain: @plain }
-    :device(device) => Twin { state: device.state, plain: @plain }
+    :hub(hub) => hub.state
+    :device(device) => device.state
   }
+}
+
+pub spec fn Node.twin(self) -> Twin { Twin { state: @state(), plain: @plain } }
+
+pub spec fn Node.is_counting(self) -> Bool {
+  not (@replica is :device(device) and device.recipient() is not none)
 }
 
 spec fn Node.may_leave(self) -> Bool { @replica is :device(device) and device.may_leave() }
 
 spec fn SentUpdate.twin(self) -> Twin { Twin { state: @update.state, plain: @plain } }
-spec fn SentOffer.twin(self) -> Twin { Twin { state: @offer.state, plain: @plain } }
+pub spec fn SentOffer.twin(self) -> Twin { Twin { state: @offer.state, plain: @plain } }
 
 spec fn has_chosen(nodes: Map<ReplicaId, Node>, giver: ReplicaId, heir: ReplicaId) -> Bool {
   nodes.get(giver) is some(node)
