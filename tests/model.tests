@@ -1,13 +1,23 @@
 // Runs the package beside a plain model, on a network that loses, repeats and reorders messages,
 // with replicas that crash and saves that fail.
 
+import big { Integer }
 import bytes { Bytes }
-import counters { Device, DeviceId, HandoffError, Leaving, Offer, Permanent, Receipt, Update }
+import counters {
+  Device, DeviceId, HandoffError, Leaving, Offer, Permanent, Receipt, TooLarge, Update,
+}
 import random
 import ./wire
 
-const hub_names: List<Text> = ["east", "west"]
-const keys: List<Text> = ["votes", "views"]
+const hub_names: List<Text> = ["east", "west", "north", ""]
+const keys: List<Text> = ["votes", "views", "", "Vötes"]
+
+// How many of those hubs and keys a run uses. With few, steps run into each other more often.
+table Scale | hubs: Size | keys: Size {
+  small     | 2          | 2
+  medium    | 3          | 1
+  large     | 4          | 4
+}
 
 // The model remembers every change for ever, so to its values a handoff is just another message.
 data Change { serial: Int, key: Text, amount: Int }
@@ -20,8 +30,8 @@ data Model {
   dropped: Set<(Text, DeviceId)> = Set(),
 }
 
-fn Model.value(self, key: Str) -> Int {
-  var total = 0
+fn Model.value(self, key: Str) -> i128 {
+  var total: i128 = 0
   for change in @heard {
     if change.key == key and not @cleared.has(change) { total += change.amount }
   }
@@ -64,7 +74,7 @@ data Packet { message: Message, model: Model }
 
 // `final` is what a device had heard when it made its first offer.
 type Node { replica: Replica, model: Model, disk: Disk, final: Model? = none }
-type World { nodes: List<Node>, packets: List<Packet> = [], changes: Int = 0 }
+type World { scale: Scale, nodes: List<Node>, packets: List<Packet> = [], changes: Int = 0 }
 
 data DiskFailed {}
 
@@ -79,7 +89,7 @@ fn Disk.save(edit self, take contents: List<u8>, model: Model, outcome: SaveOutc
 // Each u8 picks one of the nodes, keys, hubs or packets that there are. A packet stays on the
 // network after it's delivered.
 type Step =
-  | add(u8, u8, i8)
+  | add(u8, u8, Int)
   | reset(u8, u8)
   | share(u8, SaveOutcome)
   | enroll(u8, SaveOutcome)
@@ -88,39 +98,42 @@ type Step =
   | deliver(u8, u8, SaveOutcome)
   | crash(u8)
 
-fn World.new() -> World {
-  nodes = hub_names.map(name => {
+fn World.new(scale: Scale) -> World {
+  nodes = hub_names[..scale.hubs].map(name => {
     hub = Permanent(name)
     disk = Disk { contents: bytes.encode(hub), model: Model {} }
     Node { replica: :hub(hub), model: Model {}, disk }
   })
 
-  World { nodes }
+  World { scale, nodes }
 }
 
 fn World.join(edit self, take device: Device, model: Model) {
+  expect not @nodes.any(node => node.replica is :device(other) and other.id == device.id)
   disk = Disk { contents: bytes.encode(device), model }
   @nodes.push(Node { replica: :device(device), model, disk })
 }
 
 fn World.node_at(self, pick: u8) -> Size { Int(pick) % @nodes.size }
+fn World.hub_at(self, pick: u8) -> Size { Int(pick) % @scale.hubs }
+fn World.key(self, pick: u8) -> Text { keys[Int(pick) % @scale.keys] }
 
 fn World.run(edit self, step: Step) {
   match step {
     :add(node, key, amount) => {
       @changes += 1
-      change = Change { serial: @changes, key: keys[Int(key) % keys.size], amount }
+      change = Change { serial: @changes, key: @key(key), amount }
       @nodes[@node_at(node)].add(change)
     }
-    :reset(node, key) => @nodes[@node_at(node)].reset(keys[Int(key) % keys.size])
+    :reset(node, key) => @nodes[@node_at(node)].reset(@key(key))
     :share(node, outcome) => @packets.push(@nodes[@node_at(node)].share(outcome))
     :enroll(hub, outcome) => {
-      (device, model) = @nodes[Int(hub) % hub_names.size].enroll(outcome)
+      (device, model) = @nodes[@hub_at(hub)].enroll(outcome)
       @join(device, model)
     }
     :start_unenrolled => @join(Device.unenrolled("kiosk {@nodes.size}"), Model {})
     :hand_off(node, hub, outcome) => {
-      offer = @nodes[@node_at(node)].hand_off(hub_names[Int(hub) % hub_names.size], outcome)
+      offer = @nodes[@node_at(node)].hand_off(hub_names[@hub_at(hub)], outcome)
       if offer is some(packet) { @packets.push(packet) }
     }
     :deliver(age, node, outcome) => if not @packets.is_empty() {
@@ -233,6 +246,37 @@ fn Node.value(self, key: Str) -> Int {
   }
 }
 
+fn Node.exact_value(self, key: Str) -> Integer {
+  match @replica {
+    :hub(hub) => hub.exact_value(key)
+    :device(device) => device.exact_value(key)
+  }
+}
+
+fn Node.keys(self) -> List<Text> {
+  match @replica {
+    :hub(hub) => hub.keys()
+    :device(device) => device.keys()
+  }
+}
+
+fn Node.check_values(self, model: Model) {
+  var nonzero = List<Text>()
+  for key in keys.sorted() {
+    exact = model.value(key)
+    expect @exact_value(key).to_i128() == exact
+    if Int.of(exact) is some(value) {
+      expect @value(key) == value
+    } else {
+      expect @value(key) fails TooLarge { key }
+    }
+
+    if exact != 0 { nonzero.push(key) }
+  }
+
+  expect @keys() == nonzero
+}
+
 fn Node.entries(self) -> Set<(Text, DeviceId)> {
   wire.device_entries(match @replica {
     :hub(hub) => hub.share(_ => {})
@@ -244,13 +288,13 @@ fn Node.has_left(self) -> Bool { @replica is :device(device) and device.may_leav
 
 fn World.check(self) {
   for node in @nodes {
-    for key in keys { expect node.value(key) == node.model.value(key) }
+    node.check_values(node.model)
     expect not node.entries().has_any(node.model.dropped)
 
     // All that a departed device did is on some hub's disk.
     if node.has_left() {
       final = node.final else panic("it made an offer")
-      expect @nodes[..hub_names.size].any(
+      expect @nodes[..@scale.hubs].any(
         hub => hub.disk.model.heard.has_all(final.heard)
           and hub.disk.model.cleared.has_all(final.cleared)
       )
@@ -263,8 +307,8 @@ fn World.finish(edit self) {
   var everything = Model {}
   for node in @nodes { everything.hear(node.model) }
 
-  for at in hub_names.size..@nodes.size {
-    for hub, name in hub_names {
+  for at in @scale.hubs..@nodes.size {
+    for hub, name in hub_names[..@scale.hubs] {
       offer = @nodes[at].hand_off(name, :saved) else continue
       receipt = @nodes[hub].receive(offer, :saved) else panic("the offer is for this hub")
       _ = @nodes[at].receive(receipt, :saved)
@@ -273,17 +317,19 @@ fn World.finish(edit self) {
     expect @nodes[at].has_left()
   }
 
-  for (from, to) in [(0, 1), (1, 0)] {
+  // News goes around the ring of hubs, and each has all of it from the end of the first lap.
+  for turn in 1..2 * @scale.hubs - 1 {
+    (from, to) = ((turn - 1) % @scale.hubs, turn % @scale.hubs)
     update = @nodes[from].share(:saved)
     _ = @nodes[to].receive(update, :saved)
-    for key in keys { expect @nodes[to].value(key) == everything.value(key) }
+    if turn >= @scale.hubs - 1 { @nodes[to].check_values(everything) }
   }
 
   @check()
 }
 
-fn agrees_with_model(steps: [Step]) {
-  var world = World()
+fn agrees_with_model(scale: Scale, steps: [Step]) {
+  var world = World(scale)
   for step in steps {
     world.run(step) catch DiskFailed(_) {}
     world.check()
@@ -293,7 +339,16 @@ fn agrees_with_model(steps: [Step]) {
 }
 
 test "replicas agree with a model that remembers every change" (steps: List<Step>) {
-  agrees_with_model(steps)
+  for scale in Scale.all { agrees_with_model(scale, steps) }
+}
+
+// A few of the extremes take a sum beyond 64 bits, and a few more bring it back.
+fn draw_amount(edit rng: random.Rng, low: Int, high: Int) -> Int {
+  match rng.below(12) {
+    0 => Int.max_value()
+    1 => Int.min_value()
+    else => low + rng.below(high - low)
+  }
 }
 
 // Generated lists are short, and seldom get through a handoff. These favor recent packets and add
@@ -307,7 +362,7 @@ fn busy_step(edit rng: random.Rng) -> Step {
   }
 
   match rng.below(100) {
-    0..=19 => :add(node, pick, i8(rng.below(150) - 50))
+    0..=19 => :add(node, pick, draw_amount(edit rng, -50, 100))
     20..=27 => :reset(node, pick)
     28..=42 => :share(node, outcome)
     43..=44 => :enroll(node, outcome)
@@ -323,35 +378,43 @@ test "they agree through long, busy runs too" (seed: Int) {
   set_time_limit(120s)
   var rng = random.new(seed), steps: List<Step> = [:enroll(0, :saved), :enroll(1, :saved)]
   for _ in 0..250 { steps.push(busy_step(edit rng)) }
-  agrees_with_model(steps)
+  for scale in Scale.all { agrees_with_model(scale, steps) }
 }
 
 // Busy runs seldom find a key wholly cleared. In these, every device makes its changes early, and
 // then resets race with the handoffs, so that they arrive before, with and after them.
-fn closing_step(edit rng: random.Rng) -> Step {
+fn closing_step(edit rng: random.Rng, scale: Scale) -> Step {
   (node, pick) = (u8(rng.below(256)), u8(rng.below(256)))
   match rng.below(100) {
-    0..=1 => :add(node, pick, i8(rng.below(5) - 2))
+    0..=1 => :add(node, pick, draw_amount(edit rng, -2, 3))
     2..=11 => :reset(node, pick)
     12..=31 => :share(node, :saved)
     32..=43 => :hand_off(node, pick, :saved)
     44 => :crash(node)
     45..=54 => :deliver(pick, node, :saved)
     55..=74 => :deliver(pick % 4, node, :saved)
-    else => :deliver(pick % 4, node % 2, :saved)
+    else => :deliver(pick % 4, node % u8(scale.hubs), :saved)
   }
+}
+
+fn closing_run(seed: Int, scale: Scale) -> List<Step> {
+  var rng = random.new(seed), steps = List<Step>()
+  for at in 0..6 {
+    device = u8(scale.hubs + at)
+    steps.push(:enroll(u8(at), :saved))
+    for key in 0..scale.keys {
+      steps.push(:add(device, u8(key), draw_amount(edit rng, -2, 3)))
+    }
+
+    steps.push(:share(device, :saved))
+    steps.push(:deliver(0, u8(rng.below(256)), :saved))
+  }
+
+  for _ in 0..100 { steps.push(closing_step(edit rng, scale)) }
+  steps
 }
 
 test "and when the keys are closed while the devices leave" (seed: Int) {
   set_time_limit(120s)
-  var rng = random.new(seed), steps = List<Step>()
-  for at in 0..6 {
-    steps.push(:enroll(u8(at), :saved))
-    for key in 0..2 { steps.push(:add(u8(at + 2), u8(key), i8(rng.below(5) - 2))) }
-    steps.push(:share(u8(at + 2), :saved))
-    steps.push(:deliver(0, u8(rng.below(256)), :saved))
-  }
-
-  for _ in 0..100 { steps.push(closing_step(edit rng)) }
-  agrees_with_model(steps)
+  for scale in Scale.all { agrees_with_model(scale, closing_run(seed, scale)) }
 }
