@@ -7,7 +7,7 @@ import counters {
   Device, DeviceId, HandoffError, Leaving, Offer, Permanent, Receipt, TooLarge, Update,
 }
 import random
-import ./wire
+import ./wire { Author, Half, Totals }
 
 const hub_names: List<Text> = ["east", "west", "north", ""]
 const keys: List<Text> = ["votes", "views", "", "Vötes"]
@@ -20,12 +20,15 @@ table Scale | hubs: Size | keys: Size {
 }
 
 // The model remembers every change for ever, so to its values a handoff is just another message.
-data Change { serial: Int, key: Text, amount: Int }
+data Change { serial: Int, author: Author, key: Text, amount: Int }
+
+// A device's first handoff, with the real tallies that it offered and that the hub had just before.
+data Handoff { heir: Text, offered: Map<Text, wire.Counter>, kept: Map<Text, wire.Counter> }
 
 data Model {
   heard: Set<Change> = Set(),
   cleared: Set<Change> = Set(),
-  departed: Set<DeviceId> = Set(),
+  departed: Map<DeviceId, Frozen<Handoff>> = Map(),
   // Each key and device for which the real state mustn't have an entry.
   dropped: Set<(Text, DeviceId)> = Set(),
 }
@@ -44,12 +47,12 @@ fn Model.reset(edit self, key: Str) {
     if change.key == key { @cleared.add(change) }
   }
 
-  for device in @departed { @dropped.add((key, device)) }
+  for device, _ in @departed { @dropped.add((key, device)) }
 }
 
-fn Model.accept(edit self, device: DeviceId, offer: Model) {
+fn Model.accept(edit self, device: DeviceId, offer: Model, take handoff: Handoff) {
   @hear(offer)
-  @departed.add(device)
+  if not @departed.has(device) { @departed[device] = Frozen.of(handoff) }
   for key in keys {
     if @heard.all(change => change.key != key or @cleared.has(change)) {
       @dropped.add((key, device))
@@ -60,8 +63,8 @@ fn Model.accept(edit self, device: DeviceId, offer: Model) {
 fn Model.hear(edit self, other: Model) {
   @heard.add_all(other.heard)
   @cleared.add_all(other.cleared)
-  @departed.add_all(other.departed)
   @dropped.add_all(other.dropped)
+  for device, handoff in other.departed { @departed[device] = handoff }
 }
 
 type Replica = hub(Permanent) | device(Device)
@@ -122,7 +125,8 @@ fn World.run(edit self, step: Step) {
   match step {
     :add(node, key, amount) => {
       @changes += 1
-      change = Change { serial: @changes, key: @key(key), amount }
+      author = @nodes[@node_at(node)].author()
+      change = Change { serial: @changes, author, key: @key(key), amount }
       @nodes[@node_at(node)].add(change)
     }
     :reset(node, key) => @nodes[@node_at(node)].reset(@key(key))
@@ -215,7 +219,8 @@ fn Node.receive(edit self, packet: Packet, outcome: SaveOutcome) -> Packet? {
         return none
       }
 
-      @model.accept(offer.device, packet.model)
+      (offered, kept) = (wire.counters_in_offer(offer), wire.counters_in(hub.share(_ => {})))
+      @model.accept(offer.device, packet.model, Handoff { heir: hub.name, offered, kept })
       receipt = hub.accept(offer, saved => @disk.save(bytes.encode(saved), @model, outcome))
       return Packet { message: :receipt(receipt), model: Model {} }
     }
@@ -277,8 +282,15 @@ fn Node.check_values(self, model: Model) {
   expect @keys() == nonzero
 }
 
-fn Node.entries(self) -> Set<(Text, DeviceId)> {
-  wire.device_entries(match @replica {
+fn Node.author(self) -> Author {
+  match @replica {
+    :hub(hub) => :permanent(hub.name)
+    :device(device) => :device(device.id)
+  }
+}
+
+fn Node.counters(self) -> Map<Text, wire.Counter> {
+  wire.counters_in(match @replica {
     :hub(hub) => hub.share(_ => {})
     :device(device) => device.share(_ => {})
   })
@@ -287,9 +299,11 @@ fn Node.entries(self) -> Set<(Text, DeviceId)> {
 fn Node.has_left(self) -> Bool { @replica is :device(device) and device.may_leave() }
 
 fn World.check(self) {
-  for node in @nodes {
+  states = @nodes.map(node => node.counters())
+  @check_suppositions(states)
+  for at, node in @nodes {
     node.check_values(node.model)
-    expect not node.entries().has_any(node.model.dropped)
+    expect not wire.entries_in(states[at]).has_any(node.model.dropped)
 
     // All that a departed device did is on some hub's disk.
     if node.has_left() {
@@ -300,6 +314,76 @@ fn World.check(self) {
       )
     }
   }
+}
+
+// The laws in proved.stet suppose these. They're proved for runs without crashes or failed saves.
+fn World.check_suppositions(self, states: [Map<Text, wire.Counter>]) {
+  var handoffs = Map<DeviceId, Frozen<Handoff>>(), owners = Map<Author, Size>()
+  for at, node in @nodes {
+    owners[node.author()] = at
+    for device, handoff in node.model.departed {
+      // No two hubs take the same device's tally.
+      expect handoffs.get_or_insert(device, handoff).heir == handoff.heir
+    }
+  }
+
+  for at, node in @nodes {
+    for key, counter in states[at] {
+      expect counter.counted.tallies
+        == node.model.tallies(key, node.model.heard, counter.counted.departed)
+      expect counter.cleared.tallies
+        == node.model.tallies(key, node.model.cleared, counter.cleared.departed)
+      check_handoffs(counter.counted, key, handoffs)
+      check_handoffs(counter.cleared, key, handoffs)
+
+      // Nobody knows more of a replica's tally than it does, until it has left.
+      for author, totals in counter.counted.tallies {
+        if author is :device(device) and handoffs.has(device) { continue }
+        expect counted(states[owners[author]], key, author).covers(totals)
+      }
+    }
+  }
+}
+
+// Adds up changes by their authors, but with those of the departed under their heirs' names.
+fn Model.tallies(
+  self,
+  key: Str,
+  changes: Set<Change>,
+  departed: Set<DeviceId>,
+) -> Map<Author, Totals> {
+  var tallies = Map<Author, Totals>()
+  for change in changes {
+    if change.key != key or change.amount == 0 { continue }
+    owner = if change.author is :device(device) and departed.has(device) {
+      Author.permanent(@departed[device].heir)
+    } else {
+      change.author
+    }
+
+    edit totals = tallies.get_or_insert(owner, Totals {})
+    if change.amount > 0 { totals.raised += change.amount } else { totals.lowered -= change.amount }
+  }
+
+  tallies
+}
+
+// What's counted has seen each handoff whole or not at all. So has what's cleared, even if it was
+// merged from the resets of several replicas.
+fn check_handoffs(half: Half, key: Str, handoffs: Map<DeviceId, Frozen<Handoff>>) {
+  for device, handoff in handoffs {
+    (giver, heir) = (Author.device(device), Author.permanent(handoff.heir))
+    (given, kept) = (counted(handoff.offered, key, giver), counted(handoff.kept, key, heir))
+    if half.departed.has(device) {
+      expect half.of(heir).covers(kept.plus(given))
+    } else {
+      expect given.covers(half.of(giver)) and kept.covers(half.of(heir))
+    }
+  }
+}
+
+fn counted(state: Map<Text, wire.Counter>, key: Str, author: Author) -> Totals {
+  if state.get(key) is some(counter) { counter.counted.of(author) } else { Totals {} }
 }
 
 // Once the faults stop, every device can leave, and the hubs alone have every count.
