@@ -148,10 +148,9 @@ pub proof fn invents_nothing(history: History, twin: Twin, replica: ReplicaId) {
   require history.explains(twin)
   claim history.changes.of(replica).covers(twin.plain.counted.of(replica))
   claim if twin.state.has_left(replica) { history.has_given(replica) }
-
-  prove history.explains_entry(history.counted(twin), replica)
 }
 
+// A twin that knows of a handoff has just the changes that were handed off.
 pub proof fn has_what_was_given(history: History, twin: Twin) {
   require history.explains(twin)
   claim every handoff in history.handoffs {
@@ -159,8 +158,6 @@ pub proof fn has_what_was_given(history: History, twin: Twin) {
       twin.plain.counted.of(handoff.giver) == handoff.changes.of(handoff.giver)
     }
   }
-
-  prove history.explains_half(history.counted(twin))
 }
 
 // Handoffs only move tallies. So among replicas that include every giver and heir, none is gained.

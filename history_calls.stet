@@ -6,9 +6,6 @@ part of history
 pub proof fn explains_blank(history: History, twin: Twin) {
   require twin.state.is_blank() and twin.plain.is_blank()
   claim history.explains(twin)
-
-  prove history.explains_half(history.counted(twin))
-  prove history.explains_half(history.cleared(twin))
 }
 
 pub proof fn explains_merge(history: History, merged: Twin, a: Twin, b: Twin) {
@@ -79,10 +76,7 @@ proof fn same_halves(history: History, now: Half, was: Half) {
 
   claim history.explains_half(now)
 
-  prove every replica: ReplicaId { history.explains_entry(now, replica) } by {
-    prove history.explains_entry(was, replica)
-    compare_inherited(now, was, history.handoffs, replica)
-  }
+  prove every replica: ReplicaId { history.explains_entry(now, replica) }
 }
 
 // A call on another key changes nothing here, and nor does a repeated handoff.
@@ -107,8 +101,10 @@ pub proof fn explains_reset(history: History, after: Twin, before: Twin) {
 
   same_halves(history, history.counted(after), history.counted(before))
   if before.state.has_key(history.key) {
+    // What's cleared is now what was counted.
     same_halves(history, history.cleared(after), history.counted(before))
   } else {
+    // The reset did nothing, and the plain counter had nothing to clear either.
     has_plain_value(history, before)
     same_halves(history, history.cleared(after), history.cleared(before))
   }
@@ -261,10 +257,7 @@ proof fn unseen_handoff(
 
   prove identical(later.handoffs[..later.handoffs.size - 1], history.handoffs)
   prove history.explains_entry(half, :device(device))
-  prove history.explains_entry(half, :permanent(heir))
-  prove every replica: ReplicaId { later.explains_entry(half, replica) } by {
-    prove history.explains_entry(half, replica)
-  }
+  prove every replica: ReplicaId { later.explains_entry(half, replica) }
 }
 
 proof fn seen_handoff(
@@ -296,7 +289,6 @@ proof fn seen_handoff(
   }
 
   prove every handoff in later.handoffs { now.sees_all_or_none(handoff) }
-  prove now.sees_in_order(later.handoffs)
 }
 
 // Nobody knows more of a replica's tally than a twin that's current for it, unless the replica has

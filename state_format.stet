@@ -47,7 +47,6 @@ pub State is StandIn {
     // A Roster can't be a key, but its bytes can.
     var positions = Map<List<u8>, Size>()
     for key, counter in @counters {
-      invariant identical(written.departed, @departed)
       invariant every known, at in positions {
         at < written.rosters.size and bytes.spells(known, written.rosters[at])
       }
