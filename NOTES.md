@@ -20,6 +20,7 @@
    heard of, the offer included, has been cleared, that key keeps no entry for the device, there or
    at a replica that then hears from that one. Where a key still has changes that weren't cleared,
    or its reset only arrives after the handoff, the entry may stay until that key's next reset.
+7. No two devices have the same id, even after their hub restarts.
 
 ## Other rules
 - A device that learns from an update that it has already left refuses changes with `Leaving`, but

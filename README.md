@@ -91,32 +91,56 @@ These stay:
   into use at different times may each keep their own.
 
 ## What's proved
-For every state, taking the claims of Stet's own libraries as given:
+The proofs take the claims of Stet's own libraries as given, and are about calls that return.
+
+**Of each call, in every state:**
 - Merging the same updates gives the same values, in any order and with any repeats.
 - `add` changes one counter by exactly its amount, and `reset` brings one to 0. An older update
   doesn't undo a reset.
-- A change counts in full at a replica that hadn't seen it, whatever that replica has reset.
+- `value` is exact, and fails just when that's beyond 64 bits. `keys()` lists just the keys that
+  aren't 0, however large, sorted and once each.
+- `enroll` gives the device the hub's state and its next number, names the hub as the issuer, and
+  leaves the hub's state alone. No other call changes that number, and none changes a name or an id.
 - Accepting an offer, even a repeated one, leaves every value as merging the device's state would.
-  It makes no difference to the values of a replica that hears of it later, either, even one that
-  has reset the counter meanwhile.
 - No state has a counted entry for a device that it knows has left.
-- After a handoff, a wholly cleared key has no entry for the device. If the device had changed that
-  key, nor has any replica that then hears from that one. In these proofs a key is wholly cleared if
-  the total raised and the total lowered are each the same for what's counted as for what's cleared.
-- A receipt is only returned after `save` succeeded on a replica that had taken the tally. A device
-  only offers to one replica, makes no changes after that, and may leave only on that one's receipt.
+- After a handoff, a wholly cleared key has no entry for the device. If the hub had an entry for it
+  there, or had already dropped one, nor has any replica that then hears from that hub.
+- An update, a new device, an offer or a receipt is returned only after `save` succeeded on the
+  whole replica, which for a receipt had taken the tally. If the save succeeds, so does the call.
+- A device only offers to one replica, makes no changes after that, and may leave only on that one's
+  receipt. `hand_off` and `confirm` leave its state alone.
+- The records that a replica is written as, and restored from, keep its name or id, its count of
+  devices, its stage and every tally. This stops short of the bytes themselves.
 
-The laws about two replicas (proved.stet) suppose that nobody knows more of a replica's tally than it
-does itself, and that no other hub has taken the device's. The law that dropping a cleared entry
-changes no value supposes that what a hub counts came from what it had cleared by changes and
-handoffs, and that any other reset saw each of those handoffs whole or not at all.
+**Of whole runs** (runs.stet), in which any number of hubs and devices make the public calls in any
+order, and messages are lost, repeated, late or delivered to the wrong replica:
+- Every value, at every replica, is what it would be if offers were only updates and no device ever
+  left (plain.stet). So no handoff loses or doubles a count, or changes what a reset clears.
+- A key is found wholly cleared just when every replica's changes to it have been cleared.
+- No id is given out twice.
+- A device that may leave has left all of its changes with the replica that it chose.
+- A change counts in full at a replica that hadn't seen it, whatever that replica has reset.
+- Neither a handoff nor the entries that it drops make a difference to the values of a replica that
+  hears of it later, whatever resets either of them has made or merged.
+
+The last two are laws about two replicas (proved.stet). They suppose that nobody knows more of a
+replica's tally than it does, that no other hub has taken the device's, and that one history of
+handoffs explains both states (history.stet). The calls are proved to keep all three true.
+
+These runs stop short of crashes and failed saves. They also use each name once, and have no forged
+or damaged messages, as "What it needs from you" requires.
 
 ## What's only tested
-- That those suppositions hold through whole runs. Runs with lost, repeated and late messages,
-  crashes and failed saves are compared with a model that remembers every change.
-- That those totals are the same just when every change has been cleared. The model works out from
-  its own changes which entries must be gone.
+- Runs with crashes and failed saves. They're compared with a model that remembers every change, with
+  up to four hubs and four keys, and sums beyond 64 bits. After each step, it checks every replica's
+  values and `keys()`, and the three suppositions on its real tallies.
+- That through a whole run, every replica lacks the entries that it should. The model works out from
+  its own changes which must be gone.
+- That every device can leave once the faults stop.
 - That the state doesn't grow as enrolled devices come and go, and that keys share runs of ids.
-- `keys()`, and that replicas and messages read back from bytes.
+- That replicas and messages read back from bytes, including those of an older build.
+- That the `save` you pass is really called. The proofs follow a one-line helper that calls it.
 
-A state that contradicts itself, as by clearing more than it counts, is refused when it's read.
+## What's checked at run time
+A state that contradicts itself, as by clearing more than it counts, is refused when it's read. It's
+proved that no call makes one.

@@ -1,5 +1,6 @@
 // The laws that span several calls. This file is only here for its proofs, and users can't import
-// it. The claims in counters.stet tie each public call to the State method that's used here.
+// it. The claims in counters.stet tie each public call to the State method that's used here, and
+// runs.stet has the laws about whole runs.
 
 import ./history { History, Twin }
 import ./ids { DeviceId, ReplicaId }
