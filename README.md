@@ -131,9 +131,9 @@ These runs stop short of crashes and failed saves. They also use each name once,
 or damaged messages, as "What it needs from you" requires.
 
 ## What's only tested
-- Runs with crashes and failed saves. They're compared with a model that remembers every change, with
-  up to four hubs and four keys, and sums beyond 64 bits. After each step, it checks every replica's
-  values and `keys()`, and the three suppositions on its real tallies.
+- Runs with crashes and failed saves. They're compared with a model that remembers every change,
+  with up to four hubs and four keys, and sums beyond 64 bits. After each step, it checks every
+  replica's values and `keys()`, and the three suppositions on its real tallies.
 - That through a whole run, every replica lacks the entries that it should. The model works out from
   its own changes which must be gone.
 - That every device can leave once the faults stop.
