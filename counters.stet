@@ -327,7 +327,10 @@ pub fn Device.hand_off<E>(edit self, recipient: Str, save: fn(Device) fails E) -
     fails HandoffError | E {
   // There's no offer until a device whose tally is final has been saved.
   claim before call_save<Device>(saved, _) {
-    saved.recipient() == recipient and saved.id == old @id and identical(saved.state, old @state)
+    saved.recipient() == recipient
+      and saved.id == old @id
+      and saved.may_leave() == (old self).may_leave()
+      and identical(saved.state, old @state)
   }
 
   // The device is bound to its recipient even if the save fails, since it may have reached the
