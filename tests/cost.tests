@@ -2,7 +2,7 @@
 // CPU time counts calls and loop passes, so these don't depend on the machine.
 
 import bytes
-import counters { Device, Permanent }
+import counters { Device, Permanent, Update }
 import tasks
 
 // What makes the list of departed devices long.
@@ -44,4 +44,41 @@ test "two hubs that have reset the same keys can merge" {
   })
 
   expect open_keys.is_empty()
+}
+
+type Call = save | merge_news | merge_repeat | reset_all | add_to_all | enroll | accept
+
+fn run(call: Call, edit hub: Permanent, keys: Size, news: Update) {
+  match call {
+    :save => _ = bytes.encode(hub)
+    :merge_news => hub.merge(news)
+    :merge_repeat => hub.merge(hub.share(_ => {}))
+    :reset_all => for at in 0..keys { hub.reset("key {at}") }
+    :add_to_all => for at in 0..keys { hub.add("key {at}", 1) }
+    :enroll => _ = hub.enroll(_ => {})
+    :accept => {
+      var phone = hub.enroll(_ => {})
+      phone.add("poll", 1)
+      phone.reset("poll")
+      phone.merge(news)
+      phone.confirm(hub.accept(phone.hand_off(hub.name, _ => {}), _ => {}))
+    }
+  }
+}
+
+test "a restart and any call take time and memory in proportion to the saved bytes" {
+  (keys, departures) = each((1000, 1), (1, 500), (1000, 500))
+  kind = each(Departures.all)
+  saved = bytes.encode(hub_with("east", keys, departures, kind))
+  news = hub_with("west", keys, departures, kind).share(_ => {})
+  for call in Call.all {
+    limits = tasks.Limits { cpu: :total(1us * saved.size / 4), memory: 150 * saved.size }
+    open_keys = tasks.isolated(limits, () => {
+      var hub = bytes.try_decode<Permanent>(saved) else panic("it was just written")
+      run(call, edit hub, keys, news)
+      hub.keys().size
+    })
+
+    expect open_keys == if call is :add_to_all { keys } else { 0 }
+  }
 }
