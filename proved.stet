@@ -102,8 +102,15 @@ pub fn handoff_changes_no_value(
   claim result.1.net(key) == result.0.net(key)
 
   without = merged(theirs, hub)
+  spec (given, kept) = (hub.counted(key, :device(device)), hub.counted(key, :permanent(name)))
   hub.retire(device, name)
   with_handoff = merged(theirs, hub)
+
+  // The device's tally has only moved to the hub's name.
+  prove without.counted(key, :device(device)).totals == given.totals
+  prove without.counted(key, :permanent(name)).totals == kept.totals
+  prove with_handoff.counted(key, :device(device)).totals.net() == 0
+  prove with_handoff.counted(key, :permanent(name)).totals == kept.totals.plus(given.totals)
   proof state.values_differ_at(with_handoff, without, key, :device(device), :permanent(name))
   (without, with_handoff)
 }

@@ -8,7 +8,7 @@ import bytes { Bytes }
 import ./ids { DeviceId, ReplicaId }
 import ./number_set { Number, NumberSet }
 
-// It's frozen because every reset keeps a copy, and those should share their memory.
+// It's frozen because each update and new device has a copy, and those should share their memory.
 pub type Roster { by_issuer: Frozen<Map<Text, NumberSet>> }
 
 pub Roster is Bytes

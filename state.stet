@@ -5,6 +5,7 @@ part state_format
 import big { Integer }
 import ./ids { DeviceId, ReplicaId }
 import ./roster { Roster }
+import ./rosters { Rosters, Unions, nobody }
 import ./tallies { Tallies, Totals, totals_of }
 
 // A reset subtracts nothing. It copies `counted` to `cleared`, and the value is their difference.
@@ -12,30 +13,27 @@ import ./tallies { Tallies, Totals, totals_of }
 data Counter {
   counted: Tallies = Tallies.new(),
   cleared: Tallies = Tallies.new(),
-  // The devices whose tallies `cleared` has under a permanent replica's name. Any other device's
-  // entry has to stay in `cleared` even after it leaves, or what was cleared would come back. Only
-  // another reset can drop it.
-  departed_at_reset: Roster = Roster.new(),
+  // The position in the state's `rosters` of the devices whose tallies `cleared` has under a
+  // permanent replica's name. Any other device's entry has to stay in `cleared` even after it
+  // leaves, or what was cleared would come back. Only another reset can drop it.
+  roster: Size = nobody,
 }
 
 // A device joins `departed` in the same step as its tallies move to a permanent replica, and states
 // only travel whole. So whoever drops a device's entries also has the tallies that replace them.
-pub type State { counters: Map<Text, Counter> = Map(), departed: Roster = Roster.new() }
-  // A state that's read from bytes is refused unless this holds.
-  claim every _, counter in @counters { counter.is_consistent(@departed) }
-
-// No departed device has an entry that it needn't have, and nothing is cleared that isn't counted.
-fn Counter.is_consistent(self, departed: Roster) -> Bool {
-  claim result
-    == (@clears_only_counted(departed) and every replica: ReplicaId {
-      if departed.contains(replica) { not @counted.lists(replica) }
-    })
-
-  not @counted.lists_any(departed)
-    and not @cleared.lists_any(@departed_at_reset)
-    and departed.has_all(@departed_at_reset)
-    and @counted.covers(@cleared, departed)
+pub type State {
+  counters: Map<Text, Counter> = Map(),
+  departed: Roster = Roster.new(),
+  // A roster that no key has any more stays until the next merge.
+  rosters: Rosters = Rosters.new(),
+  // The position of `departed` in `rosters`, which a reset gives to its key.
+  latest: Size = nobody,
 }
+  claim @rosters.has_at(@latest, @departed)
+  // A state that's read from bytes is refused unless this holds.
+  claim every _, counter in @counters {
+    @rosters.has(counter.roster) and counter.is_consistent(@rosters.at(counter.roster), @departed)
+  }
 
 pub fn State.new() -> State {
   claim every key: Text { result.net(key) == 0 }
@@ -83,65 +81,77 @@ pub fn State.add(edit self, author: ReplicaId, key: Str, amount: Int) {
 pub fn State.reset(edit self, key: Str) {
   claim @is_after_reset(old self, key)
 
-  if edit @counters.get(key) is some(counter) { counter.reset(@departed) }
+  if edit @counters.get(key) is some(counter) { counter.reset(@latest) }
 }
 
-fn Counter.reset(edit self, departed: Roster) {
+fn Counter.reset(edit self, latest: Size) {
   @cleared = @counted
-  @departed_at_reset = departed
+  @roster = latest
 }
 
 pub fn State.merge(edit self, other: State) {
   claim @is_merge_of(old self, other)
 
   @departed.merge(other.departed)
-  for key, theirs in other.counters {
-    invariant every _, counter in @counters { counter.clears_only_counted(@departed) }
-    invariant every each: Text {
-      every replica: ReplicaId {
-        spec (ours, news) = ((old self).counted(each, replica), other.counted(each, replica))
-        @counted(each, replica).totals
-          == if _rest.has(each) { ours.totals } else { ours.totals.newer(news.totals) }
-      }
-    }
-
-    invariant every each: Text {
-      every replica: ReplicaId {
-        spec (ours, news) = ((old self).cleared(each, replica), other.cleared(each, replica))
-        @cleared(each, replica) == if _rest.has(each) { ours } else { ours.newer(news) }
-      }
-    }
-
-    @counters.get_or_insert(key, Counter {}).merge(theirs)
-  }
-
-  drop_departed(edit @counters, @departed)
+  var unions = Unions(@rosters, other.rosters)
+  add_keys(edit @counters, other.counters)
+  merge_each(edit @counters, other.counters, @departed, edit unions)
+  @rosters = unions.merged
+  @latest = @rosters.add(@departed)
 }
 
-fn drop_departed(edit counters: Map<Text, Counter>, departed: Roster) {
+fn add_keys(edit ours: Map<Text, Counter>, theirs: Map<Text, Counter>) {
   claim every key: Text {
-    counters.has(key) == (old counters).has(key)
-      and if counters.get(key) is some(now) and (old counters).get(key) is some(was) {
-        identical(now.cleared, was.cleared)
-          and identical(now.departed_at_reset, was.departed_at_reset)
-          and every replica: ReplicaId {
-            if departed.contains(replica) {
-              not now.counted.lists(replica)
-            } else {
-              now.counted.of(replica) == was.counted.of(replica)
-            }
-          }
+    ours.has(key) == ((old ours).has(key) or theirs.has(key))
+      and identical(ours.get(key) else Counter {}, (old ours).get(key) else Counter {})
+  }
+
+  for key, _ in theirs {
+    if not ours.has(key) { ours[key] = Counter {} }
+  }
+}
+
+fn merge_each(
+  edit ours: Map<Text, Counter>,
+  theirs: Map<Text, Counter>,
+  departed: Roster,
+  edit unions: Unions,
+) {
+  claim identical(unions.ours, old unions.ours) and identical(unions.theirs, old unions.theirs)
+  claim every key: Text {
+    ours.has(key) == (old ours).has(key)
+      and if ours.get(key) is some(now) {
+        now.is_merge_of((old ours)[key], theirs.get(key) else Counter {}, departed, unions)
       }
   }
 
-  for _, edit counter in counters { counter.counted.drop_departed(departed) }
+  unused = Counter {}
+  for key, edit counter in ours {
+    invariant identical(unions.ours, old unions.ours)
+      and identical(unions.theirs, old unions.theirs)
+    invariant every each: Text {
+      if ours.get(each) is some(now) and (old ours).get(each) is some(was) {
+        if _rest.has(each) {
+          identical(now, was)
+        } else {
+          now.is_merge_of(was, theirs.get(each) else Counter {}, departed, unions)
+        }
+      }
+    }
+
+    counter.merge(theirs.get(key) else unused, departed, edit unions)
+  }
 }
 
-fn Counter.merge(edit self, other: Counter) {
+fn Counter.merge(edit self, other: Counter, departed: Roster, edit unions: Unions) {
+  claim @is_merge_of(old self, other, departed, unions) and unions.merged.extends(old unions.merged)
+  claim identical(unions.ours, old unions.ours) and identical(unions.theirs, old unions.theirs)
+
   @counted.merge(other.counted)
+  @counted.drop_departed(departed)
+  @roster = unions.of(@roster, other.roster)
   @cleared.merge(other.cleared)
-  @departed_at_reset.merge(other.departed_at_reset)
-  @cleared.drop_departed(@departed_at_reset)
+  @cleared.drop_departed(unions.merged.at(@roster))
 }
 
 // Moves a device's final tallies to a permanent replica. Only that replica may do this, and no
@@ -154,6 +164,7 @@ pub fn State.retire(edit self, device: DeviceId, heir: Str) {
 
   for _, edit counter in @counters { counter.counted.transfer(:device(device), :permanent(heir)) }
   @departed.add(device)
+  @latest = @rosters.add(@departed)
 }
 
 // Drops departed devices' entries from the keys that are wholly cleared, by resetting those again.
@@ -166,24 +177,36 @@ pub fn State.forget_cleared(edit self) {
     }
   }
 
-  if drop_cleared(edit @counters, @departed) { share_roster(edit @counters, @departed) }
+  if drop_cleared(edit @counters, @departed, @latest) { share_roster(edit @counters, @latest) }
 }
 
 // Returns whether there was an entry to drop.
-fn drop_cleared(edit counters: Map<Text, Counter>, departed: Roster) -> Bool {
-  claim only_cleared_were_reset(counters, old counters, departed)
+fn drop_cleared(edit counters: Map<Text, Counter>, departed: Roster, latest: Size) -> Bool {
+  claim only_cleared_were_reset(counters, old counters, latest)
   claim every key: Text {
     if (old counters).get(key) is some(was) and counters.get(key) is some(now) {
       if was.counted.gross() == was.cleared.gross() and was.cleared.lists_any(departed) {
-        now.is_reset_of(was, departed)
+        now.is_reset_of(was, latest)
       }
     }
   }
 
   var has_dropped = false
   for _, edit counter in counters {
+    invariant every key: Text {
+      if counters.get(key) is some(now) and (old counters).get(key) is some(was) {
+        if not _rest.has(key)
+            and was.counted.gross() == was.cleared.gross()
+            and was.cleared.lists_any(departed) {
+          now.is_reset_of(was, latest)
+        } else {
+          identical(now, was)
+        }
+      }
+    }
+
     if counter.cleared.lists_any(departed) and counter.is_wholly_cleared() {
-      counter.reset(departed)
+      counter.reset(latest)
       has_dropped = true
     }
   }
@@ -193,20 +216,18 @@ fn drop_cleared(edit counters: Map<Text, Counter>, departed: Roster) -> Bool {
 
 // Resets the other wholly cleared keys too, or each would be left with a roster of its own, from
 // when its last device left. But a key gains nothing by leaving a roster that one in use still has.
-fn share_roster(edit counters: Map<Text, Counter>, departed: Roster) {
-  claim only_cleared_were_reset(counters, old counters, departed)
+fn share_roster(edit counters: Map<Text, Counter>, latest: Size) {
+  claim only_cleared_were_reset(counters, old counters, latest)
 
-  // Rosters are told apart by their counts, which is quick. A false match only leaves a key alone.
-  var in_use: Set<i128> = Set.of([departed.count()])
+  var in_use: Set<Size> = Set.of([latest])
   for _, counter in counters {
-    count = counter.departed_at_reset.count()
-    if not in_use.has(count) and not counter.is_wholly_cleared() { in_use.add(count) }
+    if not in_use.has(counter.roster) and not counter.is_wholly_cleared() {
+      in_use.add(counter.roster)
+    }
   }
 
   for _, edit counter in counters {
-    if not in_use.has(counter.departed_at_reset.count()) and counter.is_wholly_cleared() {
-      counter.reset(departed)
-    }
+    if not in_use.has(counter.roster) and counter.is_wholly_cleared() { counter.reset(latest) }
   }
 }
 
@@ -216,32 +237,53 @@ fn Counter.is_wholly_cleared(self) -> Bool { @counted.has_same_gross(@cleared) }
 
 pub spec fn State.has_left(self, replica: ReplicaId) -> Bool { @departed.contains(replica) }
 
-spec fn Counter.clears_only_counted(self, departed: Roster) -> Bool {
+// No departed device has an entry that it needn't have, and nothing is cleared that isn't counted.
+spec fn Counter.is_consistent(self, roster: Roster, departed: Roster) -> Bool {
   every replica: ReplicaId {
-    (if @departed_at_reset.contains(replica) {
-      departed.contains(replica) and not @cleared.lists(replica)
-    }) and (departed.contains(replica) or @counted.of(replica).covers(@cleared.of(replica)))
+    (if roster.contains(replica) { departed.contains(replica) and not @cleared.lists(replica) })
+      and if departed.contains(replica) {
+        not @counted.lists(replica)
+      } else {
+        @counted.of(replica).covers(@cleared.of(replica))
+      }
   }
 }
 
-spec fn Counter.is_reset_of(self, was: Counter, departed: Roster) -> Bool {
-  identical(self, Counter {
-    counted: was.counted,
-    cleared: was.counted,
-    departed_at_reset: departed,
-  })
+spec fn Counter.is_merge_of(
+  self,
+  a: Counter,
+  b: Counter,
+  departed: Roster,
+  unions: Unions,
+) -> Bool {
+  unions.is_union(@roster, a.roster, b.roster) and every replica: ReplicaId {
+    (if departed.contains(replica) {
+      not @counted.lists(replica)
+    } else {
+      @counted.of(replica) == a.counted.of(replica).newer(b.counted.of(replica))
+    })
+      and if unions.merged.contains(@roster, replica) {
+        not @cleared.lists(replica)
+      } else {
+        @cleared.of(replica) == a.cleared.of(replica).newer(b.cleared.of(replica))
+      }
+  }
+}
+
+spec fn Counter.is_reset_of(self, was: Counter, latest: Size) -> Bool {
+  identical(self, Counter { counted: was.counted, cleared: was.counted, roster: latest })
 }
 
 spec fn only_cleared_were_reset(
   after: Map<Text, Counter>,
   before: Map<Text, Counter>,
-  departed: Roster,
+  latest: Size,
 ) -> Bool {
   every key: Text {
     after.has(key) == before.has(key)
       and if after.get(key) is some(now) and before.get(key) is some(was) {
         identical(now, was)
-          or (was.counted.gross() == was.cleared.gross() and now.is_reset_of(was, departed))
+          or (was.counted.gross() == was.cleared.gross() and now.is_reset_of(was, latest))
       }
   }
 }
@@ -272,7 +314,7 @@ pub spec fn State.counted(self, key: Str, replica: ReplicaId) -> Entry {
 pub spec fn State.cleared(self, key: Str, replica: ReplicaId) -> Entry {
   counter = @counters.get(key) else return Entry { has_left: false, totals: totals_of(0) }
   Entry {
-    has_left: counter.departed_at_reset.contains(replica),
+    has_left: @rosters.contains(counter.roster, replica),
     totals: counter.cleared.of(replica),
   }
 }

@@ -47,21 +47,22 @@ fn state_from(take counter: WrittenCounter, take departed: Roster, take roster: 
   State.from_stand_in(WrittenState { counters, departed, rosters: [roster] })
 }
 
-fn is_readable(counter: Counter, departed: Roster) -> Bool {
+fn is_readable(counter: Counter, roster: Roster, departed: Roster) -> Bool {
   written = WrittenCounter { counted: counter.counted, cleared: counter.cleared, roster: 0 }
-  state_from(written, departed, counter.departed_at_reset) is not none
+  state_from(written, departed, roster) is not none
 }
 
 test "a state that contradicts itself can't be read" {
   var five = Tallies.new(), gone = Roster.new()
   five.add(:device(phone_id), 5)
   gone.add(phone_id)
-  expect is_readable(Counter { counted: five, cleared: five }, Roster.new())
-  expect is_readable(Counter { cleared: five }, gone)
-  expect not is_readable(Counter { cleared: five }, Roster.new())
-  expect not is_readable(Counter { counted: five }, gone)
-  expect not is_readable(Counter { departed_at_reset: gone }, Roster.new())
-  expect not is_readable(Counter { cleared: five, departed_at_reset: gone }, gone)
+  empty = Roster.new()
+  expect is_readable(Counter { counted: five, cleared: five }, empty, empty)
+  expect is_readable(Counter { cleared: five }, empty, gone)
+  expect not is_readable(Counter { cleared: five }, empty, empty)
+  expect not is_readable(Counter { counted: five }, empty, gone)
+  expect not is_readable(Counter {}, gone, empty)
+  expect not is_readable(Counter { cleared: five }, gone, gone)
 }
 
 test "nor can one that names a roster that it doesn't have" {
@@ -79,5 +80,11 @@ test "a state reads back with each key's own roster" {
   }
 
   expect state.stand_in().rosters.size == 2
-  expect bytes.try_decode<State>(bytes.encode(state)) == state
+  restored = bytes.try_decode<State>(bytes.encode(state)) else panic("it reads")
+  expect restored.departed == state.departed and restored.counters.keys() == state.counters.keys()
+  for key, counter in state.counters {
+    same = restored.counters[key]
+    expect same.counted == counter.counted and same.cleared == counter.cleared
+    expect restored.rosters.at(same.roster) == state.rosters.at(counter.roster)
+  }
 }

@@ -12,29 +12,30 @@ data WrittenState { counters: Map<Text, WrittenCounter>, departed: Roster, roste
 spec fn WrittenState.is_copy_of(self, state: State) -> Bool {
   identical(@departed, state.departed) and every key: Text {
     @counters.has(key) == state.counters.has(key)
-      and if @counters.get(key) is some(entry) { entry.is_copy_of(state.counters[key], @rosters) }
+      and if @counters.get(key) is some(entry) {
+        entry.is_copy_of(@rosters, state.counters[key], state.rosters)
+      }
   }
 }
 
-spec fn WrittenCounter.is_copy_of(self, counter: Counter, rosters: [Roster]) -> Bool {
+spec fn WrittenCounter.is_copy_of(
+  self,
+  written: [Roster],
+  counter: Counter,
+  kept: Rosters,
+) -> Bool {
   identical(@counted, counter.counted)
     and identical(@cleared, counter.cleared)
-    and @roster < rosters.size
-    and are_written_alike(rosters[@roster], counter.departed_at_reset)
-}
-
-spec fn are_written_alike(a: Roster, b: Roster) -> Bool {
-  identical(a, b) or any encoded: List<u8> { bytes.spells(encoded, a) and bytes.spells(encoded, b) }
+    and @roster < written.size
+    and kept.has_at(counter.roster, written[@roster])
 }
 
 spec fn WrittenState.is_consistent(self) -> Bool {
-  every _, entry in @counters {
+  (every roster in @rosters { @departed.has_all(roster) }) and every _, entry in @counters {
     @rosters.get(entry.roster) is some(roster)
-      and Counter {
-        counted: entry.counted,
-        cleared: entry.cleared,
-        departed_at_reset: roster,
-      }.is_consistent(@departed)
+      and Counter { counted: entry.counted, cleared: entry.cleared }.is_consistent(
+        roster, @departed,
+      )
   }
 }
 
@@ -44,23 +45,22 @@ pub State is StandIn {
 
     var written = WrittenState { counters: Map(), departed: @departed, rosters: [] }
 
-    // A Roster can't be a key, but its bytes can.
-    var positions = Map<List<u8>, Size>()
+    // A roster that no key has is left out, so the others' positions change.
+    var positions = Map<Size, Size>()
     for key, counter in @counters {
-      invariant every known, at in positions {
-        at < written.rosters.size and bytes.spells(known, written.rosters[at])
+      invariant every kept, at in positions {
+        at < written.rosters.size and @rosters.has_at(kept, written.rosters[at])
       }
 
       invariant every each: Text {
         written.counters.has(each) == (@counters.has(each) and not _rest.has(each))
           and if written.counters.get(each) is some(entry) {
-            entry.is_copy_of(@counters[each], written.rosters)
+            entry.is_copy_of(written.rosters, @counters[each], @rosters)
           }
       }
 
-      roster =
-        copy positions.get_or_insert(bytes.encode(counter.departed_at_reset), written.rosters.size)
-      if roster == written.rosters.size { written.rosters.push(counter.departed_at_reset) }
+      roster = copy positions.get_or_insert(counter.roster, written.rosters.size)
+      if roster == written.rosters.size { written.rosters.push(@rosters.at(counter.roster)) }
       written.counters[key] = WrittenCounter {
         counted: counter.counted,
         cleared: counter.cleared,
@@ -77,16 +77,26 @@ pub State is StandIn {
     claim if result is some(state) { (old written).is_copy_of(state) }
     claim (result is not none) == (old written).is_consistent()
 
-    WrittenState { counters: entries, departed, rosters } = take written
+    WrittenState { counters: entries, departed, rosters: listed } = take written
+    if not listed.all(roster => departed.has_all(roster)) { return none }
+
+    var rosters = Rosters.new()
+    positions = rosters.add_all(listed)
+    latest = rosters.add(departed)
+
     var counters = Map<Text, Counter>()
     for (key, entry) in take entries.into_list() {
       WrittenCounter { counted, cleared, roster } = take entry
-      counter = Counter { counted, cleared, departed_at_reset: try rosters.get(roster) }
-      if not counter.is_consistent(departed) { return none }
-      counters[key] = counter
+      if counted.lists_any(departed)
+          or cleared.lists_any(try listed.get(roster))
+          or not counted.covers(cleared, departed) {
+        return none
+      }
+
+      counters[key] = Counter { counted, cleared, roster: positions[roster] }
     }
 
-    State { counters, departed }
+    State { counters, departed, rosters, latest }
   }
 }
 
