@@ -71,3 +71,27 @@ test "resetting every key doesn't multiply the state by the devices that are pre
   for key in hub.keys() { hub.reset(key) }
   expect bytes.encode(hub).size < 2 * before
 }
+
+// Returns the size of a hub that bills each day's key once that day's devices have gone. One of
+// them is unenrolled, and one is lost and never hands off.
+fn size_after_billing(days: Int) -> Int {
+  var hub = Permanent("hub")
+  for day in 1..=days {
+    var lost = hub.enroll(_ => {}), phone = hub.enroll(_ => {})
+    var kiosk = Device.unenrolled("kiosk {day}")
+    lost.add("usage {day}", 1)
+    phone.add("usage {day}", 1)
+    kiosk.add("usage {day}", 1)
+    _ = hub.accept(phone.hand_off("hub", _ => {}), _ => {})
+    _ = hub.accept(kiosk.hand_off("hub", _ => {}), _ => {})
+    hub.reset("usage {day}")
+  }
+
+  expect hub.keys().is_empty()
+  bytes.encode(hub).size
+}
+
+test "keys that are closed after their devices have left take as much room each, however many" {
+  // Larger numbers take a few more bytes.
+  expect size_after_billing(200) < 2 * size_after_billing(100) + 1000
+}
