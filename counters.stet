@@ -204,6 +204,9 @@ pub fn Permanent.accept<E>(edit self, offer: Offer, save: fn(Permanent) fails E)
     }
   }
 
+  // Nor do such keys each keep the ids of the devices that had left when they were reset.
+  claim if offer.recipient == @name { @state.keeps_no_spare_roster() }
+
   if offer.recipient != @name { fail HandoffError.offer_is_for(offer.recipient) }
   @state.merge(offer.state)
   @state.retire(offer.device, @name)

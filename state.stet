@@ -171,6 +171,7 @@ pub fn State.retire(edit self, device: DeviceId, heir: Str) {
 // Such a reset has seen no change that an earlier one hadn't, so it clears nothing more anywhere.
 pub fn State.forget_cleared(edit self) {
   claim @is_after_forgetting(old self)
+  claim @keeps_no_spare_roster()
   claim every key: Text {
     every replica: ReplicaId {
       if @is_wholly_cleared(key) and @has_left(replica) { not @has_entry(key, replica) }
@@ -347,6 +348,19 @@ pub spec fn State.has_nonzero_keys(self, keys: [Text]) -> Bool {
 // Whether every change to a key that this state has heard of has been cleared.
 pub spec fn State.is_wholly_cleared(self, key: Str) -> Bool {
   @all_counted(key).gross() == @all_cleared(key).gross()
+}
+
+// Whether the wholly cleared keys keep no roster but the latest, and those of keys that are in use.
+pub spec fn State.keeps_no_spare_roster(self) -> Bool {
+  every _, counter in @counters { counter.roster == @latest or is_needed(counter.roster, @counters) }
+}
+
+spec fn is_needed(roster: Size, counters: Map<Text, Counter>) -> Bool {
+  any key: Text {
+    counters.get(key) is some(counter)
+      and counter.roster == roster
+      and counter.counted.gross() != counter.cleared.gross()
+  }
 }
 
 // Whether a replica takes any room under a key.

@@ -54,10 +54,13 @@ fn Model.accept(edit self, device: DeviceId, offer: Model, take handoff: Handoff
   @hear(offer)
   if not @departed.has(device) { @departed[device] = Frozen.of(handoff) }
   for key in keys {
-    if @heard.all(change => change.key != key or @cleared.has(change)) {
-      @dropped.add((key, device))
-    }
+    if @is_wholly_cleared(key) { @dropped.add((key, device)) }
   }
+}
+
+// An amount of 0 changes nothing, so there's nothing to clear.
+fn Model.is_wholly_cleared(self, key: Str) -> Bool {
+  @heard.all(change => change.key != key or change.amount == 0 or @cleared.has(change))
 }
 
 fn Model.hear(edit self, other: Model) {
@@ -222,6 +225,7 @@ fn Node.receive(edit self, packet: Packet, outcome: SaveOutcome) -> Packet? {
       (offered, kept) = (wire.counters_in_offer(offer), wire.counters_in(hub.share(_ => {})))
       @model.accept(offer.device, packet.model, Handoff { heir: hub.name, offered, kept })
       receipt = hub.accept(offer, saved => @disk.save(bytes.encode(saved), @model, outcome))
+      @model.check_closed_keys(wire.counters_in(hub.share(_ => {})))
       return Packet { message: :receipt(receipt), model: Model {} }
     }
     :receipt(receipt) => if edit @replica is :device(device) {
@@ -234,6 +238,18 @@ fn Node.receive(edit self, packet: Packet, outcome: SaveOutcome) -> Packet? {
   }
 
   none
+}
+
+// After a handoff, a wholly cleared key has the latest departed ids, or those of a key in use.
+fn Model.check_closed_keys(self, state: Map<Text, wire.Counter>) {
+  in_use = state.filter_map((key, counter) => {
+    if @is_wholly_cleared(key) { none } else { counter.cleared.departed }
+  })
+
+  for _, counter in state {
+    expect counter.cleared.departed == counter.counted.departed
+      or in_use.has(counter.cleared.departed)
+  }
 }
 
 fn Node.restart(edit self) {
