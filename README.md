@@ -84,11 +84,13 @@ These stay:
 - Where a key still has changes that weren't cleared, or its reset only arrives after the handoff,
   the device's entry may stay until that key's next reset. That keeps a late reset exact. The next
   reset has to come from a replica that has heard of the handoff, or it's a late one too.
-- For each key that was reset, the runs of ids as they were then. They take about 6 bytes for each
-  gap that a present device leaves in them, and are shared by keys that were reset between the same
-  two departures. A handoff that drops an entry counts as a reset of that key, and may count as one
-  of other wholly cleared keys. So keys that stay closed share their runs, but those that go back
-  into use at different times may each keep their own.
+- For each key that was reset, the ids that had left by then. They take about 6 bytes for each gap
+  that a present or lost device leaves in their runs, and each unenrolled device's name. Keys that
+  were reset between the same two departures share one copy. Each handoff also has the wholly
+  cleared keys share, so that together they add one copy at most. But keys that are reset at
+  different times and then go back into use may each keep their own. So may closed keys, until a
+  replica that accepts handoffs has heard of their resets and been heard from. A handoff that drops
+  an entry counts as a reset of that key, and any handoff may count as one of a wholly cleared key.
 
 ## What's proved
 The proofs take the claims of Stet's own libraries as given, and are about calls that return.
@@ -105,6 +107,8 @@ The proofs take the claims of Stet's own libraries as given, and are about calls
 - No state has a counted entry for a device that it knows has left.
 - After a handoff, a wholly cleared key has no entry for the device. If the hub had an entry for it
   there, or had already dropped one, nor has any replica that then hears from that hub.
+- After a handoff, each of the hub's wholly cleared keys has the latest departed ids, or those that
+  a key in use has too.
 - An update, a new device, an offer or a receipt is returned only after `save` succeeded on the
   whole replica, which for a receipt had taken the tally. If the save succeeds, so does the call.
 - A device only offers to one replica, makes no changes after that, and may leave only on that one's

@@ -178,11 +178,11 @@ pub fn State.forget_cleared(edit self) {
     }
   }
 
-  if drop_cleared(edit @counters, @departed, @latest) { share_roster(edit @counters, @latest) }
+  drop_cleared(edit @counters, @departed, @latest)
+  share_roster(edit @counters, @latest)
 }
 
-// Returns whether there was an entry to drop.
-fn drop_cleared(edit counters: Map<Text, Counter>, departed: Roster, latest: Size) -> Bool {
+fn drop_cleared(edit counters: Map<Text, Counter>, departed: Roster, latest: Size) {
   claim only_cleared_were_reset(counters, old counters, latest)
   claim every key: Text {
     if (old counters).get(key) is some(was) and counters.get(key) is some(now) {
@@ -192,7 +192,6 @@ fn drop_cleared(edit counters: Map<Text, Counter>, departed: Roster, latest: Siz
     }
   }
 
-  var has_dropped = false
   for _, edit counter in counters {
     invariant every key: Text {
       if counters.get(key) is some(now) and (old counters).get(key) is some(was) {
@@ -206,30 +205,54 @@ fn drop_cleared(edit counters: Map<Text, Counter>, departed: Roster, latest: Siz
       }
     }
 
-    if counter.cleared.lists_any(departed) and counter.is_wholly_cleared() {
-      counter.reset(latest)
-      has_dropped = true
-    }
+    if counter.cleared.lists_any(departed) and counter.is_wholly_cleared() { counter.reset(latest) }
   }
-
-  has_dropped
 }
 
 // Resets the other wholly cleared keys too, or each would be left with a roster of its own, from
-// when its last device left. But a key gains nothing by leaving a roster that one in use still has.
+// when it was last reset. But a key gains nothing by leaving a roster that one in use still has.
 fn share_roster(edit counters: Map<Text, Counter>, latest: Size) {
   claim only_cleared_were_reset(counters, old counters, latest)
-
-  var in_use: Set<Size> = Set.of([latest])
-  for _, counter in counters {
-    if not in_use.has(counter.roster) and not counter.is_wholly_cleared() {
-      in_use.add(counter.roster)
-    }
+  claim every _, counter in counters {
+    counter.roster == latest or is_needed(counter.roster, counters)
   }
 
+  kept = rosters_to_keep(counters, latest)
   for _, edit counter in counters {
-    if not in_use.has(counter.roster) and counter.is_wholly_cleared() { counter.reset(latest) }
+    invariant every key: Text {
+      if counters.get(key) is some(now) and (old counters).get(key) is some(was) {
+        if _rest.has(key) or kept.has(was.roster) {
+          identical(now, was)
+        } else {
+          now.is_reset_of(was, latest)
+        }
+      }
+    }
+
+    if not kept.has(counter.roster) { counter.reset(latest) }
   }
+}
+
+// Returns the latest roster, and those of the keys that aren't wholly cleared.
+fn rosters_to_keep(counters: Map<Text, Counter>, latest: Size) -> Set<Size> {
+  claim every roster: Size {
+    result.has(roster) == (roster == latest or is_needed(roster, counters))
+  }
+
+  var kept: Set<Size> = Set.of([latest])
+  for _, counter in counters {
+    invariant kept.has(latest)
+      and every roster in kept { roster == latest or is_needed(roster, counters) }
+    invariant every key: Text {
+      if counters.get(key) is some(seen) and not _rest.has(key) {
+        kept.has(seen.roster) or seen.counted.gross() == seen.cleared.gross()
+      }
+    }
+
+    if not kept.has(counter.roster) and not counter.is_wholly_cleared() { kept.add(counter.roster) }
+  }
+
+  kept
 }
 
 // A handoff moves a tally to another name in `counted` alone, so the two can't be compared entry by
@@ -352,7 +375,9 @@ pub spec fn State.is_wholly_cleared(self, key: Str) -> Bool {
 
 // Whether the wholly cleared keys keep no roster but the latest, and those of keys that are in use.
 pub spec fn State.keeps_no_spare_roster(self) -> Bool {
-  every _, counter in @counters { counter.roster == @latest or is_needed(counter.roster, @counters) }
+  every _, counter in @counters {
+    counter.roster == @latest or is_needed(counter.roster, @counters)
+  }
 }
 
 spec fn is_needed(roster: Size, counters: Map<Text, Counter>) -> Bool {
