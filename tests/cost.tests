@@ -8,21 +8,22 @@ import tasks
 // What makes the list of departed devices long.
 type Departures = unenrolled | with_gaps
 
+fn see_one_leave(edit hub: Permanent, serial: Int, kind: Departures) {
+  var device = match kind {
+    :unenrolled => Device.unenrolled("{hub.name} kiosk {serial}")
+    :with_gaps => {
+      _ = hub.enroll(_ => {})
+      hub.enroll(_ => {})
+    }
+  }
+
+  _ = hub.accept(device.hand_off(hub.name, _ => {}), _ => {})
+}
+
 // Returns a hub that has reset each of its keys, since it saw those devices leave.
 fn hub_with(name: Str, keys: Size, departures: Size, kind: Departures) -> Permanent {
   var hub = Permanent(name)
-  for at in 0..departures {
-    var device = match kind {
-      :unenrolled => Device.unenrolled("{name} kiosk {at}")
-      :with_gaps => {
-        _ = hub.enroll(_ => {})
-        hub.enroll(_ => {})
-      }
-    }
-
-    _ = hub.accept(device.hand_off(name, _ => {}), _ => {})
-  }
-
+  for at in 0..departures { see_one_leave(edit hub, at, kind) }
   for at in 0..keys {
     hub.add("key {at}", 1)
     hub.reset("key {at}")
@@ -81,4 +82,32 @@ test "a restart and any call take time and memory in proportion to the saved byt
 
     expect open_keys == if call is :add_to_all { keys } else { 0 }
   }
+}
+
+// Returns a hub that reset one of these keys after each departure, and went on using it. So each
+// key has departed ids of its own.
+fn hub_with_staggered_resets(name: Str, keys: [Int], kind: Departures) -> Permanent {
+  var hub = Permanent(name)
+  for at in keys {
+    see_one_leave(edit hub, at, kind)
+    hub.add("key {at}", 1)
+    hub.reset("key {at}")
+    hub.add("key {at}", 1)
+  }
+
+  hub
+}
+
+test "two hubs that reset the same keys in opposite orders merge as fast as in the same order" {
+  keys = List.filled_by(300, at => at)
+  east = hub_with_staggered_resets("east", keys, :unenrolled).share(_ => {})
+  west = hub_with_staggered_resets("west", each(keys, keys.reversed()), :unenrolled).share(_ => {})
+  open_keys = tasks.isolated(limits: tasks.Limits { cpu: :total(40ms) }, () => {
+    var hub = Permanent("north")
+    hub.merge(east)
+    hub.merge(west)
+    hub.keys().size
+  })
+
+  expect open_keys == keys.size
 }
