@@ -67,6 +67,15 @@ fn run(call: Call, edit hub: Permanent, keys: Size, news: Update) {
   }
 }
 
+// Restarts a hub and makes one call, within the limits. Returns how many keys then aren't 0.
+fn open_keys_after(call: Call, saved: [u8], keys: Size, news: Update, limits: tasks.Limits) -> Int {
+  tasks.isolated(limits, () => {
+    var hub = bytes.try_decode<Permanent>(saved) else panic("it was just written")
+    run(call, edit hub, keys, news)
+    hub.keys().size
+  })
+}
+
 test "a restart and any call take time and memory in proportion to the saved bytes" {
   (keys, departures) = each((1000, 1), (1, 500), (1000, 500))
   kind = each(Departures.all)
@@ -74,13 +83,8 @@ test "a restart and any call take time and memory in proportion to the saved byt
   news = hub_with("west", keys, departures, kind).share(_ => {})
   for call in Call.all {
     limits = tasks.Limits { cpu: :total(1us * saved.size / 4), memory: 150 * saved.size }
-    open_keys = tasks.isolated(limits, () => {
-      var hub = bytes.try_decode<Permanent>(saved) else panic("it was just written")
-      run(call, edit hub, keys, news)
-      hub.keys().size
-    })
-
-    expect open_keys == if call is :add_to_all { keys } else { 0 }
+    expect open_keys_after(call, saved, keys, news, limits)
+      == if call is :add_to_all { keys } else { 0 }
   }
 }
 
@@ -110,4 +114,20 @@ test "two hubs that reset the same keys in opposite orders merge as fast as in t
   })
 
   expect open_keys == keys.size
+}
+
+test "no call slows down where each key has ids of its own, however alike those are" {
+  set_time_limit(120s)
+  keys = List.filled_by(300, at => at)
+  order = each(keys, keys.reversed(), keys.map(at => at * 149 % keys.size))
+  kind = each(Departures.all)
+  var east = hub_with_staggered_resets("east", keys, kind)
+  news = hub_with_staggered_resets("west", order, kind).share(_ => {})
+  east.merge(news)
+  saved = bytes.encode(east)
+  for call in Call.all {
+    limits = tasks.Limits { cpu: :total(1us * saved.size / 5), memory: 150 * saved.size }
+    expect open_keys_after(call, saved, keys.size, news, limits)
+      == if call is :reset_all { 0 } else { keys.size }
+  }
 }
