@@ -1,6 +1,7 @@
 // A set of numbers that's kept as runs, so a million in a row take no more room than one.
 
 import bytes { Bytes }
+import splitmix
 
 pub type Number = Int where it >= 0
 
@@ -57,8 +58,16 @@ fn NumberSet.first_missing(self, wanted: Run) -> Number? {
   }
 }
 
-// A set of every Number has one more than an Int can hold.
-pub fn NumberSet.count(self) -> i128 { @runs.sum(run => i128(run.last - run.first) + 1) }
+// Equal sets have the same runs, and so the same hash for a seed. Each run is mixed by itself,
+// which is several times as fast as a chain.
+pub fn NumberSet.hash(self, seed: u64) -> u64 {
+  var hash: u64 = 0
+  for run in @runs {
+    hash = hash +% splitmix.mix(seed +% u64(run.first) *% splitmix.increment +% u64(run.last))
+  }
+
+  hash
+}
 
 pub fn NumberSet.add(edit self, number: Number) {
   claim every other: Number {

@@ -25,9 +25,12 @@ test "the largest number doesn't overflow" {
   expect set.runs.size == 2 and set.has(Int.max_value()) and not set.has(1)
 }
 
-test "a set counts its numbers, however many" (numbers: List<Small>) {
-  expect set_of(numbers).count() == Set.of(numbers).size
-  expect NumberSet { runs: [Run { first: 0, last: Int.max_value() }] }.count() == i128(1) << 63
+test "small sets have the same hash just if they're equal" (
+  ours: List<Small>,
+  theirs: List<Small>,
+) {
+  expect (set_of(ours).hash(1) == set_of(theirs).hash(1)) == (Set.of(ours) == Set.of(theirs))
+  expect set_of(ours).hash(1) == set_of(ours.reversed()).hash(1)
 }
 
 test "has_all compares two sets" (ours: List<Small>, theirs: List<Small>) {

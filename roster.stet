@@ -5,6 +5,7 @@
 // many have.
 
 import bytes { Bytes }
+import fnv
 import ./ids { DeviceId, ReplicaId }
 import ./number_set { Number, NumberSet }
 
@@ -45,11 +46,11 @@ pub fn Roster.has_all(self, other: Roster) -> Bool {
   true
 }
 
-// Returns how many devices have left.
-pub fn Roster.count(self) -> i128 {
-  var count: i128 = 0
-  for _, numbers in @by_issuer.value { count += numbers.count() }
-  count
+// It's a sum, since replicas hear of issuers in different orders.
+pub fn Roster.hash(self) -> u64 {
+  var hash: u64 = 0
+  for issuer, numbers in @by_issuer.value { hash = hash +% numbers.hash(fnv.hash_64(issuer)) }
+  hash
 }
 
 pub fn Roster.add(edit self, device: DeviceId) {

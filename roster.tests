@@ -6,5 +6,5 @@ test "each issuer's devices are kept apart" {
 
   (issuer, number) = (each("east", "west"), each(1, 2))
   expect ours.has(:device(DeviceId { issuer, number })) == ((issuer == "east") == (number == 1))
-  expect not ours.has(:permanent(issuer)) and ours.count() == 2
+  expect not ours.has(:permanent(issuer))
 }

@@ -9,12 +9,12 @@ import ./roster { Roster }
 // The position of the roster that has nobody.
 pub const nobody = 0
 
-// `by_count` has the positions in `list`, and only saves searching all of it.
-pub type Rosters { list: List<Roster>, by_count: Map<i128, List<Size>> }
+// `by_hash` has the positions in `list`, and only saves searching all of it.
+pub type Rosters { list: List<Roster>, by_hash: Map<u64, List<Size>> }
   claim @list.size > nobody and every replica: ReplicaId { not @list[nobody].contains(replica) }
 
 pub fn Rosters.new() -> Rosters {
-  Rosters { list: [Roster.new()], by_count: Map.of_pairs([(0, [nobody])]) }
+  Rosters { list: [Roster.new()], by_hash: Map.of_pairs([(Roster.new().hash(), [nobody])]) }
 }
 
 pub fn Rosters.at(self, position: Size) -> read Roster { @list[position] }
@@ -23,7 +23,7 @@ pub fn Rosters.at(self, position: Size) -> read Roster { @list[position] }
 pub fn Rosters.add(edit self, roster: Roster) -> Size {
   claim @has_at(result, roster) and @extends(old self)
 
-  edit candidates = @by_count.get_or_insert(roster.count(), [])
+  edit candidates = @by_hash.get_or_insert(roster.hash(), [])
   for position in candidates {
     if @list[position].has_all(roster) and roster.has_all(@list[position]) { return position }
   }
