@@ -111,6 +111,7 @@ The proofs take the claims of Stet's own libraries as given, and are about calls
   a key in use has too.
 - An update, a new device, an offer or a receipt is returned only after `save` succeeded on the
   whole replica, which for a receipt had taken the tally. If the save succeeds, so does the call.
+  That's proved for the `save` functions that this package passes, which include one that may fail.
 - A device only offers to one replica, makes no changes after that, and may leave only on that one's
   receipt. `hand_off` and `confirm` leave its state alone.
 - The records that a replica is written as, and restored from, keep its name or id, its count of
@@ -143,7 +144,6 @@ or damaged messages, as "What it needs from you" requires.
 - That every device can leave once the faults stop.
 - That the state doesn't grow as enrolled devices come and go, and that keys share runs of ids.
 - That replicas and messages read back from bytes, including those of an older build.
-- That the `save` you pass is really called. The proofs follow a one-line helper that calls it.
 
 ## What's checked at run time
 A state that contradicts itself, as by clearing more than it counts, is refused when it's read. It's

@@ -2,6 +2,7 @@
 // it. The claims in counters.stet tie each public call to the State method that's used here, and
 // runs.stet has the laws about whole runs.
 
+import ./counters { Device, Offer, Permanent, Receipt, Update }
 import ./history { History, Twin }
 import ./ids { DeviceId, ReplicaId }
 import ./plain { Plain }
@@ -216,4 +217,54 @@ pub fn forgetting_is_harmless_in_a_run(
 
   (ours, theirs) = (world.nodes[hub], world.nodes[other])
   forgetting_changes_no_value(ours.state(), ours.plain, theirs.state(), theirs.plain, world.history)
+}
+
+// The calls' own claims only follow a helper that calls `save`. These pass a `save` that may fail,
+// and show that there's a message just if that one ran and worked.
+
+pub data Store { is_full: Bool, saved: State? }
+pub data StoreFull {}
+
+fn Store.save(edit self, state: State) fails StoreFull {
+  if @is_full { fail StoreFull {} }
+  @saved = state
+}
+
+spec fn Store.holds(self, state: State) -> Bool {
+  @saved is some(saved) and identical(saved, state)
+}
+
+pub fn receipt_needs_a_save(edit hub: Permanent, offer: Offer, edit store: Store) -> Receipt {
+  claim succeeds == (offer.recipient == hub.name and not store.is_full)
+  claim if succeeds { store.holds(hub.state) }
+
+  hub.accept(offer, replica => store.save(replica.state))
+}
+
+pub fn offer_needs_a_save(edit device: Device, recipient: Text, edit store: Store) -> Offer {
+  claim succeeds == (device.recipient() == recipient and not store.is_full)
+  claim if succeeds { store.holds(result.state) }
+
+  device.hand_off(recipient, replica => store.save(replica.state))
+}
+
+pub fn new_device_needs_a_save(edit hub: Permanent, edit store: Store) -> Device {
+  claim succeeds == not store.is_full
+  claim if succeeds { store.holds(result.state) }
+
+  hub.enroll(replica => store.save(replica.state))
+}
+
+pub fn hubs_update_needs_a_save(hub: Permanent, edit store: Store) -> Update {
+  claim succeeds == not store.is_full
+  claim if succeeds { store.holds(result.state) }
+
+  hub.share(replica => store.save(replica.state))
+}
+
+pub fn devices_update_needs_a_save(device: Device, edit store: Store) -> Update {
+  claim succeeds == not store.is_full
+  claim if succeeds { store.holds(result.state) }
+
+  device.share(replica => store.save(replica.state))
 }
