@@ -2,10 +2,22 @@
 
 ## Open questions
 - **May the format change, so that older builds can't read new messages?** It hasn't been changed.
-  So a key that drops an entry records all the runs of departed ids afresh, as a reset does, and
-  keys that then go back into use at different times each keep their own. At worst, 1,000 such keys
-  with 2,000 gaps in the ids took 8.9 MB, against 91 kB with the entries left in. Writing each set
-  of runs as its difference from another should mend that, but needs a new format.
+  So a reset records all the departed ids, as does a key that drops an entry, and keys that then go
+  back into use at different times each keep their own. The state then grows as those keys times the
+  gaps in the ids, with no limit: 1,000 keys and 2,000 gaps took 9 MB, against 91 kB with the
+  entries left in. Two years of daily keys, each changed once after its reset, with two devices lost
+  a day, took 3.2 MB, against 61 kB if they stay closed. A replica that resets such keys but only
+  ever listens took 3.1 MB. Writing each set of ids as its difference from another should mend
+  these, but needs a new format.
+- **Should a hub refuse an offer from an old backup of a device?** Callers must never restore one,
+  and the hub can't tell. If one counts on and hands off after the original has, it's told that it
+  may leave, and its new counts are lost. If it picks another hub, its old counts are doubled.
+  Noticing the first would take a record of each departed device, against rule 6.
+- **What should a device do if its recipient is gone for good, or misspelled?** It stays leaving for
+  ever, though it can still share its counts. Letting it choose again could double them, unless the
+  hubs first agreed that the recipient hadn't taken them.
+- **Should messages and saves carry a checksum?** That's left to the caller. In one small update, 27
+  of the 872 one-bit errors were read and gave wrong values. A checksum needs a new format.
 
 ## Rules that must always hold
 1. Replicas that have heard the same changes report the same numbers, whatever order they heard

@@ -9,14 +9,20 @@ its package.stet also needs `may edit hub.saved, phone.saved` in its limits.
 
 ```stet
 import bytes
+import error
 import io
 import local/counters { Device, Permanent }
 
 fn save_hub(hub: Permanent) { io.save("hub.saved", bytes.encode(hub)) }
 fn save_phone(phone: Device) { io.save("phone.saved", bytes.encode(phone)) }
 
+fn load_hub() -> Permanent {
+  saved = io.read("hub.saved") catch io.Error { reason: :missing, .. } { return Permanent("hub") }
+  bytes.try_decode<Permanent>(saved) else fail error.other("hub.saved is damaged")
+}
+
 fn main() {
-  var hub = Permanent("hub")  // After a restart, decode hub.saved instead.
+  var hub = load_hub()
   var phone = hub.enroll(save_hub)
 
   phone.add("votes", 5)
@@ -63,7 +69,10 @@ replicas and messages with `bytes.encode`, and read them with `bytes.try_decode`
   are lost in a crash, so call your `save` yourself as often as you like. A replica that will never
   be restarted can pass `_ => {}`.
 - **One replica for each name, restarted from its latest save.** A second copy, or an old backup,
-  can lose counts without notice. If the latest save is lost, start afresh under a new name.
+  can lose or double counts without notice. If the latest save is lost, start afresh under a new
+  name. A new `Device` isn't a message that can be repeated: if it arrives twice, use it once.
+- **Check the name that you give `hand_off`.** If no replica answers to it, the device is never told
+  that it may leave. Its counts can still be shared.
 - **Replicas trust each other.** Messages have no signature or checksum, so carry them over a
   channel that has both.
 
@@ -123,7 +132,7 @@ order, and messages are lost, repeated, late or delivered to the wrong replica:
   left (plain.stet). So no handoff loses or doubles a count, or changes what a reset clears.
 - A key is found wholly cleared just when every replica's changes to it have been cleared.
 - No id is given out twice.
-- A device that may leave has left all of its changes with the replica that it chose.
+- A device that may leave has left its whole tally with the replica that it chose.
 - A change counts in full at a replica that hadn't seen it, whatever that replica has reset.
 - Neither a handoff nor the entries that it drops make a difference to the values of a replica that
   hears of it later, whatever resets either of them has made or merged.
@@ -142,9 +151,13 @@ or damaged messages, as "What it needs from you" requires.
 - That through a whole run, every replica lacks the entries that it should. The model works out from
   its own changes which must be gone.
 - That every device can leave once the faults stop.
-- That the state doesn't grow as enrolled devices come and go, and that keys share runs of ids.
+- That by then its resets are on a hub's disk, as well as its tally.
+- That the state doesn't grow as enrolled devices come and go, and that keys with the same departed
+  ids share one copy.
+- That a call's time and memory are in proportion to the saved state.
 - That replicas and messages read back from bytes, including those of an older build.
 
 ## What's checked at run time
-A state that contradicts itself, as by clearing more than it counts, is refused when it's read. It's
-proved that no call makes one.
+A state that contradicts itself, as by clearing more of a present replica's tally than it counts, is
+refused when it's read. It's proved that no call makes one. What's cleared of a departed device's
+tally isn't checked, and damaged bytes can pass for a state with other values.
