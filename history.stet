@@ -169,6 +169,8 @@ proof fn has_plain_gross(history: History, half: Half) {
   givers = handoffs.map(handoff => handoff.giver)
   heirs = handoffs.map(handoff => handoff.heir)
   replicas = SpecSet.of(half.tallies().replicas() + half.plain.replicas() + givers + heirs).keys()
+
+  // So whatever one of these replicas gave, another of them gained.
   prove every at in 0..handoffs.size { givers.has(givers[at]) and heirs.has(heirs[at]) }
   prove every replica: ReplicaId {
     half.tallies().of(replica) == half.plain.of(replica).plus(half.gained(handoffs, [replica]))

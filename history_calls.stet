@@ -255,8 +255,6 @@ proof fn unseen_handoff(
   require not history.has_given(:device(device)) and later.is_after_handoff(history, device, heir)
   claim later.explains_half(half)
 
-  prove identical(later.handoffs[..later.handoffs.size - 1], history.handoffs)
-  prove history.explains_entry(half, :device(device))
   prove every replica: ReplicaId { later.explains_entry(half, replica) }
 }
 

@@ -66,6 +66,7 @@ pub proof fn leavers_changes_are_kept(world: World, id: ReplicaId, heir: Replica
     and hub.twin().state.has_left(id)
     and hub.plain.counted.of(id) == world.history.changes.of(id)
 
+  // The device has handed off, which it can only have done to the replica that it chose.
   prove world.nodes.has(heir) and world.nodes[heir].twin().state.has_left(id)
 
   history.has_what_was_given(world.history, world.nodes[heir].twin())

@@ -127,8 +127,6 @@ fn merge_each(
 
   unused = Counter {}
   for key, edit counter in ours {
-    invariant identical(unions.ours, old unions.ours)
-      and identical(unions.theirs, old unions.theirs)
     invariant every each: Text {
       if ours.get(each) is some(now) and (old ours).get(each) is some(was) {
         if _rest.has(each) {
