@@ -131,3 +131,31 @@ test "no call slows down where each key has ids of its own, however alike those 
       == if call is :reset_all { 0 } else { keys.size }
   }
 }
+
+// A call that names one key, or whose message has just that one.
+type SmallCall = add | reset | share | merge | accept
+
+fn run_small(call: SmallCall, edit hub: Permanent, key: Str, serial: Int) {
+  var kiosk = Device.unenrolled("late kiosk {serial}")
+  kiosk.add(key, 1)
+  match call {
+    :add => hub.add(key, 1)
+    :reset => hub.reset(key)
+    :share => _ = hub.share(_ => {})
+    :merge => hub.merge(kiosk.share(_ => {}))
+    :accept => _ = hub.accept(kiosk.hand_off(hub.name, _ => {}), _ => {})
+  }
+}
+
+test "a call about one key takes time for the keys plus the departures, and not their product" {
+  keys = List.filled_by(each(100, 400), at => at)
+  news = hub_with_staggered_resets("east", keys, each(Departures.all)).share(_ => {})
+  for call in SmallCall.all {
+    // There are as many calls as keys, so that they outweigh hearing the news.
+    tasks.isolated(limits: tasks.Limits { cpu: :total(2us * keys.size * keys.size) }, () => {
+      var hub = Permanent("north")
+      hub.merge(news)
+      for at in keys { run_small(call, edit hub, "key {at}", at) }
+    })
+  }
+}
