@@ -63,15 +63,17 @@ pub fn Roster.add(edit self, device: DeviceId) {
   @by_issuer = Frozen.of(by_issuer)
 }
 
-pub fn Roster.merge(edit self, other: Roster) {
+// Returns whether the other had any device that this one lacked.
+pub fn Roster.merge(edit self, other: Roster) -> ignorable Bool {
+  claim result or identical(self, old self)
   claim every replica: ReplicaId {
     @contains(replica) == ((old self).contains(replica) or other.contains(replica))
   }
 
-  if @has_all(other) { return }
+  if @has_all(other) { return false }
   if other.has_all(self) {
     self = other
-    return
+    return true
   }
 
   var by_issuer = copy @by_issuer.value
@@ -85,6 +87,7 @@ pub fn Roster.merge(edit self, other: Roster) {
   }
 
   @by_issuer = Frozen.of(by_issuer)
+  true
 }
 
 pub spec fn Roster.contains(self, replica: ReplicaId) -> Bool { lists(@by_issuer.value, replica) }

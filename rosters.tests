@@ -9,16 +9,16 @@ fn roster_of(devices: [(Issuer, Small)]) -> Roster {
   roster
 }
 
-test "rosters share a position just if they're equal" (lists: List<List<(Issuer, Small)>>) {
+test "rosters share an id just if they're equal" (lists: List<List<(Issuer, Small)>>) {
   var rosters = Rosters.new()
   added = lists.map(devices => roster_of(devices)) + [Roster.new()]
-  positions = rosters.add_all(added)
+  given = rosters.add_all(added)
   for one, roster in added {
-    expect rosters.at(positions[one]) == roster
+    expect rosters.at(given[one]) == roster
     for other in 0..one {
-      expect (positions[other] == positions[one]) == (added[other] == roster)
+      expect (given[other] == given[one]) == (added[other] == roster)
     }
   }
 
-  expect positions.last() == nobody
+  expect given.last() == nobody
 }

@@ -5,7 +5,7 @@ part state_format
 import big { Integer }
 import ./ids { DeviceId, ReplicaId }
 import ./roster { Roster }
-import ./rosters { Rosters, Unions, nobody }
+import ./rosters { RosterId, Rosters, Unions, nobody }
 import ./tallies { Tallies, Totals, totals_of }
 
 // A reset subtracts nothing. It copies `counted` to `cleared`, and the value is their difference.
@@ -13,10 +13,10 @@ import ./tallies { Tallies, Totals, totals_of }
 data Counter {
   counted: Tallies = Tallies.new(),
   cleared: Tallies = Tallies.new(),
-  // The position in the state's `rosters` of the devices whose tallies `cleared` has under a
-  // permanent replica's name. Any other device's entry has to stay in `cleared` even after it
-  // leaves, or what was cleared would come back. Only another reset can drop it.
-  roster: Size = nobody,
+  // The id in the state's `rosters` of the devices whose tallies `cleared` has under a permanent
+  // replica's name. Any other device's entry has to stay in `cleared` even after it leaves, or
+  // what was cleared would come back. Only another reset can drop it.
+  roster: RosterId = nobody,
 }
 
 // A device joins `departed` in the same step as its tallies move to a permanent replica, and states
@@ -26,8 +26,8 @@ pub type State {
   departed: Roster = Roster.new(),
   // A roster that no key has any more stays until the next merge.
   rosters: Rosters = Rosters.new(),
-  // The position of `departed` in `rosters`, which a reset gives to its key.
-  latest: Size = nobody,
+  // The id of `departed` in `rosters`, which a reset gives to its key.
+  latest: RosterId = nobody,
 }
   claim @rosters.has_at(@latest, @departed)
   // A state that's read from bytes is refused unless this holds.
@@ -84,7 +84,7 @@ pub fn State.reset(edit self, key: Str) {
   if edit @counters.get(key) is some(counter) { counter.reset(@latest) }
 }
 
-fn Counter.reset(edit self, latest: Size) {
+fn Counter.reset(edit self, latest: RosterId) {
   @cleared = @counted
   @roster = latest
 }
@@ -92,64 +92,76 @@ fn Counter.reset(edit self, latest: Size) {
 pub fn State.merge(edit self, other: State) {
   claim @is_merge_of(old self, other)
 
-  @departed.merge(other.departed)
-  var unions = Unions(@rosters, other.rosters)
-  add_keys(edit @counters, other.counters)
-  merge_each(edit @counters, other.counters, @departed, edit unions)
-  @rosters = unions.merged
-  @latest = @rosters.add(@departed)
+  if @departed.merge(other.departed) { @latest = @rosters.add(@departed) }
+  var unions = Unions(replace(edit @rosters, Rosters.new()), other.rosters)
+  merge_each(edit @counters, other.counters, edit unions)
+  drop_departed(edit @counters, @departed)
+  @rosters = unions.ours
+  @rosters.keep_only(rosters_of(@counters, @latest))
 }
 
-fn add_keys(edit ours: Map<Text, Counter>, theirs: Map<Text, Counter>) {
+// This only visits the keys that `theirs` has, which may be far fewer than ours.
+fn merge_each(edit ours: Map<Text, Counter>, theirs: Map<Text, Counter>, edit unions: Unions) {
+  claim unions.ours.extends(old unions.ours) and identical(unions.theirs, old unions.theirs)
   claim every key: Text {
-    ours.has(key) == ((old ours).has(key) or theirs.has(key))
-      and identical(ours.get(key) else Counter {}, (old ours).get(key) else Counter {})
+    if theirs.get(key) is some(news) {
+      ours.get(key) is some(now)
+        and now.is_merge_of((old ours).get(key) else Counter {}, news, unions)
+    } else {
+      identical(ours.get(key), (old ours).get(key))
+    }
   }
 
-  for key, _ in theirs {
-    if not ours.has(key) { ours[key] = Counter {} }
-  }
-}
-
-fn merge_each(
-  edit ours: Map<Text, Counter>,
-  theirs: Map<Text, Counter>,
-  departed: Roster,
-  edit unions: Unions,
-) {
-  claim identical(unions.ours, old unions.ours) and identical(unions.theirs, old unions.theirs)
-  claim every key: Text {
-    ours.has(key) == (old ours).has(key)
-      and if ours.get(key) is some(now) {
-        now.is_merge_of((old ours)[key], theirs.get(key) else Counter {}, departed, unions)
-      }
-  }
-
-  unused = Counter {}
-  for key, edit counter in ours {
+  for key, counter in theirs {
+    invariant unions.ours.extends(old unions.ours) and identical(unions.theirs, old unions.theirs)
     invariant every each: Text {
-      if ours.get(each) is some(now) and (old ours).get(each) is some(was) {
-        if _rest.has(each) {
-          identical(now, was)
-        } else {
-          now.is_merge_of(was, theirs.get(each) else Counter {}, departed, unions)
-        }
+      if theirs.get(each) is some(news) and not _rest.has(each) {
+        ours.get(each) is some(now)
+          and now.is_merge_of((old ours).get(each) else Counter {}, news, unions)
+      } else {
+        identical(ours.get(each), (old ours).get(each))
       }
     }
 
-    counter.merge(theirs.get(key) else unused, departed, edit unions)
+    ours.get_or_insert(key, Counter {}).merge(counter, edit unions)
   }
 }
 
-fn Counter.merge(edit self, other: Counter, departed: Roster, edit unions: Unions) {
-  claim @is_merge_of(old self, other, departed, unions) and unions.merged.extends(old unions.merged)
-  claim identical(unions.ours, old unions.ours) and identical(unions.theirs, old unions.theirs)
+fn Counter.merge(edit self, other: Counter, edit unions: Unions) {
+  claim @is_merge_of(old self, other, unions)
+  claim unions.ours.extends(old unions.ours) and identical(unions.theirs, old unions.theirs)
 
   @counted.merge(other.counted)
-  @counted.drop_departed(departed)
   @roster = unions.of(@roster, other.roster)
   @cleared.merge(other.cleared)
-  @cleared.drop_departed(unions.merged.at(@roster))
+  @cleared.drop_departed(unions.ours.at(@roster))
+}
+
+fn drop_departed(edit counters: Map<Text, Counter>, departed: Roster) {
+  claim every key: Text {
+    counters.has(key) == (old counters).has(key)
+      and if counters.get(key) is some(now) and (old counters).get(key) is some(was) {
+        identical(now.cleared, was.cleared)
+          and now.roster == was.roster
+          and every replica: ReplicaId {
+            if departed.contains(replica) {
+              not now.counted.lists(replica)
+            } else {
+              now.counted.of(replica) == was.counted.of(replica)
+            }
+          }
+      }
+  }
+
+  for _, edit counter in counters { counter.counted.drop_departed(departed) }
+}
+
+fn rosters_of(counters: Map<Text, Counter>, latest: RosterId) -> Set<RosterId> {
+  claim result.has(latest) and every _, counter in counters { result.has(counter.roster) }
+
+  var used: Set<RosterId> = Set.of([latest])
+  for _, counter in counters { used.add(counter.roster) }
+  used
 }
 
 // Moves a device's final tallies to a permanent replica. Only that replica may do this, and no
@@ -180,7 +192,7 @@ pub fn State.forget_cleared(edit self) {
   share_roster(edit @counters, @latest)
 }
 
-fn drop_cleared(edit counters: Map<Text, Counter>, departed: Roster, latest: Size) {
+fn drop_cleared(edit counters: Map<Text, Counter>, departed: Roster, latest: RosterId) {
   claim only_cleared_were_reset(counters, old counters, latest)
   claim every key: Text {
     if (old counters).get(key) is some(was) and counters.get(key) is some(now) {
@@ -209,7 +221,7 @@ fn drop_cleared(edit counters: Map<Text, Counter>, departed: Roster, latest: Siz
 
 // Resets the other wholly cleared keys too, or each would be left with a roster of its own, from
 // when it was last reset. But a key gains nothing by leaving a roster that one in use still has.
-fn share_roster(edit counters: Map<Text, Counter>, latest: Size) {
+fn share_roster(edit counters: Map<Text, Counter>, latest: RosterId) {
   claim only_cleared_were_reset(counters, old counters, latest)
   claim every _, counter in counters {
     counter.roster == latest or is_needed(counter.roster, counters)
@@ -232,12 +244,12 @@ fn share_roster(edit counters: Map<Text, Counter>, latest: Size) {
 }
 
 // Returns the latest roster, and those of the keys that aren't wholly cleared.
-fn rosters_to_keep(counters: Map<Text, Counter>, latest: Size) -> Set<Size> {
-  claim every roster: Size {
+fn rosters_to_keep(counters: Map<Text, Counter>, latest: RosterId) -> Set<RosterId> {
+  claim every roster: RosterId {
     result.has(roster) == (roster == latest or is_needed(roster, counters))
   }
 
-  var kept: Set<Size> = Set.of([latest])
+  var kept: Set<RosterId> = Set.of([latest])
   for _, counter in counters {
     invariant kept.has(latest)
       and every roster in kept { roster == latest or is_needed(roster, counters) }
@@ -271,20 +283,10 @@ spec fn Counter.is_consistent(self, roster: Roster, departed: Roster) -> Bool {
   }
 }
 
-spec fn Counter.is_merge_of(
-  self,
-  a: Counter,
-  b: Counter,
-  departed: Roster,
-  unions: Unions,
-) -> Bool {
+spec fn Counter.is_merge_of(self, a: Counter, b: Counter, unions: Unions) -> Bool {
   unions.is_union(@roster, a.roster, b.roster) and every replica: ReplicaId {
-    (if departed.contains(replica) {
-      not @counted.lists(replica)
-    } else {
-      @counted.of(replica) == a.counted.of(replica).newer(b.counted.of(replica))
-    })
-      and if unions.merged.contains(@roster, replica) {
+    @counted.of(replica) == a.counted.of(replica).newer(b.counted.of(replica))
+      and if unions.ours.contains(@roster, replica) {
         not @cleared.lists(replica)
       } else {
         @cleared.of(replica) == a.cleared.of(replica).newer(b.cleared.of(replica))
@@ -292,14 +294,14 @@ spec fn Counter.is_merge_of(
   }
 }
 
-spec fn Counter.is_reset_of(self, was: Counter, latest: Size) -> Bool {
+spec fn Counter.is_reset_of(self, was: Counter, latest: RosterId) -> Bool {
   identical(self, Counter { counted: was.counted, cleared: was.counted, roster: latest })
 }
 
 spec fn only_cleared_were_reset(
   after: Map<Text, Counter>,
   before: Map<Text, Counter>,
-  latest: Size,
+  latest: RosterId,
 ) -> Bool {
   every key: Text {
     after.has(key) == before.has(key)
@@ -378,7 +380,7 @@ pub spec fn State.keeps_no_spare_roster(self) -> Bool {
   }
 }
 
-spec fn is_needed(roster: Size, counters: Map<Text, Counter>) -> Bool {
+spec fn is_needed(roster: RosterId, counters: Map<Text, Counter>) -> Bool {
   any key: Text {
     counters.get(key) is some(counter)
       and counter.roster == roster

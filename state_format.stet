@@ -46,7 +46,7 @@ pub State is StandIn {
     var written = WrittenState { counters: Map(), departed: @departed, rosters: [] }
 
     // A roster that no key has is left out, so the others' positions change.
-    var positions = Map<Size, Size>()
+    var positions = Map<RosterId, Size>()
     for key, counter in @counters {
       invariant every kept, at in positions {
         at < written.rosters.size and @rosters.has_at(kept, written.rosters[at])
@@ -81,7 +81,7 @@ pub State is StandIn {
     if not listed.all(roster => departed.has_all(roster)) { return none }
 
     var rosters = Rosters.new()
-    positions = rosters.add_all(listed)
+    roster_ids = rosters.add_all(listed)
     latest = rosters.add(departed)
 
     var counters = Map<Text, Counter>()
@@ -93,7 +93,7 @@ pub State is StandIn {
         return none
       }
 
-      counters[key] = Counter { counted, cleared, roster: positions[roster] }
+      counters[key] = Counter { counted, cleared, roster: roster_ids[roster] }
     }
 
     State { counters, departed, rosters, latest }

@@ -112,8 +112,16 @@ pub fn Tallies.total(self) -> Integer {
 pub fn Tallies.has_same_gross(self, other: Tallies) -> Bool {
   claim result == (@gross() == other.gross())
 
-  (ours, theirs) = (@sum(), other.sum())
-  ours.raised.compare(theirs.raised) == 0 and ours.lowered.compare(theirs.lowered) == 0
+  // A handoff may ask this of every key. Many have just a hub's tally, and a sum would allocate.
+  if @by_replica.size == 1 and other.by_replica.size == 1 {
+    return @by_replica.value_at(0).is_same_as(other.by_replica.value_at(0))
+  }
+
+  @sum().is_same_as(other.sum())
+}
+
+fn Tally.is_same_as(self, other: Tally) -> Bool {
+  @raised.compare(other.raised) == 0 and @lowered.compare(other.lowered) == 0
 }
 
 fn Tallies.sum(self) -> Tally {

@@ -152,10 +152,21 @@ test "a call about one key takes time for the keys plus the departures, and not 
   news = hub_with_staggered_resets("east", keys, each(Departures.all)).share(_ => {})
   for call in SmallCall.all {
     // There are as many calls as keys, so that they outweigh hearing the news.
-    tasks.isolated(limits: tasks.Limits { cpu: :total(2us * keys.size * keys.size) }, () => {
+    limits = tasks.Limits { cpu: :total(2us * keys.size * keys.size) }
+    open_keys = tasks.isolated(limits, () => {
       var hub = Permanent("north")
       hub.merge(news)
       for at in keys { run_small(call, edit hub, "key {at}", at) }
+      hub.keys().size
     })
+
+    expect open_keys == if call is :reset { 0 } else { keys.size }
   }
+}
+
+test "a hub doesn't hold on to the departed ids that no key has any more" {
+  // Those from each of its handoffs would take over 40 MB.
+  expect tasks.isolated(limits: tasks.Limits { memory: 2_000_000 }, () => {
+    hub_with("east", 1, 1000, :unenrolled).keys().is_empty()
+  })
 }
