@@ -37,3 +37,129 @@ test "two years of offers with one key each are accepted quickly" {
   limits = tasks.Limits { cpu: :total(200ms) }
   expect tasks.isolated(limits, () => reads(hub_that_billed_kiosks(), days, 1))
 }
+
+fn hand_off(edit phone: Device, edit hub: Permanent) {
+  phone.confirm(hub.accept(phone.hand_off(hub.name, _ => {}), _ => {}))
+}
+
+// Two devices each add 3 and hand off, and two are lost.
+fn use_for_a_day(edit hub: Permanent, key: Str) {
+  for _ in 0..2 {
+    _ = hub.enroll(_ => {})
+    var phone = hub.enroll(_ => {})
+    phone.add(key, 3)
+    hand_off(edit phone, edit hub)
+  }
+}
+
+fn tell(teller: Permanent, edit hearer: Permanent) {
+  hearer.merge(teller.share(_ => {}))
+}
+
+fn size_of(hub: Permanent) -> Int {
+  bytes.encode(hub.share(_ => {})).size
+}
+
+fn hub_that_billed_phones() -> Permanent {
+  var hub = Permanent("H")
+  for day in 1..=days {
+    use_for_a_day(edit hub, "usage-{day}")
+    bill(edit hub, "usage-{day}")
+  }
+
+  hub
+}
+
+test "a hub that bills each day's key stays small, though devices are lost" {
+  set_time_limit(120s)
+  hub = hub_that_billed_phones()
+  expect reads(hub, days, 1)
+  expect size_of(hub) < 150_000
+}
+
+test "so does one whose devices are unenrolled" {
+  hub = hub_that_billed_kiosks()
+  expect reads(hub, days, 1)
+  expect size_of(hub) < 150_000
+}
+
+test "so does a replica that resets the keys, and only ever listens" {
+  set_time_limit(120s)
+  var hub = Permanent("H"), listener = Permanent("G")
+  for day in 1..=days {
+    use_for_a_day(edit hub, "usage-{day}")
+    tell(hub, edit listener)
+    listener.reset("usage-{day}")
+  }
+
+  expect reads(hub, days, 6) and listener.keys().is_empty()
+  expect size_of(listener) < 150_000
+}
+
+test "keys don't each pay for the devices that were lost before any of them" {
+  set_time_limit(120s)
+  var hub = Permanent("H")
+  for _ in 0..2000 {
+    _ = hub.enroll(_ => {})
+    var phone = hub.enroll(_ => {})
+    hand_off(edit phone, edit hub)
+  }
+
+  for at in 1..=1000 {
+    var phone = hub.enroll(_ => {})
+    phone.add("key-{at}", 3)
+    hand_off(edit phone, edit hub)
+    bill(edit hub, "key-{at}")
+  }
+
+  expect reads(hub, 1000, 1)
+  expect size_of(hub) < 200_000
+}
+
+test "two hubs that bill their own keys, and hear from each other every fifth day, stay small" {
+  set_time_limit(120s)
+  var east = Permanent("H"), west = Permanent("G")
+  for day in 1..=days {
+    use_for_a_day(edit east, "east-{day}")
+    bill(edit east, "east-{day}")
+    use_for_a_day(edit west, "west-{day}")
+    bill(edit west, "west-{day}")
+    if day % 5 == 0 {
+      tell(east, edit west)
+      tell(west, edit east)
+    }
+  }
+
+  expect reads(east, 2 * days, 1) and reads(west, 2 * days, 1)
+  expect size_of(east) < 500_000 and size_of(west) < 500_000
+}
+
+// The ticket's figures are those for a correction of 1,000, and its words say 1.
+test "late resets stay exact after a restart, on keys that were billed at different times" {
+  correction = each(1, 1000)
+  keys: List<Text> = ["x", "y", "z"]
+  var hub = Permanent("H"), other = Permanent("G"), phones = List<Device>()
+  for amount in [1, 10, 100] {
+    var phone = hub.enroll(_ => {})
+    for key in keys { phone.add(key, amount) }
+    phones.push(phone)
+  }
+
+  stale = phones[1].share(_ => {})
+  other.merge(stale)
+  for at, key in keys {
+    other.reset(key)
+    hand_off(edit phones[at], edit hub)
+    hub.reset(key)
+    hub.add(key, correction)
+  }
+
+  hub = read_back(hub)
+  expect keys.map(key => hub.value(key) - correction) == [110, 100, 0]
+  tell(other, edit hub)
+  expect keys.map(key => hub.value(key) - correction) == [100, 100, 0]
+  hub.merge(stale)
+  expect keys.map(key => hub.value(key) - correction) == [100, 100, 0]
+  tell(hub, edit other)
+  expect keys.map(key => other.value(key) - correction) == [100, 100, 0]
+}
