@@ -2,6 +2,7 @@
 
 import bytes { Bytes }
 import splitmix
+import ./sketch { Sketch }
 
 pub type Number = Int where it >= 0
 
@@ -58,15 +59,13 @@ fn NumberSet.first_missing(self, wanted: Run) -> Number? {
   }
 }
 
-// Equal sets have the same runs, and so the same hash for a seed. Each run is mixed by itself,
-// which is several times as fast as a chain.
-pub fn NumberSet.hash(self, seed: u64) -> u64 {
-  var hash: u64 = 0
+// Equal sets have the same runs, and so add the same for a seed. Each run is mixed by itself, which
+// is several times as fast as a chain.
+pub fn NumberSet.add_to(self, edit sketch: Sketch, seed: u64) {
   for run in @runs {
-    hash = hash +% splitmix.mix(seed +% u64(run.first) *% splitmix.increment +% u64(run.last))
+    hash = splitmix.mix(seed +% u64(run.first) *% splitmix.increment +% u64(run.last))
+    sketch.add_run(hash, i128(run.last - run.first) + 1)
   }
-
-  hash
 }
 
 pub fn NumberSet.add(edit self, number: Number) {
@@ -106,6 +105,63 @@ fn joined(runs: [Run]) -> List<Run> {
   }
 
   apart
+}
+
+pub fn NumberSet.either_but_not_both(self, other: NumberSet) -> NumberSet {
+  claim every number: Number {
+    result.contains(number) == (@contains(number) != other.contains(number))
+  }
+
+  // The numbers up to `done` are settled, and so are the runs before these two positions.
+  var runs = List<Run>(), done = -1, our_at = 0, their_at = 0
+  while our_at < @runs.size and their_at < other.runs.size {
+    invariant is_next(@runs, our_at, done) and is_next(other.runs, their_at, done)
+    invariant are_apart(runs) and is_next(runs, runs.size, done)
+    invariant every number: Number {
+      covers(runs, number) == (number <= done and @contains(number) != other.contains(number))
+    }
+
+    (ours, theirs) = (@runs[our_at].after(done), other.runs[their_at].after(done))
+    done = min(ours.last, theirs.last)
+    if ours.first != theirs.first {
+      last = min(max(ours.first, theirs.first) - 1, done)
+      append(edit runs, Run { first: min(ours.first, theirs.first), last })
+    }
+
+    if ours.last == done { our_at += 1 }
+    if theirs.last == done { their_at += 1 }
+  }
+
+  rest = if our_at < @runs.size { @runs[our_at..] } else { other.runs[their_at..] }
+  if rest.first() is some(next) {
+    runs.reserve(rest.size)
+    append(edit runs, next.after(done))
+    runs.extend(rest[1..])
+  }
+
+  NumberSet { runs }
+}
+
+fn Run.after(self, number: Int) -> Run { Run { first: max(@first, number + 1), last: @last } }
+
+// Adds a run that comes after all the others, and joins it to the last if they touch.
+fn append(edit runs: List<Run>, run: Run) {
+  proved require are_apart(runs) and is_next(runs, runs.size, run.first - 1)
+  claim are_apart(runs) and is_next(runs, runs.size, run.last)
+  claim every number: Number {
+    covers(runs, number) == (covers(old runs, number) or run.first <= number <= run.last)
+  }
+
+  if runs.last() is some(latest) and latest.last == run.first - 1 {
+    runs[runs.size - 1] = Run { first: latest.first, last: run.last }
+  } else {
+    runs.push(run)
+  }
+}
+
+// Whether this is the position of the first run that goes beyond a number.
+spec fn is_next(runs: [Run], at: Int, number: Int) -> Bool {
+  0 <= at <= runs.size and every i in 0..runs.size { (runs[i].last <= number) == (i < at) }
 }
 
 pub spec fn NumberSet.contains(self, number: Int) -> Bool { covers(@runs, number) }

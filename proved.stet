@@ -54,6 +54,28 @@ pub fn replicas_converge(ours: [State], theirs: [State], key: Text) -> (State, S
   (a, b)
 }
 
+// A state that's written can be read, and has the same values, at once and after any later update.
+// The result is the state after that update, without the trip and with it.
+pub fn writing_changes_no_value(replica: State, late: State, key: Text) -> (State, State)? {
+  claim result is some((without, with_trip)) and with_trip.net(key) == without.net(key)
+
+  restored = try read_back(replica, key)
+  (without, with_trip) = (merged(replica, late), merged(restored, late))
+  proof state.same_knowledge_same_values(without, with_trip, key)
+  (without, with_trip)
+}
+
+pub fn read_back(replica: State, key: Text) -> State? {
+  claim result is some(restored)
+    and restored.has_heard(replica)
+    and replica.has_heard(restored)
+    and restored.net(key) == replica.net(key)
+
+  restored = try State.from_stand_in(replica.stand_in())
+  proof state.same_knowledge_same_values(restored, replica, key)
+  restored
+}
+
 // What a reset has seen stays cleared, when a message from before it turns up late.
 pub fn reset_stays(edit replica: State, late: State, key: Text) {
   proved require replica.has_heard(late)

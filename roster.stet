@@ -8,6 +8,7 @@ import bytes { Bytes }
 import fnv
 import ./ids { DeviceId, ReplicaId }
 import ./number_set { Number, NumberSet }
+import ./sketch { Sketch }
 
 // It's frozen because each update and new device has a copy, and those should share their memory.
 pub type Roster { by_issuer: Frozen<Map<Text, NumberSet>> }
@@ -46,11 +47,10 @@ pub fn Roster.has_all(self, other: Roster) -> Bool {
   true
 }
 
-// It's a sum, since replicas hear of issuers in different orders.
-pub fn Roster.hash(self) -> u64 {
-  var hash: u64 = 0
-  for issuer, numbers in @by_issuer.value { hash = hash +% numbers.hash(fnv.hash_64(issuer)) }
-  hash
+pub fn Roster.sketch(self) -> Sketch {
+  var summary = Sketch.new()
+  for issuer, numbers in @by_issuer.value { numbers.add_to(edit summary, fnv.hash_64(issuer)) }
+  summary
 }
 
 pub fn Roster.add(edit self, device: DeviceId) {
@@ -88,6 +88,57 @@ pub fn Roster.merge(edit self, other: Roster) -> ignorable Bool {
 
   @by_issuer = Frozen.of(by_issuer)
   true
+}
+
+pub fn Roster.either_but_not_both(self, other: Roster) -> Roster {
+  claim every replica: ReplicaId {
+    result.contains(replica) == (@contains(replica) != other.contains(replica))
+  }
+
+  others = other.by_issuer.value
+  var by_issuer = Map<Text, NumberSet>(), is_shared = List.filled(others.size, false)
+  var next: Size = 0
+  for issuer, ours in @by_issuer.value {
+    invariant is_shared.size == others.size and every at in 0..others.size {
+      is_shared[at] == (@by_issuer.has(others.key_at(at)) and not _rest.has(others.key_at(at)))
+    }
+
+    invariant every replica: ReplicaId {
+      spec is_done =
+        replica is :device(id) and @by_issuer.has(id.issuer) and not _rest.has(id.issuer)
+      lists(by_issuer, replica) == (is_done and @contains(replica) != other.contains(replica))
+    }
+
+    if position_of(issuer, others, next) is some(at) {
+      is_shared[at] = true
+      next = at + 1
+      theirs = others.value_at(at)
+      if ours != theirs { by_issuer[issuer] = ours.either_but_not_both(theirs) }
+    } else {
+      by_issuer[issuer] = ours
+    }
+  }
+
+  for at in 0..others.size {
+    invariant every replica: ReplicaId {
+      spec is_done = replica is :device(id)
+        and (@by_issuer.has(id.issuer)
+          or (others.position(id.issuer) is some(place) and place < at))
+      lists(by_issuer, replica) == (is_done and @contains(replica) != other.contains(replica))
+    }
+
+    if not is_shared[at] { by_issuer[others.key_at(at)] = others.value_at(at) }
+  }
+
+  Roster { by_issuer: Frozen.of(by_issuer) }
+}
+
+// Rosters that are alike have their issuers in much the same order, so a guess saves most hashing.
+fn position_of(issuer: Str, by_issuer: Map<Text, NumberSet>, guess: Size) -> Int? {
+  claim result == by_issuer.position(issuer)
+
+  if guess < by_issuer.size and by_issuer.key_at(guess) == issuer { return guess }
+  by_issuer.position(issuer)
 }
 
 pub spec fn Roster.contains(self, replica: ReplicaId) -> Bool { lists(@by_issuer.value, replica) }

@@ -8,3 +8,31 @@ test "each issuer's devices are kept apart" {
   expect ours.has(:device(DeviceId { issuer, number })) == ((issuer == "east") == (number == 1))
   expect not ours.has(:permanent(issuer))
 }
+
+type Small = Int where 0 <= it < 6
+
+fn roster_of(devices: [(Small, Small)]) -> Roster {
+  var roster = Roster.new()
+  for (issuer, number) in devices { roster.add(DeviceId { issuer: "hub {issuer}", number }) }
+  roster
+}
+
+test "a device is in either but not both" (
+  ours: List<(Small, Small)>,
+  theirs: List<(Small, Small)>,
+) {
+  // An issuer with no such device takes no room.
+  expected = (ours + theirs).filter(device => ours.has(device) != theirs.has(device))
+  expect roster_of(ours).either_but_not_both(roster_of(theirs)) == roster_of(expected)
+}
+
+test "a sketch never rules out that a roster has all of one that it has" (
+  devices: List<(Small, Small)>,
+) {
+  whole = roster_of(devices).sketch()
+  expect whole.devices == Set.of(devices).size
+  expect whole.distance(roster_of(devices.reversed()).sketch()) == 0
+  for size in 0..=devices.size {
+    expect whole.may_have_all(roster_of(devices[..size]).sketch())
+  }
+}

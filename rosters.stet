@@ -6,6 +6,7 @@
 
 import ./ids { ReplicaId }
 import ./roster { Roster }
+import ./sketch { Sketch }
 
 // It's the roster's hash, or the next number that was free. It only has a meaning in one state.
 pub type RosterId = u64
@@ -13,24 +14,31 @@ pub type RosterId = u64
 // The id of the roster that has nobody.
 pub const nobody: RosterId = 0
 
-pub type Rosters { by_id: Map<RosterId, Roster> }
+data Kept { roster: Roster, sketch: Sketch }
+
+pub type Rosters { by_id: Map<RosterId, Kept> }
   claim @has(nobody) and every replica: ReplicaId { not @contains(nobody, replica) }
 
-pub fn Rosters.new() -> Rosters { Rosters { by_id: Map.of_pairs([(nobody, Roster.new())]) } }
+pub fn Rosters.new() -> Rosters {
+  Rosters { by_id: Map.of_pairs([(nobody, Kept { roster: Roster.new(), sketch: Sketch.new() })]) }
+}
 
-pub fn Rosters.at(self, id: RosterId) -> read Roster { @by_id[id] }
+pub fn Rosters.at(self, id: RosterId) -> read Roster { @by_id[id].roster }
+
+pub fn Rosters.sketch_at(self, id: RosterId) -> Sketch { @by_id[id].sketch }
 
 // Returns a roster's id, and adds it if it's new.
 pub fn Rosters.add(edit self, roster: Roster) -> RosterId {
   claim @has_at(result, roster) and @extends(old self)
 
-  var id = roster.hash()
+  summary = roster.sketch()
+  var id = summary.hash
   while @by_id.get(id) is some(kept) {
-    if kept.has_all(roster) and roster.has_all(kept) { return id }
+    if kept.roster.has_all(roster) and roster.has_all(kept.roster) { return id }
     id = id +% 1
   }
 
-  @by_id[id] = roster
+  @by_id[id] = Kept { roster, sketch: summary }
   id
 }
 
@@ -87,7 +95,7 @@ pub spec fn Unions.is_union(self, id: RosterId, ours: RosterId, theirs: RosterId
 pub spec fn Rosters.has(self, id: RosterId) -> Bool { @by_id.has(id) }
 
 pub spec fn Rosters.contains(self, id: RosterId, replica: ReplicaId) -> Bool {
-  @by_id.get(id) is some(roster) and roster.contains(replica)
+  @by_id.get(id) is some(kept) and kept.roster.contains(replica)
 }
 
 // Whether the roster with an id has just the same devices as this one.

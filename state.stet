@@ -96,8 +96,19 @@ pub fn State.merge(edit self, other: State) {
   var unions = Unions(replace(edit @rosters, Rosters.new()), other.rosters)
   merge_each(edit @counters, other.counters, edit unions)
   drop_departed(edit @counters, @departed)
+
+  // The keys that weren't visited are still consistent too.
+  prove every key: Text {
+    if @counters.get(key) is some(counter) {
+      unions.ours.has(counter.roster)
+        and counter.is_consistent(unions.ours.at(counter.roster), @departed)
+    }
+  }
+
   @rosters = unions.ours
-  @rosters.keep_only(rosters_of(@counters, @latest))
+  var used = rosters_of(@counters)
+  used.add(@latest)
+  @rosters.keep_only(used)
 }
 
 // This only visits the keys that `theirs` has, which may be far fewer than ours.
@@ -156,10 +167,12 @@ fn drop_departed(edit counters: Map<Text, Counter>, departed: Roster) {
   for _, edit counter in counters { counter.counted.drop_departed(departed) }
 }
 
-fn rosters_of(counters: Map<Text, Counter>, latest: RosterId) -> Set<RosterId> {
-  claim result.has(latest) and every _, counter in counters { result.has(counter.roster) }
+fn rosters_of(counters: Map<Text, Counter>) -> Set<RosterId> {
+  claim every id: RosterId {
+    result.has(id) == any key: Text { counters.get(key) is some(counter) and counter.roster == id }
+  }
 
-  var used: Set<RosterId> = Set.of([latest])
+  var used = Set<RosterId>()
   for _, counter in counters { used.add(counter.roster) }
   used
 }

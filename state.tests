@@ -1,4 +1,5 @@
 import bytes
+import tasks
 
 const phone_id = DeviceId { issuer: "hub", number: 1 }
 
@@ -70,6 +71,56 @@ test "nor can one that names a roster that it doesn't have" {
   expect state_from(written, Roster.new(), Roster.new()) is none
 }
 
+// Returns a state whose rosters each add a kiosk to the one before. Its key has the last of them.
+fn chain_of(length: Size) -> WrittenState {
+  var written = WrittenState { counters: Map(), departed: Roster.new(), rosters: [] }
+  for at in 0..length {
+    var changed = Roster.new()
+    changed.add(kiosk_id(at))
+    written.departed.add(kiosk_id(at))
+    written.differences.push(Difference { base: Size.of(at - 1), changed })
+  }
+
+  written.counters["votes"] = WrittenCounter {
+    counted: Tallies.new(),
+    cleared: Tallies.new(),
+    roster: length - 1,
+  }
+
+  written
+}
+
+fn kiosk_id(at: Int) -> DeviceId { DeviceId { issuer: "kiosk {at}", number: 0 } }
+
+test "nor one that has an entry for a device that's in the base of its key's roster" {
+  var written = chain_of(3)
+  written.counters["votes"].cleared.add(:device(kiosk_id(0)), 5)
+  expect State.from_stand_in(written) is none
+
+  // A second mention takes the device out again.
+  written.differences[2].changed.add(kiosk_id(0))
+  expect State.from_stand_in(written) is not none
+}
+
+type Damage = own_base | circle | missing_base | not_departed | missing_roster | counted | uncounted
+
+test "other contradictions are refused before the differences are worked out" {
+  var written = chain_of(1000)
+  match each(Damage.all) {
+    :own_base => written.differences[999].base = 999
+    :circle => written.differences[998].base = 999
+    :missing_base => written.differences[999].base = 1000
+    :not_departed => written.differences[999].changed.add(phone_id)
+    :missing_roster => written.counters["votes"].roster = 1000
+    :counted => written.counters["votes"].counted.add(:device(kiosk_id(0)), 5)
+    :uncounted => written.counters["votes"].cleared.add(:device(phone_id), 5)
+  }
+
+  // The rosters would take over 40 MB.
+  limits = tasks.Limits { memory: 2_000_000 }
+  expect tasks.isolated(limits, () => State.from_stand_in(written) is none)
+}
+
 test "a state reads back with each key's own roster" {
   var state = State.new()
   for number, key in ["a", "b", "c", "a"] {
@@ -79,7 +130,7 @@ test "a state reads back with each key's own roster" {
     state.reset(key)
   }
 
-  expect state.stand_in().rosters.size == 2
+  expect state.stand_in().differences.size == 2
   restored = bytes.try_decode<State>(bytes.encode(state)) else panic("it reads")
   expect restored.departed == state.departed and restored.counters.keys() == state.counters.keys()
   for key, counter in state.counters {

@@ -1,70 +1,110 @@
-// How a State is written. Keys that were reset together have the same roster, which may be far
-// larger than their tallies, so each roster is written once.
+// How a State is written. A key's roster may be far larger than its tallies, so each roster is
+// written once, and as its difference from another.
 
 part of state
 
 import bytes { Bytes }
+import ./differences {
+  Difference, are_valid, are_within, differences_of, last_contains, refer_back, rosters_from,
+}
 
-// `roster` is a position in the state's `rosters`.
+// `roster` is a position in the state's `rosters`, followed by its `differences`.
 data WrittenCounter { counted: Tallies, cleared: Tallies, roster: Size }
-data WrittenState { counters: Map<Text, WrittenCounter>, departed: Roster, rosters: List<Roster> }
+
+// Earlier builds wrote each roster whole, in `rosters`. This one leaves that empty, and they
+// refuse a record with a field that they don't know. So none takes a difference for a whole roster.
+data WrittenState {
+  counters: Map<Text, WrittenCounter>,
+  departed: Roster,
+  rosters: List<Roster>,
+  differences: List<Difference> = [],
+}
+
+spec fn WrittenState.listed(self) -> [Difference] {
+  @rosters.map(roster => Difference.whole(roster)) + @differences
+}
 
 spec fn WrittenState.is_copy_of(self, state: State) -> Bool {
   identical(@departed, state.departed) and every key: Text {
     @counters.has(key) == state.counters.has(key)
       and if @counters.get(key) is some(entry) {
-        entry.is_copy_of(@rosters, state.counters[key], state.rosters)
+        entry.is_copy_of(@listed(), state.counters[key], state.rosters)
       }
   }
 }
 
 spec fn WrittenCounter.is_copy_of(
   self,
-  written: [Roster],
+  written: [Difference],
   counter: Counter,
   kept: Rosters,
 ) -> Bool {
   identical(@counted, counter.counted)
     and identical(@cleared, counter.cleared)
     and @roster < written.size
-    and kept.has_at(counter.roster, written[@roster])
+    and every replica: ReplicaId {
+      kept.contains(counter.roster, replica) == last_contains(written[..@roster + 1], replica)
+    }
 }
 
 spec fn WrittenState.is_consistent(self) -> Bool {
-  (every roster in @rosters { @departed.has_all(roster) }) and every _, entry in @counters {
-    @rosters.get(entry.roster) is some(roster)
-      and Counter { counted: entry.counted, cleared: entry.cleared }.is_consistent(
-        roster, @departed,
-      )
+  refer_back(@listed()) and are_within(@listed(), @departed) and every _, entry in @counters {
+    entry.roster < @listed().size and every replica: ReplicaId {
+      is_in_roster = last_contains(@listed()[..entry.roster + 1], replica)
+      not (is_in_roster and entry.cleared.lists(replica))
+        and if @departed.contains(replica) {
+          not entry.counted.lists(replica)
+        } else {
+          entry.counted.of(replica).covers(entry.cleared.of(replica))
+        }
+    }
   }
+}
+
+fn WrittenCounter.fits(self, roster_count: Size, departed: Roster) -> Bool {
+  @roster < roster_count
+    and not @counted.lists_any(departed)
+    and @counted.covers(@cleared, departed)
 }
 
 pub State is StandIn {
   fn stand_in(self) -> WrittenState {
     claim result.is_copy_of(self)
+    claim result.is_consistent()
 
-    var written = WrittenState { counters: Map(), departed: @departed, rosters: [] }
-
-    // A roster that no key has is left out, so the others' positions change.
+    // A roster that no key has is left out.
+    order = in_order(rosters_of(@counters), @rosters)
+    listed = order.map(id => copy @rosters.at(id))
+    sketches = order.map(id => @rosters.sketch_at(id))
     var positions = Map<RosterId, Size>()
-    for key, counter in @counters {
-      invariant every kept, at in positions {
-        at < written.rosters.size and @rosters.has_at(kept, written.rosters[at])
-      }
+    for at, id in order {
+      invariant every kept, position in positions { position < at and order[position] == kept }
+      invariant every earlier in order[..at] { positions.has(earlier) }
 
+      positions[id] = at
+    }
+
+    var written = WrittenState {
+      counters: Map(),
+      departed: @departed,
+      rosters: [],
+      differences: differences_of(listed, sketches),
+    }
+
+    prove identical(written.listed(), written.differences)
+    proof differences.within_alike(written.differences, listed, @departed)
+    for key, counter in @counters {
       invariant every each: Text {
         written.counters.has(each) == (@counters.has(each) and not _rest.has(each))
           and if written.counters.get(each) is some(entry) {
-            entry.is_copy_of(written.rosters, @counters[each], @rosters)
+            entry.is_copy_of(written.differences, @counters[each], @rosters)
           }
       }
 
-      roster = copy positions.get_or_insert(counter.roster, written.rosters.size)
-      if roster == written.rosters.size { written.rosters.push(@rosters.at(counter.roster)) }
       written.counters[key] = WrittenCounter {
         counted: counter.counted,
         cleared: counter.cleared,
-        roster,
+        roster: positions[counter.roster],
       }
     }
 
@@ -77,27 +117,55 @@ pub State is StandIn {
     claim if result is some(state) { (old written).is_copy_of(state) }
     claim (result is not none) == (old written).is_consistent()
 
-    WrittenState { counters: entries, departed, rosters: listed } = take written
-    if not listed.all(roster => departed.has_all(roster)) { return none }
+    WrittenState { counters: entries, departed, rosters: whole, differences: others } = take written
+    changes = whole.map(roster => Difference.whole(roster)) + others
+    prove identical(changes, (old written).listed())
+
+    // The rosters may take far more room than their bytes did, so all that can be checked without
+    // them is checked first.
+    if not are_valid(changes, departed) { return none }
+    if not entries.all((_, entry) => entry.fits(changes.size, departed)) { return none }
+
+    listed = rosters_from(changes)
+    proof differences.within_alike(changes, listed, departed)
+    if entries.any((_, entry) => entry.cleared.lists_any(listed[entry.roster])) { return none }
 
     var rosters = Rosters.new()
     roster_ids = rosters.add_all(listed)
     latest = rosters.add(departed)
-
-    var counters = Map<Text, Counter>()
-    for (key, entry) in take entries.into_list() {
-      WrittenCounter { counted, cleared, roster } = take entry
-      if counted.lists_any(departed)
-          or cleared.lists_any(try listed.get(roster))
-          or not counted.covers(cleared, departed) {
-        return none
-      }
-
-      counters[key] = Counter { counted, cleared, roster: roster_ids[roster] }
-    }
-
+    counters = counters_from(entries, roster_ids)
     State { counters, departed, rosters, latest }
   }
 }
 
 pub State is Bytes
+
+// Puts the rosters with the fewest devices first. One hub's are then in the order it made them.
+fn in_order(used: Set<RosterId>, kept: Rosters) -> List<RosterId> {
+  claim every id: RosterId { result.has(id) == used.has(id) }
+
+  counts = used.keys().map(id => (id, kept.sketch_at(id).devices))
+  counts.sorted_by(((_, devices)) => devices).map(((id, _)) => id)
+}
+
+fn counters_from(
+  take entries: Map<Text, WrittenCounter>,
+  roster_ids: [RosterId],
+) -> Map<Text, Counter> {
+  claim every key: Text {
+    result.has(key) == (old entries).has(key)
+      and if result.get(key) is some(counter) and (old entries).get(key) is some(entry) {
+        identical(counter.counted, entry.counted)
+          and identical(counter.cleared, entry.cleared)
+          and roster_ids.get(entry.roster) == counter.roster
+      }
+  }
+
+  var counters = Map<Text, Counter>()
+  for (key, entry) in take entries.into_list() {
+    WrittenCounter { counted, cleared, roster } = take entry
+    counters[key] = Counter { counted, cleared, roster: roster_ids[roster] }
+  }
+
+  counters
+}

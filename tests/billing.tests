@@ -2,7 +2,9 @@
 
 import bytes
 import counters { Device, Permanent }
+import fnv
 import tasks
+import ./wire
 
 const days = 730
 
@@ -75,6 +77,17 @@ test "a hub that bills each day's key stays small, though devices are lost" {
   hub = hub_that_billed_phones()
   expect reads(hub, days, 1)
   expect size_of(hub) < 150_000
+}
+
+test "so does one that an earlier build had let grow, once it's saved again" {
+  set_time_limit(120s)
+  grown = wire.in_earlier_format(bytes.encode(hub_that_billed_phones()))
+
+  // This is the hash of the 3 MB that such a build really saved.
+  expect fnv.hash_64(grown) == 17_968_167_970_348_724_696
+  hub = bytes.try_decode<Permanent>(grown) else panic("what was saved still opens")
+  expect reads(hub, days, 1)
+  expect bytes.encode(hub).size < 150_000
 }
 
 test "so does one whose devices are unenrolled" {

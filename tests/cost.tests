@@ -4,6 +4,7 @@
 import bytes
 import counters { Device, Permanent, Update }
 import tasks
+import ./wire
 
 // What makes the list of departed devices long.
 type Departures = unenrolled | with_gaps
@@ -125,8 +126,11 @@ test "no call slows down where each key has ids of its own, however alike those 
   news = hub_with_staggered_resets("west", order, kind).share(_ => {})
   east.merge(news)
   saved = bytes.encode(east)
+
+  // In memory, each key's ids are whole.
+  whole_size = wire.in_earlier_format(saved).size
   for call in Call.all {
-    limits = tasks.Limits { cpu: :total(1us * saved.size / 5), memory: 150 * saved.size }
+    limits = tasks.Limits { cpu: :total(1us * whole_size / 5), memory: 150 * whole_size }
     expect open_keys_after(call, saved, keys.size, news, limits)
       == if call is :reset_all { 0 } else { keys.size }
   }

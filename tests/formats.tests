@@ -46,6 +46,15 @@ fn busy_hub() -> Permanent {
     }
   }
 
+  // These keys' departed ids are written as differences.
+  for key in ["a", "b", "c"] {
+    var kiosk = Device.unenrolled(key)
+    kiosk.add(key, 1)
+    _ = hub.accept(kiosk.hand_off("hub", _ => {}), _ => {})
+    hub.reset(key)
+    hub.add(key, 1)
+  }
+
   hub
 }
 
@@ -117,4 +126,87 @@ test "a hub that was saved with a departed device's entry drops it at its next h
   hub.merge(from_hex<Update>(old_update))
   expect hub.value("votes") == 0 and hub.value("views") == 7
   expect wire.device_entries(hub.share(_ => {})).is_empty()
+}
+
+// The rest were written when each roster was written whole. A, B and C added 1, 10 and 100 to each
+// of three keys. H reset one key after each of their handoffs, and added 1 to it. G reset all
+// three, having heard just B's update.
+const billed_hub: List<Text> = [
+  "83df30c74a8fdd414883d1035a883dd366417883c95c26a51af481fb5062c1cf5b414882bc4ab54c41304331",
+  "31320081fb5062c1cf5b414882bc4ab54c41304131417983c95c26a51af481fb5062c1cf5b414882bc4ab54c",
+  "4130433131320181fb5062c1cf5b414882bc4ab54c4130423131417a83c95c26a51af481fb5062c1cf5b4148",
+  "82bc4ab54c4130433131320281fb5062c1cf5b414882bc4ab54c413043313131a30121426241488109f7a102",
+  "c090f8bb01016241488109f7a102c090f8bb01026241488109f7a102c090f8bb01038121426241488109f7a1",
+  "02c090f8bb010303",
+]
+
+const late_resets: List<Text> = [
+  "81c74a83d1035a883dd366417883c95c26a51af481fb5062c183a682766bd98302414882bc4ab54c41304231",
+  "300081fb5062c183a682766bd98302414882bc4ab54c4130423130417983c95c26a51af481fb5062c183a682",
+  "766bd98302414882bc4ab54c41304231300081fb5062c183a682766bd98302414882bc4ab54c413042313041",
+  "7a83c95c26a51af481fb5062c183a682766bd98302414882bc4ab54c41304231300081fb5062c183a682766b",
+  "d98302414882bc4ab54c4130423130a10121426081214260",
+]
+
+const stale_update: List<Text> = [
+  "81c74a83d1035a883dd366417883c95c26a51af481fb5062c183a682766bd98302414882bc4ab54c41304231",
+  "300081fb5060417983c95c26a51af481fb5062c183a682766bd98302414882bc4ab54c41304231300081fb50",
+  "60417a83c95c26a51af481fb5062c183a682766bd98302414882bc4ab54c41304231300081fb5060a1012142",
+  "6081214260",
+]
+
+test "each key's departed ids mean what they did when they were written whole" {
+  keys: List<Text> = ["x", "y", "z"]
+  var hub = from_hex<Permanent>(billed_hub), other = Permanent("G")
+  if each(false, true) { hub = read_back(hub) }
+  expect keys.map(key => hub.value(key)) == [111, 101, 1]
+  for late in [late_resets, stale_update] {
+    hub.merge(from_hex<Update>(late))
+    other.merge(from_hex<Update>(late))
+    expect keys.map(key => hub.value(key)) == [101, 101, 1]
+  }
+
+  other.merge(read_back(hub.share(_ => {})))
+  expect keys.map(key => other.value(key)) == [101, 101, 1]
+}
+
+// A added 5, which H heard of and reset. Then A added 2, and made its offer.
+const waiting_hub: List<Text> = [
+  "83df30c74a8fdd414883d1035a883dd362417883c95c26a51af481fb5062c183a682766bd98301414882bc4a",
+  "b54c413041350081fb5062c183a682766bd98301414882bc4ab54c41304135a1012142608121426001",
+]
+
+const leaving_device: List<Text> = [
+  "837712c74ad85dc1c1f6414883d1035a883dd362417883c95c26a51af481fb5062c183a682766bd983014148",
+  "82bc4ab54c413041370081fb5060a1012142608121426082766bd983014148",
+]
+
+const pending_offer: List<Text> = [
+  "83b805c74a83a6414883d1035a883dd362417883c95c26a51af481fb5062c183a682766bd98301414882bc4a",
+  "b54c413041370081fb5060a1012142608121426082766bd983014148",
+]
+
+test "a handoff goes on across an upgrade of both sides" {
+  var hub = from_hex<Permanent>(waiting_hub), phone = from_hex<Device>(leaving_device)
+  offer = from_hex<Offer>(pending_offer)
+  _ = hub.accept(offer, _ => {})
+  receipt = hub.accept(offer, _ => {})
+  expect hub.value("x") == 2 and not phone.may_leave()
+  phone.confirm(receipt)
+  expect phone.may_leave()
+}
+
+test "an earlier build refuses what this one writes, so it can't misread a difference" {
+  var hub = busy_hub(), phone = hub.enroll(_ => {})
+  offer = phone.hand_off("hub", _ => {})
+  update = hub.share(_ => {})
+  for written in [
+    bytes.encode(hub),
+    bytes.encode(phone),
+    bytes.encode(offer),
+    bytes.encode(update),
+  ] {
+    expect not wire.fits_earlier_records(written)
+    expect wire.fits_earlier_records(wire.in_earlier_format(written))
+  }
 }

@@ -5,7 +5,15 @@ import bytes { Bytes, Unknown }
 import counters { DeviceId, Offer, Permanent, Update }
 
 data SentMessage { state: SentState, rest: Unknown }
-data SentState { counters: Map<Text, SentCounter>, departed: SentRoster, rosters: List<SentRoster> }
+
+data SentState {
+  counters: Map<Text, SentCounter>,
+  departed: SentRoster,
+  rosters: List<SentRoster>,
+  differences: List<SentDifference>,
+}
+
+data SentDifference { base: Size?, changed: SentRoster }
 data SentCounter { counted: SentTallies, cleared: SentTallies, roster: Size }
 data SentTallies { by_replica: Map<Author, SentTally> = Map() }
 data SentTally { raised: Nat = Nat.zero(), lowered: Nat = Nat.zero() }
@@ -57,15 +65,73 @@ pub fn counters_in_offer(offer: Offer) -> Map<Text, Counter> { read_counters(byt
 
 fn read_counters(message: List<u8>) -> Map<Text, Counter> {
   sent = bytes.try_decode<SentMessage>(message) else panic("it has these fields")
+  rosters = sent.state.whole_rosters()
   var found = Map<Text, Counter>()
   for key, counter in sent.state.counters {
     found[key] = Counter {
       counted: counter.counted.half(sent.state.departed),
-      cleared: counter.cleared.half(sent.state.rosters[counter.roster]),
+      cleared: counter.cleared.half(rosters[counter.roster]),
     }
   }
 
   found
+}
+
+fn SentState.whole_rosters(self) -> List<SentRoster> {
+  var rosters = copy @rosters
+  for difference in @differences {
+    var roster = if difference.base is some(base) {
+      copy rosters[base]
+    } else {
+      SentRoster { by_issuer: Map() }
+    }
+
+    for issuer, changed in difference.changed.by_issuer {
+      roster.by_issuer.get_or_insert(issuer, SentNumbers {}).toggle(changed)
+    }
+
+    roster.by_issuer.retain((_, numbers) => not numbers.runs.is_empty())
+    rosters.push(roster)
+  }
+
+  rosters
+}
+
+// This goes by where the runs start and stop, which isn't how the package does it.
+fn SentNumbers.toggle(edit self, changed: SentNumbers) {
+  var edges = List<Int>()
+  for run in @runs { edges.extend([run.first, run.last + 1]) }
+  for run in changed.runs {
+    for edge in [run.first, run.last + 1] {
+      at = edges.partition_point(other => other < edge)
+      if edges.get(at) == edge { _ = edges.remove(at) } else { edges.insert(at, edge) }
+    }
+  }
+
+  @runs = edges.chunks(2).map(pair => SentRun { first: pair[0], last: pair[1] - 1 })
+}
+
+// The records of the builds that wrote each roster whole.
+data EarlierMessage { state: EarlierState, rest: Unknown }
+
+data EarlierState {
+  counters: Map<Text, SentCounter>,
+  departed: SentRoster,
+  rosters: List<SentRoster>,
+}
+
+EarlierMessage is Bytes
+
+// Rewrites a replica or a message as those builds wrote it, which can be too large to keep here.
+pub fn in_earlier_format(message: [u8]) -> List<u8> {
+  sent = bytes.try_decode<SentMessage>(message) else panic("it has these fields")
+  rosters = sent.state.whole_rosters()
+  state = EarlierState { counters: sent.state.counters, departed: sent.state.departed, rosters }
+  bytes.encode(EarlierMessage { state, rest: sent.rest })
+}
+
+pub fn fits_earlier_records(message: [u8]) -> Bool {
+  bytes.try_decode<EarlierMessage>(message) is not none
 }
 
 // Returns each key and device for which the update has an entry, counted or cleared.

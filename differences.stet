@@ -1,0 +1,158 @@
+// A list of rosters, each written as its difference from an earlier one.
+//
+// Keys that were reset around the same time have nearly the same departed ids. None can be given
+// another's, since a late reset would then clear too much or too little.
+
+import ./ids { ReplicaId }
+import ./roster { Roster }
+import ./sketch { Sketch }
+
+// A roster has the devices that are in `changed` or in its base, but not in both. `base` is an
+// earlier position in the same list, or none for the roster that has nobody.
+pub data Difference { base: Size?, changed: Roster }
+
+pub fn Difference.whole(roster: Roster) -> Difference { Difference { base: none, changed: roster } }
+
+// Any order reads back the same. But the differences are only small if the rosters are in order of
+// how many devices they have.
+pub fn differences_of(rosters: [Roster], sketches: [Sketch]) -> List<Difference> {
+  claim stand_for(result, rosters) and refer_back(result)
+
+  var differences = List<Difference>()
+  for at in 0..rosters.size {
+    invariant stand_for(differences, rosters[..at]) and refer_back(differences)
+
+    differences.push(smallest_difference(rosters, sketches, at))
+  }
+
+  differences
+}
+
+fn smallest_difference(rosters: [Roster], sketches: [Sketch], at: Size) -> Difference {
+  claim result.gives(rosters, at)
+
+  var smallest = Difference.whole(rosters[at]), fewest_runs = sketches[at].runs
+  for base in likely_bases(sketches, at) {
+    invariant smallest.gives(rosters, at)
+
+    changed = rosters[at].either_but_not_both(rosters[base])
+    runs = changed.sketch().runs
+    if runs < fewest_runs {
+      (smallest, fewest_runs) = (Difference { base, changed }, runs)
+    }
+  }
+
+  smallest
+}
+
+// With one hub, each roster only adds to the one before, which is then tried whatever the estimates
+// say. With several, the one before may be another hub's.
+fn likely_bases(sketches: [Sketch], at: Size) -> List<Size> {
+  claim every base in result { base < at }
+
+  // No difference is smaller than one run.
+  if at == 0 or sketches[at].runs <= 1 { return [] }
+  var bases: List<Size> = [most_alike(sketches, at)]
+  if sketches[at].may_have_all(sketches[at - 1]) { bases.push_unique(at - 1) }
+  bases
+}
+
+// Returns the earlier roster that seems closest to this one. It only looks back as many places as
+// this one has runs, so that searching costs no more than writing it whole would.
+fn most_alike(sketches: [Sketch], at: Size) -> Size {
+  proved require at > 0
+  claim result < at
+
+  var closest = at - 1, least = sketches[at].distance(sketches[at - 1])
+  for earlier in reverse max(at - sketches[at].runs, 0)..at - 1 {
+    // Those from here back differ by at least so many devices.
+    if sketches[at].devices - sketches[earlier].devices >= least { break }
+    distance = sketches[at].distance(sketches[earlier])
+    if distance < least { (closest, least) = (earlier, distance) }
+  }
+
+  closest
+}
+
+// Whether each has an earlier base or none, and names only devices that have left.
+pub fn are_valid(differences: [Difference], departed: Roster) -> Bool {
+  claim result == (refer_back(differences) and are_within(differences, departed))
+
+  for at, difference in differences {
+    if difference.base is some(base) and base >= at { return false }
+    if not departed.has_all(difference.changed) { return false }
+  }
+
+  true
+}
+
+pub fn rosters_from(differences: [Difference]) -> List<Roster> {
+  proved require refer_back(differences)
+  claim stand_for(differences, result)
+
+  var rosters = List<Roster>()
+  for at, difference in differences {
+    invariant stand_for(differences[..at], rosters)
+
+    rosters.push(match difference.base {
+      some(base) => rosters[base].either_but_not_both(difference.changed)
+      none => difference.changed
+    })
+  }
+
+  rosters
+}
+
+pub spec fn refer_back(differences: [Difference]) -> Bool {
+  every at in 0..differences.size {
+    if differences[at].base is some(base) { base < at }
+  }
+}
+
+pub spec fn are_within(differences: [Difference], departed: Roster) -> Bool {
+  every difference in differences {
+    every replica: ReplicaId {
+      if difference.changed.contains(replica) { departed.contains(replica) }
+    }
+  }
+}
+
+// Whether a replica is in the roster that the last of these stands for.
+pub spec fn last_contains(differences: [Difference], replica: ReplicaId) -> Bool {
+  last = differences.last() else return false
+  is_in_base = last.base is some(base)
+    and base < differences.size - 1
+    and last_contains(differences[..base + 1], replica)
+  is_in_base != last.changed.contains(replica)
+}
+
+pub spec fn stand_for(differences: [Difference], rosters: [Roster]) -> Bool {
+  differences.size == rosters.size and every at in 0..rosters.size {
+    every replica: ReplicaId {
+      rosters[at].contains(replica) == last_contains(differences[..at + 1], replica)
+    }
+  }
+}
+
+spec fn Difference.gives(self, rosters: [Roster], at: Int) -> Bool {
+  0 <= at < rosters.size and (if @base is some(base) { base < at }) and every replica: ReplicaId {
+    is_in_base = @base is some(base) and rosters[base].contains(replica)
+    rosters[at].contains(replica) == (is_in_base != @changed.contains(replica))
+  }
+}
+
+// Rosters have only departed devices just if their differences do.
+pub proof fn within_alike(differences: [Difference], rosters: [Roster], departed: Roster) {
+  require stand_for(differences, rosters) and refer_back(differences)
+  claim are_within(differences, departed) == every roster in rosters {
+    every replica: ReplicaId {
+      if roster.contains(replica) { departed.contains(replica) }
+    }
+  }
+
+  if rosters.size > 0 {
+    last = rosters.size - 1
+    within_alike(differences[..last], rosters[..last], departed)
+    prove differences[last].gives(rosters, last)
+  }
+}

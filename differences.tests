@@ -1,0 +1,52 @@
+import tasks
+import ./ids { DeviceId }
+
+type Small = Int where 0 <= it < 12
+type Issuer = east | west
+
+fn roster_of(devices: [(Issuer, Small)]) -> Roster {
+  var roster = Roster.new()
+  for (issuer, number) in devices { roster.add(DeviceId { issuer: issuer.name, number }) }
+  roster
+}
+
+fn written(rosters: [Roster]) -> List<Difference> {
+  differences_of(rosters, rosters.map(roster => roster.sketch()))
+}
+
+test "any rosters read back, and none is written with more runs than it has" (
+  lists: List<List<(Issuer, Small)>>,
+) {
+  rosters = lists.map(devices => roster_of(devices))
+  differences = written(rosters)
+  expect rosters_from(differences) == rosters
+  for at, roster in rosters {
+    expect differences[at].changed.sketch().runs <= roster.sketch().runs
+  }
+}
+
+test "one hub's rosters take a run at most for each departure" (
+  groups: List<List<(Issuer, Small)>>,
+) {
+  var departed = Roster.new(), rosters = List<Roster>()
+  for group in groups {
+    if departed.merge(roster_of(group)) { rosters.push(departed) }
+  }
+
+  runs = written(rosters).sum(difference => difference.changed.sketch().runs)
+  expect runs <= departed.sketch().devices
+}
+
+test "many short rosters of one size aren't all compared with each other" {
+  var east: List<Roster> = [Roster.new()], west = copy east
+  for number in 1..=5000 {
+    east.push(east[number - 1])
+    east[number].add(DeviceId { issuer: "east", number })
+    west.push(west[number - 1])
+    west[number].add(DeviceId { issuer: "west", number })
+  }
+
+  for at, edit roster in east { roster.merge(west[5000 - at]) }
+  limits = tasks.Limits { cpu: :total(10us * east.size) }
+  expect tasks.isolated(limits, () => written(east).size) == east.size
+}
