@@ -7,6 +7,10 @@ import ./ids { ReplicaId }
 import ./roster { Roster }
 import ./sketch { Sketch }
 
+// A roster with no more runs than this is written whole. Its difference would save a few bytes, and
+// take about as long to find as its key does to write.
+const few_runs = 3
+
 // A roster has the devices that are in `changed` or in its base, but not in both. `base` is an
 // earlier position in the same list, or none for the roster that has nobody.
 pub data Difference { base: Size?, changed: Roster }
@@ -50,8 +54,7 @@ fn smallest_difference(rosters: [Roster], sketches: [Sketch], at: Size) -> Diffe
 fn likely_bases(sketches: [Sketch], at: Size) -> List<Size> {
   claim every base in result { base < at }
 
-  // No difference is smaller than one run.
-  if at == 0 or sketches[at].runs <= 1 { return [] }
+  if at == 0 or sketches[at].runs <= few_runs { return [] }
   var bases: List<Size> = [most_alike(sketches, at)]
   if sketches[at].may_have_all(sketches[at - 1]) { bases.push_unique(at - 1) }
   bases

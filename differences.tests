@@ -25,7 +25,7 @@ test "any rosters read back, and none is written with more runs than it has" (
   }
 }
 
-test "one hub's rosters take a run at most for each departure" (
+test "one hub's longer rosters take a run at most for each new departure" (
   groups: List<List<(Issuer, Small)>>,
 ) {
   var departed = Roster.new(), rosters = List<Roster>()
@@ -33,8 +33,11 @@ test "one hub's rosters take a run at most for each departure" (
     if departed.merge(roster_of(group)) { rosters.push(departed) }
   }
 
-  runs = written(rosters).sum(difference => difference.changed.sketch().runs)
-  expect runs <= departed.sketch().devices
+  for at, difference in written(rosters) {
+    departures = rosters[at].sketch().devices
+      - if at > 0 { rosters[at - 1].sketch().devices } else { 0 }
+    expect difference.changed.sketch().runs <= departures or rosters[at].sketch().runs <= 3
+  }
 }
 
 test "many short rosters of one size aren't all compared with each other" {
@@ -46,7 +49,11 @@ test "many short rosters of one size aren't all compared with each other" {
     west[number].add(DeviceId { issuer: "west", number })
   }
 
-  for at, edit roster in east { roster.merge(west[5000 - at]) }
+  for at, edit roster in east {
+    roster.merge(west[5000 - at])
+    for name in ["a", "b"] { roster.add(DeviceId { issuer: name, number: 0 }) }
+  }
+
   limits = tasks.Limits { cpu: :total(10us * east.size) }
   expect tasks.isolated(limits, () => written(east).size) == east.size
 }
