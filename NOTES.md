@@ -1,23 +1,9 @@
 # Notes
 
 ## Open questions
-- **May the format change, so that older builds can't read new messages?** It hasn't been changed.
-  So a reset records all the departed ids, as does a key that drops an entry, and keys that then go
-  back into use at different times each keep their own. The state then grows as those keys times the
-  gaps in the ids, with no limit: 1,000 keys and 2,000 gaps took 9 MB, against 91 kB with the
-  entries left in. Two years of daily keys, each changed once after its reset, with two devices lost
-  a day, took 3.2 MB, against 61 kB if they stay closed. A replica that resets such keys but only
-  ever listens took 3.1 MB. Writing each set of ids as its difference from another should mend
-  these, but needs a new format.
-- **Should a hub refuse an offer from an old backup of a device?** Callers must never restore one,
-  and the hub can't tell. If one counts on and hands off after the original has, it's told that it
-  may leave, and its new counts are lost. If it picks another hub, its old counts are doubled.
-  Noticing the first would take a record of each departed device, against rule 6.
-- **What should a device do if its recipient is gone for good, or misspelled?** It stays leaving for
-  ever, though it can still share its counts. Letting it choose again could double them, unless the
-  hubs first agreed that the recipient hadn't taken them.
-- **Should messages and saves carry a checksum?** That's left to the caller. In one small update, 27
-  of the 872 one-bit errors were read and gave wrong values. A checksum needs a new format.
+- **Which figures did the ticket mean in cases 6 and 7?** It gives 1110, 1100 and 1000, which need a
+  bill that adds 1,000. But it says that a bill adds 1, which gives 111, 101 and 1, and after G's
+  reset 101, 101 and 1. Rule 2 allows nothing else, so case 6 is tested with both amounts.
 
 ## Rules that must always hold
 1. Replicas that have heard the same changes report the same numbers, whatever order they heard
@@ -33,6 +19,12 @@
    at a replica that then hears from that one. Where a key still has changes that weren't cleared,
    or its reset only arrives after the handoff, the entry may stay until that key's next reset.
 7. No two devices have the same id, even after their hub restarts.
+8. With one hub, the written state grows no faster than its entries plus its departures, whenever
+   its keys are reset and used again.
+9. Being written and read back changes none of a replica's values, then or after any later message,
+   however late a reset it brings.
+10. What an earlier build saved or sent still opens, and means the same. An earlier build never
+    reads a later one's bytes as other values.
 
 ## Other rules
 - A device that learns from an update that it has already left refuses changes with `Leaving`, but

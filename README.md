@@ -69,12 +69,27 @@ replicas and messages with `bytes.encode`, and read them with `bytes.try_decode`
   are lost in a crash, so call your `save` yourself as often as you like. A replica that will never
   be restarted can pass `_ => {}`.
 - **One replica for each name, restarted from its latest save.** A second copy, or an old backup,
-  can lose or double counts without notice. If the latest save is lost, start afresh under a new
-  name. A new `Device` isn't a message that can be repeated: if it arrives twice, use it once.
-- **Check the name that you give `hand_off`.** If no replica answers to it, the device is never told
-  that it may leave. Its counts can still be shared.
+  can lose or double counts without notice. A device that's restored from an old backup can be told
+  that it may leave while its new counts are lost. If the latest save is lost, start afresh under a
+  new name. A new `Device` isn't a message that can be repeated: if it arrives twice, use it once.
+- **Check the name that you give `hand_off`.** If no replica answers to it, the device stays bound
+  to it, and is never told that it may leave. Its counts can still be shared.
 - **Replicas trust each other.** Messages have no signature or checksum, so carry them over a
   channel that has both.
+- **Saved replicas need a checksum too.** They have none of their own, and a damaged one can open
+  with other values.
+
+## Upgrading a fleet
+This build opens all that earlier builds saved or sent, with the same values, and a replica that had
+grown is small once it's saved again. Builds that wrote each key's departed ids whole refuse its
+updates, offers and saved replicas, including a newly enrolled device: `bytes.try_decode` returns
+none. Receipts haven't changed.
+
+So upgrade the permanent replicas first, close together, and then the devices. An old device can
+still count, share with a new hub, hand off to it and leave. But it can't hear from a new replica,
+or be enrolled by one, until it's upgraded. A new device can't hand off to an old hub, and has to
+repeat its offer once that's upgraded. A replica that this build has saved can't go back to an old
+one, and restoring its earlier save is restoring an old backup.
 
 ## How large the state gets
 Each key has a tally for each permanent replica, and each device still present, that has changed it.
@@ -85,7 +100,7 @@ A reset keeps an entry for each device whose changes it cleared. When a permanen
 handoff, and every change to a key that it has then heard of, the offer included, has been cleared,
 that key is *wholly cleared* and keeps no entry for the device. It doesn't matter who made the
 reset, and the same goes for a replica that then hears from that one. A key whose changes merely add
-up to 0 hasn't been cleared. A poll that was closed before its 10,000 voters left took 108 bytes.
+up to 0 hasn't been cleared. A poll that was closed before its 10,000 voters left took 117 bytes.
 
 These stay:
 - Every key that was ever changed, even if it's 0.
@@ -93,13 +108,34 @@ These stay:
 - Where a key still has changes that weren't cleared, or its reset only arrives after the handoff,
   the device's entry may stay until that key's next reset. That keeps a late reset exact. The next
   reset has to come from a replica that has heard of the handoff, or it's a late one too.
-- For each key that was reset, the ids that had left by then. They take about 6 bytes for each gap
-  that a present or lost device leaves in their runs, and each unenrolled device's name. Keys that
-  were reset between the same two departures share one copy. Each handoff also has the wholly
-  cleared keys share, so that together they add one copy at most. But keys that are reset at
-  different times and then go back into use may each keep their own. So may closed keys, until a
-  replica that accepts handoffs has heard of their resets and been heard from. A handoff that drops
-  an entry counts as a reset of that key, and any handoff may count as one of a wholly cleared key.
+- The ids that have left. They take about 6 bytes for each gap that a present or lost device leaves
+  in their runs, and each unenrolled device's name.
+- For each key that was reset, how the ids that had left by then differ from those of a key that was
+  reset around the same time. Keys that were reset between the same two departures share one copy.
+  Each handoff also has the wholly cleared keys share, so that together they add one copy at most.
+  A handoff that drops an entry counts as a reset of that key, and any handoff may count as one of a
+  wholly cleared key.
+
+So with one hub, the bytes grow no faster than the entries plus the departures. Two years of daily
+keys, each changed once after its reset, with two devices lost a day, took 70 kB, against 56 kB if
+they stay closed. With several hubs, each one's keys may pay once for every departure. Two such hubs
+that heard from each other every fifth day took 152 kB.
+
+**It grows faster if hubs that are apart reset the same keys in unrelated orders.** No two of those
+keys' ids need then be close, so at worst each pays for all who left while the hubs were apart. Two
+such hubs that reset the same daily keys took 290 kB after two years apart, and 3.1 MB after eight.
+
+## What a call costs
+Only the bytes have differences. In memory, each distinct set of departed ids is whole. So a
+replica's memory, and the time to write it, read it or merge all of its keys, grow with its entries
+plus **the number of those sets times the gaps and unenrolled names in each**. That's in proportion
+to the bytes where keys stay closed, or are reset together. It can be as much as their square where
+keys are reset at different times and used again, so a small message may take a lot to open. With a
+new key and an unenrolled device each day, two years took 77 kB, and opened in 20 ms and 33 MB. Ten
+years took 400 kB, and opened in 0.5 s and 900 MB.
+
+Apart from your `save`, `merge` and `accept` take time for the entries plus the departures, and for
+the ids of just the keys that the message has.
 
 ## What's proved
 The proofs take the claims of Stet's own libraries as given, and are about calls that return.
@@ -124,7 +160,9 @@ The proofs take the claims of Stet's own libraries as given, and are about calls
 - A device only offers to one replica, makes no changes after that, and may leave only on that one's
   receipt. `hand_off` and `confirm` leave its state alone.
 - The records that a replica is written as, and restored from, keep its name or id, its count of
-  devices, its stage and every tally. This stops short of the bytes themselves.
+  devices, its stage, every tally and each key's departed ids. A state that's written is never
+  refused, and has the same values, at once and after merging any other. This stops short of the
+  bytes themselves.
 
 **Of whole runs** (runs.stet), in which any number of hubs and devices make the public calls in any
 order, and messages are lost, repeated, late or delivered to the wrong replica:
@@ -154,10 +192,16 @@ or damaged messages, as "What it needs from you" requires.
 - That by then its resets are on a hub's disk, as well as its tally.
 - That the state doesn't grow as enrolled devices come and go, and that keys with the same departed
   ids share one copy.
-- That a call's time and memory are in proportion to the saved state.
-- That replicas and messages read back from bytes, including those of an older build.
+- That the bytes grow with the entries plus the departures, where keys are reset and used again.
+- What a call costs in time and memory.
+- That replicas and messages read back from bytes, including those of an older build, and that an
+  older build's records refuse the new bytes.
 
 ## What's checked at run time
 A state that contradicts itself, as by clearing more of a present replica's tally than it counts, is
 refused when it's read. It's proved that no call makes one. What's cleared of a departed device's
 tally isn't checked, and damaged bytes can pass for a state with other values.
+
+The checks come before each key's departed ids are worked out, except for one: that a key has no
+cleared entry for a device that's among its ids. So bytes with only that fault take as long to
+refuse, and as much memory, as they would to open without it.
