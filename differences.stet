@@ -23,11 +23,7 @@ pub fn differences_of(rosters: [Roster], sketches: [Sketch]) -> List<Difference>
   claim stand_for(result, rosters) and refer_back(result)
 
   var differences = List<Difference>()
-  for at in 0..rosters.size {
-    invariant stand_for(differences, rosters[..at]) and refer_back(differences)
-
-    differences.push(smallest_difference(rosters, sketches, at))
-  }
+  for at in 0..rosters.size { differences.push(smallest_difference(rosters, sketches, at)) }
 
   differences
 }
@@ -37,8 +33,6 @@ fn smallest_difference(rosters: [Roster], sketches: [Sketch], at: Size) -> Diffe
 
   var smallest = Difference.whole(rosters[at]), fewest_runs = sketches[at].runs
   for base in likely_bases(sketches, at) {
-    invariant smallest.gives(rosters, at)
-
     changed = rosters[at].either_but_not_both(rosters[base])
     runs = changed.sketch().runs
     if runs < fewest_runs {

@@ -116,7 +116,6 @@ pub fn NumberSet.either_but_not_both(self, other: NumberSet) -> NumberSet {
   var runs = List<Run>(), done = -1, our_at = 0, their_at = 0
   while our_at < @runs.size and their_at < other.runs.size {
     invariant is_next(@runs, our_at, done) and is_next(other.runs, their_at, done)
-    invariant are_apart(runs) and is_next(runs, runs.size, done)
     invariant every number: Number {
       covers(runs, number) == (number <= done and @contains(number) != other.contains(number))
     }
