@@ -1,9 +1,9 @@
 # Notes
 
 ## Open questions
-- **Which figures did the ticket mean in cases 6 and 7?** It gives 1110, 1100 and 1000, which need a
-  bill that adds 1,000. But it says that a bill adds 1, which gives 111, 101 and 1, and after G's
-  reset 101, 101 and 1. Rule 2 allows nothing else, so case 6 is tested with both amounts.
+- **May a catch-up repeat what a device told the sender, once that device has left?** The ticket has
+  a catch-up leave out what was learned from the asker, and also has nothing kept for a replica that
+  has left. Rule 12 wins: a device that asks after its tally was taken may be sent its own news.
 
 ## Rules that must always hold
 1. Replicas that have heard the same changes report the same numbers, whatever order they heard
@@ -25,6 +25,19 @@
    however late a reset it brings.
 10. What an earlier build saved or sent still opens, and means the same. An earlier build never
     reads a later one's bytes as other values.
+11. A catch-up or a short offer has the full effect of the whole message, or is refused and changes
+    nothing, whatever was lost, repeated, misdelivered or restarted. That's the same values, then
+    and after any later message, and the same entries dropped. The one exception is a short offer
+    from a device whose tally the hub already has, which just gets another receipt, after a save.
+12. Catching up never makes the state grow with the devices that have come and gone. Nothing more is
+    kept for a replica that has left.
+13. The asker takes every answer, in any order, unless it has restarted from a save older than its
+    request, or heard that the sender has left. The answer to a fresh request is always taken.
+14. A request doesn't grow with the keys or devices. A catch-up grows only with the entries that
+    changed since the asker last caught up from that sender, or since one enrolled the other, and
+    with the departed ids if a device left or a key was reset meanwhile. It leaves out what the
+    sender learned from the asker's catch-ups, and closed keys that a handoff dropped nothing from.
+15. Updates, whole offers and receipts are written as they were before there were catch-ups.
 
 ## Other rules
 - A device that learns from an update that it has already left refuses changes with `Leaving`, but
@@ -33,3 +46,5 @@
   in `accept` fails, the tally stays taken. Either save may have reached the disk.
 - If the save in `enroll` fails, that device number is skipped.
 - Keys and names are any text, even empty, and are compared byte for byte.
+- A short offer binds the device as `hand_off` does, even if its save fails or the hub refuses it.
+  A request that the device refuses to answer with one doesn't bind it.
