@@ -147,7 +147,6 @@ test "two hubs that bill their own keys, and hear from each other every fifth da
   expect size_of(east) < 500_000 and size_of(west) < 500_000
 }
 
-// The ticket's figures are those for a correction of 1,000, and its words say 1.
 test "late resets stay exact after a restart, on keys that were billed at different times" {
   correction = each(1, 1000)
   keys: List<Text> = ["x", "y", "z"]

@@ -140,6 +140,16 @@ const billed_hub: List<Text> = [
   "02c090f8bb010303",
 ]
 
+// The same hub, had it added 1,000 after each reset.
+const hub_billed_1000: List<Text> = [
+  "83df30c74a8fdd414883d1035a883dd366417883c95c26a51af481fb5062c1cf5b414882bc4ab54c41304431",
+  "3131310081fb5062c1cf5b414882bc4ab54c41304131417983c95c26a51af481fb5062c1cf5b414882bc4ab5",
+  "4c413044313131310181fb5062c1cf5b414882bc4ab54c4130423131417a83c95c26a51af481fb5062c1cf5b",
+  "414882bc4ab54c413044313131310281fb5062c1cf5b414882bc4ab54c413043313131a30121426241488109",
+  "f7a102c090f8bb01016241488109f7a102c090f8bb01026241488109f7a102c090f8bb010381214262414881",
+  "09f7a102c090f8bb010303",
+]
+
 const late_resets: List<Text> = [
   "81c74a83d1035a883dd366417883c95c26a51af481fb5062c183a682766bd98302414882bc4ab54c41304231",
   "300081fb5062c183a682766bd98302414882bc4ab54c4130423130417983c95c26a51af481fb5062c183a682",
@@ -157,17 +167,18 @@ const stale_update: List<Text> = [
 
 test "each key's departed ids mean what they did when they were written whole" {
   keys: List<Text> = ["x", "y", "z"]
-  var hub = from_hex<Permanent>(billed_hub), other = Permanent("G")
+  (saved, bill) = each((billed_hub, 1), (hub_billed_1000, 1000))
+  var hub = from_hex<Permanent>(saved), other = Permanent("G")
   if each(false, true) { hub = read_back(hub) }
-  expect keys.map(key => hub.value(key)) == [111, 101, 1]
+  expect keys.map(key => hub.value(key) - bill) == [110, 100, 0]
   for late in [late_resets, stale_update] {
     hub.merge(from_hex<Update>(late))
     other.merge(from_hex<Update>(late))
-    expect keys.map(key => hub.value(key)) == [101, 101, 1]
+    expect keys.map(key => hub.value(key) - bill) == [100, 100, 0]
   }
 
   other.merge(read_back(hub.share(_ => {})))
-  expect keys.map(key => other.value(key)) == [101, 101, 1]
+  expect keys.map(key => other.value(key) - bill) == [100, 100, 0]
 }
 
 // A added 5, which H heard of and reset. Then A added 2, and made its offer.
