@@ -6,6 +6,7 @@ import big { Integer }
 import ./ids { DeviceId, ReplicaId }
 import ./roster { Roster }
 import ./rosters { RosterId, Rosters, Unions, nobody }
+import ./stamps { PeerNumber, Stamp, Version, no_peer }
 import ./tallies { Tallies, Totals, totals_of }
 
 // A reset subtracts nothing. It copies `counted` to `cleared`, and the value is their difference.
@@ -28,6 +29,9 @@ pub type State {
   rosters: Rosters = Rosters.new(),
   // The id of `departed` in `rosters`, which a reset gives to its key.
   latest: RosterId = nobody,
+  // When `departed` last grew.
+  departed_stamp: Stamp = Stamp {},
+  pub readonly next_version: Version = 1,
 }
   claim @rosters.has_at(@latest, @departed)
   // A state that's read from bytes is refused unless this holds.
@@ -70,31 +74,44 @@ pub fn State.nonzero_keys(self) -> List<Text> {
 
 pub fn State.has_departed(self, device: DeviceId) -> Bool { @departed.has(:device(device)) }
 
+fn State.new_stamp(edit self, source: PeerNumber = no_peer) -> Stamp {
+  @next_version += 1
+  Stamp { version: @next_version - 1, source }
+}
+
 pub fn State.add(edit self, author: ReplicaId, key: Str, amount: Int) {
   proved require not @has_left(author)
   claim @is_after_add(old self, author, key, amount)
 
   if amount == 0 { return }
-  @counters.get_or_insert(key, Counter {}).counted.add(author, amount)
+  stamp = @new_stamp()
+  @counters.get_or_insert(key, Counter {}).counted.add(author, amount, stamp)
 }
 
 pub fn State.reset(edit self, key: Str) {
   claim @is_after_reset(old self, key)
 
-  if edit @counters.get(key) is some(counter) { counter.reset(@latest) }
+  stamp = @new_stamp()
+  if edit @counters.get(key) is some(counter) { counter.reset(@latest, stamp) }
 }
 
-fn Counter.reset(edit self, latest: RosterId) {
-  @cleared = @counted
+fn Counter.reset(edit self, latest: RosterId, stamp: Stamp) {
+  @cleared.set_to(@counted, stamp)
   @roster = latest
 }
 
-pub fn State.merge(edit self, other: State) {
+// `source` is the peer that has saved all of the other state, if that's known.
+pub fn State.merge(edit self, other: State, source: PeerNumber = no_peer) {
   claim @is_merge_of(old self, other)
 
-  if @departed.merge(other.departed) { @latest = @rosters.add(@departed) }
+  stamp = @new_stamp(source)
+  if @departed.merge(other.departed) {
+    @latest = @rosters.add(@departed)
+    @departed_stamp = if other.departed.has_all(@departed) { stamp } else { stamp.without_source() }
+  }
+
   var unions = Unions(replace(edit @rosters, Rosters.new()), other.rosters)
-  merge_each(edit @counters, other.counters, edit unions)
+  merge_each(edit @counters, other.counters, edit unions, stamp)
   drop_departed(edit @counters, @departed)
 
   // The keys that weren't visited are still consistent too.
@@ -112,7 +129,12 @@ pub fn State.merge(edit self, other: State) {
 }
 
 // This only visits the keys that `theirs` has, which may be far fewer than ours.
-fn merge_each(edit ours: Map<Text, Counter>, theirs: Map<Text, Counter>, edit unions: Unions) {
+fn merge_each(
+  edit ours: Map<Text, Counter>,
+  theirs: Map<Text, Counter>,
+  edit unions: Unions,
+  stamp: Stamp,
+) {
   claim unions.ours.extends(old unions.ours) and identical(unions.theirs, old unions.theirs)
   claim every key: Text {
     if theirs.get(key) is some(news) {
@@ -134,17 +156,17 @@ fn merge_each(edit ours: Map<Text, Counter>, theirs: Map<Text, Counter>, edit un
       }
     }
 
-    ours.get_or_insert(key, Counter {}).merge(counter, edit unions)
+    ours.get_or_insert(key, Counter {}).merge(counter, edit unions, stamp)
   }
 }
 
-fn Counter.merge(edit self, other: Counter, edit unions: Unions) {
+fn Counter.merge(edit self, other: Counter, edit unions: Unions, stamp: Stamp) {
   claim @is_merge_of(old self, other, unions)
   claim unions.ours.extends(old unions.ours) and identical(unions.theirs, old unions.theirs)
 
-  @counted.merge(other.counted)
+  @counted.merge(other.counted, stamp)
   @roster = unions.of(@roster, other.roster)
-  @cleared.merge(other.cleared)
+  @cleared.merge(other.cleared, stamp)
   @cleared.drop_departed(unions.ours.at(@roster))
 }
 
@@ -185,7 +207,12 @@ pub fn State.retire(edit self, device: DeviceId, heir: Str) {
     @all_counted(key).gross() == (old self).all_counted(key).gross()
   }
 
-  for _, edit counter in @counters { counter.counted.transfer(:device(device), :permanent(heir)) }
+  stamp = @new_stamp()
+  for _, edit counter in @counters {
+    counter.counted.transfer(:device(device), :permanent(heir), stamp)
+  }
+
+  if not @departed.has(:device(device)) { @departed_stamp = stamp }
   @departed.add(device)
   @latest = @rosters.add(@departed)
 }
@@ -201,11 +228,17 @@ pub fn State.forget_cleared(edit self) {
     }
   }
 
-  drop_cleared(edit @counters, @departed, @latest)
+  stamp = @new_stamp()
+  drop_cleared(edit @counters, @departed, @latest, stamp)
   share_roster(edit @counters, @latest)
 }
 
-fn drop_cleared(edit counters: Map<Text, Counter>, departed: Roster, latest: RosterId) {
+fn drop_cleared(
+  edit counters: Map<Text, Counter>,
+  departed: Roster,
+  latest: RosterId,
+  stamp: Stamp,
+) {
   claim only_cleared_were_reset(counters, old counters, latest)
   claim every key: Text {
     if (old counters).get(key) is some(was) and counters.get(key) is some(now) {
@@ -228,7 +261,9 @@ fn drop_cleared(edit counters: Map<Text, Counter>, departed: Roster, latest: Ros
       }
     }
 
-    if counter.cleared.lists_any(departed) and counter.is_wholly_cleared() { counter.reset(latest) }
+    if counter.cleared.lists_any(departed) and counter.is_wholly_cleared() {
+      counter.reset(latest, stamp)
+    }
   }
 }
 
@@ -252,7 +287,8 @@ fn share_roster(edit counters: Map<Text, Counter>, latest: RosterId) {
       }
     }
 
-    if not kept.has(counter.roster) { counter.reset(latest) }
+    // What's cleared is already what's counted.
+    if not kept.has(counter.roster) { counter.roster = latest }
   }
 }
 

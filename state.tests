@@ -11,6 +11,9 @@ fn state_with_votes(amount: Int) -> State {
 
 fn State.votes(self) -> Int? { @value("votes").to_int() }
 
+// Whether two have the same entries. Their stamps aren't written.
+fn is_same(a: Tallies, b: Tallies) -> Bool { bytes.encode(a) == bytes.encode(b) }
+
 test "a retired device's tally is kept once, under the hub's name" {
   var hub = state_with_votes(5)
   hub.retire(phone_id, "hub")
@@ -19,7 +22,7 @@ test "a retired device's tally is kept once, under the hub's name" {
 
   var expected = Tallies.new()
   expected.add(:permanent("hub"), 5)
-  expect hub.votes() == 5 and hub.counters["votes"].counted == expected
+  expect hub.votes() == 5 and is_same(hub.counters["votes"].counted, expected)
 }
 
 test "resets that arrive after a handoff clear just what they saw" {
@@ -40,7 +43,7 @@ test "a reset that saw the handoff drops the device's last entry, for good" {
   hub.merge(late)
   hub.reset("votes")
   hub.merge(late)
-  expect hub.votes() == 0 and hub.counters["votes"].cleared == hub.counters["votes"].counted
+  expect hub.votes() == 0 and is_same(hub.counters["votes"].cleared, hub.counters["votes"].counted)
 }
 
 fn state_from(take counter: WrittenCounter, take departed: Roster, take roster: Roster) -> State? {
@@ -135,7 +138,52 @@ test "a state reads back with each key's own roster" {
   expect restored.departed == state.departed and restored.counters.keys() == state.counters.keys()
   for key, counter in state.counters {
     same = restored.counters[key]
-    expect same.counted == counter.counted and same.cleared == counter.cleared
+    expect is_same(same.counted, counter.counted) and is_same(same.cleared, counter.cleared)
     expect restored.rosters.at(same.roster) == state.rosters.at(counter.roster)
   }
+}
+
+// Returns the versions of what's counted under "votes", and of what's cleared.
+fn State.versions(self) -> (List<Version>, List<Version>) {
+  Counter { counted, cleared, .. } = @counters["votes"]
+  (counted.stamps().map(stamp => stamp.version), cleared.stamps().map(stamp => stamp.version))
+}
+
+test "each call stamps just the entries that it changes" {
+  var hub = state_with_votes(5)
+  hub.add(:permanent("hub"), "votes", 1)
+  hub.reset("votes")
+  expect hub.versions() == ([1, 2], [3, 3])
+
+  hub.merge(state_with_votes(7))
+  hub.merge(state_with_votes(each(5, 7)))
+  hub.reset("votes")
+  expect hub.versions() == ([4, 2], [6, 3])
+
+  for _ in 0..2 {
+    hub.retire(phone_id, "hub")
+    hub.forget_cleared()
+    expect hub.versions() == ([7], [8]) and hub.departed_stamp.version == 7
+  }
+}
+
+test "an entry's source is a peer that has all of it" {
+  var hub = state_with_votes(5)
+  hub.merge(state_with_votes(7), source: 9)
+  expect hub.counters["votes"].counted.stamps() == [Stamp { version: 2, source: 9 }]
+
+  hub.merge(state_with_votes(-1), source: 9)
+  expect hub.counters["votes"].counted.stamps() == [Stamp { version: 3 }]
+}
+
+test "and so is that of the departed ids" {
+  var hub = State.new(), other = State.new()
+  other.retire(phone_id, "other")
+  hub.merge(other, source: 9)
+  expect hub.departed_stamp == Stamp { version: 1, source: 9 }
+
+  hub.retire(kiosk_id(1), "hub")
+  other.retire(kiosk_id(2), "other")
+  hub.merge(other, source: 9)
+  expect hub.departed_stamp == Stamp { version: 3 }
 }

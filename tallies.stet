@@ -4,9 +4,12 @@ import big { Integer, Nat }
 import bytes { Bytes }
 import ./ids { ReplicaId }
 import ./roster { Roster }
+import ./stamps { Stamp }
 
 // Both totals only grow, and only one replica changes them, so the larger is always the newer.
-data Tally { raised: Nat = Nat.zero(), lowered: Nat = Nat.zero() }
+data Tally { raised: Nat = Nat.zero(), lowered: Nat = Nat.zero(), stamp: Stamp = Stamp {} }
+
+Tally is Bytes { skip stamp }
 
 pub type Tallies { by_replica: Map<ReplicaId, Tally> = Map() }
 
@@ -19,7 +22,7 @@ pub fn Tallies.new() -> Tallies {
   Tallies {}
 }
 
-pub fn Tallies.add(edit self, author: ReplicaId, amount: Int) {
+pub fn Tallies.add(edit self, author: ReplicaId, amount: Int, stamp: Stamp = Stamp {}) {
   claim @net() == (old self).net() + amount
   claim @of(author) == (old self).of(author).plus(totals_of(amount))
   claim every other: ReplicaId {
@@ -29,6 +32,7 @@ pub fn Tallies.add(edit self, author: ReplicaId, amount: Int) {
 
   size = Integer.from_int(amount).magnitude
   edit tally = @by_replica.get_or_insert(author, Tally {})
+  tally.stamp = stamp
   if amount < 0 {
     tally.lowered = tally.lowered.add(size)
   } else {
@@ -36,8 +40,8 @@ pub fn Tallies.add(edit self, author: ReplicaId, amount: Int) {
   }
 }
 
-// Keeps the newer of each replica's two tallies.
-pub fn Tallies.merge(edit self, other: Tallies) {
+// Keeps the newer of each replica's two tallies, and stamps those that change.
+pub fn Tallies.merge(edit self, other: Tallies, stamp: Stamp = Stamp {}) {
   claim @is_merge_of(old self, other)
 
   for replica, theirs in other.by_replica {
@@ -46,14 +50,36 @@ pub fn Tallies.merge(edit self, other: Tallies) {
       @of(each) == if _rest.has(each) { before } else { before.newer(other.of(each)) }
     }
 
-    edit ours = @by_replica.get_or_insert(replica, Tally {})
-    if theirs.raised.compare(ours.raised) > 0 { ours.raised = theirs.raised }
-    if theirs.lowered.compare(ours.lowered) > 0 { ours.lowered = theirs.lowered }
+    @by_replica.get_or_insert(replica, Tally {}).merge(theirs, stamp)
   }
 }
 
+fn Tally.merge(edit self, other: Tally, stamp: Stamp) {
+  (raised, lowered) = (other.raised.compare(@raised), other.lowered.compare(@lowered))
+  if raised <= 0 and lowered <= 0 { return }
+  if raised > 0 { @raised = other.raised }
+  if lowered > 0 { @lowered = other.lowered }
+  @stamp = if raised >= 0 and lowered >= 0 { stamp } else { stamp.without_source() }
+}
+
+// Replaces these tallies with the other's, and stamps those that change.
+pub fn Tallies.set_to(edit self, other: Tallies, stamp: Stamp) {
+  var by_replica = copy other.by_replica
+  for replica, edit tally in by_replica {
+    tally.stamp = if @by_replica.get(replica) is some(was) and was.is_same_as(tally) {
+      was.stamp
+    } else {
+      stamp
+    }
+  }
+
+  @by_replica = by_replica
+}
+
+pub fn Tallies.stamps(self) -> List<Stamp> { @by_replica.map((_, tally) => tally.stamp) }
+
 // Adds one replica's tally to another's, and drops its entry.
-pub fn Tallies.transfer(edit self, giver: ReplicaId, heir: ReplicaId) {
+pub fn Tallies.transfer(edit self, giver: ReplicaId, heir: ReplicaId, stamp: Stamp) {
   proved require giver != heir
   claim @gross() == (old self).gross() and not @lists(giver)
   claim @of(heir) == (old self).of(heir).plus((old self).of(giver))
@@ -67,6 +93,7 @@ pub fn Tallies.transfer(edit self, giver: ReplicaId, heir: ReplicaId) {
   edit tally = @by_replica.get_or_insert(heir, Tally {})
   tally.raised = tally.raised.add(given.raised)
   tally.lowered = tally.lowered.add(given.lowered)
+  tally.stamp = stamp
 }
 
 pub fn Tallies.drop_departed(edit self, departed: Roster) {

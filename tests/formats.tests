@@ -221,3 +221,41 @@ test "an earlier build refuses what this one writes, so it can't misread a diffe
     expect wire.fits_earlier_records(wire.in_earlier_format(written))
   }
 }
+
+// These were written by the last build that had no catch-ups. H enrolled A, which added 5 to "x",
+// and H added 1. Both were saved. Then H heard from A and shared, and A handed off.
+const unstamped_hub: List<Text> = [
+  "83df30c74a8fdd414884d103e9075a883dd362417883c95c26a51af481fb5062c1cf5b414882bc4ab54c4130",
+  "41310081fb5060a10204a9b2aee081214260608121426001",
+]
+
+const unstamped_device: List<Text> = [
+  "837712c74ad85dc0167384d103e9075a883dd362417883c95c26a51af481fb5062c183a682766bd983014148",
+  "82bc4ab54c413041350081fb5060a10204a9b2aee081214260608121426082766bd983014148",
+]
+
+const whole_update: List<Text> = [
+  "81c74a84d103e9075a883dd362417883c95c26a51af481fb5064c1cf5b414882bc4ab54c41304131c183a682",
+  "766bd98301414882bc4ab54c413041350081fb5060a10204a9b2aee0812142606081214260",
+]
+
+const whole_offer: List<Text> = [
+  "83b805c74a83a6414884d103e9075a883dd362417883c95c26a51af481fb5062c183a682766bd98301414882",
+  "bc4ab54c413041350081fb5060a10204a9b2aee081214260608121426082766bd983014148",
+]
+
+const plain_receipt: List<Text> = ["8283a619b082766bd9830141484148"]
+
+fn is_written_as<T: bytes.Bytes<bytes.Anywhere>>(message: T, lines: [Text]) -> Bool {
+  codec.hex(bytes.encode(message)) == lines.join("")
+}
+
+test "updates, whole offers and receipts are written as they were before catch-ups" {
+  var hub = from_hex<Permanent>(unstamped_hub), phone = from_hex<Device>(unstamped_device)
+  hub.merge(phone.share(_ => {}))
+  expect is_written_as(hub.share(_ => {}), whole_update)
+
+  offer = phone.hand_off("H", _ => {})
+  expect is_written_as(offer, whole_offer)
+  expect is_written_as(hub.accept(offer, _ => {}), plain_receipt)
+}
