@@ -13,3 +13,10 @@ pub const no_peer: PeerNumber = 0
 pub data Stamp { version: Version = 0, source: PeerNumber = no_peer }
 
 pub fn Stamp.without_source(self) -> Stamp { Stamp { version: @version } }
+
+// The entries that an asker may lack: those from a version on, unless they came from that asker.
+pub data Wanted { since: Version, asker: PeerNumber = no_peer }
+
+pub fn Wanted.has(self, stamp: Stamp) -> Bool {
+  stamp.version >= @since and (@asker == no_peer or stamp.source != @asker)
+}

@@ -1,12 +1,12 @@
 // All that one replica has heard, about every key.
 
-part state_format
+part state_format, state_news
 
 import big { Integer }
 import ./ids { DeviceId, ReplicaId }
 import ./roster { Roster }
 import ./rosters { RosterId, Rosters, Unions, nobody }
-import ./stamps { PeerNumber, Stamp, Version, no_peer }
+import ./stamps { PeerNumber, Stamp, Version, Wanted, no_peer }
 import ./tallies { Tallies, Totals, totals_of }
 
 // A reset subtracts nothing. It copies `counted` to `cleared`, and the value is their difference.

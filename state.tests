@@ -187,3 +187,45 @@ test "and so is that of the departed ids" {
   hub.merge(other, source: 9)
   expect hub.departed_stamp == Stamp { version: 3 }
 }
+
+fn State.sent_news(self, wanted: Wanted) -> State {
+  news = bytes.try_decode<News>(bytes.encode(@news(wanted))) else panic("it reads")
+  expect news.since == wanted.since and news.until == @next_version
+  news.state
+}
+
+test "news has just the entries that changed, and that didn't come from the asker" {
+  var hub = state_with_votes(5)
+  hub.add(:permanent("hub"), "views", 1)
+  hub.add(:permanent("hub"), "votes", 20)
+  hub.merge(state_with_votes(7), source: 9)
+  expect hub.sent_news(Wanted { since: 0 }).nonzero_keys() == ["views", "votes"]
+  expect hub.sent_news(Wanted { since: 3 }).counters.keys() == ["votes"]
+  expect hub.sent_news(Wanted { since: 3, asker: 8 }).votes() == 27
+  expect hub.sent_news(Wanted { since: 3, asker: 9 }).votes() == 20
+  expect hub.sent_news(Wanted { since: 4 }).votes() == 7
+  expect hub.sent_news(Wanted { since: 5 }).counters.is_empty()
+}
+
+test "it has the departed ids only after a departure or a reset" {
+  var hub = state_with_votes(5)
+  hub.retire(phone_id, "hub")
+  hub.add(:permanent("hub"), "votes", 1)
+  expect hub.sent_news(Wanted { since: 2 }).has_departed(phone_id)
+  expect not hub.sent_news(Wanted { since: 3 }).has_departed(phone_id)
+
+  hub.reset("votes")
+  news = hub.sent_news(Wanted { since: 4 })
+  expect news.rosters.at(news.counters["votes"].roster).has(:device(phone_id))
+}
+
+test "an entry that was cleared is written once, unless more was counted" {
+  var hub = state_with_votes(5)
+  hub.reset("votes")
+  written = hub.news(Wanted { since: each(0, 2) }).stand_in()
+  expect written.state.counters["votes"].counted.is_empty()
+  expect hub.sent_news(Wanted { since: 2 }).votes() == 0
+
+  hub.add(:device(phone_id), "votes", 2)
+  expect hub.sent_news(Wanted { since: 2 }).votes() == 2
+}

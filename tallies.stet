@@ -4,7 +4,7 @@ import big { Integer, Nat }
 import bytes { Bytes }
 import ./ids { ReplicaId }
 import ./roster { Roster }
-import ./stamps { Stamp }
+import ./stamps { Stamp, Wanted }
 
 // Both totals only grow, and only one replica changes them, so the larger is always the newer.
 data Tally { raised: Nat = Nat.zero(), lowered: Nat = Nat.zero(), stamp: Stamp = Stamp {} }
@@ -74,6 +74,27 @@ pub fn Tallies.set_to(edit self, other: Tallies, stamp: Stamp) {
   }
 
   @by_replica = by_replica
+}
+
+pub fn Tallies.is_empty(self) -> Bool { @by_replica.is_empty() }
+
+pub fn Tallies.only(self, wanted: Wanted) -> Tallies {
+  Tallies { by_replica: @by_replica.filter((_, tally) => wanted.has(tally.stamp)) }
+}
+
+// Raises these tallies to the other's, except for those of departed devices.
+pub fn Tallies.cover(edit self, other: Tallies, departed: Roster) {
+  var present = copy other
+  present.drop_departed(departed)
+  @merge(present)
+}
+
+// Drops each entry that the other has too, with the same totals.
+pub fn Tallies.drop_same(edit self, other: Tallies) {
+  @by_replica.retain(
+    (replica, ours) => not (other.by_replica.get(replica) is some(theirs)
+      and ours.is_same_as(theirs))
+  )
 }
 
 pub fn Tallies.stamps(self) -> List<Stamp> { @by_replica.map((_, tally) => tally.stamp) }
