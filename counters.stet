@@ -9,7 +9,7 @@ pub module
 import big { Integer }
 import bytes { Bytes }
 import ./ids
-import ./state { State }
+import ./state { Stamps, State }
 
 pub type DeviceId = ids.DeviceId
 
@@ -78,7 +78,7 @@ pub unique type Permanent {
   claim every method { @name == old @name }
   claim every method except [enroll] { @enrolled == old @enrolled }
 
-data SavedPermanent { name: Text, enrolled: Size, state: State }
+data SavedPermanent { name: Text, enrolled: Size, state: State, stamps: Stamps? }
 
 spec fn SavedPermanent.is_copy_of(self, replica: Permanent) -> Bool {
   identical(replica, Permanent { name: @name, enrolled: @enrolled, state: @state })
@@ -88,13 +88,14 @@ pub Permanent is StandIn {
   fn stand_in(self) -> SavedPermanent {
     claim result.is_copy_of(self)
 
-    SavedPermanent { name: @name, enrolled: @enrolled, state: @state }
+    SavedPermanent { name: @name, enrolled: @enrolled, state: @state, stamps: @state.stamps() }
   }
 
   fn from_stand_in(take saved: SavedPermanent) -> Permanent? {
     claim result is some(restored) and (old saved).is_copy_of(restored)
 
-    Permanent { name: saved.name, enrolled: saved.enrolled, state: saved.state }
+    state = try (take saved.state).with_saved_stamps(saved.stamps)
+    Permanent { name: saved.name, enrolled: saved.enrolled, state }
   }
 }
 
@@ -234,7 +235,7 @@ pub unique type Device { pub readonly id: DeviceId, stage: Stage, internal reado
   claim every method except [confirm] { @may_leave() == (old self).may_leave() }
   claim every method { @id == old @id }
 
-data SavedDevice { id: DeviceId, stage: Stage, state: State }
+data SavedDevice { id: DeviceId, stage: Stage, state: State, stamps: Stamps? }
 
 spec fn SavedDevice.is_copy_of(self, device: Device) -> Bool {
   identical(device, Device { id: @id, stage: @stage, state: @state })
@@ -244,13 +245,14 @@ pub Device is StandIn {
   fn stand_in(self) -> SavedDevice {
     claim result.is_copy_of(self)
 
-    SavedDevice { id: @id, stage: @stage, state: @state }
+    SavedDevice { id: @id, stage: @stage, state: @state, stamps: @state.stamps() }
   }
 
   fn from_stand_in(take saved: SavedDevice) -> Device? {
     claim result is some(restored) and (old saved).is_copy_of(restored)
 
-    Device { id: saved.id, stage: saved.stage, state: saved.state }
+    state = try (take saved.state).with_saved_stamps(saved.stamps)
+    Device { id: saved.id, stage: saved.stage, state }
   }
 }
 

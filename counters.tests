@@ -240,3 +240,31 @@ test "failures say what went wrong" {
   expect "{HandoffError.already_offered_to("east")}".ends_with("offered its tally to east")
   expect "{HandoffError.offer_is_for("east")}".ends_with("another replica, east")
 }
+
+fn read_back<T: Bytes<bytes.Anywhere> + Owned>(value: T) -> T {
+  bytes.try_decode<T>(bytes.encode(value)) else panic("what was written can be read")
+}
+
+test "a replica's stamps are saved with it" {
+  var hub = Permanent("hub"), phone = hub.new_device(), tablet = hub.new_device()
+  for key in ["votes", "views"] {
+    hub.add(key, 1)
+    phone.add(key, 2)
+    hub.merge(phone.update())
+    hub.reset(key)
+  }
+
+  _ = hub.receipt_for(tablet.offer_to("hub"))
+  phone.merge(hub.update())
+  expect hub.state.stamps().entries.map(stamp => stamp.version) == [1, 2, 3, 3, 4, 5, 6, 6]
+  expect read_back(hub).state.stamps() == hub.state.stamps()
+  expect read_back(phone).state.stamps() == phone.state.stamps()
+}
+
+test "a save with too few stamps or too many is refused" {
+  var hub = Permanent("hub")
+  hub.add("votes", 1)
+  var saved = hub.stand_in()
+  if edit saved.stamps is some(stamps) { stamps.entries = List.filled(each(0, 2), stamps.departed) }
+  expect Permanent.from_stand_in(saved) is none
+}

@@ -169,3 +169,43 @@ fn counters_from(
 
   counters
 }
+
+// A replica saves its stamps beside its state, so that messages have none. `entries` is in the
+// order of the keys, with each one's counted entries before its cleared ones.
+pub data Stamps { next_version: Version, departed: Stamp, entries: List<Stamp> }
+
+pub fn State.stamps(self) -> Stamps {
+  var entries = List<Stamp>()
+  for _, counter in @counters {
+    entries.append(counter.counted.stamps())
+    entries.append(counter.cleared.stamps())
+  }
+
+  Stamps { next_version: @next_version, departed: @departed_stamp, entries }
+}
+
+// Returns none unless there's a stamp for each entry. A replica that an earlier build saved has
+// none at all.
+pub fn State.with_saved_stamps(take self, saved: Stamps?) -> State? {
+  if saved is some(stamps) {
+    if stamps.entries.size != @entry_count() { return none }
+    @restamp(stamps)
+  }
+
+  self
+}
+
+fn State.restamp(edit self, stamps: Stamps) {
+  var rest = stamps.entries[..]
+  for _, edit counter in @counters {
+    rest = counter.counted.restamp(rest)
+    rest = counter.cleared.restamp(rest)
+  }
+
+  @departed_stamp = stamps.departed
+  @next_version = stamps.next_version
+}
+
+fn State.entry_count(self) -> Int {
+  @counters.map((_, counter) => counter.counted.size() + counter.cleared.size()).sum()
+}

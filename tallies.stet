@@ -76,6 +76,7 @@ pub fn Tallies.set_to(edit self, other: Tallies, stamp: Stamp) {
   @by_replica = by_replica
 }
 
+pub fn Tallies.size(self) -> Size { @by_replica.size }
 pub fn Tallies.is_empty(self) -> Bool { @by_replica.is_empty() }
 
 pub fn Tallies.only(self, wanted: Wanted) -> Tallies {
@@ -98,6 +99,14 @@ pub fn Tallies.drop_same(edit self, other: Tallies) {
 }
 
 pub fn Tallies.stamps(self) -> List<Stamp> { @by_replica.map((_, tally) => tally.stamp) }
+
+// Gives each entry the next of these stamps, and returns the others.
+pub fn Tallies.restamp(edit self, stamps: [Stamp]) -> [Stamp] {
+  require stamps.size >= @size()
+
+  for at in 0..@size() { @by_replica.value_at(at).stamp = stamps[at] }
+  stamps[@size()..]
+}
 
 // Adds one replica's tally to another's, and drops its entry.
 pub fn Tallies.transfer(edit self, giver: ReplicaId, heir: ReplicaId, stamp: Stamp) {

@@ -22,7 +22,8 @@ data SentNumbers { runs: List<SentRun> = [] }
 data SentRun { first: Int, last: Int }
 pub type Author = permanent(Text) | device(DeviceId)
 
-SentMessage is Bytes
+// Earlier builds saved no stamps.
+SentMessage is Bytes { removed = ["stamps"] }
 
 pub data Totals { raised: i128 = 0, lowered: i128 = 0 }
 
