@@ -6,12 +6,19 @@
 
 pub module
 
+part catching_up
+
 import big { Integer }
 import bytes { Bytes }
 import ./ids
-import ./state { Stamps, State }
+import ./peers { Peers }
+import ./stamps { Version }
+import ./state { News, Stamps, State }
 
 pub type DeviceId = ids.DeviceId
+
+// `:permanent(name)` or `:device(id)`.
+pub type ReplicaId = ids.ReplicaId
 
 // All that a replica has heard. Any replica can merge it, late, out of order or more than once.
 pub type Update { internal readonly state: State }
@@ -73,12 +80,19 @@ pub unique type Permanent {
   pub readonly name: Text,
   internal readonly enrolled: Size,
   internal readonly state: State,
+  internal readonly peers: Peers = Peers.new(),
 }
   // Only `enroll` changes the count of devices, and it raises it. So no id is given out twice.
   claim every method { @name == old @name }
   claim every method except [enroll] { @enrolled == old @enrolled }
 
-data SavedPermanent { name: Text, enrolled: Size, state: State, stamps: Stamps? }
+data SavedPermanent {
+  name: Text,
+  enrolled: Size,
+  state: State,
+  stamps: Stamps?,
+  peers: Peers = Peers.new(),
+}
 
 spec fn SavedPermanent.is_copy_of(self, replica: Permanent) -> Bool {
   identical(replica, Permanent { name: @name, enrolled: @enrolled, state: @state })
@@ -88,14 +102,20 @@ pub Permanent is StandIn {
   fn stand_in(self) -> SavedPermanent {
     claim result.is_copy_of(self)
 
-    SavedPermanent { name: @name, enrolled: @enrolled, state: @state, stamps: @state.stamps() }
+    SavedPermanent {
+      name: @name,
+      enrolled: @enrolled,
+      state: @state,
+      stamps: @state.stamps(),
+      peers: @peers,
+    }
   }
 
   fn from_stand_in(take saved: SavedPermanent) -> Permanent? {
     claim result is some(restored) and (old saved).is_copy_of(restored)
 
     state = try (take saved.state).with_saved_stamps(saved.stamps)
-    Permanent { name: saved.name, enrolled: saved.enrolled, state }
+    Permanent { name: saved.name, enrolled: saved.enrolled, state, peers: saved.peers }
   }
 }
 
@@ -155,7 +175,7 @@ pub fn Permanent.share<E>(self, save: fn(Permanent) fails E) -> Update fails E {
 pub fn Permanent.merge(edit self, update: Update) {
   claim @state.is_merge_of(old @state, update.state)
 
-  @state.merge(update.state)
+  @peers.merge(edit @state, update.state)
 }
 
 // Saves this replica, and returns a new device that has heard all that it has. Send that to just
@@ -209,8 +229,9 @@ pub fn Permanent.accept<E>(edit self, offer: Offer, save: fn(Permanent) fails E)
   claim if offer.recipient == @name { @state.keeps_no_spare_roster() }
 
   if offer.recipient != @name { fail HandoffError.offer_is_for(offer.recipient) }
-  @state.merge(offer.state)
+  @peers.merge(edit @state, offer.state)
   @state.retire(offer.device, @name)
+  @peers.drop(:device(offer.device))
   @state.forget_cleared()
 
   // A repeat is saved too, since the first save may have failed.
@@ -226,7 +247,12 @@ spec fn has_accepted(after: State, before: State, offer: Offer) -> Bool {
 type Stage = counting | offered(Text) | released(Text)
 
 // A short-lived replica, such as a phone or a session. Like a Permanent, it can't be copied.
-pub unique type Device { pub readonly id: DeviceId, stage: Stage, internal readonly state: State }
+pub unique type Device {
+  pub readonly id: DeviceId,
+  stage: Stage,
+  internal readonly state: State,
+  internal readonly peers: Peers = Peers.new(),
+}
   // A device never offers its tally to two replicas, and only a receipt lets it leave.
   claim every method {
     if (old self).recipient() is some(name) { @recipient() == name }
@@ -235,7 +261,13 @@ pub unique type Device { pub readonly id: DeviceId, stage: Stage, internal reado
   claim every method except [confirm] { @may_leave() == (old self).may_leave() }
   claim every method { @id == old @id }
 
-data SavedDevice { id: DeviceId, stage: Stage, state: State, stamps: Stamps? }
+data SavedDevice {
+  id: DeviceId,
+  stage: Stage,
+  state: State,
+  stamps: Stamps?,
+  peers: Peers = Peers.new(),
+}
 
 spec fn SavedDevice.is_copy_of(self, device: Device) -> Bool {
   identical(device, Device { id: @id, stage: @stage, state: @state })
@@ -245,14 +277,14 @@ pub Device is StandIn {
   fn stand_in(self) -> SavedDevice {
     claim result.is_copy_of(self)
 
-    SavedDevice { id: @id, stage: @stage, state: @state, stamps: @state.stamps() }
+    SavedDevice { id: @id, stage: @stage, state: @state, stamps: @state.stamps(), peers: @peers }
   }
 
   fn from_stand_in(take saved: SavedDevice) -> Device? {
     claim result is some(restored) and (old saved).is_copy_of(restored)
 
     state = try (take saved.state).with_saved_stamps(saved.stamps)
-    Device { id: saved.id, stage: saved.stage, state }
+    Device { id: saved.id, stage: saved.stage, state, peers: saved.peers }
   }
 }
 
@@ -323,7 +355,7 @@ pub fn Device.share<E>(self, save: fn(Device) fails E) -> Update fails E {
 pub fn Device.merge(edit self, update: Update) {
   claim @state.is_merge_of(old @state, update.state)
 
-  @state.merge(update.state)
+  @peers.merge(edit @state, update.state)
 }
 
 // Makes this device's tally final, saves the device, and returns an offer for the permanent replica

@@ -100,12 +100,14 @@ fn Counter.reset(edit self, latest: RosterId, stamp: Stamp) {
   @roster = latest
 }
 
-// `source` is the peer that has saved all of the other state, if that's known.
-pub fn State.merge(edit self, other: State, source: PeerNumber = no_peer) {
+// `source` is the peer that has saved all of the other state, if that's known. Returns whether the
+// other knew of any departure that this one didn't.
+pub fn State.merge(edit self, other: State, source: PeerNumber = no_peer) -> ignorable Bool {
   claim @is_merge_of(old self, other)
 
   stamp = @new_stamp(source)
-  if @departed.merge(other.departed) {
+  has_departures = @departed.merge(other.departed)
+  if has_departures {
     @latest = @rosters.add(@departed)
     @departed_stamp = if other.departed.has_all(@departed) { stamp } else { stamp.without_source() }
   }
@@ -126,6 +128,7 @@ pub fn State.merge(edit self, other: State, source: PeerNumber = no_peer) {
   var used = rosters_of(@counters)
   used.add(@latest)
   @rosters.keep_only(used)
+  has_departures
 }
 
 // This only visits the keys that `theirs` has, which may be far fewer than ours.

@@ -22,8 +22,8 @@ data SentNumbers { runs: List<SentRun> = [] }
 data SentRun { first: Int, last: Int }
 pub type Author = permanent(Text) | device(DeviceId)
 
-// Earlier builds saved no stamps.
-SentMessage is Bytes { removed = ["stamps"] }
+// Earlier builds saved no stamps or peers.
+SentMessage is Bytes { removed = ["stamps", "peers"] }
 
 pub data Totals { raised: i128 = 0, lowered: i128 = 0 }
 
