@@ -11,7 +11,7 @@ part catching_up
 import big { Integer }
 import bytes { Bytes }
 import ./ids
-import ./peers { Peers }
+import ./peers { Peers, enrolled_by }
 import ./stamps { Version }
 import ./state { News, Stamps, State }
 
@@ -195,7 +195,8 @@ pub fn Permanent.enroll<E>(edit self, save: fn(Permanent) fails E) -> Device fai
 
   @enrolled += 1
   call_save(self, save)
-  Device { id: DeviceId { issuer: @name, number: @enrolled }, stage: :counting, state: @state }
+  (state, peers) = enrolled_by(@name, @state)
+  Device { id: DeviceId { issuer: @name, number: @enrolled }, stage: :counting, state, peers }
 }
 
 // Takes over a device's tally, saves this replica, and returns the receipt for the device. An offer

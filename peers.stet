@@ -5,7 +5,7 @@
 
 import bytes { Bytes }
 import ./ids { ReplicaId }
-import ./stamps { PeerNumber, Version, Wanted, no_peer }
+import ./stamps { PeerNumber, Stamp, Version, Wanted, no_peer }
 import ./state { News, State }
 
 // `number` is the version that its first catch-up had here, so no other peer ever has it.
@@ -16,6 +16,14 @@ pub type Peers { by_id: Map<ReplicaId, Peer> = Map() }
 pub Peers is Bytes
 
 pub fn Peers.new() -> Peers { Peers {} }
+
+// Returns a new device's state and peers, which are as if it had caught up from the hub. So the hub
+// needn't remember the device, for either to send the other only what has changed since.
+pub fn enrolled_by(hub: Str, state: State) -> (State, Peers) {
+  peer = Peer { number: 1, heard_until: state.next_version }
+  by_id: Map<ReplicaId, Peer> = Map.of_pairs([(:permanent(hub), peer)])
+  (state.stamped_all(Stamp { version: peer.number, source: peer.number }), Peers { by_id })
+}
 
 // Returns the first of a sender's versions that this replica may lack.
 pub fn Peers.heard_until(self, sender: ReplicaId) -> Version {

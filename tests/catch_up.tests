@@ -2,7 +2,7 @@
 
 import bytes
 import counters { CatchUpError, Device, Permanent, ReplicaId }
-import ./exchange { Replica, catch_up, read_back, size_of }
+import ./exchange { Replica, catch_up, enroll, read_back, size_of }
 
 data DiskFull {}
 
@@ -79,12 +79,63 @@ test "neither of two replicas sends back what the other sent, even after restart
   expect east.keys().size == 200 and west.keys() == east.keys()
 }
 
-test "nothing is kept for a device that has left, however a replica hears of that" {
-  var hub = Permanent("H"), other = Permanent("G"), phones = List<Device>()
-  for _ in 0..100 {
-    phones.push(hub.enroll(_ => {}))
+test "with 1,000 phones on 200 keys, one vote takes under 500 bytes each way" {
+  set_time_limit(120s)
+  var hub = Permanent("H"), phones = enroll(edit hub, 1000)
+  for at, edit phone in phones {
+    for key in at + 1..=at + 20 { phone.add("k{key % 200}", 1) }
+    expect catch_up(edit hub, phone) < 2000
   }
 
+  expect hub.keys().size == 200 and hub.keys().all(key => hub.value(key) == 100)
+  for edit phone in phones[..2] { catch_up(edit phone, hub) }
+  var first = read_back(phones[0]), second = read_back(phones[1])
+  hub = read_back(hub)
+  first.add("k0", 1)
+  expect catch_up(edit hub, first) < 500 and catch_up(edit second, hub) < 500
+  expect hub.value("k0") == 101 and second.value("k0") == 101
+
+  // A save has a few bytes for each entry, and a small record for each peer.
+  update_size = size_of(hub.share(_ => {}))
+  expect size_of(hub) < update_size + 6 * 20_000 + 30 * 1000
+  expect size_of(first) < update_size + 3 * 20_000
+}
+
+test "a new device and its hub have nothing to tell each other, but it passes all on to others" {
+  var hub = Permanent("H"), other = Permanent("G")
+  for at in 0..100 {
+    var kiosk = Device.unenrolled("kiosk {at}")
+    kiosk.add("key {at}", 1)
+    _ = hub.accept(kiosk.hand_off("H", _ => {}), _ => {})
+    if at % 2 == 0 { hub.reset("key {at}") }
+  }
+
+  var phone = read_back(hub.enroll(_ => {}))
+  expect catch_up(edit hub, phone) < 100 and catch_up(edit phone, hub) < 100
+  catch_up(edit other, phone)
+  expect other.keys() == hub.keys() and size_of(other.share(_ => {})) == size_of(hub.share(_ => {}))
+}
+
+test "a reset is sent without the changes that it clears, and doesn't come back" {
+  var hub = Permanent("H"), phones = enroll(edit hub, 200)
+  for edit phone in phones {
+    phone.add("votes", 1)
+    catch_up(edit hub, phone)
+  }
+
+  var clerk = hub.enroll(_ => {})
+  clerk.reset("votes")
+  expect catch_up(edit hub, clerk) < size_of(clerk.share(_ => {})) / 2 + 100
+  expect hub.value("votes") == 0 and catch_up(edit clerk, hub) < 100
+
+  // Only one entry is cleared the second time.
+  clerk.add("votes", 1)
+  clerk.reset("votes")
+  expect catch_up(edit hub, clerk) < 200
+}
+
+test "nothing is kept for a device that has left, however a replica hears of that" {
+  var hub = Permanent("H"), other = Permanent("G"), phones = enroll(edit hub, 100)
   for edit phone in phones {
     phone.add("votes", 1)
     catch_up(edit hub, phone)

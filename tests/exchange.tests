@@ -49,3 +49,12 @@ pub fn catch_up<Asker: Replica, Sender: Replica>(
   asker.hear(read_back(answer))
   size_of(answer)
 }
+
+pub fn enroll(edit hub: Permanent, count: Size) -> List<Device> {
+  var phones = List<Device>()
+  for _ in 0..count {
+    phones.push(read_back(hub.enroll(_ => {})))
+  }
+
+  phones
+}

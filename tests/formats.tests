@@ -3,6 +3,7 @@
 import bytes
 import codec
 import counters { Device, DeviceId, Leaving, Offer, Permanent, Receipt, Update }
+import ./exchange { catch_up }
 import ./wire
 
 fn read_back<T: bytes.Bytes<bytes.Anywhere> + Owned>(value: T) -> T {
@@ -258,4 +259,12 @@ test "updates, whole offers and receipts are written as they were before catch-u
   offer = phone.hand_off("H", _ => {})
   expect is_written_as(offer, whole_offer)
   expect is_written_as(hub.accept(offer, _ => {}), plain_receipt)
+}
+
+test "replicas that were saved before catch-ups can catch up from each other" {
+  var hub = from_hex<Permanent>(unstamped_hub), phone = from_hex<Device>(unstamped_device)
+  catch_up(edit hub, phone)
+  catch_up(edit phone, hub)
+  expect hub.value("x") == 6 and phone.value("x") == 6
+  expect is_written_as(hub.share(_ => {}), whole_update)
 }
