@@ -417,4 +417,4 @@ pub fn Device.confirm(edit self, receipt: Receipt) fails HandoffError {
 pub fn Device.may_leave(self) -> Bool { @stage is :released(_) }
 
 // A device that was restored from an old backup may only learn from others that it has left.
-fn Device.is_leaving(self) -> Bool { @stage is not :counting or @state.has_departed(@id) }
+fn Device.is_leaving(self) -> Bool { @stage is not :counting or @state.has_departed(:device(@id)) }

@@ -49,15 +49,21 @@ pub fn Peers.take_news(edit self, edit state: State, sender: ReplicaId, news: Ne
 
   edit peer = @by_id.get_or_insert(sender, Peer { number: state.next_version })
   peer.heard_until = max(peer.heard_until, news.until)
-  @merge(edit state, news.state, peer.number)
-  if sender is :device(id) and state.has_departed(id) { @drop(sender) }
+  if @merge(edit state, news.state, peer.number) { state.share_latest_roster() }
+  if state.has_departed(sender) { @drop(sender) }
 }
 
 // Merges another state into this replica's, and drops the peers that it then knows have left.
-pub fn Peers.merge(edit self, edit state: State, other: State, source: PeerNumber = no_peer) {
-  if state.merge(other, source) {
-    @by_id.retain((peer, _) => not (peer is :device(id) and state.has_departed(id)))
-  }
+// Returns whether it heard of any departure.
+pub fn Peers.merge(
+  edit self,
+  edit state: State,
+  other: State,
+  source: PeerNumber = no_peer,
+) -> ignorable Bool {
+  has_departures = state.merge(other, source)
+  if has_departures { @by_id.retain((peer, _) => not state.has_departed(peer)) }
+  has_departures
 }
 
 pub fn Peers.drop(edit self, peer: ReplicaId) { @by_id.swap_remove(peer) }

@@ -72,7 +72,7 @@ pub fn State.nonzero_keys(self) -> List<Text> {
   keys
 }
 
-pub fn State.has_departed(self, device: DeviceId) -> Bool { @departed.has(:device(device)) }
+pub fn State.has_departed(self, replica: ReplicaId) -> Bool { @departed.has(replica) }
 
 fn State.new_stamp(edit self, source: PeerNumber = no_peer) -> Stamp {
   @next_version += 1
@@ -233,8 +233,12 @@ pub fn State.forget_cleared(edit self) {
 
   stamp = @new_stamp()
   drop_cleared(edit @counters, @departed, @latest, stamp)
-  share_roster(edit @counters, @latest)
+  share_roster(edit @counters, @departed, @latest)
 }
+
+// A catch-up leaves out the keys to which a handoff only gave the latest roster, so its taker does
+// the same for itself. That changes no entry.
+pub fn State.share_latest_roster(edit self) { share_roster(edit @counters, @departed, @latest) }
 
 fn drop_cleared(
   edit counters: Map<Text, Counter>,
@@ -272,13 +276,13 @@ fn drop_cleared(
 
 // Resets the other wholly cleared keys too, or each would be left with a roster of its own, from
 // when it was last reset. But a key gains nothing by leaving a roster that one in use still has.
-fn share_roster(edit counters: Map<Text, Counter>, latest: RosterId) {
+fn share_roster(edit counters: Map<Text, Counter>, departed: Roster, latest: RosterId) {
   claim only_cleared_were_reset(counters, old counters, latest)
   claim every _, counter in counters {
     counter.roster == latest or is_needed(counter.roster, counters)
   }
 
-  kept = rosters_to_keep(counters, latest)
+  kept = rosters_to_keep(counters, departed, latest)
   for _, edit counter in counters {
     invariant every key: Text {
       if counters.get(key) is some(now) and (old counters).get(key) is some(was) {
@@ -295,8 +299,12 @@ fn share_roster(edit counters: Map<Text, Counter>, latest: RosterId) {
   }
 }
 
-// Returns the latest roster, and those of the keys that aren't wholly cleared.
-fn rosters_to_keep(counters: Map<Text, Counter>, latest: RosterId) -> Set<RosterId> {
+// Returns the latest roster, and those of the keys that a reset would change any entry of.
+fn rosters_to_keep(
+  counters: Map<Text, Counter>,
+  departed: Roster,
+  latest: RosterId,
+) -> Set<RosterId> {
   claim every roster: RosterId {
     result.has(roster) == (roster == latest or is_needed(roster, counters))
   }
@@ -311,10 +319,17 @@ fn rosters_to_keep(counters: Map<Text, Counter>, latest: RosterId) -> Set<Roster
       }
     }
 
-    if not kept.has(counter.roster) and not counter.is_wholly_cleared() { kept.add(counter.roster) }
+    if not kept.has(counter.roster) and not counter.is_settled(departed) {
+      kept.add(counter.roster)
+    }
   }
 
   kept
+}
+
+// Whether there's nothing left to clear, and nothing to drop.
+fn Counter.is_settled(self, departed: Roster) -> Bool {
+  @is_wholly_cleared() and not @cleared.lists_any(departed)
 }
 
 // A handoff moves a tally to another name in `counted` alone, so the two can't be compared entry by

@@ -211,8 +211,8 @@ test "it has the departed ids only after a departure or a reset" {
   var hub = state_with_votes(5)
   hub.retire(phone_id, "hub")
   hub.add(:permanent("hub"), "votes", 1)
-  expect hub.sent_news(Wanted { since: 2 }).has_departed(phone_id)
-  expect not hub.sent_news(Wanted { since: 3 }).has_departed(phone_id)
+  expect hub.sent_news(Wanted { since: 2 }).has_departed(:device(phone_id))
+  expect not hub.sent_news(Wanted { since: 3 }).has_departed(:device(phone_id))
 
   hub.reset("votes")
   news = hub.sent_news(Wanted { since: 4 })

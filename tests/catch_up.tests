@@ -3,6 +3,7 @@
 import bytes
 import counters { CatchUpError, Device, Permanent, ReplicaId }
 import ./exchange { Replica, catch_up, enroll, read_back, size_of }
+import ./wire
 
 data DiskFull {}
 
@@ -159,6 +160,34 @@ test "nothing is kept for a device that has left, however a replica hears of tha
   }
 
   expect size_of(other) < 200 and other.value("votes") == 100
+}
+
+test "keys that are closed share their departed ids at a replica that only ever catches up" {
+  var hub = Permanent("H"), listener = hub.enroll(_ => {}), twin = hub.enroll(_ => {})
+  for day in 1..=200 {
+    _ = hub.enroll(_ => {})
+    var phone = hub.enroll(_ => {})
+    phone.add("usage-{day}", 3)
+    _ = hub.accept(phone.hand_off("H", _ => {}), _ => {})
+    hub.reset("usage-{day}")
+
+    // That's one key, and the departed ids twice.
+    expect catch_up(edit listener, hub) < 200 + 12 * day
+  }
+
+  twin.merge(hub.share(_ => {}))
+  expect bytes.encode(listener.share(_ => {})) == bytes.encode(twin.share(_ => {}))
+}
+
+test "but it drops no entry that an update would have left" {
+  var hub = Permanent("H"), other = Permanent("G"), phone = hub.enroll(_ => {})
+  phone.add("votes", 1)
+  catch_up(edit other, phone)
+  other.reset("votes")
+  _ = hub.accept(phone.hand_off("H", _ => {}), _ => {})
+  catch_up(edit other, hub)
+  expect other.value("votes") == 0
+  expect wire.device_entries(other.share(_ => {})).keys() == [("votes", phone.id)]
 }
 
 test "failures say what went wrong" {
