@@ -230,14 +230,18 @@ pub fn Permanent.accept<E>(edit self, offer: Offer, save: fn(Permanent) fails E)
   claim if offer.recipient == @name { @state.keeps_no_spare_roster() }
 
   if offer.recipient != @name { fail HandoffError.offer_is_for(offer.recipient) }
-  @peers.merge(edit @state, offer.state)
-  @state.retire(offer.device, @name)
-  @peers.drop(:device(offer.device))
-  @state.forget_cleared()
+  @take_over(offer.device, offer.state)
 
   // A repeat is saved too, since the first save may have failed.
   call_save(self, save)
   Receipt { device: offer.device, keeper: @name }
+}
+
+fn Permanent.take_over(edit self, device: DeviceId, offered: State) {
+  @peers.merge(edit @state, offered)
+  @state.retire(device, @name)
+  @peers.drop(:device(device))
+  @state.forget_cleared()
 }
 
 spec fn has_accepted(after: State, before: State, offer: Offer) -> Bool {
@@ -246,6 +250,16 @@ spec fn has_accepted(after: State, before: State, offer: Offer) -> Bool {
 
 // The Text is the name of the permanent replica that the device chose.
 type Stage = counting | offered(Text) | released(Text)
+
+fn Stage.choose(edit self, recipient: Str) fails HandoffError {
+  match self {
+    :counting => self = :offered(recipient)
+    // The first may have taken the tally already, and a second would count it again.
+    :offered(chosen) | :released(chosen) => if chosen != recipient {
+      fail HandoffError.already_offered_to(chosen)
+    }
+  }
+}
 
 // A short-lived replica, such as a phone or a session. Like a Permanent, it can't be copied.
 pub unique type Device {
@@ -258,7 +272,7 @@ pub unique type Device {
   claim every method {
     if (old self).recipient() is some(name) { @recipient() == name }
   }
-  claim every method except [hand_off] { @recipient() == (old self).recipient() }
+  claim every method except [hand_off, hand_off_short] { @recipient() == (old self).recipient() }
   claim every method except [confirm] { @may_leave() == (old self).may_leave() }
   claim every method { @id == old @id }
 
@@ -385,12 +399,7 @@ pub fn Device.hand_off<E>(edit self, recipient: Str, save: fn(Device) fails E) -
     result.device == @id and result.recipient == recipient and identical(result.state, @state)
   }
 
-  match @recipient() {
-    none => @stage = :offered(recipient)
-    // The first may have taken the tally already, and a second would count it again.
-    some(chosen) => if chosen != recipient { fail HandoffError.already_offered_to(chosen) }
-  }
-
+  @stage.choose(recipient)
   call_save(self, save)
   Offer { device: @id, recipient, state: @state }
 }

@@ -195,4 +195,5 @@ test "failures say what went wrong" {
   expect "{CatchUpError.meant_for(:permanent("H"))}".ends_with("another replica, H")
   expect "{CatchUpError.meant_for(kiosk)}".ends_with("another replica, device 0 of K")
   expect "{CatchUpError.ask_again}".ends_with("make a fresh request")
+  expect "{CatchUpError.asker_is_a_device}".contains("only a permanent replica")
 }
