@@ -4,7 +4,8 @@
 import big { Integer }
 import bytes { Bytes }
 import counters {
-  Device, DeviceId, HandoffError, Leaving, Offer, Permanent, Receipt, TooLarge, Update,
+  CatchUp, CatchUpError, Device, DeviceId, HandoffError, Leaving, Offer, Permanent, Receipt,
+  Request, ShortOffer, TooLarge, Update,
 }
 import random
 import ./wire { Author, Half, Totals }
@@ -31,7 +32,14 @@ data Model {
   departed: Map<DeviceId, Frozen<Handoff>> = Map(),
   // Each key and device for which the real state mustn't have an entry.
   dropped: Set<(Text, DeviceId)> = Set(),
+  // The serials of this replica's requests, and the latest answer that it took from each sender.
+  // Nobody else hears of these.
+  asked: Set<Int> = Set(),
+  caught_up: Map<Author, Snapshot> = Map(),
 }
+
+// A replica's real tallies, and when it had them.
+data Snapshot { serial: Int, counters: Frozen<Map<Text, wire.Counter>> }
 
 fn Model.value(self, key: Str) -> i128 {
   var total: i128 = 0
@@ -71,16 +79,41 @@ fn Model.hear(edit self, other: Model) {
 }
 
 type Replica = hub(Permanent) | device(Device)
-type Message = update(Update) | offer(Offer) | receipt(Receipt)
+
+type Message =
+  | update(Update)
+  | offer(Offer)
+  | receipt(Receipt)
+  | request(Request)
+  | catch_up(CatchUp)
+  | short_offer(ShortOffer)
+
 Message is Bytes
 
 // The model goes wherever the real state does: to the disk, and over the network.
 data Disk { contents: List<u8>, model: Model }
-data Packet { message: Message, model: Model }
 
-// `final` is what a device had heard when it made its first offer.
-type Node { replica: Replica, model: Model, disk: Disk, final: Model? = none }
-type World { scale: Scale, nodes: List<Node>, packets: List<Packet> = [], changes: Int = 0 }
+data Packet {
+  message: Message,
+  model: Model,
+  // The serial of the request that this is or answers.
+  request: Int = 0,
+  // What an answer stands for: its sender's tallies, and the whole message.
+  snapshot: Snapshot? = none,
+  whole: Message? = none,
+}
+
+// `final` is what a device had heard when it made its first offer, and `first` what it started
+// with.
+type Node {
+  replica: Replica,
+  model: Model,
+  disk: Disk,
+  final: Model? = none,
+  first: Snapshot? = none,
+}
+
+type World { scale: Scale, nodes: List<Node>, packets: List<Packet> = [], serial: Int = 0 }
 
 data DiskFailed {}
 
@@ -103,6 +136,11 @@ type Step =
   | hand_off(u8, u8, SaveOutcome)
   | deliver(u8, u8, SaveOutcome)
   | crash(u8)
+  | ask(u8, u8)
+  // These deliver a packet to the replica that it's for. The second answers a request with an
+  // offer.
+  | route(u8, SaveOutcome)
+  | route_to_leaver(u8, SaveOutcome)
 
 fn World.new(scale: Scale) -> World {
   nodes = hub_names[..scale.hubs].map(name => {
@@ -125,30 +163,64 @@ fn World.hub_at(self, pick: u8) -> Size { Int(pick) % @scale.hubs }
 fn World.key(self, pick: u8) -> Text { keys[Int(pick) % @scale.keys] }
 
 fn World.run(edit self, step: Step) {
+  @serial += 1
   match step {
     :add(node, key, amount) => {
-      @changes += 1
       author = @nodes[@node_at(node)].author()
-      change = Change { serial: @changes, author, key: @key(key), amount }
+      change = Change { serial: @serial, author, key: @key(key), amount }
       @nodes[@node_at(node)].add(change)
     }
     :reset(node, key) => @nodes[@node_at(node)].reset(@key(key))
     :share(node, outcome) => @packets.push(@nodes[@node_at(node)].share(outcome))
     :enroll(hub, outcome) => {
       (device, model) = @nodes[@hub_at(hub)].enroll(outcome)
-      @join(device, model)
+      first = @nodes[@hub_at(hub)].snapshot(@serial)
+      caught_up: Map<Author, Snapshot> = Map.of_pairs([(:permanent(device.id.issuer), first)])
+      @join(device, Model { ..model, caught_up })
+      @nodes[@nodes.size - 1].first = first
     }
     :start_unenrolled => @join(Device.unenrolled("kiosk {@nodes.size}"), Model {})
     :hand_off(node, hub, outcome) => {
       offer = @nodes[@node_at(node)].hand_off(hub_names[@hub_at(hub)], outcome)
       if offer is some(packet) { @packets.push(packet) }
     }
-    :deliver(age, node, outcome) => if not @packets.is_empty() {
-      packet = copy @packets[@packets.size - 1 - Int(age) % @packets.size]
-      if @nodes[@node_at(node)].receive(packet, outcome) is some(reply) { @packets.push(reply) }
+    :deliver(age, node, outcome) => if @packet(age) is some(packet) {
+      @deliver(packet, @node_at(node), outcome)
     }
     :crash(node) => @nodes[@node_at(node)].restart()
+    :ask(node, sender) => {
+      name = @nodes[@node_at(sender)].author()
+      @packets.push(@nodes[@node_at(node)].ask(name, @serial))
+    }
+    :route(age, outcome) => if @packet(age) is some(packet) and @addressee(packet) is some(at) {
+      @deliver(packet, at, outcome)
+    }
+    :route_to_leaver(age, outcome) => if @packet(age) is some(packet)
+        and @addressee(packet) is some(at) {
+      if @nodes[at].hand_off_short(packet, outcome) is some(offer) { @packets.push(offer) }
+    }
   }
+}
+
+fn World.packet(self, age: u8) -> Packet? {
+  if @packets.is_empty() { none } else { @packets[@packets.size - 1 - Int(age) % @packets.size] }
+}
+
+fn World.addressee(self, packet: Packet) -> Int? {
+  name: Author = match packet.message {
+    :update(_) => return none
+    :offer(offer) => :permanent(offer.recipient)
+    :receipt(receipt) => :device(receipt.device)
+    :request(request) => request.sender
+    :catch_up(answer) => answer.asker
+    :short_offer(offer) => :permanent(offer.recipient)
+  }
+
+  @nodes.find_where(node => node.author() == name)
+}
+
+fn World.deliver(edit self, packet: Packet, at: Int, outcome: SaveOutcome) {
+  if @nodes[at].receive(packet, outcome, @serial) is some(reply) { @packets.push(reply) }
 }
 
 fn Node.add(edit self, change: Change) {
@@ -205,7 +277,7 @@ fn Node.hand_off(edit self, recipient: Str, outcome: SaveOutcome) -> Packet? {
   Packet { message: :offer(offer), model: @model }
 }
 
-fn Node.receive(edit self, packet: Packet, outcome: SaveOutcome) -> Packet? {
+fn Node.receive(edit self, packet: Packet, outcome: SaveOutcome, serial: Int = 0) -> Packet? {
   message = bytes.try_decode<Message>(bytes.encode(packet.message)) else panic("it can be read")
   match message {
     :update(update) => {
@@ -235,9 +307,185 @@ fn Node.receive(edit self, packet: Packet, outcome: SaveOutcome) -> Packet? {
         expect device.confirm(receipt) fails :wrong_receipt
       }
     }
+    :request(request) => return @answer(request, packet, outcome, serial)
+    :catch_up(answer) => @catch_up(answer, packet)
+    :short_offer(offer) => return @accept_short(offer, packet, outcome)
   }
 
   none
+}
+
+fn Node.ask(edit self, sender: Author, serial: Int) -> Packet {
+  request = match @replica {
+    :hub(hub) => hub.request(sender)
+    :device(device) => device.request(sender)
+  }
+
+  @model.asked.add(serial)
+  Packet { message: :request(request), model: @model, request: serial }
+}
+
+fn Node.answer(
+  edit self,
+  request: Request,
+  packet: Packet,
+  outcome: SaveOutcome,
+  serial: Int,
+) -> Packet? {
+  answer = match @replica {
+    :hub(hub) => hub.answer(request, saved => @disk.save(bytes.encode(saved), @model, outcome))
+    :device(device) =>
+      device.answer(request, saved => @disk.save(bytes.encode(saved), @model, outcome))
+  } catch CatchUpError(refusal) {
+    expect request.sender != @author() and refusal == :meant_for(request.sender)
+    return none
+  }
+
+  expect request.sender == @author()
+  @check_is_short(answer, packet.model)
+  Packet {
+    message: :catch_up(answer),
+    model: @model,
+    request: packet.request,
+    snapshot: @snapshot(serial),
+    whole: :update(@update()),
+  }
+}
+
+// An answer has no entry that's as it was when the asker last caught up from here, or when one
+// enrolled the other.
+fn Node.check_is_short(self, answer: CatchUp, asker: Model) {
+  var known = List<Snapshot>()
+  has_left = answer.sender is :device(id) and asker.departed.has(id)
+  if not has_left and asker.caught_up.get(answer.sender) is some(latest) { known.push(latest) }
+  if answer.sender is :device(id)
+      and answer.asker == :permanent(id.issuer)
+      and @first is some(first) {
+    known.push(first)
+  }
+
+  for key, sent in wire.counters_in_catch_up(answer) {
+    for snapshot in known {
+      was = snapshot.counters.get(key) else continue
+      expect sent.counted.tallies.all((author, totals) => was.counted.of(author) != totals)
+      expect sent.cleared.tallies.all((author, totals) => was.cleared.of(author) != totals)
+    }
+  }
+}
+
+fn Node.catch_up(edit self, answer: CatchUp, packet: Packet) {
+  var twin = @twin()
+  match edit @replica {
+    :hub(hub) => hub.catch_up(answer)
+    :device(device) => device.catch_up(answer)
+  } catch refusal {
+    expect @saved() == twin.saved()
+    if answer.asker == @author() {
+      expect refusal == :ask_again and @may_refuse(answer.sender, packet)
+    } else {
+      expect refusal == :meant_for(answer.asker)
+    }
+
+    return
+  }
+
+  expect answer.asker == @author()
+  @check_full_effect(twin, packet)
+  snapshot = packet.snapshot else panic("an answer has one")
+  edit latest = @model.caught_up.get_or_insert(answer.sender, snapshot)
+  if snapshot.serial > latest.serial { latest = snapshot }
+}
+
+// Only a restart from before the request, or the sender's departure, is a reason to refuse.
+fn Node.may_refuse(self, sender: Author, packet: Packet) -> Bool {
+  not @model.asked.has(packet.request) or (sender is :device(id) and @model.departed.has(id))
+}
+
+// The twin is this node as it was. Given the whole message, it ends up with the same entries.
+fn Node.check_full_effect(edit self, take twin: Node, packet: Packet) {
+  whole = packet.whole else panic("an answer has one")
+  _ = twin.receive(Packet { message: whole, model: packet.model }, :saved) catch DiskFailed(_) {
+    panic("it saves")
+  }
+
+  (ours, theirs) = (@counters(), twin.counters())
+  expect ours.size == theirs.size
+  for key, counter in theirs {
+    expect ours[key].counted == counter.counted
+      and ours[key].cleared.tallies == counter.cleared.tallies
+  }
+
+  @model = twin.model
+}
+
+fn Node.hand_off_short(edit self, packet: Packet, outcome: SaveOutcome) -> Packet? {
+  :request(request) = packet.message else return none
+  :device(device) = edit @replica else return none
+  :permanent(recipient) = request.asker else {
+    expect device.hand_off_short(request, _ => {}) fails CatchUpError.asker_is_a_device
+    return none
+  }
+
+  if device.recipient() is some(chosen) and chosen != recipient {
+    expect device.hand_off_short(request, _ => {}) fails HandoffError.already_offered_to(chosen)
+    return none
+  }
+
+  if device.recipient() is none { @final = @model }
+  offer = device.hand_off_short(request, saved => @disk.save(bytes.encode(saved), @model, outcome))
+  whole = Message.offer(device.hand_off(recipient, _ => {}))
+  Packet { message: :short_offer(offer), model: @model, request: packet.request, whole }
+}
+
+fn Node.accept_short(
+  edit self,
+  offer: ShortOffer,
+  packet: Packet,
+  outcome: SaveOutcome,
+) -> Packet? {
+  twin = @twin()
+  :hub(hub) = edit @replica else return none
+  if offer.recipient != hub.name {
+    expect hub.accept_short(offer, _ => {}) fails HandoffError.offer_is_for(offer.recipient)
+    return none
+  }
+
+  // The model has to be brought up to date before it goes to the disk.
+  var saved: List<u8>? = none
+  receipt = hub.accept_short(offer, replica => {
+    saved = bytes.encode(replica)
+  }) catch CatchUpError(refusal) {
+    expect refusal == :ask_again and not @model.asked.has(packet.request)
+    expect saved is none and @saved() == twin.saved() and not @model.departed.has(offer.device)
+    return none
+  }
+
+  if @model.departed.has(offer.device) {
+    expect @saved() == twin.saved()
+  } else {
+    @check_full_effect(twin, packet)
+    @model.check_closed_keys(@counters())
+  }
+
+  expect saved == @saved()
+  @disk.save(@saved(), @model, outcome)
+  Packet { message: :receipt(receipt), model: Model {} }
+}
+
+fn Node.saved(self) -> List<u8> {
+  match @replica {
+    :hub(hub) => bytes.encode(hub)
+    :device(device) => bytes.encode(device)
+  }
+}
+
+fn Node.twin(self) -> Node {
+  disk = Disk { contents: @saved(), model: @model }
+  Node { replica: @replica.opened_from(disk), model: @model, disk }
+}
+
+fn Node.snapshot(self, serial: Int) -> Snapshot {
+  Snapshot { serial, counters: Frozen.of(@counters()) }
 }
 
 // After a handoff, a wholly cleared key has the latest departed ids, or those of a key in use.
@@ -254,9 +502,13 @@ fn Model.check_closed_keys(self, state: Map<Text, wire.Counter>) {
 
 fn Node.restart(edit self) {
   @model = @disk.model
-  @replica = match @replica {
-    :hub(_) => :hub(bytes.try_decode<Permanent>(@disk.contents) else panic("a hub was saved"))
-    :device(_) => :device(bytes.try_decode<Device>(@disk.contents) else panic("a device was saved"))
+  @replica = @replica.opened_from(@disk)
+}
+
+fn Replica.opened_from(self, disk: Disk) -> Replica {
+  match self {
+    :hub(_) => :hub(bytes.try_decode<Permanent>(disk.contents) else panic("a hub was saved"))
+    :device(_) => :device(bytes.try_decode<Device>(disk.contents) else panic("a device was saved"))
   }
 }
 
@@ -305,12 +557,14 @@ fn Node.author(self) -> Author {
   }
 }
 
-fn Node.counters(self) -> Map<Text, wire.Counter> {
-  wire.counters_in(match @replica {
+fn Node.update(self) -> Update {
+  match @replica {
     :hub(hub) => hub.share(_ => {})
     :device(device) => device.share(_ => {})
-  })
+  }
 }
+
+fn Node.counters(self) -> Map<Text, wire.Counter> { wire.counters_in(@update()) }
 
 fn Node.has_left(self) -> Bool { @replica is :device(device) and device.may_leave() }
 
@@ -451,16 +705,19 @@ fn draw_amount(edit rng: random.Rng, low: Int, high: Int) -> Int {
   }
 }
 
-// Generated lists are short, and seldom get through a handoff. These favor recent packets and add
-// few devices, so that resets, handoffs and crashes keep running into each other.
-fn busy_step(edit rng: random.Rng) -> Step {
-  (node, pick) = (u8(rng.below(256)), u8(rng.below(256)))
-  outcome: SaveOutcome = match rng.below(10) {
+fn draw_outcome(edit rng: random.Rng) -> SaveOutcome {
+  match rng.below(10) {
     0 => :lost
     1 => :saved_but_failed
     else => :saved
   }
+}
 
+// Generated lists are short, and seldom get through a handoff. These favor recent packets and add
+// few devices, so that resets, handoffs and crashes keep running into each other.
+fn busy_step(edit rng: random.Rng) -> Step {
+  (node, pick) = (u8(rng.below(256)), u8(rng.below(256)))
+  outcome = draw_outcome(edit rng)
   match rng.below(100) {
     0..=19 => :add(node, pick, draw_amount(edit rng, -50, 100))
     20..=27 => :reset(node, pick)
@@ -517,4 +774,33 @@ fn closing_run(seed: Int, scale: Scale) -> List<Step> {
 test "and when the keys are closed while the devices leave" (seed: Int) {
   set_time_limit(120s)
   for scale in Scale.all { agrees_with_model(scale, closing_run(seed, scale)) }
+}
+
+// Most of the news goes by catch-ups and short offers in these, and crashes come often. An exchange
+// is either followed through at once, or left on the network to arrive late.
+fn catching_up_steps(edit rng: random.Rng, scale: Scale) -> List<Step> {
+  (node, pick) = (u8(rng.below(256)), u8(rng.below(256)))
+  outcome = draw_outcome(edit rng)
+  match rng.below(100) {
+    0..=24 => [:ask(node, pick), :route(0, outcome), :route(0, :saved)]
+    25..=32 => [:ask(node, pick), :route(0, outcome)]
+    33..=35 => [:ask(node, pick)]
+    36..=39 => [:ask(node % u8(scale.hubs), pick), :route_to_leaver(0, outcome), :route(0, :saved)]
+    40..=41 => [:route_to_leaver(pick % 16, outcome)]
+    42..=56 => [:route(pick % 16, outcome)]
+    57..=63 => [:crash(node)]
+    64..=69 => [:reset(node, pick)]
+    70..=79 => [:add(node, pick, draw_amount(edit rng, -2, 3))]
+    else => [busy_step(edit rng)]
+  }
+}
+
+test "and when they catch up, and leave by short offers" (seed: Int) {
+  set_time_limit(120s)
+  for scale in Scale.all {
+    var rng = random.new(seed)
+    var steps: List<Step> = [:enroll(0, :saved), :enroll(0, :saved), :enroll(1, :saved)]
+    for _ in 0..120 { steps.append(catching_up_steps(edit rng, scale)) }
+    agrees_with_model(scale, steps)
+  }
 }

@@ -2,7 +2,7 @@
 
 import big { Nat }
 import bytes { Bytes, Unknown }
-import counters { DeviceId, Offer, Permanent, Update }
+import counters { CatchUp, DeviceId, Offer, Permanent, ReplicaId, Update }
 
 data SentMessage { state: SentState, rest: Unknown }
 
@@ -20,7 +20,7 @@ data SentTally { raised: Nat = Nat.zero(), lowered: Nat = Nat.zero() }
 data SentRoster { by_issuer: Map<Text, SentNumbers> }
 data SentNumbers { runs: List<SentRun> = [] }
 data SentRun { first: Int, last: Int }
-pub type Author = permanent(Text) | device(DeviceId)
+pub type Author = ReplicaId
 
 // Earlier builds saved no stamps or peers.
 SentMessage is Bytes { removed = ["stamps", "peers"] }
@@ -66,11 +66,22 @@ pub fn counters_in_offer(offer: Offer) -> Map<Text, Counter> { read_counters(byt
 
 fn read_counters(message: List<u8>) -> Map<Text, Counter> {
   sent = bytes.try_decode<SentMessage>(message) else panic("it has these fields")
-  rosters = sent.state.whole_rosters()
+  sent.state.read_counters()
+}
+
+data SentCatchUp is Bytes { news: SentMessage, rest: Unknown }
+
+pub fn counters_in_catch_up(answer: CatchUp) -> Map<Text, Counter> {
+  sent = bytes.try_decode<SentCatchUp>(bytes.encode(answer)) else panic("it has these fields")
+  sent.news.state.read_counters()
+}
+
+fn SentState.read_counters(self) -> Map<Text, Counter> {
+  rosters = @whole_rosters()
   var found = Map<Text, Counter>()
-  for key, counter in sent.state.counters {
+  for key, counter in @counters {
     found[key] = Counter {
-      counted: counter.counted.half(sent.state.departed),
+      counted: counter.counted.half(@departed),
       cleared: counter.cleared.half(rosters[counter.roster]),
     }
   }
