@@ -195,13 +195,6 @@ pub fn State.with_saved_stamps(take self, saved: Stamps?) -> State? {
   self
 }
 
-// Returns this state as it would be if all of it had come in one change.
-pub fn State.stamped_all(take self, stamp: Stamp) -> State {
-  entries = List.filled(@entry_count(), stamp)
-  @restamp(Stamps { next_version: stamp.version + 1, departed: stamp, entries })
-  self
-}
-
 fn State.restamp(edit self, stamps: Stamps) {
   var rest = stamps.entries[..]
   for _, edit counter in @counters {

@@ -40,6 +40,18 @@ fn Counter.news(self, wanted: Wanted, departed: Roster) -> Counter? {
   Counter { counted, cleared, roster: @roster }
 }
 
+// Returns this state as it would be if all of it had come in one change.
+pub fn State.stamped_all(take self, stamp: Stamp) -> State {
+  for _, edit counter in @counters {
+    counter.counted.stamp_all(stamp)
+    counter.cleared.stamp_all(stamp)
+  }
+
+  @departed_stamp = stamp
+  @next_version = stamp.version + 1
+  self
+}
+
 // What's cleared was also counted, so a counted entry that says no more than that is left out.
 data WrittenNews { since: Version, until: Version, state: WrittenState }
 

@@ -65,15 +65,23 @@ fn Tally.merge(edit self, other: Tally, stamp: Stamp) {
 // Replaces these tallies with the other's, and stamps those that change.
 pub fn Tallies.set_to(edit self, other: Tallies, stamp: Stamp) {
   var by_replica = copy other.by_replica
-  for replica, edit tally in by_replica {
-    tally.stamp = if @by_replica.get(replica) is some(was) and was.is_same_as(tally) {
-      was.stamp
+  for at in 0..by_replica.size {
+    edit tally = by_replica.value_at(at)
+    was = @find(other.by_replica.key_at(at), guess: at)
+    tally.stamp = if was is some(earlier) and earlier.is_same_as(tally) {
+      earlier.stamp
     } else {
       stamp
     }
   }
 
   @by_replica = by_replica
+}
+
+// What's cleared is mostly in the same order as what's counted, so a guess saves most hashing.
+fn Tallies.find(self, replica: ReplicaId, guess: Size) -> read Tally? {
+  if guess < @size() and @by_replica.key_at(guess) == replica { return @by_replica.value_at(guess) }
+  @by_replica.get(replica)
 }
 
 pub fn Tallies.size(self) -> Size { @by_replica.size }
@@ -99,6 +107,10 @@ pub fn Tallies.drop_same(edit self, other: Tallies) {
 }
 
 pub fn Tallies.stamps(self) -> List<Stamp> { @by_replica.map((_, tally) => tally.stamp) }
+
+pub fn Tallies.stamp_all(edit self, stamp: Stamp) {
+  for _, edit tally in @by_replica { tally.stamp = stamp }
+}
 
 // Gives each entry the next of these stamps, and returns the others.
 pub fn Tallies.restamp(edit self, stamps: [Stamp]) -> [Stamp] {
