@@ -48,7 +48,16 @@ test "two hubs that have reset the same keys can merge" {
   expect open_keys.is_empty()
 }
 
-type Call = save | merge_news | merge_repeat | reset_all | add_to_all | enroll | accept
+type Call =
+  | save
+  | merge_news
+  | merge_repeat
+  | reset_all
+  | add_to_all
+  | enroll
+  | accept
+  | catch_up
+  | answer
 
 fn run(call: Call, edit hub: Permanent, keys: Size, news: Update) {
   match call {
@@ -65,6 +74,13 @@ fn run(call: Call, edit hub: Permanent, keys: Size, news: Update) {
       phone.merge(news)
       phone.confirm(hub.accept(phone.hand_off(hub.name, _ => {}), _ => {}))
     }
+    :catch_up => {
+      var other = Permanent("west")
+      other.merge(news)
+      hub.catch_up(other.answer(hub.request(:permanent("west")), _ => {}))
+    }
+    :answer =>
+      _ = bytes.encode(hub.answer(Permanent("north").request(:permanent(hub.name)), _ => {}))
   }
 }
 
@@ -137,7 +153,7 @@ test "no call slows down where each key has ids of its own, however alike those 
 }
 
 // A call that names one key, or whose message has just that one.
-type SmallCall = add | reset | share | merge | accept
+type SmallCall = add | reset | share | merge | accept | catch_up | accept_short
 
 fn run_small(call: SmallCall, edit hub: Permanent, key: Str, serial: Int) {
   var kiosk = Device.unenrolled("late kiosk {serial}")
@@ -148,6 +164,9 @@ fn run_small(call: SmallCall, edit hub: Permanent, key: Str, serial: Int) {
     :share => _ = hub.share(_ => {})
     :merge => hub.merge(kiosk.share(_ => {}))
     :accept => _ = hub.accept(kiosk.hand_off(hub.name, _ => {}), _ => {})
+    :catch_up => hub.catch_up(kiosk.answer(hub.request(:device(kiosk.id)), _ => {}))
+    :accept_short =>
+      _ = hub.accept_short(kiosk.hand_off_short(hub.request(:device(kiosk.id)), _ => {}), _ => {})
   }
 }
 
@@ -172,5 +191,21 @@ test "a hub doesn't hold on to the departed ids that no key has any more" {
   // Those from each of its handoffs would take over 40 MB.
   expect tasks.isolated(limits: tasks.Limits { memory: 2_000_000 }, () => {
     hub_with("east", 1, 1000, :unenrolled).keys().is_empty()
+  })
+}
+
+test "a hub's calls take no time for the devices that it has caught up from" {
+  call = each(SmallCall.all)
+
+  // Visiting each device in each call would take over ten times this.
+  expect tasks.isolated(limits: tasks.Limits { cpu: :total(20ms) }, () => {
+    var hub = Permanent("hub")
+    for _ in 0..3000 {
+      phone = hub.enroll(_ => {})
+      hub.catch_up(phone.answer(hub.request(:device(phone.id)), _ => {}))
+    }
+
+    for at in 0..3000 { run_small(call, edit hub, "votes", 0) }
+    true
   })
 }

@@ -2,7 +2,10 @@
 
 import bytes
 import codec
-import counters { Device, DeviceId, Leaving, Offer, Permanent, Receipt, Update }
+import counters {
+  CatchUp, CatchUpError, Device, DeviceId, Leaving, Offer, Permanent, Receipt, Request, ShortOffer,
+  Update,
+}
 import ./exchange { catch_up }
 import ./wire
 
@@ -89,6 +92,38 @@ test "a damaged update that can still be read doesn't crash the replica that mer
   }
 
   expect merged > 0
+}
+
+test "nor is a catch-up or a short offer read as a whole message" {
+  var phone = Device.unenrolled("phone")
+  request = Permanent("hub").request(:device(phone.id))
+  answer = bytes.encode(phone.answer(request, _ => {}))
+  offer = bytes.encode(phone.hand_off_short(request, _ => {}))
+  expect bytes.try_decode<Update>(answer) is none and bytes.try_decode<Offer>(offer) is none
+  expect bytes.try_decode<Request>(answer) is none and bytes.try_decode<ShortOffer>(answer) is none
+  expect bytes.try_decode<CatchUp>(offer) is none
+  expect bytes.try_decode<CatchUp>(bytes.encode(request)) is none
+}
+
+test "a catch-up that's cut short is refused, and a damaged one doesn't crash its taker" {
+  whole = bytes.encode(busy_hub().answer(Permanent("G").request(:permanent("hub")), _ => {}))
+  var taken = 0
+  for at in 0..whole.size {
+    expect bytes.try_decode<CatchUp>(whole[..at]) is none
+    for bit in 0..8 {
+      var damaged = copy whole
+      damaged[at] ^= u8(1 << bit)
+      answer = bytes.try_decode<CatchUp>(damaged) else continue
+      var hub = Permanent("G")
+      hub.merge(busy_hub().share(_ => {}))
+      hub.catch_up(answer) catch CatchUpError(_) { continue }
+      for key in hub.keys() { hub.reset(key) }
+      expect read_back(hub).keys().is_empty()
+      taken += 1
+    }
+  }
+
+  expect taken > 0
 }
 
 // These were written before handoffs dropped cleared entries. Ann added 5 votes, and Bo 2 votes and
@@ -267,4 +302,10 @@ test "replicas that were saved before catch-ups can catch up from each other" {
   catch_up(edit phone, hub)
   expect hub.value("x") == 6 and phone.value("x") == 6
   expect is_written_as(hub.share(_ => {}), whole_update)
+}
+
+test "the last build refuses a save that has stamps, so it can't carry on without them" {
+  hub = from_hex<Permanent>(unstamped_hub)
+  expect wire.is_unstamped_hub(codec.from_hex(unstamped_hub.join("")) else panic("it's hex"))
+  expect not wire.is_unstamped_hub(bytes.encode(hub))
 }

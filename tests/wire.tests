@@ -146,6 +146,11 @@ pub fn fits_earlier_records(message: [u8]) -> Bool {
   bytes.try_decode<EarlierMessage>(message) is not none
 }
 
+// The record of the last build that had no catch-ups.
+data UnstampedHub is Bytes { name: Text, enrolled: Size, state: SentState }
+
+pub fn is_unstamped_hub(saved: [u8]) -> Bool { bytes.try_decode<UnstampedHub>(saved) is not none }
+
 // Returns each key and device for which the update has an entry, counted or cleared.
 pub fn device_entries(update: Update) -> Set<(Text, DeviceId)> { entries_in(counters_in(update)) }
 
