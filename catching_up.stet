@@ -48,12 +48,25 @@ fn check_address(address: ReplicaId, reached: ReplicaId) fails CatchUpError {
 
 // Returns a request for the replica of that id to answer. It needs no save.
 pub fn Permanent.request(self, sender: ReplicaId) -> Request {
+  claim result.asker == :permanent(@name)
+    and result.sender == sender
+    and result.since == @peers.heard_until(sender)
+
   Request { asker: :permanent(@name), sender, since: @peers.heard_until(sender) }
 }
 
 // Saves this replica, and returns what the asker lacks of all that it has heard.
 pub fn Permanent.answer<E>(self, request: Request, save: fn(Permanent) fails E) -> CatchUp
     fails CatchUpError | E {
+  claim before call_save<Permanent>(saved, _) { identical(saved, self) }
+  claim succeeds == (call_save returned _)
+  claim (call_save called) == (request.sender == :permanent(@name))
+  claim if succeeds {
+    result.asker == request.asker
+      and result.sender == request.sender
+      and result.news.is_from(@state, request.wanted(@peers))
+  }
+
   check_address(request.sender, :permanent(@name))
   call_save(self, save)
   request.answer(@state, @peers)
@@ -61,17 +74,39 @@ pub fn Permanent.answer<E>(self, request: Request, save: fn(Permanent) fails E) 
 
 // Takes the answer to any of this replica's requests, which has the effect of the sender's update.
 pub fn Permanent.catch_up(edit self, answer: CatchUp) fails CatchUpError {
+  claim succeeds
+    == (answer.asker == :permanent(@name)
+      and answer.news.since <= (old @peers).heard_until(answer.sender))
+  claim if succeeds {
+    @side().is_after_news((old self).side(), answer.sender, answer.news)
+  } else {
+    identical(self, old self)
+  }
+
   answer.deliver(:permanent(@name), edit @state, edit @peers)
 }
 
 // Returns a request for the replica of that id to answer. It needs no save.
 pub fn Device.request(self, sender: ReplicaId) -> Request {
+  claim result.asker == :device(@id)
+    and result.sender == sender
+    and result.since == @peers.heard_until(sender)
+
   Request { asker: :device(@id), sender, since: @peers.heard_until(sender) }
 }
 
 // Saves this device, and returns what the asker lacks of all that it has heard.
 pub fn Device.answer<E>(self, request: Request, save: fn(Device) fails E) -> CatchUp
     fails CatchUpError | E {
+  claim before call_save<Device>(saved, _) { identical(saved, self) }
+  claim succeeds == (call_save returned _)
+  claim (call_save called) == (request.sender == :device(@id))
+  claim if succeeds {
+    result.asker == request.asker
+      and result.sender == request.sender
+      and result.news.is_from(@state, request.wanted(@peers))
+  }
+
   check_address(request.sender, :device(@id))
   call_save(self, save)
   request.answer(@state, @peers)
@@ -79,6 +114,15 @@ pub fn Device.answer<E>(self, request: Request, save: fn(Device) fails E) -> Cat
 
 // Takes the answer to any of this device's requests, which has the effect of the sender's update.
 pub fn Device.catch_up(edit self, answer: CatchUp) fails CatchUpError {
+  claim succeeds
+    == (answer.asker == :device(@id)
+      and answer.news.since <= (old @peers).heard_until(answer.sender))
+  claim if succeeds {
+    @side().is_after_news((old self).side(), answer.sender, answer.news)
+  } else {
+    identical(self, old self)
+  }
+
   answer.deliver(:device(@id), edit @state, edit @peers)
 }
 
@@ -86,6 +130,31 @@ pub fn Device.catch_up(edit self, answer: CatchUp) fails CatchUpError {
 // answer a fresh request, or use `hand_off`.
 pub fn Device.hand_off_short<E>(edit self, request: Request, save: fn(Device) fails E) -> ShortOffer
     fails CatchUpError | HandoffError | E {
+  claim before call_save<Device>(saved, _) {
+    request.asker is :permanent(name)
+      and saved.recipient() == name
+      and saved.id == old @id
+      and saved.may_leave() == (old self).may_leave()
+      and identical(saved.state, old @state)
+      and identical(saved.peers, old @peers)
+  }
+
+  claim if request.sender == :device(@id)
+      and request.asker is :permanent(name)
+      and ((old self).recipient() else name) == name {
+    call_save called and @recipient() == name
+  } else {
+    fails and identical(self, old self)
+  }
+
+  claim identical(@state, old @state)
+  claim succeeds == (call_save returned _)
+  claim if succeeds {
+    result.device == @id
+      and request.asker == :permanent(result.recipient)
+      and result.news.is_from(@state, request.wanted(@peers))
+  }
+
   check_address(request.sender, :device(@id))
   :permanent(recipient) = request.asker else fail CatchUpError.asker_is_a_device
   @stage.choose(recipient)
@@ -100,6 +169,29 @@ pub fn Permanent.accept_short<E>(
   offer: ShortOffer,
   save: fn(Permanent) fails E,
 ) -> Receipt fails CatchUpError | HandoffError | E {
+  spec giver = ReplicaId.device(offer.device)
+
+  // There's no receipt until a replica that has the tally has been saved.
+  claim before call_save<Permanent>(saved, _) { saved.state.has_left(:device(offer.device)) }
+  claim succeeds == (call_save returned _)
+  claim if succeeds {
+    (last call_save<Permanent>(saved, _) returned _ and identical(saved, self))
+      and result.device == offer.device
+      and result.keeper == @name
+  }
+
+  claim if offer.recipient != @name {
+    fails and identical(self, old self)
+  } else if (old @state).has_left(giver) {
+    call_save called and identical(self, old self)
+  } else if offer.news.since > (old @peers).heard_until(giver) {
+    fails and identical(self, old self)
+  } else {
+    call_save called
+      and @state.is_after_accepting(old @state, offer.news.state, offer.device, @name)
+      and @state.keeps_nothing_spare(offer.device)
+  }
+
   if offer.recipient != @name { fail HandoffError.offer_is_for(offer.recipient) }
   if not @state.has_departed(:device(offer.device)) {
     if not @peers.can_take(:device(offer.device), offer.news) { fail CatchUpError.ask_again }
@@ -108,6 +200,10 @@ pub fn Permanent.accept_short<E>(
 
   call_save(self, save)
   Receipt { device: offer.device, keeper: @name }
+}
+
+spec fn Request.wanted(self, peers: Peers) -> Wanted {
+  Wanted { since: @since, asker: peers.number_of(@asker) }
 }
 
 fn Request.answer(self, state: State, peers: Peers) -> CatchUp {

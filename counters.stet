@@ -11,8 +11,8 @@ part catching_up
 import big { Integer }
 import bytes { Bytes }
 import ./ids
-import ./peers { Peers, enrolled_by }
-import ./stamps { Version }
+import ./peers { Peers, Side, enrolled_by }
+import ./stamps { Version, Wanted }
 import ./state { News, Stamps, State }
 
 pub type DeviceId = ids.DeviceId
@@ -85,6 +85,10 @@ pub unique type Permanent {
   // Only `enroll` changes the count of devices, and it raises it. So no id is given out twice.
   claim every method { @name == old @name }
   claim every method except [enroll] { @enrolled == old @enrolled }
+  // Every change is stamped, so that a catch-up can't miss it.
+  claim every method except [catch_up] { @side().is_after_change((old self).side()) }
+
+spec fn Permanent.side(self) -> Side { Side { state: @state, peers: @peers } }
 
 data SavedPermanent {
   name: Text,
@@ -95,12 +99,15 @@ data SavedPermanent {
 }
 
 spec fn SavedPermanent.is_copy_of(self, replica: Permanent) -> Bool {
-  identical(replica, Permanent { name: @name, enrolled: @enrolled, state: @state })
+  replica.name == @name
+    and replica.enrolled == @enrolled
+    and replica.state.is_copy_of(@state)
+    and identical(replica.peers, @peers)
 }
 
 pub Permanent is StandIn {
   fn stand_in(self) -> SavedPermanent {
-    claim result.is_copy_of(self)
+    claim result.is_copy_of(self) and result.state.takes(result.stamps)
 
     SavedPermanent {
       name: @name,
@@ -112,7 +119,8 @@ pub Permanent is StandIn {
   }
 
   fn from_stand_in(take saved: SavedPermanent) -> Permanent? {
-    claim result is some(restored) and (old saved).is_copy_of(restored)
+    claim (result is not none) == (old saved).state.takes((old saved).stamps)
+    claim if result is some(restored) { (old saved).is_copy_of(restored) }
 
     state = try (take saved.state).with_saved_stamps(saved.stamps)
     Permanent { name: saved.name, enrolled: saved.enrolled, state, peers: saved.peers }
@@ -124,6 +132,7 @@ pub Permanent is Bytes
 // Starts a replica. No other permanent replica may ever have had this name.
 pub fn Permanent.new(name: Str) -> Permanent {
   claim result.name == name and result.enrolled == 0 and result.state.is_blank()
+  claim result.side().is_new()
 
   Permanent { name, enrolled: 0, state: State.new() }
 }
@@ -190,7 +199,7 @@ pub fn Permanent.enroll<E>(edit self, save: fn(Permanent) fails E) -> Device fai
   claim if succeeds {
     result.id == DeviceId { issuer: @name, number: @enrolled }
       and result.stage is :counting
-      and identical(result.state, @state)
+      and result.side().is_enrolled_by(:permanent(@name), @state)
   }
 
   @enrolled += 1
@@ -238,9 +247,14 @@ pub fn Permanent.accept<E>(edit self, offer: Offer, save: fn(Permanent) fails E)
 }
 
 fn Permanent.take_over(edit self, device: DeviceId, offered: State) {
+  claim @state.is_after_accepting(old @state, offered, device, @name)
+  claim @state.keeps_nothing_spare(device)
+
   @peers.merge(edit @state, offered)
+  prove @side().is_after_change((old self).side())
   @state.retire(device, @name)
   @peers.drop(:device(device))
+  prove @side().is_after_change((old self).side())
   @state.forget_cleared()
 }
 
@@ -275,6 +289,9 @@ pub unique type Device {
   claim every method except [hand_off, hand_off_short] { @recipient() == (old self).recipient() }
   claim every method except [confirm] { @may_leave() == (old self).may_leave() }
   claim every method { @id == old @id }
+  claim every method except [catch_up] { @side().is_after_change((old self).side()) }
+
+spec fn Device.side(self) -> Side { Side { state: @state, peers: @peers } }
 
 data SavedDevice {
   id: DeviceId,
@@ -285,18 +302,22 @@ data SavedDevice {
 }
 
 spec fn SavedDevice.is_copy_of(self, device: Device) -> Bool {
-  identical(device, Device { id: @id, stage: @stage, state: @state })
+  device.id == @id
+    and device.stage == @stage
+    and device.state.is_copy_of(@state)
+    and identical(device.peers, @peers)
 }
 
 pub Device is StandIn {
   fn stand_in(self) -> SavedDevice {
-    claim result.is_copy_of(self)
+    claim result.is_copy_of(self) and result.state.takes(result.stamps)
 
     SavedDevice { id: @id, stage: @stage, state: @state, stamps: @state.stamps(), peers: @peers }
   }
 
   fn from_stand_in(take saved: SavedDevice) -> Device? {
-    claim result is some(restored) and (old saved).is_copy_of(restored)
+    claim (result is not none) == (old saved).state.takes((old saved).stamps)
+    claim if result is some(restored) { (old saved).is_copy_of(restored) }
 
     state = try (take saved.state).with_saved_stamps(saved.stamps)
     Device { id: saved.id, stage: saved.stage, state, peers: saved.peers }
@@ -310,7 +331,7 @@ pub Device is Bytes
 pub fn Device.unenrolled(name: Str) -> Device {
   // No enrolled device has the number 0.
   claim result.id == DeviceId { issuer: name, number: 0 }
-  claim result.stage is :counting and result.state.is_blank()
+  claim result.stage is :counting and result.state.is_blank() and result.side().is_new()
 
   Device { id: DeviceId { issuer: name, number: 0 }, stage: :counting, state: State.new() }
 }

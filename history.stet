@@ -1,11 +1,12 @@
 // Why a counter always has its plain value. Its tallies are the plain ones, except that those of
 // the devices that it knows have left are under their heirs' names. Only the proofs use this.
 
-part history_calls
+part history_calls, history_news
 
 import ./ids { DeviceId, ReplicaId }
 import ./plain { Plain }
-import ./state { Entry, State }
+import ./stamps { Wanted }
+import ./state { Entry, News, State }
 import ./tallies { Tallies, Totals, totals_of }
 
 // All that has happened to one key, at any replica. The handoffs are in the order they happened.

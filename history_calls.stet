@@ -113,7 +113,7 @@ pub proof fn explains_reset(history: History, after: Twin, before: Twin) {
 // The plain counter needn't be reset again, since that would leave it as it is.
 pub proof fn explains_forgetting(history: History, after: Twin, before: Twin) {
   require history.is_sound() and history.explains(before)
-  require after.state.is_after_forgetting(before.state) and identical(after.plain, before.plain)
+  require after.state.is_after_tidying(before.state) and identical(after.plain, before.plain)
   claim history.explains(after)
 
   (now, was) = (history.cleared(after), history.cleared(before))

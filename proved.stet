@@ -2,20 +2,13 @@
 // it. The claims in counters.stet tie each public call to the State method that's used here, and
 // runs.stet has the laws about whole runs.
 
-import ./counters { Device, Offer, Permanent, Receipt, Update }
+import ./counters { CatchUp, Device, Offer, Permanent, Receipt, Request, ShortOffer, Update }
 import ./history { History, Twin }
 import ./ids { DeviceId, ReplicaId }
 import ./plain { Plain }
-import ./runs { World }
-import ./state { State }
-
-fn merged(a: State, b: State) -> State {
-  claim result.is_merge_of(a, b)
-
-  var both = copy a
-  both.merge(b)
-  both
-}
+import ./runs { World, merged }
+import ./stamps { Wanted }
+import ./state { News, State }
 
 // Merging loses nothing and invents nothing.
 fn merged_all(updates: [State]) -> State {
@@ -74,6 +67,17 @@ pub fn read_back(replica: State, key: Text) -> State? {
   restored = try State.from_stand_in(replica.stand_in())
   proof state.same_knowledge_same_values(restored, replica, key)
   restored
+}
+
+// News that's written can be read, and has lost nothing, though counted entries were left out.
+pub fn news_reads_back(news: News) -> News? {
+  claim result is some(restored)
+    and restored.since == news.since
+    and restored.until == news.until
+    and restored.state.has_heard(news.state)
+    and news.state.has_heard(restored.state)
+
+  News.from_stand_in(news.stand_in())
 }
 
 // What a reset has seen stays cleared, when a message from before it turns up late.
@@ -241,6 +245,37 @@ pub fn forgetting_is_harmless_in_a_run(
   forgetting_changes_no_value(ours.state(), ours.plain, theirs.state(), theirs.plain, world.history)
 }
 
+// link.stet ends with this, for an answer that's overtaken by a newer one: the taker has all of the
+// older one's entries, so it has whatever that leaves out.
+pub fn overtaken_answer_leaves_out_nothing(
+  world: World,
+  taker: ReplicaId,
+  newer: Size,
+  older: Size,
+  wanted: Wanted,
+) {
+  proved require world.nodes.has(taker)
+    and newer < world.updates.size
+    and older < world.updates.size
+
+  spec key = world.history.key
+  spec ours = world.nodes[taker].twin()
+  spec later = world.updates[newer].twin()
+  spec earlier = world.updates[older].twin()
+  claim if ours.state.has_entries_of(later.state, key) and later.state.has_heard(earlier.state) {
+    ours.state.has_all_but(earlier.state, wanted, key)
+  }
+
+  whole = merged(world.nodes[taker].state(), world.updates[newer].update.state)
+  var plain = copy world.nodes[taker].plain
+  plain.merge(world.updates[newer].plain)
+  proof {
+    if ours.state.has_entries_of(later.state, key) and later.state.has_heard(earlier.state) {
+      history.has_earlier_entries(world.history, ours, later, earlier, Twin { state: whole, plain })
+    }
+  }
+}
+
 // The calls' own claims only follow a helper that calls `save`. These pass a `save` that may fail,
 // and show that there's a message just if that one ran and worked.
 
@@ -272,7 +307,9 @@ pub fn offer_needs_a_save(edit device: Device, recipient: Text, edit store: Stor
 
 pub fn new_device_needs_a_save(edit hub: Permanent, edit store: Store) -> Device {
   claim succeeds == not store.is_full
-  claim if succeeds { store.holds(result.state) }
+  claim if succeeds {
+    store.holds(hub.state) and result.state.is_copy_of(hub.state)
+  }
 
   hub.enroll(replica => store.save(replica.state))
 }
@@ -289,4 +326,47 @@ pub fn devices_update_needs_a_save(device: Device, edit store: Store) -> Update 
   claim if succeeds { store.holds(result.state) }
 
   device.share(replica => store.save(replica.state))
+}
+
+pub fn hubs_answer_needs_a_save(hub: Permanent, request: Request, edit store: Store) -> CatchUp {
+  claim succeeds == (request.sender == :permanent(hub.name) and not store.is_full)
+  claim if succeeds { store.holds(hub.state) }
+
+  hub.answer(request, replica => store.save(replica.state))
+}
+
+pub fn devices_answer_needs_a_save(device: Device, request: Request, edit store: Store) -> CatchUp {
+  claim succeeds == (request.sender == :device(device.id) and not store.is_full)
+  claim if succeeds { store.holds(device.state) }
+
+  device.answer(request, replica => store.save(replica.state))
+}
+
+pub fn short_offer_needs_a_save(
+  edit device: Device,
+  request: Request,
+  edit store: Store,
+) -> ShortOffer {
+  claim succeeds
+    == (request.sender == :device(device.id)
+      and request.asker is :permanent(name)
+      and device.recipient() == name
+      and not store.is_full)
+  claim if succeeds { store.holds(device.state) }
+
+  device.hand_off_short(request, replica => store.save(replica.state))
+}
+
+pub fn short_offers_receipt_needs_a_save(
+  edit hub: Permanent,
+  offer: ShortOffer,
+  edit store: Store,
+) -> Receipt {
+  claim succeeds
+    == (offer.recipient == hub.name
+      and hub.state.has_left(:device(offer.device))
+      and not store.is_full)
+  claim if succeeds { store.holds(hub.state) }
+
+  hub.accept_short(offer, replica => store.save(replica.state))
 }

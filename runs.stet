@@ -2,22 +2,23 @@
 // so it can arrive anywhere, late, twice or never. Beside each state goes the plain counter for one
 // key, which is any key. Only the proofs use this.
 
-import ./counters { Device, Offer, Permanent, Receipt, Update }
+import ./counters { CatchUp, Device, Offer, Permanent, Receipt, ShortOffer, Update }
 import ./history { Handoff, History, Twin }
 import ./ids { DeviceId, ReplicaId }
 import ./plain { Plain }
-import ./state { State }
+import ./stamps { Wanted }
+import ./state { News, State }
 import ./tallies { totals_of }
 
 type Replica = hub(Permanent) | device(Device)
 pub type Node { replica: Replica, pub readonly plain: Plain }
-data SentUpdate { update: Update, plain: Plain }
+pub data SentUpdate { update: Update, plain: Plain }
 pub data SentOffer { offer: Offer, plain: Plain }
 
 pub type World {
   pub readonly history: History,
   pub readonly nodes: Map<ReplicaId, Node> = Map(),
-  updates: List<SentUpdate> = [],
+  pub readonly updates: List<SentUpdate> = [],
   pub readonly offers: List<SentOffer> = [],
   receipts: List<Receipt> = [],
 }
@@ -94,7 +95,7 @@ pub spec fn Node.is_counting(self) -> Bool {
 
 spec fn Node.may_leave(self) -> Bool { @replica is :device(device) and device.may_leave() }
 
-spec fn SentUpdate.twin(self) -> Twin { Twin { state: @update.state, plain: @plain } }
+pub spec fn SentUpdate.twin(self) -> Twin { Twin { state: @update.state, plain: @plain } }
 pub spec fn SentOffer.twin(self) -> Twin { Twin { state: @offer.state, plain: @plain } }
 
 spec fn has_chosen(nodes: Map<ReplicaId, Node>, giver: ReplicaId, heir: ReplicaId) -> Bool {
@@ -142,6 +143,7 @@ pub fn World.enroll(edit self, name: Text) {
   id = ReplicaId.device(device.id)
   prove not (old @nodes).has(id)
   spec twin = Twin { state: device.state, plain }
+  proof history.explains_same(@history, twin, node.twin())
   proof history.invents_nothing(@history, twin, id)
   @nodes[id] = Node { replica: :device(device), plain }
 }
@@ -235,4 +237,96 @@ pub fn World.confirm(edit self, id: DeviceId, at: Int) {
   edit node = @nodes.get(:device(id)) else return
   :device(device) = edit node.replica else return
   device.confirm(receipt) catch _ {}
+}
+
+// An answer stands for the update or the offer that its sender could have made at the same moment.
+// These two steps suppose that its taker has all that it leaves out, which link.stet shows.
+
+spec fn Node.can_take(self, news: News, sender: State, wanted: Wanted, key: Text) -> Bool {
+  news.is_from(sender, wanted) and @state().has_all_but(sender, wanted, key)
+}
+
+// To the plain counter, it's that whole update.
+pub fn World.catch_up(edit self, id: ReplicaId, at: Size, answer: CatchUp, wanted: Wanted) {
+  proved require at < @updates.size and @nodes.has(id)
+  proved require @nodes[id].can_take(answer.news, @updates[at].update.state, wanted, @history.key)
+
+  sent = @updates[at]
+  edit node = @nodes[id]
+  spec before = node.twin()
+  whole = merged(node.state(), sent.update.state)
+  match edit node.replica {
+    :hub(hub) => hub.catch_up(answer) catch _ { return }
+    :device(device) => device.catch_up(answer) catch _ { return }
+  }
+
+  node.plain.merge(sent.plain)
+  proof history.explains_catch_up(
+    @history,
+    node.twin(),
+    before,
+    sent.twin(),
+    answer.news,
+    wanted,
+    whole,
+  )
+}
+
+pub fn World.accept_short(edit self, name: Text, at: Size, offer: ShortOffer, wanted: Wanted) {
+  proved require at < @offers.size and @nodes.has(:permanent(name))
+  proved require offer.device == @offers[at].offer.device
+    and offer.recipient == @offers[at].offer.recipient
+  proved require @nodes[:permanent(name)].can_take(
+    offer.news,
+    @offers[at].offer.state,
+    wanted,
+    @history.key,
+  )
+
+  sent = @offers[at]
+  prove has_chosen(@nodes, :device(offer.device), :permanent(offer.recipient))
+  spec nodes = @nodes
+  edit node = @nodes[:permanent(name)]
+  spec (earlier, before) = (@history, node.twin())
+  (heard, whole) = (merged(node.state(), offer.news.state), merged(node.state(), sent.offer.state))
+  :hub(hub) = edit node.replica else return
+  is_repeat = hub.state.has_departed(:device(offer.device))
+  receipt = hub.accept_short(offer, _ => {}) catch _ { return }
+  if is_repeat {
+    proof history.invents_nothing(@history, before, :device(offer.device))
+  } else {
+    node.plain.merge(sent.plain)
+    @history.note_handoff(receipt.device, name)
+    proof {
+      in_full = Twin { state: heard, plain: node.plain }
+      history.explains_news(earlier, in_full, before, sent.twin(), offer.news, wanted, whole)
+      history.explains_short_accept(
+        @history,
+        node.twin(),
+        earlier,
+        before,
+        in_full,
+        offer.news,
+        receipt.device,
+        name,
+      )
+    }
+  }
+
+  // Only the hub has changed, so every device's choice stands.
+  prove every giver: ReplicaId {
+    every heir: ReplicaId {
+      not has_chosen(nodes, giver, heir) or has_chosen(@nodes, giver, heir)
+    }
+  }
+
+  @receipts.push(receipt)
+}
+
+pub fn merged(a: State, b: State) -> State {
+  claim result.is_merge_of(a, b)
+
+  var both = copy a
+  both.merge(b)
+  both
 }

@@ -14,6 +14,12 @@ pub data Stamp { version: Version = 0, source: PeerNumber = no_peer }
 
 pub fn Stamp.without_source(self) -> Stamp { Stamp { version: @version } }
 
+// Whether this may be an entry's stamp after the given change, or a later one that had no source.
+// `is_told` says whether that change's source had all of the entry.
+pub spec fn Stamp.is_from(self, change: Stamp, is_told: Bool) -> Bool {
+  @version >= change.version and (@source == no_peer or (@source == change.source and is_told))
+}
+
 // The entries that an asker may lack: those from a version on, unless they came from that asker.
 pub data Wanted { since: Version, asker: PeerNumber = no_peer }
 

@@ -30,7 +30,7 @@ pub type State {
   // The id of `departed` in `rosters`, which a reset gives to its key.
   latest: RosterId = nobody,
   // When `departed` last grew.
-  departed_stamp: Stamp = Stamp {},
+  pub readonly departed_stamp: Stamp = Stamp {},
   pub readonly next_version: Version = 1,
 }
   claim @rosters.has_at(@latest, @departed)
@@ -42,7 +42,7 @@ pub type State {
 pub fn State.new() -> State {
   claim every key: Text { result.net(key) == 0 }
   claim every other: State { other.has_heard(result) }
-  claim result.is_blank()
+  claim result.is_blank() and result.next_version == 1 and result.departed_stamp == Stamp {}
 
   State {}
 }
@@ -82,6 +82,7 @@ fn State.new_stamp(edit self, source: PeerNumber = no_peer) -> Stamp {
 pub fn State.add(edit self, author: ReplicaId, key: Str, amount: Int) {
   proved require not @has_left(author)
   claim @is_after_add(old self, author, key, amount)
+  claim @is_after_change(old self)
 
   if amount == 0 { return }
   stamp = @new_stamp()
@@ -90,12 +91,15 @@ pub fn State.add(edit self, author: ReplicaId, key: Str, amount: Int) {
 
 pub fn State.reset(edit self, key: Str) {
   claim @is_after_reset(old self, key)
+  claim @is_after_change(old self)
 
   stamp = @new_stamp()
   if edit @counters.get(key) is some(counter) { counter.reset(@latest, stamp) }
 }
 
 fn Counter.reset(edit self, latest: RosterId, stamp: Stamp) {
+  claim @is_reset_of(old self, latest) and @follows(old self, stamp, self)
+
   @cleared.set_to(@counted, stamp)
   @roster = latest
 }
@@ -104,6 +108,8 @@ fn Counter.reset(edit self, latest: RosterId, stamp: Stamp) {
 // other knew of any departure that this one didn't.
 pub fn State.merge(edit self, other: State, source: PeerNumber = no_peer) -> ignorable Bool {
   claim @is_merge_of(old self, other)
+  claim @follows(old self, source, other) and @next_version > old @next_version
+  claim result or every replica: ReplicaId { @has_left(replica) == (old self).has_left(replica) }
 
   stamp = @new_stamp(source)
   has_departures = @departed.merge(other.departed)
@@ -143,6 +149,7 @@ fn merge_each(
     if theirs.get(key) is some(news) {
       ours.get(key) is some(now)
         and now.is_merge_of((old ours).get(key) else Counter {}, news, unions)
+        and now.follows((old ours).get(key) else Counter {}, stamp, news)
     } else {
       identical(ours.get(key), (old ours).get(key))
     }
@@ -154,6 +161,7 @@ fn merge_each(
       if theirs.get(each) is some(news) and not _rest.has(each) {
         ours.get(each) is some(now)
           and now.is_merge_of((old ours).get(each) else Counter {}, news, unions)
+          and now.follows((old ours).get(each) else Counter {}, stamp, news)
       } else {
         identical(ours.get(each), (old ours).get(each))
       }
@@ -164,7 +172,7 @@ fn merge_each(
 }
 
 fn Counter.merge(edit self, other: Counter, edit unions: Unions, stamp: Stamp) {
-  claim @is_merge_of(old self, other, unions)
+  claim @is_merge_of(old self, other, unions) and @follows(old self, stamp, other)
   claim unions.ours.extends(old unions.ours) and identical(unions.theirs, old unions.theirs)
 
   @counted.merge(other.counted, stamp)
@@ -184,6 +192,7 @@ fn drop_departed(edit counters: Map<Text, Counter>, departed: Roster) {
               not now.counted.lists(replica)
             } else {
               now.counted.of(replica) == was.counted.of(replica)
+                and now.counted.stamp_of(replica) == was.counted.stamp_of(replica)
             }
           }
       }
@@ -206,6 +215,7 @@ fn rosters_of(counters: Map<Text, Counter>) -> Set<RosterId> {
 // other may do it for the same device. Doing it again changes nothing.
 pub fn State.retire(edit self, device: DeviceId, heir: Str) {
   claim @is_after_handoff(old self, device, heir)
+  claim @is_after_change(old self)
   claim every key: Text {
     @all_counted(key).gross() == (old self).all_counted(key).gross()
   }
@@ -224,6 +234,7 @@ pub fn State.retire(edit self, device: DeviceId, heir: Str) {
 // Such a reset has seen no change that an earlier one hadn't, so it clears nothing more anywhere.
 pub fn State.forget_cleared(edit self) {
   claim @is_after_forgetting(old self)
+  claim @is_after_change(old self)
   claim @keeps_no_spare_roster()
   claim every key: Text {
     every replica: ReplicaId {
@@ -233,12 +244,28 @@ pub fn State.forget_cleared(edit self) {
 
   stamp = @new_stamp()
   drop_cleared(edit @counters, @departed, @latest, stamp)
-  share_roster(edit @counters, @departed, @latest)
+  @share_latest_roster()
 }
 
 // A catch-up leaves out the keys to which a handoff only gave the latest roster, so its taker does
 // the same for itself. That changes no entry.
-pub fn State.share_latest_roster(edit self) { share_roster(edit @counters, @departed, @latest) }
+pub fn State.share_latest_roster(edit self) {
+  claim @is_after_sharing(old self) and @is_after_change(old self)
+  claim if every _, counter in old @counters {
+    counter.has_nothing_left(@departed) or counter.counted.gross() != counter.cleared.gross()
+  } {
+    @keeps_no_spare_roster()
+  }
+
+  share_roster(edit @counters, @departed, @latest)
+  prove every _, counter in old @counters {
+    if counter.has_nothing_left(@departed) {
+      every replica: ReplicaId { counter.cleared.of(replica) == counter.counted.of(replica) }
+    }
+  } by {
+    tallies.gross_grows(counter.counted, counter.cleared)
+  }
+}
 
 fn drop_cleared(
   edit counters: Map<Text, Counter>,
@@ -246,13 +273,15 @@ fn drop_cleared(
   latest: RosterId,
   stamp: Stamp,
 ) {
-  claim only_cleared_were_reset(counters, old counters, latest)
   claim every key: Text {
-    if (old counters).get(key) is some(was) and counters.get(key) is some(now) {
-      if was.counted.gross() == was.cleared.gross() and was.cleared.lists_any(departed) {
-        now.is_reset_of(was, latest)
+    counters.has(key) == (old counters).has(key)
+      and if (old counters).get(key) is some(was) and counters.get(key) is some(now) {
+        if was.counted.gross() == was.cleared.gross() and was.cleared.lists_any(departed) {
+          now.is_reset_of(was, latest) and now.follows(was, stamp, now)
+        } else {
+          identical(now, was)
+        }
       }
-    }
   }
 
   for _, edit counter in counters {
@@ -261,7 +290,7 @@ fn drop_cleared(
         if not _rest.has(key)
             and was.counted.gross() == was.cleared.gross()
             and was.cleared.lists_any(departed) {
-          now.is_reset_of(was, latest)
+          now.is_reset_of(was, latest) and now.follows(was, stamp, now)
         } else {
           identical(now, was)
         }
@@ -277,9 +306,15 @@ fn drop_cleared(
 // Resets the other wholly cleared keys too, or each would be left with a roster of its own, from
 // when it was last reset. But a key gains nothing by leaving a roster that one in use still has.
 fn share_roster(edit counters: Map<Text, Counter>, departed: Roster, latest: RosterId) {
-  claim only_cleared_were_reset(counters, old counters, latest)
-  claim every _, counter in counters {
-    counter.roster == latest or is_needed(counter.roster, counters)
+  claim every key: Text {
+    counters.has(key) == (old counters).has(key)
+      and if counters.get(key) is some(now) and (old counters).get(key) is some(was) {
+        if is_held(was.roster, old counters, departed) {
+          identical(now, was)
+        } else {
+          identical(now, Counter { ..was, roster: latest })
+        }
+      }
   }
 
   kept = rosters_to_keep(counters, departed, latest)
@@ -289,7 +324,7 @@ fn share_roster(edit counters: Map<Text, Counter>, departed: Roster, latest: Ros
         if _rest.has(key) or kept.has(was.roster) {
           identical(now, was)
         } else {
-          now.is_reset_of(was, latest)
+          identical(now, Counter { ..was, roster: latest })
         }
       }
     }
@@ -306,16 +341,16 @@ fn rosters_to_keep(
   latest: RosterId,
 ) -> Set<RosterId> {
   claim every roster: RosterId {
-    result.has(roster) == (roster == latest or is_needed(roster, counters))
+    result.has(roster) == (roster == latest or is_held(roster, counters, departed))
   }
 
   var kept: Set<RosterId> = Set.of([latest])
   for _, counter in counters {
     invariant kept.has(latest)
-      and every roster in kept { roster == latest or is_needed(roster, counters) }
+      and every roster in kept { roster == latest or is_held(roster, counters, departed) }
     invariant every key: Text {
       if counters.get(key) is some(seen) and not _rest.has(key) {
-        kept.has(seen.roster) or seen.counted.gross() == seen.cleared.gross()
+        kept.has(seen.roster) or seen.has_nothing_left(departed)
       }
     }
 
@@ -329,6 +364,8 @@ fn rosters_to_keep(
 
 // Whether there's nothing left to clear, and nothing to drop.
 fn Counter.is_settled(self, departed: Roster) -> Bool {
+  claim result == @has_nothing_left(departed)
+
   @is_wholly_cleared() and not @cleared.lists_any(departed)
 }
 
@@ -362,20 +399,19 @@ spec fn Counter.is_merge_of(self, a: Counter, b: Counter, unions: Unions) -> Boo
 }
 
 spec fn Counter.is_reset_of(self, was: Counter, latest: RosterId) -> Bool {
-  identical(self, Counter { counted: was.counted, cleared: was.counted, roster: latest })
+  identical(@counted, was.counted) and @cleared.is_copy_of(was.counted) and @roster == latest
 }
 
-spec fn only_cleared_were_reset(
-  after: Map<Text, Counter>,
-  before: Map<Text, Counter>,
-  latest: RosterId,
-) -> Bool {
-  every key: Text {
-    after.has(key) == before.has(key)
-      and if after.get(key) is some(now) and before.get(key) is some(was) {
-        identical(now, was)
-          or (was.counted.gross() == was.cleared.gross() and now.is_reset_of(was, latest))
-      }
+spec fn Counter.has_nothing_left(self, departed: Roster) -> Bool {
+  @counted.gross() == @cleared.gross()
+    and every replica: ReplicaId { not (@cleared.lists(replica) and departed.contains(replica)) }
+}
+
+spec fn is_held(roster: RosterId, counters: Map<Text, Counter>, departed: Roster) -> Bool {
+  any key: Text {
+    counters.get(key) is some(counter)
+      and counter.roster == roster
+      and not counter.has_nothing_left(departed)
   }
 }
 
@@ -444,6 +480,13 @@ pub spec fn State.is_wholly_cleared(self, key: Str) -> Bool {
 pub spec fn State.keeps_no_spare_roster(self) -> Bool {
   every _, counter in @counters {
     counter.roster == @latest or is_needed(counter.roster, @counters)
+  }
+}
+
+// Whether the wholly cleared keys have no entry for a device either.
+pub spec fn State.keeps_nothing_spare(self, device: DeviceId) -> Bool {
+  @keeps_no_spare_roster() and every key: Text {
+    not (@is_wholly_cleared(key) and @has_entry(key, :device(device)))
   }
 }
 
@@ -532,20 +575,54 @@ pub spec fn State.is_after_handoff(self, before: State, device: DeviceId, heir: 
   }
 }
 
-// A key that's wholly cleared may have been reset again, and has been if it had an entry to drop.
-pub spec fn State.is_after_forgetting(self, before: State) -> Bool {
+// A key that's wholly cleared may have been reset again, and nothing else has changed.
+pub spec fn State.is_after_tidying(self, before: State) -> Bool {
   every key: Text {
-    is_reset = every replica: ReplicaId { @cleared(key, replica) == before.counted(key, replica) }
     is_kept = every replica: ReplicaId { @cleared(key, replica) == before.cleared(key, replica) }
     @net(key) == before.net(key)
-      and (is_kept or (is_reset and before.is_wholly_cleared(key)))
-      and every replica: ReplicaId {
-        @counted(key, replica) == before.counted(key, replica)
-          and if before.is_wholly_cleared(key)
-              and before.has_left(replica)
-              and before.has_entry(key, replica) {
-                is_reset
-              }
+      and (is_kept or (@is_reset_at(key, before) and before.is_wholly_cleared(key)))
+      and every replica: ReplicaId { @counted(key, replica) == before.counted(key, replica) }
+  }
+}
+
+spec fn State.is_reset_at(self, key: Str, before: State) -> Bool {
+  every replica: ReplicaId { @cleared(key, replica) == before.counted(key, replica) }
+}
+
+// Each such key has been reset, if it had an entry to drop.
+pub spec fn State.is_after_forgetting(self, before: State) -> Bool {
+  @is_after_tidying(before) and every key: Text {
+    every replica: ReplicaId {
+      if before.is_wholly_cleared(key)
+          and before.has_left(replica)
+          and before.has_entry(key, replica) {
+        @is_reset_at(key, before)
+      }
+    }
+  }
+}
+
+// No key has been reset that had an entry to drop.
+pub spec fn State.is_after_sharing(self, before: State) -> Bool {
+  @is_after_tidying(before) and every key: Text {
+    identical(@all_counted(key), before.all_counted(key))
+      and identical(@all_cleared(key), before.all_cleared(key))
+  }
+}
+
+// Whether both have the same keys, entries and departed ids, whatever their stamps.
+pub spec fn State.is_copy_of(self, other: State) -> Bool {
+  identical(@departed, other.departed)
+    and identical(@rosters, other.rosters)
+    and @latest == other.latest
+    and are_copies(@counters, other.counters)
+}
+
+spec fn are_copies(ours: Map<Text, Counter>, theirs: Map<Text, Counter>) -> Bool {
+  every key: Text {
+    ours.has(key) == theirs.has(key)
+      and if ours.get(key) is some(a) and theirs.get(key) is some(b) {
+        a.counted.is_copy_of(b.counted) and a.cleared.is_copy_of(b.cleared) and a.roster == b.roster
       }
   }
 }

@@ -175,8 +175,13 @@ fn counters_from(
 pub data Stamps { next_version: Version, departed: Stamp, entries: List<Stamp> }
 
 pub fn State.stamps(self) -> Stamps {
+  claim @takes(result)
+
   var entries = List<Stamp>()
-  for _, counter in @counters {
+  for at in 0..@counters.size {
+    invariant entries.size == entries_in(@counters.entry_list()[..at])
+
+    counter = @counters.value_at(at)
     entries.append(counter.counted.stamps())
     entries.append(counter.cleared.stamps())
   }
@@ -187,6 +192,9 @@ pub fn State.stamps(self) -> Stamps {
 // Returns none unless there's a stamp for each entry. A replica that an earlier build saved has
 // none at all.
 pub fn State.with_saved_stamps(take self, saved: Stamps?) -> State? {
+  claim (result is not none) == (old self).takes(saved)
+  claim if result is some(restored) { restored.is_copy_of(old self) }
+
   if saved is some(stamps) {
     if stamps.entries.size != @entry_count() { return none }
     @restamp(stamps)
@@ -196,8 +204,12 @@ pub fn State.with_saved_stamps(take self, saved: Stamps?) -> State? {
 }
 
 fn State.restamp(edit self, stamps: Stamps) {
+  claim @is_copy_of(old self)
+
   var rest = stamps.entries[..]
   for _, edit counter in @counters {
+    invariant are_copies(@counters, old @counters)
+
     rest = counter.counted.restamp(rest)
     rest = counter.cleared.restamp(rest)
   }
@@ -207,5 +219,15 @@ fn State.restamp(edit self, stamps: Stamps) {
 }
 
 fn State.entry_count(self) -> Int {
+  claim result == entries_in(@counters.entry_list())
+
   @counters.map((_, counter) => counter.counted.size() + counter.cleared.size()).sum()
+}
+
+pub spec fn State.takes(self, saved: Stamps?) -> Bool {
+  if saved is some(stamps) { stamps.entries.size == entries_in(@counters.entry_list()) }
+}
+
+spec fn entries_in(counters: [MapEntry<Text, Counter>]) -> Int {
+  counters.sum(entry => entry.value.counted.size() + entry.value.cleared.size())
 }

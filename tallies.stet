@@ -30,6 +30,8 @@ pub fn Tallies.add(edit self, author: ReplicaId, amount: Int, stamp: Stamp = Sta
       or (@of(other) == (old self).of(other) and @lists(other) == (old self).lists(other))
   }
 
+  claim @follows(old self, stamp, self)
+
   size = Integer.from_int(amount).magnitude
   edit tally = @by_replica.get_or_insert(author, Tally {})
   tally.stamp = stamp
@@ -42,13 +44,18 @@ pub fn Tallies.add(edit self, author: ReplicaId, amount: Int, stamp: Stamp = Sta
 
 // Keeps the newer of each replica's two tallies, and stamps those that change.
 pub fn Tallies.merge(edit self, other: Tallies, stamp: Stamp = Stamp {}) {
-  claim @is_merge_of(old self, other)
+  claim @is_merge_of(old self, other) and @follows(old self, stamp, other)
+  claim every replica: ReplicaId {
+    @lists(replica) == ((old self).lists(replica) or other.lists(replica))
+  }
 
   for replica, theirs in other.by_replica {
     invariant every each: ReplicaId {
       spec before = (old self).of(each)
       @of(each) == if _rest.has(each) { before } else { before.newer(other.of(each)) }
     }
+
+    invariant @follows(old self, stamp, other)
 
     @by_replica.get_or_insert(replica, Tally {}).merge(theirs, stamp)
   }
@@ -64,8 +71,19 @@ fn Tally.merge(edit self, other: Tally, stamp: Stamp) {
 
 // Replaces these tallies with the other's, and stamps those that change.
 pub fn Tallies.set_to(edit self, other: Tallies, stamp: Stamp) {
+  claim @is_copy_of(other) and @follows(old self, stamp, self)
+
   var by_replica = copy other.by_replica
   for at in 0..by_replica.size {
+    invariant by_replica.size == other.by_replica.size and every place in 0..by_replica.size {
+      spec (replica, now) = (other.by_replica.key_at(place), by_replica.value_at(place))
+      by_replica.key_at(place) == replica
+        and now.totals() == other.of(replica)
+        and (place >= at
+          or now.stamp == stamp
+          or (now.stamp == @stamp_of(replica) and now.totals() == @of(replica)))
+    }
+
     edit tally = by_replica.value_at(at)
     was = @find(other.by_replica.key_at(at), guess: at)
     tally.stamp = if was is some(earlier) and earlier.is_same_as(tally) {
@@ -76,23 +94,46 @@ pub fn Tallies.set_to(edit self, other: Tallies, stamp: Stamp) {
   }
 
   @by_replica = by_replica
+  proof same_gross(self, other)
 }
 
 // What's cleared is mostly in the same order as what's counted, so a guess saves most hashing.
 fn Tallies.find(self, replica: ReplicaId, guess: Size) -> read Tally? {
+  claim identical(result, @by_replica.get(replica))
+
   if guess < @size() and @by_replica.key_at(guess) == replica { return @by_replica.value_at(guess) }
   @by_replica.get(replica)
 }
 
 pub fn Tallies.size(self) -> Size { @by_replica.size }
-pub fn Tallies.is_empty(self) -> Bool { @by_replica.is_empty() }
+
+pub fn Tallies.is_empty(self) -> Bool {
+  claim result == every replica: ReplicaId { not @lists(replica) }
+
+  prove if @size() > 0 { @lists(@by_replica.key_at(0)) }
+  @by_replica.is_empty()
+}
 
 pub fn Tallies.only(self, wanted: Wanted) -> Tallies {
+  claim every replica: ReplicaId {
+    result.lists(replica) == (@lists(replica) and wanted.has(@stamp_of(replica)))
+      and if result.lists(replica) { result.of(replica) == @of(replica) }
+  }
+
   Tallies { by_replica: @by_replica.filter((_, tally) => wanted.has(tally.stamp)) }
 }
 
 // Raises these tallies to the other's, except for those of departed devices.
 pub fn Tallies.cover(edit self, other: Tallies, departed: Roster) {
+  claim every replica: ReplicaId {
+    spec was = (old self).of(replica)
+    if departed.contains(replica) {
+      @of(replica) == was and @lists(replica) == (old self).lists(replica)
+    } else {
+      @of(replica) == was.newer(other.of(replica))
+    }
+  }
+
   var present = copy other
   present.drop_departed(departed)
   @merge(present)
@@ -100,6 +141,14 @@ pub fn Tallies.cover(edit self, other: Tallies, departed: Roster) {
 
 // Drops each entry that the other has too, with the same totals.
 pub fn Tallies.drop_same(edit self, other: Tallies) {
+  claim every replica: ReplicaId {
+    if @lists(replica) {
+      (old self).lists(replica) and @of(replica) == (old self).of(replica)
+    } else {
+      not (old self).lists(replica) or (old self).of(replica) == other.of(replica)
+    }
+  }
+
   @by_replica.retain(
     (replica, ours) => not (other.by_replica.get(replica) is some(theirs)
       and ours.is_same_as(theirs))
@@ -109,14 +158,27 @@ pub fn Tallies.drop_same(edit self, other: Tallies) {
 pub fn Tallies.stamps(self) -> List<Stamp> { @by_replica.map((_, tally) => tally.stamp) }
 
 pub fn Tallies.stamp_all(edit self, stamp: Stamp) {
+  claim @is_copy_of(old self)
+  claim every replica: ReplicaId { not @lists(replica) or @stamp_of(replica) == stamp }
+
   for _, edit tally in @by_replica { tally.stamp = stamp }
+  proof same_gross(self, old self)
 }
 
 // Gives each entry the next of these stamps, and returns the others.
 pub fn Tallies.restamp(edit self, stamps: [Stamp]) -> [Stamp] {
   require stamps.size >= @size()
+  claim @is_copy_of(old self)
 
-  for at in 0..@size() { @by_replica.value_at(at).stamp = stamps[at] }
+  for at in 0..@size() {
+    invariant every replica: ReplicaId {
+      @of(replica) == (old self).of(replica) and @lists(replica) == (old self).lists(replica)
+    }
+
+    @by_replica.value_at(at).stamp = stamps[at]
+  }
+
+  proof same_gross(self, old self)
   stamps[@size()..]
 }
 
@@ -131,6 +193,8 @@ pub fn Tallies.transfer(edit self, giver: ReplicaId, heir: ReplicaId, stamp: Sta
       or (@of(other) == (old self).of(other) and @lists(other) == (old self).lists(other))
   }
 
+  claim @follows(old self, stamp, self)
+
   given = @by_replica.swap_remove(giver) else return
   edit tally = @by_replica.get_or_insert(heir, Tally {})
   tally.raised = tally.raised.add(given.raised)
@@ -143,7 +207,7 @@ pub fn Tallies.drop_departed(edit self, departed: Roster) {
     if departed.contains(replica) {
       not @lists(replica)
     } else {
-      @of(replica) == (old self).of(replica)
+      @of(replica) == (old self).of(replica) and @stamp_of(replica) == (old self).stamp_of(replica)
     }
   }
 
@@ -246,6 +310,26 @@ pub spec fn Tallies.of(self, replica: ReplicaId) -> Totals {
   if @by_replica.get(replica) is some(tally) { tally.totals() } else { totals_of(0) }
 }
 
+pub spec fn Tallies.stamp_of(self, replica: ReplicaId) -> Stamp {
+  if @by_replica.get(replica) is some(tally) { tally.stamp } else { Stamp {} }
+}
+
+// Whether both have the same entries, whatever their stamps.
+pub spec fn Tallies.is_copy_of(self, other: Tallies) -> Bool {
+  @gross() == other.gross() and every replica: ReplicaId {
+    @of(replica) == other.of(replica) and @lists(replica) == other.lists(replica)
+  }
+}
+
+// Whether each entry is as it was, or has this change's stamp. `told` is what its source had.
+pub spec fn Tallies.follows(self, before: Tallies, change: Stamp, told: Tallies) -> Bool {
+  every replica: ReplicaId {
+    @of(replica) == totals_of(0)
+      or (@of(replica) == before.of(replica) and @stamp_of(replica) == before.stamp_of(replica))
+      or @stamp_of(replica).is_from(change, told.of(replica).covers(@of(replica)))
+  }
+}
+
 pub spec fn Tallies.is_after_add(self, before: Tallies, author: ReplicaId, amount: Int) -> Bool {
   every replica: ReplicaId {
     @of(replica) == before.of(replica).plus(totals_of(if replica == author { amount } else { 0 }))
@@ -291,6 +375,14 @@ pub proof fn same_nets(a: Tallies, b: Tallies) {
   claim a.net() == b.net()
 
   same_sums(SpecMap.of(a.by_replica), SpecMap.of(b.by_replica))
+}
+
+proof fn same_gross(a: Tallies, b: Tallies) {
+  require every replica: ReplicaId { a.of(replica) == b.of(replica) }
+  claim a.gross() == b.gross()
+
+  gross_grows(a, b)
+  gross_grows(b, a)
 }
 
 // If only two replicas' tallies differ, the sums differ by as much as they do.
