@@ -4,6 +4,9 @@
 - **May a catch-up repeat what a device told the sender, once that device has left?** The ticket has
   a catch-up leave out what was learned from the asker, and also has nothing kept for a replica that
   has left. Rule 12 wins: a device that asks after its tally was taken may be sent its own news.
+- **Does "whatever was restarted" cover an old backup?** It's taken to mean a restart from the latest
+  save, as README.md has always required. A replica that goes back past a save at which it answered
+  can miss changes in later catch-ups, or have others miss its own, and nothing is refused.
 
 ## Rules that must always hold
 1. Replicas that have heard the same changes report the same numbers, whatever order they heard

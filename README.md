@@ -41,6 +41,32 @@ fn main() {
 
 demo/main.stet is a longer example, with a restart, a lost receipt and a late reset.
 
+## Sending only what the other lacks
+An update or an offer carries the whole state. A *catch-up* or a *short offer* answers a request,
+and carries only what the asker lacks. The two kinds mix freely. With 1,000 phones on 200 keys, one
+vote takes a request of 24 bytes and an answer of about 100, where an update takes 438,781.
+
+```stet
+import local/counters { CatchUpError, Device, Permanent }
+
+fn sync(edit hub: Permanent, edit phone: Device) {
+  hub.catch_up(phone.answer(hub.request(:device(phone.id)), save_phone))
+  phone.catch_up(hub.answer(phone.request(:permanent(hub.name)), save_hub))
+}
+
+fn leave(edit hub: Permanent, edit phone: Device) {
+  while not phone.may_leave() {
+    offer = phone.hand_off_short(hub.request(:device(phone.id)), save_phone)
+    receipt = hub.accept_short(offer, save_hub) catch CatchUpError.ask_again { continue }
+    phone.confirm(receipt)
+  }
+}
+```
+
+Requests and answers can be lost, repeated or late, and answers can be taken in any order. One may
+fail with `ask_again` if its asker has since restarted from a save older than the request, or has
+heard that the sender has left. The answer to a fresh request is then taken.
+
 ## The calls
 | On either kind of replica | |
 |-|-|
@@ -50,6 +76,9 @@ demo/main.stet is a longer example, with a restart, a lost receipt and a late re
 | `keys()` | Lists the keys whose values aren't 0, sorted. |
 | `share(save)` | Returns an `Update` with all that this replica has heard. |
 | `merge(update)` | Takes in any replica's update, in any order and any number of times. |
+| `request(sender)` | Returns a `Request` for `:permanent(name)` or `:device(id)`. It saves and changes nothing. |
+| `answer(request, save)` | Returns a `CatchUp` for the asker, and keeps no record of it. A leaving device can still ask and answer. |
+| `catch_up(answer)` | Has the effect of merging the update that the sender would have shared, or fails and changes nothing. |
 
 | Coming and going | |
 |-|-|
@@ -58,20 +87,24 @@ demo/main.stet is a longer example, with a restart, a lost receipt and a late re
 | `Device.unenrolled(name)` | Starts a device with no permanent replica in reach. Its name is remembered for good. |
 | `device.hand_off(name, save)` | Returns an `Offer` for any one permanent replica. Repeat it until a receipt comes. From the first call on, `add` and `reset` fail with `Leaving`, and `recipient()` can't change. |
 | `permanent.accept(offer, save)` | Takes over the tally, drops the device's entries (within the limit below) and returns a `Receipt`. |
+| `device.hand_off_short(request, save)` | Like `hand_off`, but answers a permanent replica's request with a `ShortOffer`. A device's request fails with `asker_is_a_device`. |
+| `permanent.accept_short(offer, save)` | Like `accept`, but may fail with `ask_again`. The device stays bound, and answers a fresh request or uses `hand_off`. Once the tally is taken, a further short offer only gets another receipt. |
 | `device.confirm(receipt)` | Takes the receipt, after which `may_leave()` is true. |
 
-A message that reaches the wrong replica fails with a `HandoffError`, and changes nothing. Write
+A message that reaches the wrong replica changes nothing. An offer of either kind, or a receipt,
+fails with a `HandoffError`, and a request or a catch-up with `CatchUpError.meant_for`. Write
 replicas and messages with `bytes.encode`, and read them with `bytes.try_decode`.
 
 ## What it needs from you
-- **`save` has to store the replica durably, or fail.** Each call that makes a message calls it
-  first. If it fails there's no message, and you can repeat the call. Changes since the last save
-  are lost in a crash, so call your `save` yourself as often as you like. A replica that will never
-  be restarted can pass `_ => {}`.
+- **`save` has to store the replica durably, or fail.** Each call that makes a message, other than
+  a request, calls it first. If it fails there's no message, and you can repeat the call. Changes
+  since the last save are lost in a crash, so call your `save` yourself as often as you like. A
+  replica that will never be restarted can pass `_ => {}`.
 - **One replica for each name, restarted from its latest save.** A second copy, or an old backup,
-  can lose or double counts without notice. A device that's restored from an old backup can be told
-  that it may leave while its new counts are lost. If the latest save is lost, start afresh under a
-  new name. A new `Device` isn't a message that can be repeated: if it arrives twice, use it once.
+  can lose or double counts without notice, and catch-ups to or from it can miss changes. A device
+  that's restored from an old backup can be told that it may leave while its new counts are lost. If
+  the latest save is lost, start afresh under a new name. A new `Device` isn't a message that can be
+  repeated: if it arrives twice, use it once.
 - **Check the name that you give `hand_off`.** If no replica answers to it, the device stays bound
   to it, and is never told that it may leave. Its counts can still be shared.
 - **Replicas trust each other.** Messages have no signature or checksum, so carry them over a
@@ -80,21 +113,42 @@ replicas and messages with `bytes.encode`, and read them with `bytes.try_decode`
   with other values.
 
 ## Upgrading a fleet
-This build opens all that earlier builds saved or sent, with the same values, and a replica that had
-grown is small once it's saved again. Builds that wrote each key's departed ids whole refuse its
-updates, offers and saved replicas, including a newly enrolled device: `bytes.try_decode` returns
-none. Receipts haven't changed.
+This build opens all that earlier builds saved or sent, with the same values. Its updates, whole
+offers and receipts are byte for byte those of the last build that had no catch-ups, so the two
+builds can share and hand off in both directions, and be upgraded in any order. But:
+- Both ends need this build to use requests, catch-ups and short offers. Use the whole messages with
+  a replica that hasn't been upgraded.
+- Earlier builds refuse this one's saved replicas: `bytes.try_decode` returns none. That includes a
+  newly enrolled device, so a device needs this build before an upgraded hub can enroll it.
+- A replica that this build has saved can't go back, and restoring its earlier save is restoring an
+  old backup.
+- After an upgrade, the first catch-up from each sender may be about as large as an update.
 
-So upgrade the permanent replicas first, close together, and then the devices. An old device can
-still count, share with a new hub, hand off to it and leave. But it can't hear from a new replica,
-or be enrolled by one, until it's upgraded. A new device can't hand off to an old hub, and has to
-repeat its offer once that's upgraded. A replica that this build has saved can't go back to an old
-one, and restoring its earlier save is restoring an old backup.
+Builds that are older still, and wrote each key's departed ids whole, also refuse this one's updates
+and offers. With those, upgrade the permanent replicas first, close together, and then the devices.
+Such a device can still count, share with a new hub, hand off to it and leave, but it can't hear
+from a new replica. A new device can't hand off to such a hub, and has to repeat its offer once
+that's upgraded. A replica that had grown under such a build is small once it's saved again.
+
+## How large a catch-up is
+A request has two ids and a number. A catch-up or a short offer has the entries that changed at the
+sender since the asker last caught up from it, or since one enrolled the other. That holds across
+restarts, but what the asker hadn't saved is sent again. The first between two other replicas may be
+about as large as an update.
+- It leaves out what the sender learned from the asker's own catch-ups, unless the sender knows that
+  the asker has left. What it learned from the asker's updates is sent back once.
+- It leaves out closed keys that a handoff had nothing to drop from.
+- If a device left or a key was reset meanwhile, it may also have all of the departed ids, and those
+  of each key that was reset, written as in an update.
 
 ## How large the state gets
 Each key has a tally for each permanent replica, and each device still present, that has changed it.
 Devices that have left are only runs of id numbers: after a million came and went, a hub with ten
 keys was under 500 bytes. Updates and offers carry the whole state, which was 4 MB for 100,000 keys.
+
+A saved replica is larger than its update by 2 to 8 bytes for each entry, and about 25 for each
+replica that it has caught up from, until it hears that that one has left. The hub of those 1,000
+phones saved 569 kB, and a phone 479 kB. The other sizes here are those of updates.
 
 A reset keeps an entry for each device whose changes it cleared. When a permanent replica accepts a
 handoff, and every change to a key that it has then heard of, the offer included, has been cleared,
@@ -104,7 +158,8 @@ up to 0 hasn't been cleared. A poll that was closed before its 10,000 voters lef
 
 These stay:
 - Every key that was ever changed, even if it's 0.
-- The tallies of a device that never hands off, and the name of every unenrolled device.
+- The tallies of a device that never hands off, and its record wherever it was caught up from.
+- The name of every unenrolled device.
 - Where a key still has changes that weren't cleared, or its reset only arrives after the handoff,
   the device's entry may stay until that key's next reset. That keeps a late reset exact. The next
   reset has to come from a replica that has heard of the handoff, or it's a late one too.
@@ -114,7 +169,8 @@ These stay:
   reset around the same time. Keys that were reset between the same two departures share one copy.
   Each handoff also has the wholly cleared keys share, so that together they add one copy at most.
   A handoff that drops an entry counts as a reset of that key, and any handoff may count as one of a
-  wholly cleared key.
+  wholly cleared key. A catch-up that tells of a departure has the taker's closed keys share too.
+  But a key that's closed at the sender and in use at the taker keeps the ids that it had there.
 
 So with one hub, the bytes grow no faster than the entries plus the departures. Two years of daily
 keys, each changed once after its reset, with two devices lost a day, took 70 kB, against 56 kB if
@@ -135,7 +191,10 @@ new key and an unenrolled device each day, two years took 77 kB, and opened in 2
 years took 400 kB, and opened in 0.5 s and 900 MB.
 
 Apart from your `save`, `merge` and `accept` take time for the entries plus the departures, and for
-the ids of just the keys that the message has.
+the ids of just the keys that the message has. So do `catch_up` and `accept_short`, and `answer`
+looks at every entry: a small message saves bytes, but your `save` still writes the whole replica.
+With a million entries, answering took 8 ms and taking the answer 36 ms. A message that tells of
+another hub's handoff also takes time for the replicas that its taker has caught up from.
 
 ## What's proved
 The proofs take the claims of Stet's own libraries as given, and are about calls that return.
@@ -146,23 +205,30 @@ The proofs take the claims of Stet's own libraries as given, and are about calls
   doesn't undo a reset.
 - `value` is exact, and fails just when that's beyond 64 bits. `keys()` lists just the keys that
   aren't 0, however large, sorted and once each.
-- `enroll` gives the device the hub's state and its next number, names the hub as the issuer, and
-  leaves the hub's state alone. No other call changes that number, and none changes a name or an id.
-- Accepting an offer, even a repeated one, leaves every value as merging the device's state would.
+- `enroll` gives the device the hub's entries and departed ids and its next number, names the hub as
+  the issuer, and leaves the hub's state alone. No other call changes that number, and none changes
+  a name or an id.
+- Accepting a whole offer, even a repeated one, leaves every value as merging the device's state
+  would.
 - No state has a counted entry for a device that it knows has left.
 - After a handoff, a wholly cleared key has no entry for the device. If the hub had an entry for it
   there, or had already dropped one, nor has any replica that then hears from that hub.
 - After a handoff, each of the hub's wholly cleared keys has the latest departed ids, or those that
   a key in use has too.
-- An update, a new device, an offer or a receipt is returned only after `save` succeeded on the
-  whole replica, which for a receipt had taken the tally. If the save succeeds, so does the call.
-  That's proved for the `save` functions that this package passes, which include one that may fail.
+- An update, a catch-up, a new device, an offer of either kind or a receipt is returned only after
+  `save` succeeded on the whole replica, which for a receipt had taken the tally. If the save
+  succeeds, so does the call. That's proved for the `save` functions that this package passes, which
+  include one that may fail.
 - A device only offers to one replica, makes no changes after that, and may leave only on that one's
-  receipt. `hand_off` and `confirm` leave its state alone.
+  receipt. `hand_off`, `hand_off_short` and `confirm` leave its state alone.
+- A catch-up or a short offer is refused just when it's for another replica, or starts later than
+  its taker has heard up to. Then nothing changes. Nor does it for a short offer from a device that
+  has already left, which is never refused by its recipient.
+- No call leaves a record of having caught up from a device that the replica knows has left.
 - The records that a replica is written as, and restored from, keep its name or id, its count of
   devices, its stage, every tally and each key's departed ids. A state that's written is never
-  refused, and has the same values, at once and after merging any other. This stops short of the
-  bytes themselves.
+  refused, and has the same values, at once and after merging any other. A catch-up's records keep
+  all of its news. This stops short of the bytes themselves.
 
 **Of whole runs** (runs.stet), in which any number of hubs and devices make the public calls in any
 order, and messages are lost, repeated, late or delivered to the wrong replica:
@@ -182,10 +248,24 @@ handoffs explains both states (history.stet). The calls are proved to keep all t
 These runs stop short of crashes and failed saves. They also use each name once, and have no forged
 or damaged messages, as "What it needs from you" requires.
 
+**Of catching up,** in two halves:
+- In those runs, a catch-up or a short offer that's taken counts as the whole message: every value
+  is the same, then and later, and a catch-up leaves the same tallies. That supposes that the taker
+  has all that was left out.
+- It does have that (link.stet), for any two replicas that make any calls, save, and restart from
+  their latest saves, whichever answers are lost, repeated or late. If it has already taken a newer
+  answer, this needs one more law (proved.stet), which is for runs without crashes.
+
+The second half takes as given that a restart brings back the *stamps*, which say when each entry
+changed, and that an earlier build's save opens with blank ones. Both are only tested.
+
 ## What's only tested
 - Runs with crashes and failed saves. They're compared with a model that remembers every change,
   with up to four hubs and four keys, and sums beyond 64 bits. After each step, it checks every
-  replica's values and `keys()`, and the three suppositions on its real tallies.
+  replica's values and `keys()`, and the three suppositions on its real tallies. Each catch-up or
+  short offer that's taken is compared with the whole message, entry by entry.
+- That an answer is only refused after a restart or a departure, and never for a fresh request.
+- How large requests, catch-ups, short offers and saves are, and which failure each refusal has.
 - That through a whole run, every replica lacks the entries that it should. The model works out from
   its own changes which must be gone.
 - That every device can leave once the faults stop.
@@ -195,7 +275,7 @@ or damaged messages, as "What it needs from you" requires.
 - That the bytes grow with the entries plus the departures, where keys are reset and used again.
 - What a call costs in time and memory.
 - That replicas and messages read back from bytes, including those of an older build, and that an
-  older build's records refuse the new bytes.
+  older build's records refuse what they can't read. That the whole messages' bytes haven't changed.
 
 ## What's checked at run time
 A state that contradicts itself, as by clearing more of a present replica's tally than it counts, is
