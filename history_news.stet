@@ -170,7 +170,6 @@ pub proof fn has_earlier_entries(
   explains_merge(history, whole, taker, later)
   roster_adds_nothing(history, merged, ours, history.cleared(later))
   prove every replica: ReplicaId { ours.of(replica).has(was.of(replica).totals) } by {
-    prove merged.of(replica).covers(was.of(replica))
     has_final_tally(history, ours, merged, was, replica)
   }
 }

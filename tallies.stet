@@ -434,8 +434,6 @@ proof fn sum_is_among(rest: SpecMap<ReplicaId, Tally>, tallies: Tallies, replica
   if replicas.last() is some(last) {
     sum_without_one(rest, last)
     sum_is_among(rest.without(last), tallies, replicas[..replicas.size - 1])
-  } else {
-    prove if rest.size() > 0 { rest.has(rest.entry_list()[0].key) }
   }
 }
 
