@@ -3,7 +3,8 @@
 ## Open questions
 - **May a catch-up repeat what a device told the sender, once that device has left?** The ticket has
   a catch-up leave out what was learned from the asker, and also has nothing kept for a replica that
-  has left. Rule 12 wins: a device that asks after its tally was taken may be sent its own news.
+  has left. Rule 12 wins: a device that asks after its tally was taken may be sent its own news,
+  and each answer from a device that's known to have left is as large as a first one.
 - **Does "whatever was restarted" cover an old backup?** It's taken to mean a restart from the latest
   save, as README.md has always required. A replica that goes back past a save at which it answered
   can miss changes in later catch-ups, or have others miss its own, and nothing is refused.
