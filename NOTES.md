@@ -1,13 +1,7 @@
 # Notes
 
 ## Open questions
-- **May a catch-up repeat what a device told the sender, once that device has left?** The ticket has
-  a catch-up leave out what was learned from the asker, and also has nothing kept for a replica that
-  has left. Rule 12 wins: a device that asks after its tally was taken may be sent its own news,
-  and each answer from a device that's known to have left is as large as a first one.
-- **Does "whatever was restarted" cover an old backup?** It's taken to mean a restart from the latest
-  save, as README.md has always required. A replica that goes back past a save at which it answered
-  can miss changes in later catch-ups, or have others miss its own, and nothing is refused.
+None.
 
 ## Rules that must always hold
 1. Replicas that have heard the same changes report the same numbers, whatever order they heard
@@ -33,8 +27,11 @@
     nothing, whatever was lost, repeated, misdelivered or restarted. That's the same values, then
     and after any later message, and the same entries dropped. The one exception is a short offer
     from a device whose tally the hub already has, which just gets another receipt, after a save.
+    A restart is from the latest save. After an old backup, catch-ups can miss changes unrefused.
 12. Catching up never makes the state grow with the devices that have come and gone. Nothing more is
-    kept for a replica that has left.
+    kept for a replica that has left. That outranks rule 14: a device that asks after its tally was
+    taken may be sent its own news, and each answer from a device that's known to have left is as
+    large as a first one.
 13. The asker takes every answer, in any order, unless it has restarted from a save older than its
     request, or heard that the sender has left. The answer to a fresh request is always taken.
 14. A request doesn't grow with the keys or devices. A catch-up grows only with the entries that
@@ -42,6 +39,15 @@
     with the departed ids if a device left or a key was reset meanwhile. It leaves out what the
     sender learned from the asker's catch-ups, and closed keys that a handoff dropped nothing from.
 15. Updates, whole offers and receipts are written as they were before there were catch-ups.
+16. No message carries a change that its sender hasn't saved. Updates, enrollments, offers of either
+    kind and receipts always save first, and so does a catch-up that has something to tell.
+17. An answer with nothing to tell, which is one with no entries and no departed ids, never saves,
+    and comes even if a save would have failed. A sender has nothing to tell if, since the asker
+    last caught up from it or one enrolled the other, it has only heard what it already knew or
+    changes to counters from the asker's own catch-ups, added 0, reset a key that it has never heard
+    of, enrolled other devices or answered other requests. The first answer between two other
+    replicas, the first after an upgrade, and any to or from a device that has left may still save.
+18. Requests and catch-ups work in both directions with the build in which every answer saved.
 
 ## Other rules
 - A device that learns from an update that it has already left refuses changes with `Leaving`, but
