@@ -309,3 +309,32 @@ test "the last build refuses a save that has stamps, so it can't carry on withou
   expect wire.is_unstamped_hub(codec.from_hex(unstamped_hub.join("")) else panic("it's hex"))
   expect not wire.is_unstamped_hub(bytes.encode(hub))
 }
+
+// These were written by the build in which every answer saved. H enrolled A, and added 5 to "x".
+// A caught up from H. Then H reset "y", and answered another request.
+const first_request: List<Text> = ["83ab1c3a741ae601c1cf5b4148c183a682766bd983014148"]
+
+const first_answer: List<Text> = [
+  "833a741ae681f7c1cf5b4148c183a682766bd98301414883ab1cc74afa9b0184d103e9075a883dd362417883",
+  "c95c26a51af481fb5062c1cf5b414882bc4ab54c413041350081fb5060a10204a9b2aee08121426060812142",
+  "6002",
+]
+
+const saved_empty_answer: List<Text> = [
+  "833a741ae681f7c1cf5b4148c183a682766bd98301414883ab1cc74afa9b0284d103e9075a883dd360606081",
+  "21426003",
+]
+
+test "requests and catch-ups go to and from the build in which every answer saved" {
+  var hub = Permanent("H"), phone = hub.enroll(_ => {})
+  hub.add("x", 5)
+  expect is_written_as(phone.request(:permanent("H")), first_request)
+  expect is_written_as(hub.answer(from_hex<Request>(first_request), _ => {}), first_answer)
+
+  hub.reset("y")
+  for answer in [first_answer, saved_empty_answer] { phone.catch_up(from_hex<CatchUp>(answer)) }
+  expect phone.value("x") == 5
+  hub.add("x", 1)
+  catch_up(edit phone, hub)
+  expect phone.value("x") == 6
+}
