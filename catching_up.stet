@@ -55,12 +55,15 @@ pub fn Permanent.request(self, sender: ReplicaId) -> Request {
   Request { asker: :permanent(@name), sender, since: @peers.heard_until(sender) }
 }
 
-// Saves this replica, and returns what the asker lacks of all that it has heard.
+// Returns what the asker lacks of all that this replica has heard. It saves first, unless it has
+// nothing to tell.
 pub fn Permanent.answer<E>(self, request: Request, save: fn(Permanent) fails E) -> CatchUp
     fails CatchUpError | E {
   claim before call_save<Permanent>(saved, _) { identical(saved, self) }
-  claim succeeds == (call_save returned _)
-  claim (call_save called) == (request.sender == :permanent(@name))
+  spec is_addressed = request.sender == :permanent(@name)
+  claim (call_save called) == (is_addressed and @state.has_news(request.wanted(@peers)))
+  claim succeeds == (if call_save called { call_save returned _ } else { is_addressed })
+  claim if succeeds { (call_save called) != result.news.state.is_blank() }
   claim if succeeds {
     result.asker == request.asker
       and result.sender == request.sender
@@ -68,8 +71,9 @@ pub fn Permanent.answer<E>(self, request: Request, save: fn(Permanent) fails E) 
   }
 
   check_address(request.sender, :permanent(@name))
-  call_save(self, save)
-  request.answer(@state, @peers)
+  answer = request.answer(@state, @peers)
+  if not answer.news.state.is_empty() { call_save(self, save) }
+  answer
 }
 
 // Takes the answer to any of this replica's requests, which has the effect of the sender's update.
@@ -95,12 +99,15 @@ pub fn Device.request(self, sender: ReplicaId) -> Request {
   Request { asker: :device(@id), sender, since: @peers.heard_until(sender) }
 }
 
-// Saves this device, and returns what the asker lacks of all that it has heard.
+// Returns what the asker lacks of all that this device has heard. It saves first, unless it has
+// nothing to tell.
 pub fn Device.answer<E>(self, request: Request, save: fn(Device) fails E) -> CatchUp
     fails CatchUpError | E {
   claim before call_save<Device>(saved, _) { identical(saved, self) }
-  claim succeeds == (call_save returned _)
-  claim (call_save called) == (request.sender == :device(@id))
+  spec is_addressed = request.sender == :device(@id)
+  claim (call_save called) == (is_addressed and @state.has_news(request.wanted(@peers)))
+  claim succeeds == (if call_save called { call_save returned _ } else { is_addressed })
+  claim if succeeds { (call_save called) != result.news.state.is_blank() }
   claim if succeeds {
     result.asker == request.asker
       and result.sender == request.sender
@@ -108,8 +115,9 @@ pub fn Device.answer<E>(self, request: Request, save: fn(Device) fails E) -> Cat
   }
 
   check_address(request.sender, :device(@id))
-  call_save(self, save)
-  request.answer(@state, @peers)
+  answer = request.answer(@state, @peers)
+  if not answer.news.state.is_empty() { call_save(self, save) }
+  answer
 }
 
 // Takes the answer to any of this device's requests, which has the effect of the sender's update.

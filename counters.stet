@@ -2,7 +2,8 @@
 // that leaves hands its tally to a permanent replica, so that the state stays small.
 //
 // Each call that makes a message takes a `save` function, and calls it first. A replica that forgot
-// in a crash what it had already told others would go on to contradict itself.
+// in a crash what it had already told others would go on to contradict itself. So an answer that
+// tells nothing needs no save.
 
 pub module
 

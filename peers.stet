@@ -38,7 +38,8 @@ pub fn Peers.number_of(self, peer: ReplicaId) -> PeerNumber {
 
 // What came in the asker's own catch-ups is left out. It saved that first, so it still has it.
 pub fn Peers.news_for(self, state: State, asker: ReplicaId, since: Version) -> News {
-  claim result.is_from(state, Wanted { since, asker: @number_of(asker) })
+  spec wanted = Wanted { since, asker: @number_of(asker) }
+  claim result.is_from(state, wanted) and result.state.is_blank() != state.has_news(wanted)
 
   state.news(Wanted { since, asker: @number_of(asker) })
 }

@@ -27,6 +27,12 @@ pub fn Roster.has(self, replica: ReplicaId) -> Bool {
   replica is :device(id) and @by_issuer.get(id.issuer) is some(numbers) and numbers.has(id.number)
 }
 
+pub fn Roster.is_empty(self) -> Bool {
+  claim result == every replica: ReplicaId { not @contains(replica) }
+
+  Roster.new().has_all(self)
+}
+
 pub fn Roster.has_all(self, other: Roster) -> Bool {
   claim result == every replica: ReplicaId {
     if other.contains(replica) { @contains(replica) }

@@ -74,6 +74,12 @@ pub fn State.nonzero_keys(self) -> List<Text> {
 
 pub fn State.has_departed(self, replica: ReplicaId) -> Bool { @departed.has(replica) }
 
+pub fn State.is_empty(self) -> Bool {
+  claim result == @is_blank()
+
+  @counters.is_empty() and @departed.is_empty()
+}
+
 fn State.new_stamp(edit self, source: PeerNumber = no_peer) -> Stamp {
   @next_version += 1
   Stamp { version: @next_version - 1, source }

@@ -14,7 +14,7 @@ pub type News {
 // that key also moves the device's tally to a permanent replica's cleared entry, which is then
 // news. Any other device makes no difference to the key.
 pub fn State.news(self, wanted: Wanted) -> News {
-  claim result.is_from(self, wanted)
+  claim result.is_from(self, wanted) and result.state.is_blank() != @has_news(wanted)
 
   var counters = Map<Text, Counter>()
   for key, counter in @counters {
@@ -36,7 +36,10 @@ pub fn State.news(self, wanted: Wanted) -> News {
     State { counters }
   }
 
-  News { since: wanted.since, until: @next_version, state }
+  // Empty news is sent without a save, so it mustn't move its taker on. After a crash, the versions
+  // that weren't saved go to other changes, which the taker would then never ask for.
+  until = if state.is_empty() { wanted.since } else { @next_version }
+  News { since: wanted.since, until, state }
 }
 
 fn Counter.news(self, wanted: Wanted, departed: Roster) -> Counter? {
@@ -110,10 +113,23 @@ spec fn Counter.is_news_of(self, whole: Counter, wanted: Wanted, departed: Roste
   }
 }
 
+// Whether any entry or departed id is wanted.
+pub spec fn State.has_news(self, wanted: Wanted) -> Bool {
+  (wanted.has(@departed_stamp) and any replica: ReplicaId { @has_left(replica) })
+    or any _, counter in @counters { counter.has_news(wanted) }
+}
+
+spec fn Counter.has_news(self, wanted: Wanted) -> Bool {
+  any replica: ReplicaId {
+    (@counted.lists(replica) and wanted.has(@counted.stamp_of(replica)))
+      or (@cleared.lists(replica) and wanted.has(@cleared.stamp_of(replica)))
+  }
+}
+
 // Whether this is a part of a state, with all of it that's wanted.
 pub spec fn News.is_from(self, whole: State, wanted: Wanted) -> Bool {
   @since == wanted.since
-    and @until == whole.next_version
+    and @until == (if @state.is_blank() { @since } else { whole.next_version })
     and whole.has_heard(@state)
     and every key: Text {
       has_roster = every replica: ReplicaId {

@@ -26,9 +26,10 @@ test "answers are taken in any order, and only by their asker" {
   expect bo.answer(request, _ => {}) fails CatchUpError.meant_for(:permanent("H"))
 }
 
-test "there's no answer without a save" {
-  hub = Permanent("H")
-  kiosk = Device.unenrolled("K")
+test "there's no answer with anything to tell without a save" {
+  var hub = Permanent("H"), kiosk = Device.unenrolled("K")
+  hub.add("x", 1)
+  kiosk.add("x", 1)
   expect hub.answer(kiosk.request(:permanent("H")), _ => fail DiskFull {}) fails DiskFull {}
   expect kiosk.answer(hub.request(:device(kiosk.id)), _ => fail DiskFull {}) fails DiskFull {}
 }

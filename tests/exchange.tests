@@ -6,7 +6,7 @@ import counters { CatchUp, CatchUpError, Device, Permanent, ReplicaId, Request }
 pub trait Replica {
   address(self) -> ReplicaId
   ask(self, sender: ReplicaId) -> Request
-  reply(self, request: Request) -> CatchUp fails CatchUpError
+  reply(self, request: Request, edit saves: Int) -> CatchUp fails CatchUpError
   hear(edit self, answer: CatchUp) fails CatchUpError
 }
 
@@ -14,8 +14,8 @@ pub Permanent is Replica {
   fn address(self) -> ReplicaId { :permanent(@name) }
   fn ask(self, sender: ReplicaId) -> Request { @request(sender) }
 
-  fn reply(self, request: Request) -> CatchUp fails CatchUpError {
-    @answer(request, _ => {})
+  fn reply(self, request: Request, edit saves: Int) -> CatchUp fails CatchUpError {
+    @answer(request, _ => { saves += 1 })
   }
 
   fn hear(edit self, answer: CatchUp) fails CatchUpError { @catch_up(answer) }
@@ -25,8 +25,8 @@ pub Device is Replica {
   fn address(self) -> ReplicaId { :device(@id) }
   fn ask(self, sender: ReplicaId) -> Request { @request(sender) }
 
-  fn reply(self, request: Request) -> CatchUp fails CatchUpError {
-    @answer(request, _ => {})
+  fn reply(self, request: Request, edit saves: Int) -> CatchUp fails CatchUpError {
+    @answer(request, _ => { saves += 1 })
   }
 
   fn hear(edit self, answer: CatchUp) fails CatchUpError { @catch_up(answer) }
@@ -38,16 +38,27 @@ pub fn read_back<T: bytes.Bytes<bytes.Anywhere> + Owned>(value: T) -> T {
 
 pub fn size_of<T: bytes.Bytes<bytes.Anywhere>>(value: T) -> Int { bytes.encode(value).size }
 
+// The size of an answer, and how often its sender saved.
+pub data Cost { size: Int, saves: Int }
+
+pub fn cost_of_catch_up<Asker: Replica, Sender: Replica>(
+  edit asker: Asker,
+  sender: Sender,
+) -> Cost {
+  request = asker.ask(sender.address())
+  expect size_of(request) < 200
+  var saves = 0
+  answer = sender.reply(read_back(request), edit saves)
+  asker.hear(read_back(answer))
+  Cost { size: size_of(answer), saves }
+}
+
 // Returns the size of the answer.
 pub fn catch_up<Asker: Replica, Sender: Replica>(
   edit asker: Asker,
   sender: Sender,
 ) -> ignorable Int {
-  request = asker.ask(sender.address())
-  expect size_of(request) < 200
-  answer = sender.reply(read_back(request))
-  asker.hear(read_back(answer))
-  size_of(answer)
+  cost_of_catch_up(edit asker, sender).size
 }
 
 pub fn enroll(edit hub: Permanent, count: Size) -> List<Device> {

@@ -32,10 +32,12 @@ data Model {
   departed: Map<DeviceId, Frozen<Handoff>> = Map(),
   // Each key and device for which the real state mustn't have an entry.
   dropped: Set<(Text, DeviceId)> = Set(),
-  // The serials of this replica's requests, and the latest answer that it took from each sender.
-  // Nobody else hears of these.
+  // The serials of this replica's requests and answers. Nobody else hears of these, or of the rest.
   asked: Set<Int> = Set(),
+  answered: Set<Int> = Set(),
+  // The latest answer that it took from each sender, and the latest for which that sender saved.
   caught_up: Map<Author, Snapshot> = Map(),
+  caught_up_saved: Map<Author, Snapshot> = Map(),
 }
 
 // A replica's real tallies, and when it had them.
@@ -71,6 +73,10 @@ fn Model.is_wholly_cleared(self, key: Str) -> Bool {
   @heard.all(change => change.key != key or change.amount == 0 or @cleared.has(change))
 }
 
+fn Model.knows_has_left(self, replica: Author) -> Bool {
+  replica is :device(id) and @departed.has(id)
+}
+
 fn Model.hear(edit self, other: Model) {
   @heard.add_all(other.heard)
   @cleared.add_all(other.cleared)
@@ -101,6 +107,7 @@ data Packet {
   // What an answer stands for: its sender's tallies, and the whole message.
   snapshot: Snapshot? = none,
   whole: Message? = none,
+  is_saved: Bool = true,
 }
 
 // `final` is what a device had heard when it made its first offer, and `first` what it started
@@ -176,7 +183,7 @@ fn World.run(edit self, step: Step) {
       (device, model) = @nodes[@hub_at(hub)].enroll(outcome)
       first = @nodes[@hub_at(hub)].snapshot(@serial)
       caught_up: Map<Author, Snapshot> = Map.of_pairs([(:permanent(device.id.issuer), first)])
-      @join(device, Model { ..model, caught_up })
+      @join(device, Model { ..model, caught_up, caught_up_saved: caught_up })
       @nodes[@nodes.size - 1].first = first
     }
     :start_unenrolled => @join(Device.unenrolled("kiosk {@nodes.size}"), Model {})
@@ -332,12 +339,19 @@ fn Node.answer(
   outcome: SaveOutcome,
   serial: Int,
 ) -> Packet? {
+  @model.answered.add(serial)
+  var saves = 0
   answer = match @replica {
-    :hub(hub) => hub.answer(request, saved => @disk.save(bytes.encode(saved), @model, outcome))
-    :device(device) =>
-      device.answer(request, saved => @disk.save(bytes.encode(saved), @model, outcome))
+    :hub(hub) => hub.answer(request, saved => {
+      saves += 1
+      @disk.save(bytes.encode(saved), @model, outcome)
+    })
+    :device(device) => device.answer(request, saved => {
+      saves += 1
+      @disk.save(bytes.encode(saved), @model, outcome)
+    })
   } catch CatchUpError(refusal) {
-    expect request.sender != @author() and refusal == :meant_for(request.sender)
+    expect request.sender != @author() and refusal == :meant_for(request.sender) and saves == 0
     return none
   }
 
@@ -349,6 +363,7 @@ fn Node.answer(
     request: packet.request,
     snapshot: @snapshot(serial),
     whole: :update(@update()),
+    is_saved: saves > 0,
   }
 }
 
@@ -356,8 +371,20 @@ fn Node.answer(
 // enrolled the other.
 fn Node.check_is_short(self, answer: CatchUp, asker: Model) {
   var known = List<Snapshot>()
-  has_left = answer.sender is :device(id) and asker.departed.has(id)
-  if not has_left and asker.caught_up.get(answer.sender) is some(latest) { known.push(latest) }
+  has_left = asker.knows_has_left(answer.sender)
+  if not has_left and asker.caught_up_saved.get(answer.sender) is some(latest) {
+    known.push(latest)
+  }
+
+  // An answer without a save left out the asker's own news. A crash may have lost that since, and
+  // nothing says whose it was once the asker has left.
+  if not has_left
+      and asker.caught_up.get(answer.sender) is some(latest)
+      and @model.answered.has(latest.serial)
+      and not @model.knows_has_left(answer.asker) {
+    known.push(latest)
+  }
+
   if answer.sender is :device(id)
       and answer.asker == :permanent(id.issuer)
       and @first is some(first) {
@@ -392,13 +419,20 @@ fn Node.catch_up(edit self, answer: CatchUp, packet: Packet) {
   expect answer.asker == @author()
   @check_full_effect(twin, packet)
   snapshot = packet.snapshot else panic("an answer has one")
-  edit latest = @model.caught_up.get_or_insert(answer.sender, snapshot)
+  keep_later(edit @model.caught_up, answer.sender, snapshot)
+  if packet.is_saved {
+    keep_later(edit @model.caught_up_saved, answer.sender, snapshot)
+  }
+}
+
+fn keep_later(edit snapshots: Map<Author, Snapshot>, sender: Author, snapshot: Snapshot) {
+  edit latest = snapshots.get_or_insert(sender, snapshot)
   if snapshot.serial > latest.serial { latest = snapshot }
 }
 
 // Only a restart from before the request, or the sender's departure, is a reason to refuse.
 fn Node.may_refuse(self, sender: Author, packet: Packet) -> Bool {
-  not @model.asked.has(packet.request) or (sender is :device(id) and @model.departed.has(id))
+  not @model.asked.has(packet.request) or @model.knows_has_left(sender)
 }
 
 // The twin is this node as it was. Given the whole message, it ends up with the same entries.
