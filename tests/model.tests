@@ -118,7 +118,12 @@ type Node {
   disk: Disk,
   final: Model? = none,
   first: Snapshot? = none,
+  events: List<Event> = [],
 }
+
+// A step that may have given a replica something to tell. It has a `source` if it only took changes
+// to counters from that replica's catch-up.
+data Event { serial: Int, source: Author? = none }
 
 type World { scale: Scale, nodes: List<Node>, packets: List<Packet> = [], serial: Int = 0 }
 
@@ -176,8 +181,12 @@ fn World.run(edit self, step: Step) {
       author = @nodes[@node_at(node)].author()
       change = Change { serial: @serial, author, key: @key(key), amount }
       @nodes[@node_at(node)].add(change)
+      if amount != 0 { @note_event(@node_at(node)) }
     }
-    :reset(node, key) => @nodes[@node_at(node)].reset(@key(key))
+    :reset(node, key) => {
+      if @nodes[@node_at(node)].counters().has(@key(key)) { @note_event(@node_at(node)) }
+      @nodes[@node_at(node)].reset(@key(key))
+    }
     :share(node, outcome) => @packets.push(@nodes[@node_at(node)].share(outcome))
     :enroll(hub, outcome) => {
       (device, model) = @nodes[@hub_at(hub)].enroll(outcome)
@@ -227,7 +236,20 @@ fn World.addressee(self, packet: Packet) -> Int? {
 }
 
 fn World.deliver(edit self, packet: Packet, at: Int, outcome: SaveOutcome) {
+  // A tally is taken even if the save then fails.
+  if packet.message is :offer(_) | :short_offer(_) and @addressee(packet) == at { @note_event(at) }
+
+  (counters, departures) = (@nodes[at].counters(), @nodes[at].model.departed.size)
   if @nodes[at].receive(packet, outcome, @serial) is some(reply) { @packets.push(reply) }
+  if @nodes[at].model.departed.size != departures {
+    @note_event(at)
+  } else if @nodes[at].counters() != counters {
+    @note_event(at, if packet.message is :catch_up(answer) { answer.sender } else { none })
+  }
+}
+
+fn World.note_event(edit self, at: Int, source: Author? = none) {
+  @nodes[at].events.push(Event { serial: @serial, source })
 }
 
 fn Node.add(edit self, change: Change) {
@@ -341,13 +363,16 @@ fn Node.answer(
 ) -> Packet? {
   @model.answered.add(serial)
   var saves = 0
+  may_save = not @has_nothing_to_tell(request, packet.model)
   answer = match @replica {
     :hub(hub) => hub.answer(request, saved => {
       saves += 1
+      expect may_save
       @disk.save(bytes.encode(saved), @model, outcome)
     })
     :device(device) => device.answer(request, saved => {
       saves += 1
+      expect may_save
       @disk.save(bytes.encode(saved), @model, outcome)
     })
   } catch CatchUpError(refusal) {
@@ -356,6 +381,12 @@ fn Node.answer(
   }
 
   expect request.sender == @author()
+  if wire.tells_anything(answer) {
+    expect saves == 1 and @disk.contents == @saved()
+  } else {
+    expect saves == 0
+  }
+
   @check_is_short(answer, packet.model)
   Packet {
     message: :catch_up(answer),
@@ -365,6 +396,16 @@ fn Node.answer(
     whole: :update(@update()),
     is_saved: saves > 0,
   }
+}
+
+// Whether this replica has only heard from the asker since that last caught up from here, or since
+// one enrolled the other.
+fn Node.has_nothing_to_tell(self, request: Request, asker: Model) -> Bool {
+  if asker.knows_has_left(@author()) or @model.knows_has_left(request.asker) { return false }
+  is_from_hub = @author() is :device(id) and request.asker == :permanent(id.issuer)
+  enrolled = if is_from_hub { @first?.serial } else { none }
+  since = asker.caught_up.get(@author())?.serial else enrolled else return false
+  @events.all(event => event.serial <= since or event.source == request.asker)
 }
 
 // An answer has no entry that's as it was when the asker last caught up from here, or when one
@@ -837,4 +878,27 @@ test "and when they catch up, and leave by short offers" (seed: Int) {
     for _ in 0..120 { steps.append(catching_up_steps(edit rng, scale)) }
     agrees_with_model(scale, steps)
   }
+}
+
+// In those, most answers have news. In these, few replicas ask each other far more often than
+// anything changes, so that a crash often follows an answer that didn't save.
+fn idle_steps(edit rng: random.Rng, scale: Scale) -> List<Step> {
+  (node, pick) = (u8(rng.below(256)), u8(rng.below(256)))
+  outcome = draw_outcome(edit rng)
+  there: List<Step> = [:ask(node, pick), :route(0, outcome), :route(0, :saved)]
+  back: List<Step> = [:ask(pick, node), :route(0, outcome), :route(0, :saved)]
+  match rng.below(100) {
+    0..=29 => there + back
+    30..=49 => there + back + [:crash(node), :add(node, pick, 1)] + back
+    50..=59 => [:add(node, pick, 0), :share(pick, :saved), :deliver(0, node, :saved)] + back
+    60..=69 => [:ask(node, pick), :route(0, outcome), :crash(pick)]
+    else => catching_up_steps(edit rng, scale)
+  }
+}
+
+test "and when they mostly have nothing to tell" (seed: Int) {
+  set_time_limit(120s)
+  var rng = random.new(seed), steps: List<Step> = [:enroll(0, :saved), :enroll(0, :saved)]
+  for _ in 0..60 { steps.append(idle_steps(edit rng, :small)) }
+  agrees_with_model(:small, steps)
 }

@@ -71,9 +71,22 @@ fn read_counters(message: List<u8>) -> Map<Text, Counter> {
 
 data SentCatchUp is Bytes { news: SentMessage, rest: Unknown }
 
-pub fn counters_in_catch_up(answer: CatchUp) -> Map<Text, Counter> {
+fn news_in(answer: CatchUp) -> SentState {
   sent = bytes.try_decode<SentCatchUp>(bytes.encode(answer)) else panic("it has these fields")
-  sent.news.state.read_counters()
+  sent.news.state
+}
+
+pub fn counters_in_catch_up(answer: CatchUp) -> Map<Text, Counter> {
+  news_in(answer).read_counters()
+}
+
+// Whether a catch-up has any entry or departed id.
+pub fn tells_anything(answer: CatchUp) -> Bool {
+  sent = news_in(answer)
+  not sent.departed.by_issuer.is_empty()
+    or sent.counters.any(
+      (_, counter) => counter.counted.by_replica.size + counter.cleared.by_replica.size > 0
+    )
 }
 
 fn SentState.read_counters(self) -> Map<Text, Counter> {
