@@ -210,7 +210,7 @@ pub fn Permanent.accept_short<E>(
   Receipt { device: offer.device, keeper: @name }
 }
 
-spec fn Request.wanted(self, peers: Peers) -> Wanted {
+internal spec fn Request.wanted(self, peers: Peers) -> Wanted {
   Wanted { since: @since, asker: peers.number_of(@asker) }
 }
 

@@ -11,6 +11,12 @@ import ./tallies { Tallies, totals_of }
 // `latest` is the position in `answered` of the newest answer that it has taken.
 pub spec data Taker { side: Side, latest: Int = 0 }
 
+// A request. `since` is where the answer at the position `latest` ended, unless it's 0.
+pub spec data Asked { since: Version, latest: Int }
+
+// An answer that had nothing to tell, and the sender as it then was, which a crash may undo.
+pub spec data Unsaved { request: Asked, sender: Side }
+
 pub spec data Link {
   key: Text,
   sender_id: ReplicaId,
@@ -19,10 +25,13 @@ pub spec data Link {
   saved_sender: Side,
   taker: Taker,
   saved_taker: Taker,
-  // The sender as it was at each answer, and what the taker has sent back. Any of these may arrive
-  // at any time, and may answer any request, even one from before a restart.
+  // The sender as it was at each answer that it saved for, and what the taker has sent back. Any of
+  // these may arrive at any time, and may answer any request, even one from before a restart.
   answered: List<Side> = [],
   sent_back: List<State> = [],
+  // So may the taker's requests, and the sender's other answers.
+  asked: List<Asked> = [],
+  unsaved: List<Unsaved> = [],
 }
 
 pub spec fn Link.is_sound(self) -> Bool {
@@ -33,6 +42,8 @@ pub spec fn Link.is_sound(self) -> Bool {
     and @fits_sender(@saved_sender)
     and @fits_taker(@taker)
     and @fits_taker(@saved_taker)
+    and (every request in @asked { @fits_request(request) })
+    and (every answer in @unsaved { @fits_unsaved(answer) })
     and every later in 0..@answered.size {
       @has_saved_own(@answered[later])
         and descends(@saved_sender.state, @answered[later].state, @key)
@@ -62,6 +73,19 @@ spec fn Link.fits_taker(self, taker: Taker) -> Bool {
     or (0 <= taker.latest < @answered.size
       and until == @answered[taker.latest].state.next_version
       and taker.side.state.has_entries_of(@answered[taker.latest].state, @key))
+}
+
+spec fn Link.fits_request(self, request: Asked) -> Bool {
+  request.since == 0
+    or (0 <= request.latest < @answered.size
+      and request.since == @answered[request.latest].state.next_version)
+}
+
+spec fn Link.fits_unsaved(self, answer: Unsaved) -> Bool {
+  request = answer.request
+  @fits_request(request)
+    and @has_saved_own(answer.sender)
+    and (request.since == 0 or descends(answer.sender.state, @answered[request.latest].state, @key))
 }
 
 // No stamp or peer has a number that's yet to be given out, and no other peer has the taker's.
@@ -130,6 +154,38 @@ pub proof fn nothing_is_missed(link: Link, at: Int, since: Version) {
   }
 }
 
+// The same goes for an answer that wasn't saved, even if the sender has since crashed. If it's been
+// overtaken, the taker only needs the entries of the saved answer that its request followed.
+pub proof fn nothing_unsaved_is_missed(link: Link, at: Int) {
+  require link.is_sound() and 0 <= at < link.unsaved.size
+  require link.unsaved[at].request.since <= link.taker.side.peers.heard_until(link.sender_id)
+
+  spec (taker, latest) = (link.taker.side.state, link.taker.latest)
+  spec (request, sender) = (link.unsaved[at].request, link.unsaved[at].sender)
+  spec wanted = Wanted { since: request.since, asker: sender.peers.number_of(link.taker_id) }
+  claim if request.since == 0 or request.latest >= latest {
+    taker.has_all_but(sender.state, wanted, link.key)
+  } else {
+    followed = link.answered[request.latest].state
+    latest < link.answered.size
+      and taker.has_entries_of(link.answered[latest].state, link.key)
+      and link.answered[latest].state.has_heard(followed)
+      and if taker.has_entries_of(followed, link.key) {
+        taker.has_all_but(sender.state, wanted, link.key)
+      }
+  }
+
+  still_has_all(taker, link.saved_taker.side.state, sender, link.taker_id, link.key)
+  if request.since > 0 {
+    followed = link.answered[request.latest].state
+    has_older(taker, sender.state, followed, wanted, link.key)
+    if request.latest >= latest {
+      descends_twice(sender.state, followed, link.answered[latest].state, link.key)
+      has_older(taker, sender.state, link.answered[latest].state, wanted, link.key)
+    }
+  }
+}
+
 // A link starts when neither replica has a record of the other, or when one enrolls the other.
 
 pub proof fn new_replica_fits(side: Side, taker_id: ReplicaId, key: Text) {
@@ -141,7 +197,7 @@ pub proof fn new_replica_fits(side: Side, taker_id: ReplicaId, key: Text) {
 }
 
 pub proof fn strangers_start(link: Link) {
-  require link.answered.is_empty() and link.sent_back.is_empty()
+  require link.answered.is_empty() and link.is_quiet()
   require descends(link.sender.state, link.saved_sender.state, link.key)
   require link.taker.side.state.has_heard(link.saved_taker.side.state)
   require every side in [link.sender, link.saved_sender] {
@@ -154,7 +210,11 @@ pub proof fn strangers_start(link: Link) {
 }
 
 spec fn Link.is_just_saved(self) -> Bool {
-  identical(@saved_sender, @sender) and identical(@saved_taker, @taker) and @sent_back.is_empty()
+  identical(@saved_sender, @sender) and identical(@saved_taker, @taker) and @is_quiet()
+}
+
+spec fn Link.is_quiet(self) -> Bool {
+  @sent_back.is_empty() and @asked.is_empty() and @unsaved.is_empty()
 }
 
 pub proof fn sender_enrolls(link: Link) {
@@ -190,7 +250,9 @@ pub proof fn sender_changes(link: Link, sender: Side) {
 
 pub proof fn sender_catches_up(link: Link, sender: Side, from: ReplicaId, news: News) {
   require link.is_sound() and sender.is_after_news(link.sender, from, news)
-  require from != link.taker_id or any state in link.sent_back { state.has_heard(news.state) }
+  require from != link.taker_id
+    or news.tells_nothing()
+    or any state in link.sent_back { state.has_heard(news.state) }
   claim Link { ..link, sender }.is_sound()
 
   (now, was, peers) = (sender.state, link.sender.state, link.sender.peers)
@@ -221,7 +283,27 @@ pub proof fn sender_answers(link: Link) {
   claim Link { ..link, answered: link.answered + [link.sender] }.is_sound()
 }
 
+pub proof fn sender_answers_unsaved(link: Link, request: Asked) {
+  require link.is_sound() and link.asked.has(request)
+  claim Link {
+    ..link,
+    unsaved: link.unsaved + [Unsaved { request, sender: link.sender }],
+  }.is_sound()
+
+  if request.since > 0 {
+    followed = link.answered[request.latest].state
+    descends_twice(link.sender.state, link.saved_sender.state, followed, link.key)
+  }
+}
+
 // And these are the taker's.
+
+pub proof fn taker_asks(link: Link) {
+  require link.is_sound()
+
+  spec since = link.taker.side.peers.heard_until(link.sender_id)
+  claim Link { ..link, asked: link.asked + [Asked { since, latest: link.taker.latest }] }.is_sound()
+}
 
 pub proof fn taker_changes(link: Link, side: Side) {
   require link.is_sound()
@@ -263,6 +345,13 @@ pub proof fn taker_catches_up(link: Link, side: Side, at: Int, news: News) {
       link.key,
     )
   }
+}
+
+pub proof fn taker_hears_nothing(link: Link, side: Side, news: News) {
+  require link.is_sound() and news.tells_nothing()
+  require news.since <= link.taker.side.peers.heard_until(link.sender_id)
+  require side.is_after_news(link.taker.side, link.sender_id, news)
+  claim Link { ..link, taker: Taker { ..link.taker, side } }.is_sound()
 }
 
 pub proof fn taker_saves(link: Link) {
@@ -327,6 +416,18 @@ proof fn still_has_own(
   require number == no_peer or source != number or taker.has_heard(told)
 
   claim has_own(taker, now, taker_id, key)
+}
+
+proof fn still_has_all(now: State, was: State, sender: Side, taker_id: ReplicaId, key: Text) {
+  require now.has_heard(was) and has_own(was, sender, taker_id, key)
+  claim has_own(now, sender, taker_id, key)
+}
+
+// An entry that's older than the request is as it was in an earlier state of the sender's.
+proof fn has_older(taker: State, sender: State, earlier: State, wanted: Wanted, key: Text) {
+  require descends(sender, earlier, key) and wanted.since <= earlier.next_version
+  require taker.has_all_but(sender, Wanted { ..wanted, since: 0 }, key)
+  claim if taker.has_entries_of(earlier, key) { taker.has_all_but(sender, wanted, key) }
 }
 
 proof fn still_has_entries(now: State, was: State, sender: State, key: Text) {

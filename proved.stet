@@ -246,7 +246,8 @@ pub fn forgetting_is_harmless_in_a_run(
 }
 
 // link.stet ends with this, for an answer that's overtaken by a newer one: the taker has all of the
-// older one's entries, so it has whatever that leaves out.
+// older one's entries, so it has whatever that leaves out. If the answer wasn't saved, the older
+// one is the saved answer that its request followed.
 pub fn overtaken_answer_leaves_out_nothing(
   world: World,
   taker: ReplicaId,
@@ -263,7 +264,8 @@ pub fn overtaken_answer_leaves_out_nothing(
   spec later = world.updates[newer].twin()
   spec earlier = world.updates[older].twin()
   claim if ours.state.has_entries_of(later.state, key) and later.state.has_heard(earlier.state) {
-    ours.state.has_all_but(earlier.state, wanted, key)
+    ours.state.has_entries_of(earlier.state, key)
+      and ours.state.has_all_but(earlier.state, wanted, key)
   }
 
   whole = merged(world.nodes[taker].state(), world.updates[newer].update.state)
@@ -277,7 +279,8 @@ pub fn overtaken_answer_leaves_out_nothing(
 }
 
 // The calls' own claims only follow a helper that calls `save`. These pass a `save` that may fail,
-// and show that there's a message just if that one ran and worked.
+// and show that there's a message just if that one ran and worked, or an answer had nothing to
+// tell.
 
 pub data Store { is_full: Bool, saved: State? }
 pub data StoreFull {}
@@ -329,15 +332,23 @@ pub fn devices_update_needs_a_save(device: Device, edit store: Store) -> Update 
 }
 
 pub fn hubs_answer_needs_a_save(hub: Permanent, request: Request, edit store: Store) -> CatchUp {
-  claim succeeds == (request.sender == :permanent(hub.name) and not store.is_full)
-  claim if succeeds { store.holds(hub.state) }
+  spec has_news = hub.state.has_news(request.wanted(hub.peers))
+  claim succeeds == (request.sender == :permanent(hub.name) and not (has_news and store.is_full))
+  claim has_news or identical(store, old store)
+  claim if succeeds {
+    if has_news { store.holds(hub.state) } else { result.news.tells_nothing() }
+  }
 
   hub.answer(request, replica => store.save(replica.state))
 }
 
 pub fn devices_answer_needs_a_save(device: Device, request: Request, edit store: Store) -> CatchUp {
-  claim succeeds == (request.sender == :device(device.id) and not store.is_full)
-  claim if succeeds { store.holds(device.state) }
+  spec has_news = device.state.has_news(request.wanted(device.peers))
+  claim succeeds == (request.sender == :device(device.id) and not (has_news and store.is_full))
+  claim has_news or identical(store, old store)
+  claim if succeeds {
+    if has_news { store.holds(device.state) } else { result.news.tells_nothing() }
+  }
 
   device.answer(request, replica => store.save(replica.state))
 }

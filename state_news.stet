@@ -14,13 +14,15 @@ pub type News {
 // that key also moves the device's tally to a permanent replica's cleared entry, which is then
 // news. Any other device makes no difference to the key.
 pub fn State.news(self, wanted: Wanted) -> News {
-  claim result.is_from(self, wanted) and result.state.is_blank() != @has_news(wanted)
+  claim result.is_from(self, wanted)
+  claim result.state.is_blank() != @has_news(wanted)
 
   var counters = Map<Text, Counter>()
   for key, counter in @counters {
     invariant every each: Text {
       if @counters.get(each) is some(whole) and not _rest.has(each) {
         (counters.get(each) else Counter {}).is_news_of(whole, wanted, @departed)
+          and counters.has(each) == whole.has_news(wanted)
       } else {
         not counters.has(each)
       }
@@ -29,6 +31,8 @@ pub fn State.news(self, wanted: Wanted) -> News {
     if counter.news(wanted, @departed) is some(changes) { counters[key] = changes }
   }
 
+  prove if counters.size > 0 { counters.has(counters.key_at(0)) }
+  prove counters.is_empty() != any _, counter in @counters { counter.has_news(wanted) }
   has_resets = counters.any((_, counter) => not counter.cleared.is_empty())
   state = if has_resets or wanted.has(@departed_stamp) {
     State { counters, departed: @departed, rosters: @rosters, latest: @latest }
@@ -44,6 +48,7 @@ pub fn State.news(self, wanted: Wanted) -> News {
 
 fn Counter.news(self, wanted: Wanted, departed: Roster) -> Counter? {
   claim (result else Counter {}).is_news_of(self, wanted, departed)
+  claim (result is not none) == @has_news(wanted)
 
   var counted = @counted.only(wanted)
   cleared = @cleared.only(wanted)
@@ -150,6 +155,9 @@ pub spec fn News.is_from(self, whole: State, wanted: Wanted) -> Bool {
       }
     }
 }
+
+// Whether this has no change, and claims no version that its taker hadn't already heard of.
+pub spec fn News.tells_nothing(self) -> Bool { @state.is_blank() and @until == @since }
 
 // Whether this state is the merge of an earlier one and some news, but for its closed keys'
 // rosters.
