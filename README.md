@@ -67,6 +67,22 @@ Requests and answers can be lost, repeated or late, and answers can be taken in 
 fail with `ask_again` if its asker has since restarted from a save older than the request, or has
 heard that the sender has left. The answer to a fresh request is then taken.
 
+## When an answer saves
+`answer` saves first if the catch-up has any entry or departed id. Otherwise its sender has *nothing
+to tell*, and doesn't call `save`, so the answer comes even if a save would have failed. It's taken
+as any other is. A sender has nothing to tell if, since the asker last caught up from it or one
+enrolled the other, it has only:
+- heard what it already knew, or changes to counters from the asker's own catch-ups;
+- added 0, or reset a key that it has never heard of;
+- enrolled other devices, or answered other requests.
+
+The first answer between two other replicas, the first after an upgrade from a build that had no
+catch-ups, and any answer to or from a device that has left may still save. Updates, enrollments,
+offers of either kind and receipts always save.
+
+So a replica that has answered may not have saved what the asker told it. If it crashes, the asker
+sends that again.
+
 ## The calls
 | On either kind of replica | |
 |-|-|
@@ -77,7 +93,7 @@ heard that the sender has left. The answer to a fresh request is then taken.
 | `share(save)` | Returns an `Update` with all that this replica has heard. |
 | `merge(update)` | Takes in any replica's update, in any order and any number of times. |
 | `request(sender)` | Returns a `Request` for `:permanent(name)` or `:device(id)`. It saves and changes nothing. |
-| `answer(request, save)` | Returns a `CatchUp` for the asker, and keeps no record of it. A leaving device can still ask and answer. |
+| `answer(request, save)` | Returns a `CatchUp` for the asker, and keeps no record of it. It saves unless it has nothing to tell. A leaving device can still ask and answer. |
 | `catch_up(answer)` | Has the effect of merging the update that the sender would have shared, or fails and changes nothing. |
 
 | Coming and going | |
@@ -97,9 +113,9 @@ replicas and messages with `bytes.encode`, and read them with `bytes.try_decode`
 
 ## What it needs from you
 - **`save` has to store the replica durably, or fail.** Each call that makes a message, other than
-  a request, calls it first. If it fails there's no message, and you can repeat the call. Changes
-  since the last save are lost in a crash, so call your `save` yourself as often as you like. A
-  replica that will never be restarted can pass `_ => {}`.
+  a request or an answer with nothing to tell, calls it first. If it fails there's no message, and
+  you can repeat the call. Changes since the last save are lost in a crash, so call your `save`
+  yourself as often as you like. A replica that will never be restarted can pass `_ => {}`.
 - **One replica for each name, restarted from its latest save.** A second copy, or an old backup,
   can lose or double counts without notice, and catch-ups to or from it can miss changes. A device
   that's restored from an old backup can be told that it may leave while its new counts are lost. If
@@ -113,15 +129,17 @@ replicas and messages with `bytes.encode`, and read them with `bytes.try_decode`
   with other values.
 
 ## Upgrading a fleet
-This build opens all that earlier builds saved or sent, with the same values. Its updates, whole
-offers and receipts are byte for byte those of the last build that had no catch-ups, so the two
-builds can share and hand off in both directions, and be upgraded in any order. But:
-- Both ends need this build to use requests, catch-ups and short offers. Use the whole messages with
-  a replica that hasn't been upgraded.
-- Earlier builds refuse this one's saved replicas: `bytes.try_decode` returns none. That includes a
-  newly enrolled device, so a device needs this build before an upgraded hub can enroll it.
-- A replica that this build has saved can't go back, and restoring its earlier save is restoring an
-  old backup.
+This build opens all that earlier builds saved or sent, with the same values. It has the same
+formats as the build in which every answer saved, so those two mix freely.
+
+Its updates, whole offers and receipts are byte for byte those of the last build that had no
+catch-ups, so the two can share and hand off in both directions, and be upgraded in any order. But:
+- That build can't use requests, catch-ups or short offers. Use the whole messages with a replica
+  that hasn't been upgraded.
+- It refuses this one's saved replicas: `bytes.try_decode` returns none. That includes a newly
+  enrolled device, so a device has to be upgraded before an upgraded hub can enroll it.
+- A replica that this build has saved can't go back to it, and restoring its earlier save is
+  restoring an old backup.
 - After an upgrade, the first catch-up from each sender may be about as large as an update.
 
 Builds that are older still, and wrote each key's departed ids whole, also refuse this one's updates
@@ -133,8 +151,8 @@ that's upgraded. A replica that had grown under such a build is small once it's 
 ## How large a catch-up is
 A request has two ids and a number. A catch-up or a short offer has the entries that changed at the
 sender since the asker last caught up from it, or since one enrolled the other. That holds across
-restarts, but what the asker hadn't saved is sent again. The first between two other replicas may be
-about as large as an update.
+restarts, but what the asker hadn't saved is sent again, and what the sender lost and hears again
+counts as changed. The first between two other replicas may be about as large as an update.
 - It leaves out what the sender learned from the asker's own catch-ups, unless the sender knows that
   the asker has left. What it learned from the asker's updates is sent back once.
 - It leaves out closed keys that a handoff had nothing to drop from.
@@ -193,8 +211,9 @@ years took 400 kB, and opened in 0.5 s and 900 MB.
 Apart from your `save`, `merge` and `accept` take time for the entries plus the departures, and for
 the ids of just the keys that the message has. So do `catch_up` and `accept_short`, and `answer`
 looks at every entry: a small message saves bytes, but your `save` still writes the whole replica.
-With a million entries, answering took 8 ms and taking the answer 36 ms. A message that tells of
-another hub's handoff also takes time for the replicas that its taker has caught up from.
+With a million entries, answering took 8 ms, even with nothing to tell, and taking the answer 36 ms.
+A message that tells of another hub's handoff also takes time for the replicas that its taker has
+caught up from.
 
 ## What's proved
 The proofs take the claims of Stet's own libraries as given, and are about calls that return.
@@ -215,10 +234,11 @@ The proofs take the claims of Stet's own libraries as given, and are about calls
   there, or had already dropped one, nor has any replica that then hears from that hub.
 - After a handoff, each of the hub's wholly cleared keys has the latest departed ids, or those that
   a key in use has too.
-- An update, a catch-up, a new device, an offer of either kind or a receipt is returned only after
-  `save` succeeded on the whole replica, which for a receipt had taken the tally. If the save
-  succeeds, so does the call. That's proved for the `save` functions that this package passes, which
-  include one that may fail.
+- An update, a new device, an offer of either kind, a receipt, or a catch-up with any entry or
+  departed id is returned only after `save` succeeded on the whole replica, which for a receipt had
+  taken the tally. If the save succeeds, so does the call. Any other catch-up is returned without a
+  call of `save`. That's proved for the `save` functions that this package passes, which include one
+  that may fail.
 - A device only offers to one replica, makes no changes after that, and may leave only on that one's
   receipt. `hand_off`, `hand_off_short` and `confirm` leave its state alone.
 - A catch-up or a short offer is refused just when it's for another replica, or starts later than
@@ -253,8 +273,9 @@ or damaged messages, as "What it needs from you" requires.
   is the same, then and later, and a catch-up leaves the same tallies. That supposes that the taker
   has all that was left out.
 - It does have that (link.stet), for any two replicas that make any calls, save, and restart from
-  their latest saves, whichever answers are lost, repeated or late. If it has already taken a newer
-  answer, this needs one more law (proved.stet), which is for runs without crashes.
+  their latest saves, whichever answers are lost, repeated or late. That includes an answer that
+  didn't save, even if its sender then crashes. If the taker has already taken a newer answer, this
+  needs one more law (proved.stet), which is for runs without crashes.
 
 The second half takes as given that a restart brings back the *stamps*, which say when each entry
 changed, and that an earlier build's save opens with blank ones. Both are only tested.
@@ -265,6 +286,7 @@ changed, and that an earlier build's save opens with blank ones. Both are only t
   replica's values and `keys()`, and the three suppositions on its real tallies. Each catch-up or
   short offer that's taken is compared with the whole message, entry by entry.
 - That an answer is only refused after a restart or a departure, and never for a fresh request.
+- That the calls listed under "When an answer saves" leave a sender with nothing to tell.
 - How large requests, catch-ups, short offers and saves are, and which failure each refusal has.
 - That through a whole run, every replica lacks the entries that it should. The model works out from
   its own changes which must be gone.
@@ -275,7 +297,8 @@ changed, and that an earlier build's save opens with blank ones. Both are only t
 - That the bytes grow with the entries plus the departures, where keys are reset and used again.
 - What a call costs in time and memory.
 - That replicas and messages read back from bytes, including those of an older build, and that an
-  older build's records refuse what they can't read. That the whole messages' bytes haven't changed.
+  older build's records refuse what they can't read. That the whole messages' bytes haven't changed,
+  nor those of a request or of a catch-up with something to tell.
 
 ## What's checked at run time
 A state that contradicts itself, as by clearing more of a present replica's tally than it counts, is
