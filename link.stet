@@ -181,7 +181,6 @@ pub proof fn nothing_unsaved_is_missed(link: Link, at: Int) {
     has_older(taker, sender.state, followed, wanted, link.key)
     if request.latest >= latest {
       descends_twice(sender.state, followed, link.answered[latest].state, link.key)
-      has_older(taker, sender.state, link.answered[latest].state, wanted, link.key)
     }
   }
 }
