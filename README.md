@@ -216,75 +216,72 @@ A message that tells of another hub's handoff also takes time for the replicas t
 caught up from.
 
 ## What's proved
-The proofs take the claims of Stet's own libraries as given, and are about calls that return.
+The proofs stop short of the bytes themselves, and don't rule out a panic or running out of memory.
+They take the claims of Stet's own libraries as given.
 
-**Of each call, in every state:**
+An *entry* is one replica's tally under one key, or how much of that tally a reset has cleared.
+
+**Of each call:**
 - Merging the same updates gives the same values, in any order and with any repeats.
 - `add` changes one counter by exactly its amount, and `reset` brings one to 0. An older update
   doesn't undo a reset.
 - `value` is exact, and fails just when that's beyond 64 bits. `keys()` lists just the keys that
   aren't 0, however large, sorted and once each.
-- `enroll` gives the device the hub's entries and departed ids and its next number, names the hub as
-  the issuer, and leaves the hub's state alone. No other call changes that number, and none changes
-  a name or an id.
-- Accepting a whole offer, even a repeated one, leaves every value as merging the device's state
+- A new device starts with its hub's counts, and the hub's next device number. Only `enroll` changes
+  that number, and it changes no count. No call changes a name or an id.
+- Accepting a whole offer, even a repeated one, leaves every value as merging the device's update
   would.
-- No state has a counted entry for a device that it knows has left.
-- After a handoff, a wholly cleared key has no entry for the device. If the hub had an entry for it
-  there, or had already dropped one, nor has any replica that then hears from that hub.
-- After a handoff, each of the hub's wholly cleared keys has the latest departed ids, or those that
-  a key in use has too.
-- An update, a new device, an offer of either kind, a receipt, or a catch-up with any entry or
-  departed id is returned only after `save` succeeded on the whole replica, which for a receipt had
-  taken the tally. If the save succeeds, so does the call. Any other catch-up is returned without a
-  call of `save`. That's proved for the `save` functions that this package passes, which include one
-  that may fail.
+- Once a replica knows that a device has left, it keeps no tally for it, and no record of having
+  caught up from it. It may still keep how much of that tally was cleared.
+- After a handoff, a wholly cleared key has no entry for the device at the hub. If the hub had one
+  there, or had already dropped one, it's also gone from any replica that then merges its update.
+- After a handoff, the hub's wholly cleared keys add at most one copy of the departed ids.
+- An update, a new device, an offer of either kind or a receipt is returned just when `save`
+  succeeds. What's saved has all that the message tells, and for a receipt, the device's tally.
+  That's proved for sample `save` functions, including one that may fail.
+- The same goes for a catch-up with any entry or departed id. Any other is returned without a save.
 - A device only offers to one replica, makes no changes after that, and may leave only on that one's
-  receipt. `hand_off`, `hand_off_short` and `confirm` leave its state alone.
-- A catch-up or a short offer is refused just when it's for another replica, or starts later than
-  its taker has heard up to. Then nothing changes. Nor does it for a short offer from a device that
-  has already left, which is never refused by its recipient.
-- No call leaves a record of having caught up from a device that the replica knows has left.
-- The records that a replica is written as, and restored from, keep its name or id, its count of
-  devices, its stage, every tally and each key's departed ids. A state that's written is never
-  refused, and has the same values, at once and after merging any other. A catch-up's records keep
-  all of its news. This stops short of the bytes themselves.
+  receipt. Offering and taking the receipt change none of its counts.
+- A catch-up or a short offer is refused just when it's for another replica, or carries on from a
+  point that its taker hasn't reached. A refusal changes nothing. But once a hub has a device's
+  tally, it refuses no further short offer from it, and is left unchanged by one.
+- What a replica saves has its name or id, its count of devices, how far its handoff has got, every
+  entry and each key's departed ids. It's never refused as contradicting itself, and once restored
+  has the same values, then and after any later update. Writing a catch-up loses none of its news.
 
-**Of whole runs** (runs.stet), in which any number of hubs and devices make the public calls in any
-order, and messages are lost, repeated, late or delivered to the wrong replica:
-- Every value, at every replica, is what it would be if offers were only updates and no device ever
-  left (plain.stet). So no handoff loses or doubles a count, or changes what a reset clears.
-- A key is found wholly cleared just when every replica's changes to it have been cleared.
+**Of whole runs without crashes or failed saves** (runs.stet, proved.stet). Any number of hubs and
+devices add, reset, enroll, share updates and hand off by whole offers, in any order. Messages can
+be lost, repeated, late or delivered to the wrong replica. Each name is used once and no message is
+forged or damaged, as "What it needs from you" requires.
+- No handoff loses or doubles a count, or changes what a reset clears. Every value, at every
+  replica, is what it would be if offers were only updates and no device ever left (plain.stet).
+- A key is found wholly cleared just when every change to it that the replica has heard of has been
+  cleared.
 - No id is given out twice.
 - A device that may leave has left its whole tally with the replica that it chose.
 - A change counts in full at a replica that hadn't seen it, whatever that replica has reset.
-- Neither a handoff nor the entries that it drops make a difference to the values of a replica that
-  hears of it later, whatever resets either of them has made or merged.
+- Neither a handoff nor the entries that it drops change the values of a replica that hears of it
+  later, whatever was reset meanwhile.
 
-The last two are laws about two replicas (proved.stet). They suppose that nobody knows more of a
-replica's tally than it does, that no other hub has taken the device's, and that one history of
-handoffs explains both states (history.stet). The calls are proved to keep all three true.
+**Of catching up.** A catch-up or a short offer that's taken should have the effect of the whole
+message. That's proved in two halves, but no proof joins them, so the rule as a whole is only
+tested.
+- If its taker already has all that it leaves out, it gives the same values as the whole message,
+  then and later, and a catch-up leaves the same entries. The rules of whole runs then still hold.
+  This half is for runs without crashes.
+- Its taker does have all that it leaves out, whichever answers are lost, repeated or late
+  (link.stet). This half holds even if either replica restarts from its latest save, and for answers
+  that didn't save. But for an answer that's taken after a newer one, it's only proved without
+  crashes.
 
-These runs stop short of crashes and failed saves. They also use each name once, and have no forged
-or damaged messages, as "What it needs from you" requires.
-
-**Of catching up,** in two halves:
-- In those runs, a catch-up or a short offer that's taken counts as the whole message: every value
-  is the same, then and later, and a catch-up leaves the same tallies. That supposes that the taker
-  has all that was left out.
-- It does have that (link.stet), for any two replicas that make any calls, save, and restart from
-  their latest saves, whichever answers are lost, repeated or late. That includes an answer that
-  didn't save, even if its sender then crashes. If the taker has already taken a newer answer, this
-  needs one more law (proved.stet), which is for runs without crashes.
-
-The second half takes as given that a restart brings back the *stamps*, which say when each entry
-changed, and that an earlier build's save opens with blank ones. Both are only tested.
+The second half relies on the *stamps*, which say when each entry changed. It's only tested that a
+restart brings them back, and that an earlier build's save opens with blank ones.
 
 ## What's only tested
 - Runs with crashes and failed saves. They're compared with a model that remembers every change,
   with up to four hubs and four keys, and sums beyond 64 bits. After each step, it checks every
-  replica's values and `keys()`, and the three suppositions on its real tallies. Each catch-up or
-  short offer that's taken is compared with the whole message, entry by entry.
+  replica's values, `keys()` and entries. Each catch-up or short offer that's taken is compared with
+  the whole message, entry by entry.
 - That an answer is only refused after a restart or a departure, and never for a fresh request.
 - That the calls listed under "When an answer saves" leave a sender with nothing to tell.
 - How large requests, catch-ups, short offers and saves are, and which failure each refusal has.
