@@ -1,5 +1,57 @@
 # Reviews
 
+## 2027-01-07, of 69b3641
+**One bug, of speed.** No value was wrong. This review looked where the one below didn't.
+
+### Bug: a merge takes over a minute if the keys were reset in another order since the last one
+**Input.** There's one hub, H, and saves do nothing. To "bill" a key, H resets it and adds 1.
+1. 10,000 unenrolled devices hand off to H, and H adds 1 to each of 100,000 keys.
+2. On each of 365 days, one more such device hands off, and H bills the next 365th of the keys.
+3. H enrolls A, which stays offline and changes nothing.
+4. Step 2 is repeated, with the keys in the same order, or else shuffled.
+5. A merges H's update, or catches up from H, or hands off to H by a whole offer.
+
+**Right answer.** Under a second, in either order. README.md says that the time to "merge all of its
+keys" grows with a replica's entries plus the number of its distinct sets of departed ids times the
+gaps and names in each. Those are the same in both orders: each side has about 365 sets, and the
+update is 6,485,845 bytes. README.md's warning about unrelated orders is of size, for several hubs.
+
+**What it did,** in an optimized build:
+
+| | Same order | Shuffled |
+|-|-|-|
+| Reading the update | 0.3 s | 0.5 s |
+| `A.merge` | 0.3 s | **72 s** |
+| `A.catch_up` | 0.4 s | **74 s** |
+| `H.accept`, during which H can serve nobody | 0.3 s | **24 s** |
+
+- Enrolled devices do it too. With one lost for each that hands off, and 20,000 of each in step 1,
+  those three calls took 75 s, 83 s and 41 s, against about half a second or less.
+- It needs no shuffle, nor a year offline. For 540 days, 30 unenrolled devices left each day, and
+  each of 50,000 keys had a 1 in 90 chance of being billed. A phone's 4 MB save opened in 0.3 s, but
+  `catch_up` took 1.6 s after a week away, 9 s after 30 days and 28 s after 180.
+- A quicker case has 5,000 devices, 20,000 keys and 180 days. `merge` took 5.5 s against 0.06 s.
+
+### What else I tried
+- 1,840 long random runs beside a model of my own, with up to 5 hubs and about 100 replicas each
+  (550 in the longest), so that the departed ids had many gaps. They had crashes, lost, repeated and
+  late messages, and failed saves that did or didn't reach the disk. Messages went as values, as
+  bytes or both ways. Every value was right and every device could leave. Once all had caught up,
+  no answer between replicas that weren't leaving saved.
+- In 300 of those, that a replica that's written and read back answers with the same entries.
+- Six of those runs built as JavaScript, where they passed too.
+- README.md's exchange and short handoff with `io.save`, on a simulated disk with crashes, errors
+  and a power cut, and `accept` in a canceled task. No device was let go before its tally was saved.
+
+### For the owner to decide
+README.md or NOTES.md allows both of these, but they could hurt a user.
+1. **A device can leave with another's counts undelivered.** A adds 5, and H takes its short offer,
+   but the receipt is lost. A hears that B added 3, makes another short offer, and may leave. H reads
+   5, where a whole offer gives 8. If B is lost, so are the 3. This is the exception in rule 11.
+2. **One reset can make a catch-up as large as an update.** After 10,000 unenrolled devices have left
+   a hub with one key, an add reaches a phone in 94 bytes. Each reset takes 437,878, though nobody
+   has left since the phone last caught up.
+
 ## 2027-01-07, of 205be4a
 **No bug found.**
 
