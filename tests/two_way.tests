@@ -3,6 +3,7 @@
 import bytes
 import counters { Device, Permanent }
 import ./exchange { read_back }
+import ./wire
 
 type Disk { contents: List<u8> = [], saves: Int = 0 }
 
@@ -39,4 +40,46 @@ test "a hub that restarts still has what a phone told it" {
   }
 
   expect pair.hub_disk.open<Permanent>().value("x") == 100
+}
+
+type Key = x | y
+type Step = hub_adds(Key, i8) | phone_adds(Key, i8) | hub_resets(Key) | phone_resets(Key) | visitor
+
+fn Pair.run(edit self, step: Step) {
+  match step {
+    :hub_adds(key, amount) => @hub.add(key.name, amount)
+    :phone_adds(key, amount) => @phone.add(key.name, amount)
+    :hub_resets(key) => @hub.reset(key.name)
+    :phone_resets(key) => @phone.reset(key.name)
+    :visitor => {
+      var visitor = @hub.enroll(saved => @hub_disk.save(saved))
+      _ = @hub.accept(visitor.hand_off("H", _ => {}), saved => @hub_disk.save(saved))
+    }
+  }
+}
+
+test "after an exchange, either disk alone has all that both knew, and an idle one saves nothing" (
+  rounds: List<List<Step>>,
+) {
+  var pair = Pair.new()
+  for steps in rounds {
+    for step in steps { pair.run(step) }
+    pair.sync()
+    known = wire.counters_in(pair.hub.share(_ => {}))
+    for saved in [
+      pair.hub_disk.open<Permanent>().share(_ => {}),
+      pair.phone_disk.open<Device>().share(_ => {}),
+    ] {
+      counters = wire.counters_in(saved)
+      expect counters.size == known.size
+      for key, counter in known {
+        expect counters[key].counted == counter.counted
+          and counters[key].cleared.tallies == counter.cleared.tallies
+      }
+    }
+
+    saves = pair.hub_disk.saves + pair.phone_disk.saves
+    pair.sync()
+    expect pair.hub_disk.saves + pair.phone_disk.saves == saves
+  }
 }
