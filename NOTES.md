@@ -48,6 +48,8 @@ None.
     of, enrolled other devices or answered other requests. The first answer between two other
     replicas, the first after an upgrade, and any to or from a device that has left may still save.
 18. Requests and catch-ups work in both directions with the build in which every answer saved.
+19. Taking a catch-up saves nothing, and says yes just when it has any entry or departed id, even if
+    it's a repeat. So a taker that's saved on each yes loses nothing that a catch-up told it.
 
 ## Other rules
 - A device that learns from an update that it has already left refuses changes with `Leaving`, but

@@ -50,8 +50,11 @@ vote takes a request of 24 bytes and an answer of about 100, where an update tak
 import local/counters { CatchUpError, Device, Permanent }
 
 fn sync(edit hub: Permanent, edit phone: Device) {
-  hub.catch_up(phone.answer(hub.request(:device(phone.id)), save_phone))
-  phone.catch_up(hub.answer(phone.request(:permanent(hub.name)), save_hub))
+  to_hub = phone.answer(hub.request(:device(phone.id)), save_phone)
+  if hub.catch_up(to_hub) { save_hub(hub) }
+
+  to_phone = hub.answer(phone.request(:permanent(hub.name)), save_hub)
+  if phone.catch_up(to_phone) { save_phone(phone) }
 }
 
 fn leave(edit hub: Permanent, edit phone: Device) {
@@ -80,8 +83,10 @@ The first answer between two other replicas, the first after an upgrade from a b
 catch-ups, and any answer to or from a device that has left may still save. Updates, enrollments,
 offers of either kind and receipts always save.
 
-So a replica that has answered may not have saved what the asker told it. If it crashes, the asker
-sends that again.
+So a replica that has answered may not have saved what the asker told it, and `catch_up` saves
+nothing. It returns true just when the catch-up has any entry or departed id, even if it's a repeat.
+**Save the taker then,** as `sync` does. If that save fails, try it again, since the next catch-up
+may return false. A taker that crashes first is sent the same again, unless the sender has been lost.
 
 ## The calls
 | On either kind of replica | |
@@ -94,7 +99,7 @@ sends that again.
 | `merge(update)` | Takes in any replica's update, in any order and any number of times. |
 | `request(sender)` | Returns a `Request` for `:permanent(name)` or `:device(id)`. It saves and changes nothing. |
 | `answer(request, save)` | Returns a `CatchUp` for the asker, and keeps no record of it. It saves unless it has nothing to tell. A leaving device can still ask and answer. |
-| `catch_up(answer)` | Has the effect of merging the update that the sender would have shared, or fails and changes nothing. |
+| `catch_up(answer)` | Has the effect of merging the update that the sender would have shared, or fails and changes nothing. It doesn't save, and returns whether the answer had anything to tell. |
 
 | Coming and going | |
 |-|-|
@@ -240,6 +245,7 @@ An *entry* is one replica's tally under one key, or how much of that tally a res
   succeeds. What's saved has all that the message tells, and for a receipt, the device's tally.
   That's proved for sample `save` functions, including one that may fail.
 - The same goes for a catch-up with any entry or departed id. Any other is returned without a save.
+- `catch_up` returns true just for a catch-up with any entry or departed id.
 - A device only offers to one replica, makes no changes after that, and may leave only on that one's
   receipt. Offering and taking the receipt change none of its counts.
 - A catch-up or a short offer is refused just when it's for another replica, or carries on from a
@@ -284,6 +290,8 @@ restart brings them back, and that an earlier build's save opens with blank ones
   the whole message, entry by entry.
 - That an answer is only refused after a restart or a departure, and never for a fresh request.
 - That the calls listed under "When an answer saves" leave a sender with nothing to tell.
+- That a catch-up for which `catch_up` returns false changes nothing, and that after the `sync`
+  above, each side's save has all that both knew.
 - How large requests, catch-ups, short offers and saves are, and which failure each refusal has.
 - That through a whole run, every replica lacks the entries that it should. The model works out from
   its own changes which must be gone.

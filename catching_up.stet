@@ -77,7 +77,8 @@ pub fn Permanent.answer<E>(self, request: Request, save: fn(Permanent) fails E) 
 }
 
 // Takes the answer to any of this replica's requests, which has the effect of the sender's update.
-pub fn Permanent.catch_up(edit self, answer: CatchUp) fails CatchUpError {
+// Returns whether it had anything to tell, even as a repeat. If so, save this replica.
+pub fn Permanent.catch_up(edit self, answer: CatchUp) -> ignorable Bool fails CatchUpError {
   claim succeeds
     == (answer.asker == :permanent(@name)
       and answer.news.since <= (old @peers).heard_until(answer.sender))
@@ -86,6 +87,8 @@ pub fn Permanent.catch_up(edit self, answer: CatchUp) fails CatchUpError {
   } else {
     identical(self, old self)
   }
+
+  claim if succeeds { result != answer.news.state.is_blank() }
 
   answer.deliver(:permanent(@name), edit @state, edit @peers)
 }
@@ -121,7 +124,8 @@ pub fn Device.answer<E>(self, request: Request, save: fn(Device) fails E) -> Cat
 }
 
 // Takes the answer to any of this device's requests, which has the effect of the sender's update.
-pub fn Device.catch_up(edit self, answer: CatchUp) fails CatchUpError {
+// Returns whether it had anything to tell, even as a repeat. If so, save this device.
+pub fn Device.catch_up(edit self, answer: CatchUp) -> ignorable Bool fails CatchUpError {
   claim succeeds
     == (answer.asker == :device(@id)
       and answer.news.since <= (old @peers).heard_until(answer.sender))
@@ -130,6 +134,8 @@ pub fn Device.catch_up(edit self, answer: CatchUp) fails CatchUpError {
   } else {
     identical(self, old self)
   }
+
+  claim if succeeds { result != answer.news.state.is_blank() }
 
   answer.deliver(:device(@id), edit @state, edit @peers)
 }
@@ -218,9 +224,10 @@ fn Request.answer(self, state: State, peers: Peers) -> CatchUp {
   CatchUp { asker: @asker, sender: @sender, news: peers.news_for(state, @asker, @since) }
 }
 
-fn CatchUp.deliver(self, taker: ReplicaId, edit state: State, edit peers: Peers)
+fn CatchUp.deliver(self, taker: ReplicaId, edit state: State, edit peers: Peers) -> Bool
     fails CatchUpError {
   check_address(@asker, taker)
   if not peers.can_take(@sender, @news) { fail CatchUpError.ask_again }
   peers.take_news(edit state, @sender, @news)
+  not @news.state.is_empty()
 }

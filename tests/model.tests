@@ -443,7 +443,7 @@ fn Node.check_is_short(self, answer: CatchUp, asker: Model) {
 
 fn Node.catch_up(edit self, answer: CatchUp, packet: Packet) {
   var twin = @twin()
-  match edit @replica {
+  is_told = match edit @replica {
     :hub(hub) => hub.catch_up(answer)
     :device(device) => device.catch_up(answer)
   } catch refusal {
@@ -457,7 +457,8 @@ fn Node.catch_up(edit self, answer: CatchUp, packet: Packet) {
     return
   }
 
-  expect answer.asker == @author()
+  expect answer.asker == @author() and is_told == wire.tells_anything(answer)
+  expect is_told or @counters() == twin.counters()
   @check_full_effect(twin, packet)
   snapshot = packet.snapshot else panic("an answer has one")
   keep_later(edit @model.caught_up, answer.sender, snapshot)

@@ -25,21 +25,45 @@ fn Pair.new() -> Pair {
   Pair { hub, phone, hub_disk, phone_disk }
 }
 
-fn Pair.sync(edit self) {
+// Returns whether the hub got a yes, and whether the phone did.
+fn Pair.sync(edit self) -> ignorable (Bool, Bool) {
   to_hub = @phone.answer(@hub.request(:device(@phone.id)), saved => @phone_disk.save(saved))
-  @hub.catch_up(read_back(to_hub))
+  is_hub_told = @hub.catch_up(read_back(to_hub))
+  if is_hub_told { @hub_disk.save(@hub) }
+
   to_phone = @hub.answer(@phone.request(:permanent("H")), saved => @hub_disk.save(saved))
-  @phone.catch_up(read_back(to_phone))
+  is_phone_told = @phone.catch_up(read_back(to_phone))
+  if is_phone_told { @phone_disk.save(@phone) }
+  (is_hub_told, is_phone_told)
 }
 
 test "a hub that restarts still has what a phone told it" {
   var pair = Pair.new()
   for _ in 0..100 {
     pair.phone.add("x", 1)
-    pair.sync()
+    expect pair.sync() == (true, false)
   }
 
-  expect pair.hub_disk.open<Permanent>().value("x") == 100
+  pair.hub = pair.hub_disk.open<Permanent>()
+  expect pair.hub.value("x") == 100
+
+  saves = pair.hub_disk.saves + pair.phone_disk.saves
+  for _ in 0..100 { expect pair.sync() == (false, false) }
+  expect pair.hub_disk.saves + pair.phone_disk.saves == saves
+
+  pair.hub.add("x", 1)
+  answer = pair.hub.answer(pair.phone.request(:permanent("H")), _ => {})
+  for _ in 0..2 { expect pair.phone.catch_up(read_back(answer)) }
+  expect pair.phone.value("x") == 101
+}
+
+test "a departure gets a yes, though it changes no key" {
+  var hub = Permanent("H"), ann = hub.enroll(_ => {}), bo = hub.enroll(_ => {})
+  _ = hub.accept(bo.hand_off("H", _ => {}), _ => {})
+  for expected in [true, false] {
+    answer = read_back(hub.answer(ann.request(:permanent("H")), _ => {}))
+    expect ann.catch_up(answer) == expected and ann.keys().is_empty()
+  }
 }
 
 type Key = x | y
