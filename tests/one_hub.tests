@@ -1,0 +1,68 @@
+// With one hub, time and memory grow with the entries plus the departures, whichever keys are reset
+// and in whatever order. In a test, a limit on CPU time counts calls and loop passes, so these
+// don't depend on the machine.
+
+import bytes
+import counters { Device, Permanent, Update }
+import tasks
+import ./exchange { read_back }
+
+// What makes the list of departed devices long.
+type Departures = unenrolled | with_gaps
+
+fn new_device(edit hub: Permanent, serial: Int, kind: Departures) -> Device {
+  if kind is :unenrolled { return Device.unenrolled("kiosk-{serial}") }
+  _ = hub.enroll(_ => {})
+  hub.enroll(_ => {})
+}
+
+fn see_off(edit hub: Permanent, take device: Device) {
+  _ = hub.accept(device.hand_off(hub.name, _ => {}), _ => {})
+}
+
+fn bill(edit hub: Permanent, key: Str) {
+  hub.reset(key)
+  hub.add(key, 1)
+}
+
+type Reunion = merge | catch_up | accept
+
+// Brings a saved hub and phone together, and returns the values at the one that hears.
+fn values_after(reunion: Reunion, saved_hub: [u8], saved_phone: [u8]) -> List<Int> {
+  var hub = bytes.try_decode<Permanent>(saved_hub) else panic("it was just written")
+  var phone = bytes.try_decode<Device>(saved_phone) else panic("it was just written")
+  match reunion {
+    :merge => phone.merge(read_back(hub.share(_ => {})))
+    :catch_up => phone.catch_up(read_back(hub.answer(phone.request(:permanent("H")), _ => {})))
+    :accept => {
+      _ = hub.accept(read_back(phone.hand_off("H", _ => {})), _ => {})
+      return hub.keys().map(key => hub.value(key))
+    }
+  }
+
+  phone.keys().map(key => phone.value(key))
+}
+
+test "a phone that was away while the keys were billed in another order merges quickly" {
+  set_time_limit(120s)
+  (kind, stride) = (each(Departures.all), each(1, 7919))
+  (departures, days, keys) = (500, 40, 1600)
+  var hub = Permanent("H"), devices = List<Device>(), saved_phone = List<u8>()
+  for serial in 0..departures + 2 * days { devices.push(new_device(edit hub, serial, kind)) }
+  for _ in 0..departures { see_off(edit hub, devices.remove(0)) }
+  for number in 0..keys { hub.add("key-{number}", 1) }
+  for step in [1, stride] {
+    saved_phone = bytes.encode(hub.enroll(_ => {}))
+    for place in 0..keys {
+      if place % (keys / days) == 0 { see_off(edit hub, devices.remove(0)) }
+      bill(edit hub, "key-{place * step % keys}")
+    }
+  }
+
+  saved_hub = bytes.encode(hub)
+  for reunion in Reunion.all {
+    limits = tasks.Limits { cpu: :total(50ms) }
+    values = tasks.isolated(limits, () => values_after(reunion, saved_hub, saved_phone))
+    expect values == List.filled(keys, 1)
+  }
+}
