@@ -66,3 +66,31 @@ test "a phone that was away while the keys were billed in another order merges q
     expect values == List.filled(keys, 1)
   }
 }
+
+// Each device adds to its own key and hands off, and the hub bills that key.
+fn phone_after_billing(devices: Size, kind: Departures) -> List<u8> {
+  var hub = Permanent("H"), leavers = List<Device>()
+  for serial in 0..devices { leavers.push(new_device(edit hub, serial, kind)) }
+  for serial, edit device in leavers {
+    device.add("usage-{serial}", 3)
+    _ = hub.accept(device.hand_off("H", _ => {}), _ => {})
+    bill(edit hub, "usage-{serial}")
+  }
+
+  bytes.encode(hub.enroll(_ => {}))
+}
+
+test "a hub that bills a key after each departure stays small in memory, and so does its phone" {
+  set_time_limit(120s)
+  kind = each(Departures.all)
+  saved = tasks.isolated(limits: tasks.Limits { memory: 5_000_000 }, () => {
+    phone_after_billing(1000, kind)
+  })
+
+  values = tasks.isolated(limits: tasks.Limits { memory: 4_000_000 }, () => {
+    phone = read_back(bytes.try_decode<Device>(saved) else panic("it was just written"))
+    phone.keys().map(key => phone.value(key))
+  })
+
+  expect values == List.filled(1000, 1)
+}
