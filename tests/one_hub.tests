@@ -3,7 +3,8 @@
 // don't depend on the machine.
 
 import bytes
-import counters { Device, Permanent, Update }
+import counters { Device, Permanent }
+import random
 import tasks
 import ./exchange { read_back }
 
@@ -93,4 +94,71 @@ test "a hub that bills a key after each departure stays small in memory, and so 
   })
 
   expect values == List.filled(1000, 1)
+}
+
+// One hub, the phones that stay with it, and the visitors that haven't yet left.
+type Fleet { hub: Permanent, phones: List<Device>, visitors: List<Device> = [], rng: random.Rng }
+
+const fleet_keys = 600
+
+fn Fleet.new(seed: Int) -> Fleet {
+  var hub = Permanent("H"), phones = List<Device>()
+  for number in 0..fleet_keys { hub.add("key-{number}", 1) }
+  for _ in 0..3 {
+    phones.push(hub.enroll(_ => {}))
+  }
+
+  Fleet { hub, phones, rng: random.new(seed) }
+}
+
+// A visitor comes, and once there are more than `crowd`, any one of them leaves.
+fn Fleet.turn_over(edit self, serial: Int, kind: Departures, crowd: Size) {
+  var visitor = new_device(edit @hub, serial, kind)
+  visitor.add("key-{@rng.below(fleet_keys)}", 3)
+  @visitors.push(visitor)
+  if @visitors.size > crowd {
+    see_off(edit @hub, @visitors.swap_remove(@rng.below(@visitors.size)))
+  }
+}
+
+// The last phone is away throughout, and the others each hear of departures at their own times.
+fn Fleet.step(edit self) {
+  key = "key-{@rng.below(fleet_keys)}"
+  edit phone = @phones[@rng.below(@phones.size - 1)]
+  match @rng.below(100) {
+    0..=49 => bill(edit @hub, key)
+    50..=84 => {
+      phone.reset(key)
+      phone.add(key, 1)
+    }
+    85..=94 => phone.catch_up(@hub.answer(phone.request(:permanent("H")), _ => {}))
+    95..=96 => phone.merge(@hub.share(_ => {}))
+    97..=98 => @hub.catch_up(phone.answer(@hub.request(:device(phone.id)), _ => {}))
+    else => phone = read_back(phone)
+  }
+}
+
+test "whoever resets the keys, and whenever, a reunion's time and memory follow the saved bytes" {
+  set_time_limit(120s)
+  var fleet = Fleet(each(0..2))
+  (kind, crowd) = (each(Departures.all), each(0, 40))
+  for serial in 0..700 {
+    fleet.turn_over(serial, kind, crowd)
+    for _ in 0..3 { fleet.step() }
+    if serial == 400 {
+      fleet.phones[2] = fleet.hub.enroll(_ => {})
+    }
+  }
+
+  saved_hub = bytes.encode(fleet.hub)
+  for phone in fleet.phones {
+    saved_phone = bytes.encode(phone)
+    size = saved_hub.size + saved_phone.size
+    limits = tasks.Limits { cpu: :total(1us * size / 4), memory: 50 * size }
+    found = Reunion.all.map(reunion => {
+      tasks.isolated(limits, () => values_after(reunion, saved_hub, saved_phone))
+    })
+
+    expect found.all(values => values == found[0])
+  }
 }
