@@ -81,30 +81,59 @@ pub fn NumberSet.merge(edit self, other: NumberSet) {
     @contains(number) == ((old self).contains(number) or other.contains(number))
   }
 
-  var runs = @runs + other.runs
-  runs.sort_by_int(run => run.first)
-  @runs = joined(runs)
+  // Our runs are copied in bulk, so adding a few to many takes about as long as comparing them.
+  var runs = List<Run>(), at = 0
+  runs.reserve(@runs.size + other.runs.size)
+  for their_at, run in other.runs {
+    invariant 0 <= at <= @runs.size and are_apart(runs)
+    invariant if runs.last() is some(latest) {
+      (at == @runs.size or latest.last < @runs[at].first - 1)
+        and their_at > 0
+        and latest.first <= other.runs[their_at - 1].first
+    }
+
+    invariant every number: Number {
+      covers(runs, number)
+        == (covers(@runs[..at], number) or covers(other.runs[..their_at], number))
+    }
+
+    rest = @runs[at..]
+    before = rest.partition_point(ours => ours.last < run.first - 1)
+    through = rest.partition_point(ours => ours.first - 1 <= run.last)
+    runs.extend(rest[..before])
+    join(edit runs, run.with_all(rest[before..through]))
+    at += through
+  }
+
+  runs.extend(@runs[at..])
+  @runs = runs
 }
 
-// Joins the runs that overlap or touch.
-fn joined(runs: [Run]) -> List<Run> {
-  proved require every j in 0..runs.size {
-    every i in 0..j { runs[i].first <= runs[j].first }
+// Returns the run that this one makes with those that it overlaps or touches.
+fn Run.with_all(self, others: [Run]) -> Run {
+  proved require are_apart(others)
+  proved require every other in others { other.last >= @first - 1 and other.first - 1 <= @last }
+  claim every number: Number {
+    (result.first <= number <= result.last) == (@first <= number <= @last or covers(others, number))
   }
 
-  claim are_apart(result)
-  claim every number: Number { covers(result, number) == covers(runs, number) }
+  if others.is_empty() { return self }
+  Run { first: min(@first, others[0].first), last: max(@last, others[others.size - 1].last) }
+}
 
-  var apart = List<Run>()
-  for run in runs {
-    if apart.last() is some(latest) and run.first - 1 <= latest.last {
-      apart[apart.size - 1] = Run { first: latest.first, last: max(latest.last, run.last) }
-    } else {
-      apart.push(run)
-    }
+// Adds a run that starts no earlier than the last, and joins the two if they overlap or touch.
+fn join(edit runs: List<Run>, run: Run) {
+  proved require are_apart(runs) and if runs.last() is some(latest) { latest.first <= run.first }
+  claim are_apart(runs)
+  claim every number: Number {
+    covers(runs, number) == (covers(old runs, number) or run.first <= number <= run.last)
   }
 
-  apart
+  if runs.last() is some(latest) and run.first - 1 <= latest.last {
+    runs[runs.size - 1] = Run { first: latest.first, last: max(latest.last, run.last) }
+  } else {
+    runs.push(run)
+  }
 }
 
 pub fn NumberSet.either_but_not_both(self, other: NumberSet) -> NumberSet {

@@ -64,9 +64,9 @@ pub fn Roster.add(edit self, device: DeviceId) {
     @contains(replica) == (replica == :device(device) or (old self).contains(replica))
   }
 
-  var by_issuer = copy @by_issuer.value
-  by_issuer.get_or_insert(device.issuer, NumberSet.new()).add(device.number)
-  @by_issuer = Frozen.of(by_issuer)
+  @by_issuer.edit_value(by_issuer => {
+    by_issuer.get_or_insert(device.issuer, NumberSet.new()).add(device.number)
+  })
 }
 
 // Returns whether the other had any device that this one lacked.
@@ -82,18 +82,33 @@ pub fn Roster.merge(edit self, other: Roster) -> ignorable Bool {
     return true
   }
 
-  var by_issuer = copy @by_issuer.value
+  @add_all(other)
+  true
+}
+
+// This only visits the other's issuers, unless the frozen map has to be copied first.
+pub fn Roster.add_all(edit self, other: Roster) {
+  claim every replica: ReplicaId {
+    @contains(replica) == ((old self).contains(replica) or other.contains(replica))
+  }
+
+  @by_issuer.edit_value(by_issuer => add_each(edit by_issuer, other))
+}
+
+fn add_each(edit by_issuer: Map<Text, NumberSet>, other: Roster) {
+  claim every replica: ReplicaId {
+    lists(by_issuer, replica) == (lists(old by_issuer, replica) or other.contains(replica))
+  }
+
   for issuer, numbers in other.by_issuer.value {
     invariant every replica: ReplicaId {
       spec is_done = replica is :device(id) and not _rest.has(id.issuer)
-      lists(by_issuer, replica) == (@contains(replica) or (is_done and other.contains(replica)))
+      lists(by_issuer, replica)
+        == (lists(old by_issuer, replica) or (is_done and other.contains(replica)))
     }
 
     by_issuer.get_or_insert(issuer, NumberSet.new()).merge(numbers)
   }
-
-  @by_issuer = Frozen.of(by_issuer)
-  true
 }
 
 pub fn Roster.either_but_not_both(self, other: Roster) -> Roster {

@@ -36,3 +36,13 @@ test "a sketch never rules out that a roster has all of one that it has" (
     expect whole.may_have_all(roster_of(devices[..size]).sketch())
   }
 }
+
+test "adding to a roster leaves its copies as they were" (
+  ours: List<(Small, Small)>,
+  theirs: List<(Small, Small)>,
+) {
+  var roster = roster_of(ours)
+  earlier = copy roster
+  roster.add_all(roster_of(theirs))
+  expect roster == roster_of(ours + theirs) and earlier == roster_of(ours)
+}
