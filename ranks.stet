@@ -16,6 +16,12 @@ pub fn Ranks.new() -> Ranks {
   Ranks {}
 }
 
+pub fn Ranks.only(span: Span) -> Ranks {
+  claim result.spans == [span]
+
+  Ranks { spans: [span] }
+}
+
 // Returns none if any two overlap.
 pub fn Ranks.of(take spans: List<Span>) -> Ranks? {
   claim if result is some(ranks) { is_permutation(ranks.spans, old spans) }
