@@ -5,6 +5,8 @@
 // is the lowest level that has it. A level then means the same roster in any two of that hub's
 // chains. That only lets them merge: no value depends on it.
 
+part chain_format
+
 import ./ids { DeviceId, ReplicaId }
 import ./ranks { Rank, Ranks, Span, are_rising }
 

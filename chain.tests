@@ -1,3 +1,7 @@
+import random
+import tasks
+import ./differences { differences_of, rosters_from }
+
 type Small = Int where 0 <= it < 8
 type Issuer = east | west
 
@@ -72,4 +76,99 @@ test "any two merge just if of any two rosters, one has all of the other" (east:
   }))
 
   expect check_merge(ours, theirs) == are_nested
+}
+
+fn Chain.roster(self, level: Rank) -> Roster {
+  var roster = Roster.new()
+  for (issuer, number) in @devices(level) { roster.add(DeviceId { issuer: issuer.name, number }) }
+  roster
+}
+
+test "a level is written as a step or whole, whichever is shorter" (log: Log, kept: Set<Small>) {
+  chain = chain_of(log)
+  levels = chain.levels.filter(level => kept.has(Int(level) % 8))
+  rosters = levels.map(level => chain.roster(level))
+  written = chain.differences(levels)
+  expect rosters_from(written) == rosters
+  for at in 1..rosters.size {
+    (whole, step) = (rosters[at], rosters[at].either_but_not_both(rosters[at - 1]))
+    is_whole = whole.run_count() <= max(step.run_count(), 3)
+    expect written[at].changed == if is_whole { whole } else { step }
+  }
+}
+
+// The ways that builds have written a chain.
+type Format = steps | from_most_alike | whole_in_any_order
+
+fn Format.write(self, chain: Chain, rosters: [Roster]) -> List<Difference> {
+  match self {
+    :steps => chain.differences(chain.levels)
+    :from_most_alike => differences_of(rosters, rosters.map(roster => roster.sketch()))
+    :whole_in_any_order => (rosters.reversed() + rosters).map(roster => Difference.whole(roster))
+  }
+}
+
+test "a chain reads back as one, whichever build wrote it" (log: Log, format: Format) {
+  chain = chain_of(log)
+  written = format.write(chain, chain.levels.map(level => chain.roster(level)))
+  (restored, levels) = Chain.from_differences(written) else panic("it's a chain")
+  expect restored == chain and levels.map(level => chain.roster(level)) == rosters_from(written)
+}
+
+test "and so does a long one, however its devices overlap" (seed: Int) {
+  var rng = random.new(seed), chain = Chain.new(), departed = Roster.new()
+  var present = List<Int>(), used = Set<Rank>(), rosters: List<Roster> = [Roster.new()]
+  (crowd, lost_in_ten, between_resets) =
+    (rng.below(4).pow(3), rng.below(3), rng.below(4).pow(2) + 1)
+  for number in 1..=400 {
+    if rng.below(10) >= lost_in_ten { present.push(number) }
+    if present.size <= crowd { continue }
+    device = DeviceId { issuer: "hub", number: present.swap_remove(rng.below(present.size)) }
+    chain.push(device)
+    departed.add(device)
+    if rng.below(between_resets) == 0 {
+      used.add(chain.top())
+      rosters.push(departed)
+    }
+  }
+
+  chain.keep_only(used)
+  for format in Format.all {
+    expect Chain.from_differences(format.write(chain, rosters)) is some((restored, _))
+      and restored == chain
+  }
+}
+
+test "any other differences are read right, or not as a chain" (changes: List<(u8, Log)>) {
+  var written = List<Difference>()
+  for at, (pick, log) in changes {
+    chain = chain_of(log.first_items(Int(pick) % 3))
+    written.push(Difference {
+      base: Size.of(at - 1 - Int(pick) / 3 % 3),
+      changed: chain.roster(chain.top()),
+    })
+  }
+
+  (chain, levels) = Chain.from_differences(written) else return
+  expect levels.map(level => chain.roster(level)) == rosters_from(written)
+}
+
+fn run_of(issuer: Str, first: Int, last: Int) -> Roster {
+  var numbers = NumberSet.new()
+  numbers.add_run(Run { first, last })
+  Roster.of(Map.of_pairs([("{issuer}", numbers)]))
+}
+
+test "differences that are far from their neighbors don't take the square of the time" {
+  // Each has one run, and they make a chain of two long branches.
+  written = List.filled_by(4000, at => {
+    Difference { base: Size.of(at - 2), changed: run_of("hub", max(at - 1, 0), at) }
+  })
+
+  limits = tasks.Limits { cpu: :total(10us * written.size) }
+  expect tasks.isolated(limits, () => Chain.from_differences(written) is none)
+}
+
+test "more devices than a level can count aren't read as a chain" {
+  expect Chain.from_differences([Difference.whole(run_of("hub", 0, Int.max_value()))]) is none
 }

@@ -9,7 +9,7 @@ import ./sketch { Sketch }
 
 // A roster with no more runs than this is written whole. Its difference would save a few bytes, and
 // take about as long to find as its key does to write.
-const few_runs = 3
+pub const few_runs = 3
 
 // A roster has the devices that are in `changed` or in its base, but not in both. `base` is an
 // earlier position in the same list, or none for the roster that has nobody.
@@ -98,6 +98,51 @@ pub fn rosters_from(differences: [Difference]) -> List<Roster> {
   }
 
   rosters
+}
+
+// Returns the changes that lead from one position's roster to another's, through their bases. The
+// position -1 has the roster that has nobody.
+pub fn path_between(differences: [Difference], from: Int, to: Int) -> List<Roster> {
+  proved require refer_back(differences)
+  proved require -1 <= from < differences.size and -1 <= to < differences.size
+  claim every replica: ReplicaId {
+    toggles(result, replica) == (gives(differences, from, replica) != gives(differences, to, replica))
+  }
+
+  var path = List<Roster>(), earlier = min(from, to), later = max(from, to)
+  while earlier < later {
+    invariant -1 <= earlier <= later < differences.size and every replica: ReplicaId {
+      spec remains = gives(differences, earlier, replica) != gives(differences, later, replica)
+      (toggles(path, replica) != remains)
+        == (gives(differences, from, replica) != gives(differences, to, replica))
+    }
+
+    path.push(differences[later].changed)
+    base = differences[later].base else -1
+    (earlier, later) = (min(earlier, base), max(earlier, base))
+  }
+
+  path
+}
+
+// Returns the devices that are in an odd number of these. It works by halves, since adding each to
+// a growing roster would take the square of the time.
+pub fn net_change(path: [Roster]) -> Roster {
+  claim every replica: ReplicaId { result.contains(replica) == toggles(path, replica) }
+  decreases path.size
+
+  if path.size <= 1 { return path.first() else Roster.new() }
+  half = path.size / 2
+  net_change(path[half..]).either_but_not_both(net_change(path[..half]))
+}
+
+pub spec fn toggles(path: [Roster], replica: ReplicaId) -> Bool {
+  path.count(changed => changed.contains(replica)) % 2 == 1
+}
+
+// Whether a replica is in the roster that a position stands for.
+pub spec fn gives(differences: [Difference], at: Int, replica: ReplicaId) -> Bool {
+  0 <= at < differences.size and last_contains(differences[..at + 1], replica)
 }
 
 pub spec fn refer_back(differences: [Difference]) -> Bool {

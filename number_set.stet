@@ -6,9 +6,9 @@ import ./sketch { Sketch }
 
 pub type Number = Int where it >= 0
 
-data Run { first: Number, last: Number } where first <= last
+pub data Run { first: Number, last: Number } where first <= last
 
-pub type NumberSet { runs: List<Run> = [] }
+pub type NumberSet { pub readonly runs: List<Run> = [] }
   // The runs are in order and never touch, so none could be joined.
   claim are_apart(@runs)
 
@@ -73,7 +73,20 @@ pub fn NumberSet.add(edit self, number: Number) {
     @contains(other) == (other == number or (old self).contains(other))
   }
 
-  @merge(NumberSet { runs: [Run { first: number, last: number }] })
+  @add_run(Run { first: number, last: number })
+}
+
+// Runs that are added in order take no time for those before them.
+pub fn NumberSet.add_run(edit self, run: Run) {
+  claim every number: Number {
+    @contains(number) == (run.first <= number <= run.last or (old self).contains(number))
+  }
+
+  if @runs.last() is some(latest) and run.first < latest.first {
+    @merge(NumberSet { runs: [run] })
+  } else {
+    join(edit @runs, run)
+  }
 }
 
 pub fn NumberSet.merge(edit self, other: NumberSet) {

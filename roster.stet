@@ -11,7 +11,7 @@ import ./number_set { Number, NumberSet }
 import ./sketch { Sketch }
 
 // It's frozen because each update and new device has a copy, and those should share their memory.
-pub type Roster { by_issuer: Frozen<Map<Text, NumberSet>> }
+pub type Roster { pub readonly by_issuer: Frozen<Map<Text, NumberSet>> }
 
 pub Roster is Bytes
 
@@ -19,6 +19,12 @@ pub fn Roster.new() -> Roster {
   claim every replica: ReplicaId { not result.contains(replica) }
 
   Roster { by_issuer: Frozen.of(Map<Text, NumberSet>()) }
+}
+
+pub fn Roster.of(take by_issuer: Map<Text, NumberSet>) -> Roster {
+  claim every replica: ReplicaId { result.contains(replica) == lists(old by_issuer, replica) }
+
+  Roster { by_issuer: Frozen.of(by_issuer) }
 }
 
 pub fn Roster.has(self, replica: ReplicaId) -> Bool {
@@ -51,6 +57,23 @@ pub fn Roster.has_all(self, other: Roster) -> Bool {
   }
 
   true
+}
+
+pub fn Roster.device_count(self) -> i128 {
+  claim result > 0 or (result == 0 and every replica: ReplicaId { not @contains(replica) })
+
+  var count: i128 = 0
+  for _, numbers in @by_issuer.value {
+    for run in numbers.runs { count += i128(run.last - run.first) + 1 }
+  }
+
+  count
+}
+
+pub fn Roster.run_count(self) -> Int {
+  var count = 0
+  for _, numbers in @by_issuer.value { count += numbers.runs.size }
+  count
 }
 
 pub fn Roster.sketch(self) -> Sketch {
@@ -151,7 +174,7 @@ pub fn Roster.either_but_not_both(self, other: Roster) -> Roster {
     if not is_shared[at] { by_issuer[others.key_at(at)] = others.value_at(at) }
   }
 
-  Roster { by_issuer: Frozen.of(by_issuer) }
+  Roster.of(by_issuer)
 }
 
 // Rosters that are alike have their issuers in much the same order, so a guess saves most hashing.
@@ -164,7 +187,7 @@ fn position_of(issuer: Str, by_issuer: Map<Text, NumberSet>, guess: Size) -> Int
 
 pub spec fn Roster.contains(self, replica: ReplicaId) -> Bool { lists(@by_issuer.value, replica) }
 
-spec fn lists(by_issuer: Map<Text, NumberSet>, replica: ReplicaId) -> Bool {
+pub spec fn lists(by_issuer: Map<Text, NumberSet>, replica: ReplicaId) -> Bool {
   replica is :device(id)
     and by_issuer.get(id.issuer) is some(numbers)
     and numbers.contains(id.number)
