@@ -2,16 +2,25 @@
 //
 // One hub takes its handoffs one at a time, so any rosters that come from it make a chain,
 // whichever replicas have them. A roster's *level* is how many devices it has, and a device's rank
-// is the lowest level that has it. A level then means the same roster in any two of that hub's
+// is the lowest level that had it. A level then means the same roster in any two of that hub's
 // chains. That only lets them merge: no value depends on it.
 
 part chain_format
 
 import ./ids { DeviceId, ReplicaId }
-import ./ranks { Rank, Ranks, Span, are_rising }
+import ./ranks { Rank, Ranks, Span, are_rising, place_among }
+import ./roster { position_of }
 
-// It's frozen because each update and new device has a copy, and those should share their memory.
-pub type Chain { pub readonly levels: List<Rank>, by_issuer: Frozen<Map<Text, Ranks>> }
+// Most handoffs drop a level, and rounding every rank each time would be most of their work.
+const max_dropped = 16
+
+pub type Chain {
+  pub readonly levels: List<Rank>,
+  // It's frozen because each update and new device has a copy, and those should share their memory.
+  by_issuer: Frozen<Map<Text, Ranks>>,
+  // How many dropped levels may still be ranks, including any that came with another chain.
+  dropped: Int = 0,
+}
   claim @levels.has(0) and are_rising(@levels)
   claim is_within(@by_issuer.value, @levels[@levels.size - 1])
 
@@ -41,22 +50,11 @@ pub fn Chain.push(edit self, device: DeviceId) {
 
   if @has(@top(), :device(device)) { return }
   rank = @top() + 1
-  added = Ranks.only(Span { first: device.number, last: device.number, rank })
-  @by_issuer.edit_value(by_issuer => lower(edit by_issuer, device.issuer, added))
+  @by_issuer.edit_value(by_issuer => {
+    by_issuer.get_or_insert(device.issuer, Ranks.new()).insert(device.number, rank)
+  })
+
   @levels.push(rank)
-}
-
-fn lower(edit by_issuer: Map<Text, Ranks>, issuer: Str, other: Ranks) {
-  claim every level: Rank {
-    every replica: ReplicaId {
-      spec is_added =
-        replica is :device(id) and id.issuer == issuer and other.contains(level, id.number)
-      lists(by_issuer, level, replica) == (lists(old by_issuer, level, replica) or is_added)
-    }
-  }
-
-  edit ranks = by_issuer.get_or_insert(issuer, Ranks.new())
-  if ranks != other { ranks = ranks.lowest(other) }
 }
 
 // Adds the other's levels. Returns false, and changes nothing, unless they all make one chain.
@@ -64,15 +62,27 @@ pub fn Chain.merge(edit self, other: Chain) -> Bool {
   claim if result { @extends(old self) and @extends(other) } else { identical(self, old self) }
 
   if other.top() == 0 { return true }
-  if @by_issuer.value != other.by_issuer.value {
-    if not @admits(other) or not other.admits(self) { return false }
+  is_same = @by_issuer == other.by_issuer
+  if not is_same and not (@admits(other) and other.admits(self)) { return false }
+
+  if other.levels.all(level => @levels.get(place_among(@levels, level)) == level) { return true }
+  if not is_same {
     @by_issuer.edit_value(by_issuer => lower_each(edit by_issuer, other.by_issuer.value))
+    @dropped += other.dropped
   }
 
-  @levels.extend(other.levels)
-  @levels.sort()
-  @levels.dedup()
+  @levels = all_levels(@levels, other.levels)
   true
+}
+
+fn all_levels(ours: [Rank], theirs: [Rank]) -> List<Rank> {
+  claim are_rising(result)
+  claim every level: Rank { result.has(level) == (ours.has(level) or theirs.has(level)) }
+
+  var levels = ours + theirs
+  levels.sort()
+  levels.dedup()
+  levels
 }
 
 // Whether each of these levels already has all of the devices that the other ranks no higher.
@@ -85,11 +95,20 @@ fn Chain.admits(self, other: Chain) -> Bool {
     }
   }
 
+  ours = @by_issuer.value
+  theirs = other.by_issuer.value
   unranked = Ranks.new()
-  other.by_issuer.all((issuer, theirs) => {
-    ours = @by_issuer.get(issuer) else unranked
-    ours == theirs or ours.lowest(theirs).rounded(@levels) == ours
-  })
+  for at in 0..theirs.size {
+    ranks = if position_of(theirs.key_at(at), ours, at) is some(place) {
+      ours.value_at(place)
+    } else {
+      unranked
+    }
+
+    if not ranks.admits(theirs.value_at(at), @levels) { return false }
+  }
+
+  true
 }
 
 fn lower_each(edit ours: Map<Text, Ranks>, theirs: Map<Text, Ranks>) {
@@ -109,17 +128,23 @@ fn lower_each(edit ours: Map<Text, Ranks>, theirs: Map<Text, Ranks>) {
       }
     }
 
-    lower(edit ours, issuer, ranks)
+    edit kept = ours.get_or_insert(issuer, Ranks.new())
+    if kept != ranks { kept = kept.lowest(ranks) }
   }
 }
 
-// Drops the other levels, and with them the order in which their devices left.
+// Drops the other levels, apart from the top. Once there are enough of those, it also forgets the
+// order in which their devices left.
 pub fn Chain.keep_only(edit self, used: Set<Rank>) {
   claim every level in old @levels { not used.has(level) or @agrees_at(level, old self) }
 
-  levels = @levels.filter(level => level == 0 or used.has(level))
-  if levels.size == @levels.size { return }
-  @by_issuer.edit_value(by_issuer => round_each(edit by_issuer, levels))
+  levels = @levels.filter(level => level == 0 or level == @top() or used.has(level))
+  @dropped += @levels.size - levels.size
+  if @dropped > max_dropped {
+    @by_issuer.edit_value(by_issuer => round_each(edit by_issuer, levels))
+    @dropped = 0
+  }
+
   @levels = levels
 }
 

@@ -39,10 +39,17 @@ test "each level has as many of the first devices to leave" (log: Log) {
   for level in chain.levels { expect chain.devices(level) == Set.of(order[..Int(level)]) }
 }
 
-test "devices that left between the same two levels take no room but for their runs" {
-  var log: Log = []
-  for number in [3, 0, 6, 1, 7, 4, 2, 5] { log.push((:east, number, false)) }
-  expect chain_of(log).by_issuer["east"].spans == [Span { first: 0, last: 7, rank: 8 }]
+test "chains that keep hearing from each other still forget the order of old departures" {
+  var hub = Chain.new(), phone = Chain.new()
+  interval = each(1, 3, 20)
+  for number in 0..1000 {
+    hub.push(DeviceId { issuer: "hub", number })
+    expect hub.merge(phone)
+    hub.keep_only(Set())
+    if number % interval == 0 { expect phone.merge(hub) }
+    phone.keep_only(Set())
+    for chain in [hub, phone] { expect chain.by_issuer["hub"].spans.size <= max_dropped + 1 }
+  }
 }
 
 fn check_merge(ours: Chain, theirs: Chain) -> Bool {
@@ -68,8 +75,16 @@ test "chains from one hub always merge, whichever levels each has kept" (
   expect check_merge(chain_of(log), chain_of(other)) and check_merge(chain_of(other), chain_of(log))
 }
 
+fn Chain.rounded(self) -> Chain {
+  var by_issuer = copy @by_issuer.value
+  round_each(edit by_issuer, @levels)
+  Chain { levels: @levels, by_issuer: Frozen.of(by_issuer) }
+}
+
 test "any two merge just if of any two rosters, one has all of the other" (east: Log, west: Log) {
-  (ours, theirs) = (chain_of(east), chain_of(west))
+  // Until they're rounded, two hubs' chains may also disagree on a level that was dropped.
+  _ = check_merge(chain_of(east), chain_of(west))
+  (ours, theirs) = (chain_of(east).rounded(), chain_of(west).rounded())
   are_nested = ours.levels.all(one => theirs.levels.all(two => {
     (a, b) = (ours.devices(one), theirs.devices(two))
     a.has_all(b) or b.has_all(a)
@@ -97,6 +112,10 @@ test "a level is written as a step or whole, whichever is shorter" (log: Log, ke
   }
 }
 
+fn Chain.is_same_as(self, other: Chain) -> Bool {
+  @levels == other.levels and @steps(@levels) == other.steps(@levels)
+}
+
 // The ways that builds have written a chain.
 type Format = steps | from_most_alike | whole_in_any_order
 
@@ -112,7 +131,8 @@ test "a chain reads back as one, whichever build wrote it" (log: Log, format: Fo
   chain = chain_of(log)
   written = format.write(chain, chain.levels.map(level => chain.roster(level)))
   (restored, levels) = Chain.from_differences(written) else panic("it's a chain")
-  expect restored == chain and levels.map(level => chain.roster(level)) == rosters_from(written)
+  expect restored.is_same_as(chain)
+    and levels.map(level => chain.roster(level)) == rosters_from(written)
 }
 
 test "and so does a long one, however its devices overlap" (seed: Int) {
@@ -132,10 +152,11 @@ test "and so does a long one, however its devices overlap" (seed: Int) {
     }
   }
 
+  rosters.push(departed)
   chain.keep_only(used)
   for format in Format.all {
     expect Chain.from_differences(format.write(chain, rosters)) is some((restored, _))
-      and restored == chain
+      and restored.is_same_as(chain)
   }
 }
 

@@ -4,32 +4,56 @@ part of chain
 
 import ./differences { Difference, few_runs, gives, net_change, path_between, refer_back }
 import ./number_set { NumberSet, Run }
-import ./ranks { place_among }
+import ./ranks { covers }
 import ./roster { Roster }
 
 // Returns the devices that each of these levels adds to the one before.
 pub fn Chain.steps(self, levels: [Rank]) -> List<Roster> {
   proved require are_rising(levels)
   claim result.size == levels.size and every at in 0..levels.size {
-    every replica: ReplicaId {
-      spec is_earlier = at > 0 and @contains(levels[at - 1], replica)
-      result[at].contains(replica) == (@contains(levels[at], replica) and not is_earlier)
-    }
+    every replica: ReplicaId { result[at].contains(replica) == @adds(levels, at, replica) }
   }
 
   var steps = List.filled_by(levels.size, _ => Map<Text, NumberSet>())
   for issuer, ranks in @by_issuer.value {
-    for span in ranks.spans {
-      if edit steps.get(place_among(levels, span.rank)) is some(step) {
-        step.get_or_insert(issuer, NumberSet.new())
-          .add_run(Run { first: span.first, last: span.last })
+    invariant steps.size == levels.size and every at in 0..levels.size {
+      every replica: ReplicaId {
+        spec is_done = replica is :device(id) and not _rest.has(id.issuer)
+        roster.lists(steps[at], replica) == (is_done and @adds(levels, at, replica))
       }
     }
+
+    add_to_steps(edit steps, issuer, ranks, levels)
   }
 
   var rosters = List<Roster>()
   for step in take steps { rosters.push(Roster.of(step)) }
   rosters
+}
+
+fn add_to_steps(edit steps: List<Map<Text, NumberSet>>, issuer: Str, ranks: Ranks, levels: [Rank]) {
+  proved require are_rising(levels) and steps.size == levels.size
+  claim steps.size == levels.size and every at in 0..levels.size {
+    every replica: ReplicaId {
+      spec is_added =
+        replica is :device(id) and id.issuer == issuer and adds(ranks.spans, levels, at, id.number)
+      roster.lists(steps[at], replica) == (roster.lists((old steps)[at], replica) or is_added)
+    }
+  }
+
+  for done, span in ranks.spans {
+    invariant steps.size == levels.size and every at in 0..levels.size {
+      every replica: ReplicaId {
+        spec is_added = replica is :device(id)
+          and id.issuer == issuer
+          and adds(ranks.spans[..done], levels, at, id.number)
+        roster.lists(steps[at], replica) == (roster.lists((old steps)[at], replica) or is_added)
+      }
+    }
+
+    edit step = steps.get(place_among(levels, span.rank)) else continue
+    step.get_or_insert(issuer, NumberSet.new()).add_run(Run { first: span.first, last: span.last })
+  }
 }
 
 // Each of these levels is written as its difference from the one before, or whole if that's as
@@ -44,15 +68,12 @@ pub fn Chain.differences(self, levels: [Rank]) -> List<Difference> {
     invariant @is_written_as(levels[..at], differences) and refer_back(differences)
 
     runs += gained_runs[at]
-    differences.push(
-      if at > 0 and runs <= max(step.run_count(), few_runs) {
-        Difference.whole(
-          net_change(path_between(differences, -1, at - 1)).either_but_not_both(step)
-        )
-      } else {
-        Difference { base: Size.of(at - 1), changed: step }
-      }
-    )
+    if at > 0 and runs <= max(step.run_count(), few_runs) {
+      previous = net_change(path_between(differences, -1, at - 1))
+      differences.push(Difference.whole(previous.either_but_not_both(step)))
+    } else {
+      differences.push(Difference { base: Size.of(at - 1), changed: step })
+    }
   }
 
   differences
@@ -98,7 +119,24 @@ pub fn Chain.from_differences(differences: [Difference]) -> (Chain, List<Rank>)?
   var steps = List<Step>(), previous = -1, top: Rank = 0
 
   // Builds that wrote each roster whole had them in any order.
-  for at in List.filled_by(levels.size, at => at).sorted_by(at => levels[at]) {
+  order = List.filled_by(levels.size, at => at).sorted_by(at => levels[at])
+  for done, at in order {
+    invariant -1 <= previous < levels.size and levels_in(steps).last() == top
+    invariant are_rising(levels_in(steps))
+    invariant every replica: ReplicaId {
+      not is_added_once(steps, replica)
+        or gives(differences, previous, replica) == adds_up_to(steps, top, replica)
+    }
+
+    invariant every earlier in order[..done] {
+      levels_in(steps).has(levels[earlier])
+        and levels[earlier] <= top
+        and every replica: ReplicaId {
+          not is_added_once(steps, replica)
+            or gives(differences, earlier, replica) == adds_up_to(steps, levels[earlier], replica)
+        }
+    }
+
     path = path_between(differences, previous, at)
     work_left -= path.sum(changed => work_for(changed))
     if work_left < 0 { return none }
@@ -131,20 +169,151 @@ fn levels_of(differences: [Difference]) -> List<Rank>? {
 
 // Returns none if a device is in two of the steps.
 fn Chain.of_steps(steps: [Step]) -> Chain? {
-  var spans = Map<Text, List<Span>>()
-  for step in steps {
-    for issuer, numbers in step.added.by_issuer.value {
-      spans.get_or_insert(issuer, []).append(numbers.runs.map(run => Span {
-        first: run.first,
-        last: run.last,
-        rank: step.level,
-      }))
+  proved require are_rising(levels_in(steps))
+  claim if result is some(chain) {
+    chain.levels == levels_in(steps) and every replica: ReplicaId {
+      is_added_once(steps, replica) and every level: Rank {
+        chain.contains(level, replica) == adds_up_to(steps, level, replica)
+      }
     }
   }
 
-  var by_issuer = Map<Text, Ranks>()
-  for (issuer, unsorted) in take spans.into_list() { by_issuer.put(issuer, try Ranks.of(unsorted)) }
+  var spans = Map<Text, List<Span>>()
+  for done, step in steps {
+    invariant every rank: Rank {
+      every replica: ReplicaId {
+        has_rank(spans, rank, replica) == adds_at(steps[..done], rank, replica)
+      }
+    }
+
+    add_spans(edit spans, step)
+  }
+
+  spec unsorted = spans
+  by_issuer = try ranks_from(spans)
+  prove every replica: ReplicaId {
+    is_added_once(steps, replica) and every level: Rank {
+      lists(by_issuer, level, replica) == adds_up_to(steps, level, replica)
+    }
+  } by {
+    has_one_rank(steps, unsorted, by_issuer, replica)
+  }
+
   Chain { levels: [0] + steps.map(step => step.level), by_issuer: Frozen.of(by_issuer) }
+}
+
+fn add_spans(edit spans: Map<Text, List<Span>>, step: Step) {
+  proved require step.level > 0
+  claim every rank: Rank {
+    every replica: ReplicaId {
+      has_rank(spans, rank, replica)
+        == (has_rank(old spans, rank, replica)
+          or (rank == step.level and step.added.contains(replica)))
+    }
+  }
+
+  for issuer, numbers in step.added.by_issuer.value {
+    invariant every rank: Rank {
+      every replica: ReplicaId {
+        spec is_done = replica is :device(id) and not _rest.has(id.issuer)
+        has_rank(spans, rank, replica)
+          == (has_rank(old spans, rank, replica)
+            or (is_done and rank == step.level and step.added.contains(replica)))
+      }
+    }
+
+    added = numbers.runs.map(run => Span { first: run.first, last: run.last, rank: step.level })
+    spans.get_or_insert(issuer, []).append(added)
+  }
+}
+
+fn ranks_from(take spans: Map<Text, List<Span>>) -> Map<Text, Ranks>? {
+  claim if result is some(by_issuer) { are_sorted_from(by_issuer, old spans) }
+
+  var by_issuer = Map<Text, Ranks>()
+  by_issuer.reserve(spans.size)
+  for (issuer, unsorted) in take spans.into_list() { by_issuer.put(issuer, try Ranks.of(unsorted)) }
+  by_issuer
+}
+
+spec fn are_sorted_from(by_issuer: Map<Text, Ranks>, spans: Map<Text, List<Span>>) -> Bool {
+  every issuer: Text {
+    by_issuer.has(issuer) == spans.has(issuer)
+      and if by_issuer.get(issuer) is some(ranks) { is_permutation(ranks.spans, spans[issuer]) }
+  }
+}
+
+// Spans that are in order don't overlap, so no device had two ranks.
+proof fn has_one_rank(
+  steps: [Step],
+  spans: Map<Text, List<Span>>,
+  by_issuer: Map<Text, Ranks>,
+  replica: ReplicaId,
+) {
+  require are_sorted_from(by_issuer, spans)
+  require every rank: Rank {
+    has_rank(spans, rank, replica) == adds_at(steps, rank, replica)
+  }
+
+  claim is_added_once(steps, replica)
+  claim every level: Rank {
+    lists(by_issuer, level, replica) == adds_up_to(steps, level, replica)
+  }
+
+  prove every step in steps {
+    if step.added.contains(replica) { has_rank(spans, step.level, replica) }
+  }
+
+  if replica is :device(id) and by_issuer.get(id.issuer) is some(ranks) {
+    prove every span in ranks.spans {
+      if span.first <= id.number <= span.last { has_rank(spans, span.rank, replica) }
+    }
+
+    prove every step in steps {
+      if step.added.contains(replica) {
+        any span in ranks.spans {
+          span.rank == step.level and span.first <= id.number <= span.last
+        }
+      }
+    }
+  }
+}
+
+// Whether a replica is in one of these levels, and not in the one before.
+pub spec fn Chain.adds(self, levels: [Rank], at: Int, replica: ReplicaId) -> Bool {
+  0 <= at < levels.size
+    and @contains(levels[at], replica)
+    and not (at > 0 and @contains(levels[at - 1], replica))
+}
+
+spec fn adds(spans: [Span], levels: [Rank], at: Int, number: Int) -> Bool {
+  0 <= at < levels.size
+    and covers(spans, levels[at], number)
+    and not (at > 0 and covers(spans, levels[at - 1], number))
+}
+
+spec fn levels_in(steps: [Step]) -> [Rank] { [0] + steps.map(step => step.level) }
+
+spec fn adds_up_to(steps: [Step], level: Rank, replica: ReplicaId) -> Bool {
+  any step in steps { step.level <= level and step.added.contains(replica) }
+}
+
+spec fn adds_at(steps: [Step], rank: Rank, replica: ReplicaId) -> Bool {
+  any step in steps { step.level == rank and step.added.contains(replica) }
+}
+
+spec fn is_added_once(steps: [Step], replica: ReplicaId) -> Bool {
+  every one in steps {
+    every two in steps {
+      one.level == two.level or not (one.added.contains(replica) and two.added.contains(replica))
+    }
+  }
+}
+
+spec fn has_rank(spans: Map<Text, List<Span>>, rank: Rank, replica: ReplicaId) -> Bool {
+  replica is :device(id)
+    and spans.get(id.issuer) is some(list)
+    and any span in list { span.rank == rank and span.first <= id.number <= span.last }
 }
 
 pub spec fn Chain.is_written_as(self, levels: [Rank], differences: [Difference]) -> Bool {

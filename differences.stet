@@ -106,7 +106,8 @@ pub fn path_between(differences: [Difference], from: Int, to: Int) -> List<Roste
   proved require refer_back(differences)
   proved require -1 <= from < differences.size and -1 <= to < differences.size
   claim every replica: ReplicaId {
-    toggles(result, replica) == (gives(differences, from, replica) != gives(differences, to, replica))
+    toggles(result, replica)
+      == (gives(differences, from, replica) != gives(differences, to, replica))
   }
 
   var path = List<Roster>(), earlier = min(from, to), later = max(from, to)
@@ -184,17 +185,28 @@ spec fn Difference.gives(self, rosters: [Roster], at: Int) -> Bool {
 }
 
 // Rosters have only departed devices just if their differences do.
-pub proof fn within_alike(differences: [Difference], rosters: [Roster], departed: Roster) {
-  require stand_for(differences, rosters) and refer_back(differences)
-  claim are_within(differences, departed) == every roster in rosters {
+pub proof fn within_alike(differences: [Difference], departed: Roster) {
+  require refer_back(differences)
+  claim are_within(differences, departed) == every at in 0..differences.size {
     every replica: ReplicaId {
-      if roster.contains(replica) { departed.contains(replica) }
+      if gives(differences, at, replica) { departed.contains(replica) }
     }
   }
 
-  if rosters.size > 0 {
-    last = rosters.size - 1
-    within_alike(differences[..last], rosters[..last], departed)
-    prove differences[last].gives(rosters, last)
+  if differences.size > 0 {
+    last = differences.size - 1
+    within_alike(differences[..last], departed)
+    with_one_more(differences[..last], differences[last])
+  }
+}
+
+pub proof fn with_one_more(differences: [Difference], next: Difference) {
+  require refer_back(differences + [next])
+  claim every replica: ReplicaId {
+    gives(differences + [next], differences.size, replica)
+        == (gives(differences, next.base else -1, replica) != next.changed.contains(replica))
+      and every at in 0..differences.size {
+        gives(differences + [next], at, replica) == gives(differences, at, replica)
+      }
   }
 }

@@ -59,6 +59,14 @@ fn NumberSet.first_missing(self, wanted: Run) -> Number? {
   }
 }
 
+pub fn NumberSet.count(self) -> i128 {
+  claim result > 0 or (result == 0 and @runs.is_empty())
+
+  var count: i128 = 0
+  for run in @runs { count += i128(run.last - run.first) + 1 }
+  count
+}
+
 // Equal sets have the same runs, and so add the same for a seed. Each run is mixed by itself, which
 // is several times as fast as a chain.
 pub fn NumberSet.add_to(self, edit sketch: Sketch, seed: u64) {
@@ -73,7 +81,7 @@ pub fn NumberSet.add(edit self, number: Number) {
     @contains(other) == (other == number or (old self).contains(other))
   }
 
-  @add_run(Run { first: number, last: number })
+  @merge(NumberSet { runs: [Run { first: number, last: number }] })
 }
 
 // Runs that are added in order take no time for those before them.

@@ -16,12 +16,6 @@ pub fn Ranks.new() -> Ranks {
   Ranks {}
 }
 
-pub fn Ranks.only(span: Span) -> Ranks {
-  claim result.spans == [span]
-
-  Ranks { spans: [span] }
-}
-
 // Returns none if any two overlap.
 pub fn Ranks.of(take spans: List<Span>) -> Ranks? {
   claim if result is some(ranks) { is_permutation(ranks.spans, old spans) }
@@ -39,6 +33,59 @@ pub fn Ranks.has(self, level: Rank, number: Number) -> Bool {
 
   at = @spans.partition_point(span => span.last < number)
   @spans.get(at) is some(span) and span.first <= number and span.rank <= level
+}
+
+pub fn Ranks.insert(edit self, number: Number, rank: Rank) {
+  proved require rank > 0 and every level: Rank { not @contains(level, number) }
+  claim every level: Rank {
+    every each: Number {
+      @contains(level, each)
+        == ((old self).contains(level, each) or (each == number and rank <= level))
+    }
+  }
+
+  at = @spans.partition_point(span => span.last < number)
+  prove if @spans.get(at) is some(next) { not next.has(next.rank, number) }
+  @spans.insert(at, Span { first: number, last: number, rank })
+}
+
+// Whether each of these levels already has all of the numbers that the other ranks no higher.
+pub fn Ranks.admits(self, other: Ranks, levels: [Rank]) -> Bool {
+  proved require are_rising(levels)
+  claim if result {
+    every level in levels {
+      every number: Number {
+        if other.contains(level, number) { @contains(level, number) }
+      }
+    }
+  }
+
+  var at = 0
+  for their_at, span in other.spans {
+    invariant every each in levels {
+      every number: Number {
+        if covers(other.spans[..their_at], each, number) { @contains(each, number) }
+      }
+    }
+
+    level = levels.get(place_among(levels, span.rank)) else continue
+    var done = span.first - 1
+    while done < span.last {
+      invariant every number: Number {
+        if span.first <= number <= done { @contains(level, number) }
+      }
+
+      ours = @spans.get(at) else return false
+      if ours.last > done {
+        if ours.first - 1 > done or ours.rank > level { return false }
+        done = ours.last
+      } else {
+        at += 1
+      }
+    }
+  }
+
+  true
 }
 
 // Gives each number the lower of its two ranks.
@@ -130,8 +177,7 @@ pub fn place_among(levels: [Rank], rank: Rank) -> Size {
   levels.partition_point(level => level < rank)
 }
 
-// Adds a span that comes after all the others. It's joined to the last if it can be, so that two
-// Ranks that mean the same are equal.
+// Adds a span that comes after all the others. It's joined to the last if it can be.
 fn append(edit spans: List<Span>, span: Span) {
   proved require are_in_order(spans) and is_next(spans, spans.size, span.first - 1)
   claim are_in_order(spans) and is_next(spans, spans.size, span.last)

@@ -45,3 +45,23 @@ test "rounding joins the spans that no level tells apart" (plain: List<Small>, k
     plain.map(rank => if rank == 0 { 0 } else { levels.first_where(l => l >= rank) else 0 })
   expect ranks_of(plain).rounded(levels.map(level => u64(level))) == ranks_of(expected)
 }
+
+test "a number that's inserted gets its rank" (plain: List<Small>, number: Small) {
+  var ranks = ranks_of(plain)
+  if ranks.has(4, Int(number)) { return }
+  ranks.insert(Int(number), 5)
+  for other in 0..plain.size + 5 {
+    expect ranks.has(4, other) == ranks_of(plain).has(4, other)
+    expect ranks.has(5, other) == (other == Int(number) or ranks.has(4, other))
+  }
+}
+
+test "levels admit just the ranks that would add nothing to them" (
+  pairs: List<(Small, Small)>,
+  kept: Set<Small>,
+) {
+  levels = kept.keys().sorted().map(level => u64(level))
+  (ours, theirs) = (ranks_of(pairs.map(pair => pair.0)), ranks_of(pairs.map(pair => pair.1)))
+  expect ours.admits(theirs, levels)
+    == levels.all(level => pairs.all(((a, b)) => 0 < a <= level or not 0 < b <= level))
+}

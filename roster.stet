@@ -64,7 +64,12 @@ pub fn Roster.device_count(self) -> i128 {
 
   var count: i128 = 0
   for _, numbers in @by_issuer.value {
-    for run in numbers.runs { count += i128(run.last - run.first) + 1 }
+    invariant count > 0
+      or (count == 0 and every replica: ReplicaId {
+        not (@contains(replica) and replica is :device(id) and not _rest.has(id.issuer))
+      })
+
+    count += numbers.count()
   }
 
   count
@@ -177,12 +182,12 @@ pub fn Roster.either_but_not_both(self, other: Roster) -> Roster {
   Roster.of(by_issuer)
 }
 
-// Rosters that are alike have their issuers in much the same order, so a guess saves most hashing.
-fn position_of(issuer: Str, by_issuer: Map<Text, NumberSet>, guess: Size) -> Int? {
-  claim result == by_issuer.position(issuer)
+// Maps that are alike have their names in much the same order, so a guess saves most hashing.
+pub fn position_of<V: Any>(name: Str, by_name: Map<Text, V>, guess: Size) -> Int? {
+  claim result == by_name.position(name)
 
-  if guess < by_issuer.size and by_issuer.key_at(guess) == issuer { return guess }
-  by_issuer.position(issuer)
+  if guess < by_name.size and by_name.key_at(guess) == name { return guess }
+  by_name.position(name)
 }
 
 pub spec fn Roster.contains(self, replica: ReplicaId) -> Bool { lists(@by_issuer.value, replica) }

@@ -1,106 +1,251 @@
 // The rosters that a state's keys have, each kept once and known by an id.
 //
 // A roster may be far larger than a key's tallies, and any number of keys may have the same one. So
-// it mustn't be copied, compared or even counted once for each key. And each key may have its own,
-// so a merge mustn't look into those of the keys that the message doesn't have.
+// it mustn't be copied, compared or even counted once for each key.
 
-import ./ids { ReplicaId }
+import ./chain { Chain }
+import ./differences { Difference, gives, refer_back }
+import ./ids { DeviceId, ReplicaId }
 import ./roster { Roster }
-import ./sketch { Sketch }
+import ./whole_rosters { WholeRosters }
 
-// It's the roster's hash, or the next number that was free. It only has a meaning in one state.
+// It only has a meaning in one state. In a chain, it's the roster's level.
 pub type RosterId = u64
 
 // The id of the roster that has nobody.
 pub const nobody: RosterId = 0
 
-data Kept { roster: Roster, sketch: Sketch }
-
-pub type Rosters { by_id: Map<RosterId, Kept> }
-  claim @has(nobody) and every replica: ReplicaId { not @contains(nobody, replica) }
+// One hub's rosters always make a chain. Those of several hubs are kept whole from the first merge
+// in which they don't, until they're next read from bytes.
+pub type Rosters = chain(Chain) | whole(WholeRosters)
 
 pub fn Rosters.new() -> Rosters {
-  Rosters { by_id: Map.of_pairs([(nobody, Kept { roster: Roster.new(), sketch: Sketch.new() })]) }
+  claim result.has(nobody) and every replica: ReplicaId { not result.contains(nobody, replica) }
+
+  :chain(Chain.new())
 }
 
-pub fn Rosters.at(self, id: RosterId) -> read Roster { @by_id[id].roster }
+// A key that a state doesn't have has that roster too.
+pub proof fn has_nobody(rosters: Rosters) {
+  claim rosters.has(nobody) and every replica: ReplicaId { not rosters.contains(nobody, replica) }
+}
 
-pub fn Rosters.sketch_at(self, id: RosterId) -> Sketch { @by_id[id].sketch }
+pub fn Rosters.has_in(self, id: RosterId, replica: ReplicaId) -> Bool {
+  claim result == @contains(id, replica)
 
-// Returns a roster's id, and adds it if it's new.
-pub fn Rosters.add(edit self, roster: Roster) -> RosterId {
-  claim @has_at(result, roster) and @extends(old self)
+  match self {
+    :chain(chain) => chain.has(id, replica)
+    :whole(whole) => replica is :device(_) and whole.at(id).has(replica)
+  }
+}
 
-  summary = roster.sketch()
-  var id = summary.hash
-  while @by_id.get(id) is some(kept) {
-    if kept.roster.has_all(roster) and roster.has_all(kept.roster) { return id }
-    id = id +% 1
+// Takes the id of the roster that has every departed device, and returns that of one with another.
+pub fn Rosters.add_departure(edit self, latest: RosterId, device: DeviceId) -> RosterId {
+  require if self is :chain(chain) { latest == chain.top() }
+  claim @extends(old self) and @has(result) and every replica: ReplicaId {
+    @contains(result, replica)
+      == (replica == :device(device) or (old self).contains(latest, replica))
   }
 
-  @by_id[id] = Kept { roster, sketch: summary }
-  id
-}
-
-// Returns each one's id.
-pub fn Rosters.add_all(edit self, rosters: [Roster]) -> List<RosterId> {
-  claim result.size == rosters.size
-    and every at in 0..rosters.size { @has_at(result[at], rosters[at]) }
-
-  var added = List<RosterId>()
-  for roster in rosters { added.push(@add(roster)) }
-  added
+  match edit self {
+    :chain(chain) => {
+      chain.push(device)
+      chain.top()
+    }
+    :whole(whole) => {
+      var departed = copy whole.at(latest)
+      departed.add(device)
+      whole.add(departed)
+    }
+  }
 }
 
 pub fn Rosters.keep_only(edit self, used: Set<RosterId>) {
-  claim every id in used { @agrees_at(id, old self) }
+  claim every id in used { not (old self).has(id) or @agrees_at(id, old self) }
 
-  @by_id.retain((id, _) => id == nobody or used.has(id))
-}
-
-// A state's rosters, while it merges another state's.
-pub type Unions {
-  pub readonly ours: Rosters,
-  pub readonly theirs: Rosters,
-  known: Map<(RosterId, RosterId), RosterId>,
-}
-  claim every pair, id in @known { @is_union(id, pair.0, pair.1) }
-
-pub fn Unions.new(take ours: Rosters, take theirs: Rosters) -> Unions {
-  claim identical(result.ours, old ours) and identical(result.theirs, old theirs)
-
-  Unions { ours, theirs, known: Map() }
-}
-
-// Takes an id in `ours` and one in `theirs`, adds their union to `ours`, and returns its id.
-pub fn Unions.of(edit self, ours: RosterId, theirs: RosterId) -> RosterId {
-  claim @is_union(result, ours, theirs) and @ours.extends(old @ours)
-  claim identical(@theirs, old @theirs)
-
-  if @known.get((ours, theirs)) is some(id) { return id }
-  var union = copy @ours.at(ours)
-  has_grown = union.merge(@theirs.at(theirs))
-  id = if has_grown { @ours.add(union) } else { ours }
-  @known[(ours, theirs)] = id
-  id
-}
-
-pub spec fn Unions.is_union(self, id: RosterId, ours: RosterId, theirs: RosterId) -> Bool {
-  @ours.has(id) and @ours.has(ours) and every replica: ReplicaId {
-    @ours.contains(id, replica)
-      == (@ours.contains(ours, replica) or @theirs.contains(theirs, replica))
+  match edit self {
+    :chain(chain) => chain.keep_only(used)
+    :whole(whole) => whole.keep_only(used)
   }
 }
 
-pub spec fn Rosters.has(self, id: RosterId) -> Bool { @by_id.has(id) }
+// The id of one of our rosters, and of one of another state's.
+pub type Pair = (RosterId, RosterId)
+
+// Adds the union of each pair, and returns their ids.
+pub fn Rosters.merge(edit self, other: Rosters, pairs: Set<Pair>) -> Map<Pair, RosterId> {
+  proved require every pair in pairs { @has(pair.0) and other.has(pair.1) }
+  claim @extends(old self)
+  claim every pair in pairs { has_union(result, pair, self, other) }
+
+  if edit self is :chain(ours) {
+    if other is :chain(theirs) and ours.merge(theirs) {
+      prove every pair in pairs {
+        ours.levels.has(pair.0) and ours.agrees_at(pair.1, theirs) and every replica: ReplicaId {
+          ours.contains(max(pair.0, pair.1), replica)
+            == (ours.contains(pair.0, replica) or ours.contains(pair.1, replica))
+        }
+      }
+
+      return unions_within(pairs)
+    }
+
+    self = :whole(WholeRosters.of(ours))
+  }
+
+  :whole(whole) = edit self else panic("it was just made whole")
+  match other {
+    :chain(theirs) => unions_with_chain(edit whole, theirs, pairs)
+    :whole(theirs) => unions_with_whole(edit whole, theirs, pairs)
+  }
+}
+
+// Of two rosters in one chain, the higher has all of the lower.
+fn unions_within(pairs: Set<Pair>) -> Map<Pair, RosterId> {
+  claim every pair in pairs { result.get(pair) == max(pair.0, pair.1) }
+
+  Map.of(pairs.keys(), pair => (pair, max(pair.0, pair.1)))
+}
+
+fn unions_with_whole(
+  edit ours: WholeRosters,
+  theirs: WholeRosters,
+  pairs: Set<Pair>,
+) -> Map<Pair, RosterId> {
+  proved require every pair in pairs { ours.has(pair.0) and theirs.has(pair.1) }
+  claim ours.extends(old ours)
+  claim every pair in pairs { has_union(result, pair, :whole(ours), :whole(theirs)) }
+
+  var unions = Map<Pair, RosterId>()
+  for pair in pairs {
+    invariant ours.extends(old ours) and every done in pairs {
+      _rest.has(done) or has_union(unions, done, :whole(ours), :whole(theirs))
+    }
+
+    unions[pair] = ours.add_union(pair.0, theirs.at(pair.1))
+  }
+
+  unions
+}
+
+// This grows one roster through the chain's levels. Making each afresh would take several times as
+// long as comparing it with ours, which mostly has it already.
+fn unions_with_chain(
+  edit ours: WholeRosters,
+  chain: Chain,
+  pairs: Set<Pair>,
+) -> Map<Pair, RosterId> {
+  proved require every pair in pairs { ours.has(pair.0) }
+  claim ours.extends(old ours)
+  claim every pair in pairs { has_union(result, pair, :whole(ours), :chain(chain)) }
+
+  by_level = by_their_id(pairs)
+  levels = by_level.keys().sorted()
+  prove every pair in pairs { levels.has(pair.1) }
+  var unions = Map<Pair, RosterId>(), theirs = Roster.new()
+  for at, step in chain.steps(levels) {
+    invariant ours.extends(old ours) and every replica: ReplicaId {
+      theirs.contains(replica) == (at > 0 and chain.contains(levels[at - 1], replica))
+    }
+
+    invariant every pair in pairs {
+      if at > 0 and pair.1 <= levels[at - 1] {
+        has_union(unions, pair, :whole(ours), :chain(chain))
+      }
+    }
+
+    theirs.add_all(step)
+    prove every replica: ReplicaId {
+      theirs.contains(replica) == chain.contains(levels[at], replica)
+    }
+
+    prove every pair in pairs {
+      pair.1 >= levels[at] or (at > 0 and pair.1 <= levels[at - 1])
+    }
+
+    add_unions(edit ours, edit unions, by_level[levels[at]], theirs)
+  }
+
+  unions
+}
+
+fn by_their_id(pairs: Set<Pair>) -> Map<RosterId, List<Pair>> {
+  claim every pair in pairs { result.has(pair.1) }
+  claim every id, group in result {
+    every pair: Pair { group.has(pair) == (pairs.has(pair) and pair.1 == id) }
+  }
+
+  pairs.keys().group_by(pair => pair.1)
+}
+
+fn add_unions(
+  edit ours: WholeRosters,
+  edit unions: Map<Pair, RosterId>,
+  pairs: [Pair],
+  theirs: Roster,
+) {
+  proved require every pair in pairs { ours.has(pair.0) }
+  claim ours.extends(old ours) and every pair: Pair {
+    if pairs.has(pair) {
+      unions.get(pair) is some(id) and ours.has(id) and every replica: ReplicaId {
+        ours.contains(id, replica) == (ours.contains(pair.0, replica) or theirs.contains(replica))
+      }
+    } else {
+      unions.get(pair) == (old unions).get(pair)
+    }
+  }
+
+  for pair in pairs { unions[pair] = ours.add_union(pair.0, theirs) }
+}
+
+// Returns these ids in the order that they're written, and their rosters as differences.
+pub fn Rosters.written(self, used: Set<RosterId>) -> (List<RosterId>, List<Difference>) {
+  claim every id: RosterId { result.0.has(id) == used.has(id) }
+  claim @is_written_as(result.0, result.1) and refer_back(result.1)
+
+  match self {
+    :chain(chain) => {
+      levels = used.keys().sorted()
+      (levels, chain.differences(levels))
+    }
+    :whole(whole) => whole.written(used)
+  }
+}
+
+pub spec fn Rosters.has(self, id: RosterId) -> Bool {
+  opaque
+  match self {
+    :chain(chain) => chain.levels.has(id)
+    :whole(whole) => whole.has(id)
+  }
+}
 
 pub spec fn Rosters.contains(self, id: RosterId, replica: ReplicaId) -> Bool {
-  @by_id.get(id) is some(kept) and kept.roster.contains(replica)
+  opaque
+  match self {
+    :chain(chain) => chain.contains(id, replica)
+    :whole(whole) => whole.contains(id, replica)
+  }
 }
 
 // Whether the roster with an id has just the same devices as this one.
 pub spec fn Rosters.has_at(self, id: RosterId, roster: Roster) -> Bool {
   @has(id) and every replica: ReplicaId { @contains(id, replica) == roster.contains(replica) }
+}
+
+spec fn has_union(unions: Map<Pair, RosterId>, pair: Pair, ours: Rosters, theirs: Rosters) -> Bool {
+  unions.get(pair) is some(id) and ours.has(id) and every replica: ReplicaId {
+    ours.contains(id, replica)
+      == (ours.contains(pair.0, replica) or theirs.contains(pair.1, replica))
+  }
+}
+
+pub spec fn Rosters.is_written_as(self, ids: [RosterId], differences: [Difference]) -> Bool {
+  ids.size == differences.size and every at in 0..ids.size {
+    every replica: ReplicaId {
+      @contains(ids[at], replica) == gives(differences, at, replica)
+    }
+  }
 }
 
 // Whether every earlier id still means what it did.
@@ -109,5 +254,5 @@ pub spec fn Rosters.extends(self, earlier: Rosters) -> Bool {
 }
 
 pub spec fn Rosters.agrees_at(self, id: RosterId, other: Rosters) -> Bool {
-  @has(id) == other.has(id) and if @has(id) { identical(@by_id[id], other.by_id[id]) }
+  @has(id) and every replica: ReplicaId { @contains(id, replica) == other.contains(id, replica) }
 }

@@ -4,8 +4,8 @@ part state_format, state_news
 
 import big { Integer }
 import ./ids { DeviceId, ReplicaId }
-import ./roster { Roster }
-import ./rosters { RosterId, Rosters, Unions, nobody }
+import ./roster { Roster, position_of }
+import ./rosters { Pair, RosterId, Rosters, nobody }
 import ./stamps { PeerNumber, Stamp, Version, Wanted, no_peer }
 import ./tallies { Tallies, Totals, totals_of }
 
@@ -36,7 +36,7 @@ pub type State {
   claim @rosters.has_at(@latest, @departed)
   // A state that's read from bytes is refused unless this holds.
   claim every _, counter in @counters {
-    @rosters.has(counter.roster) and counter.is_consistent(@rosters.at(counter.roster), @departed)
+    @rosters.has(counter.roster) and counter.is_consistent(@rosters, @departed)
   }
 
 pub fn State.new() -> State {
@@ -119,42 +119,92 @@ pub fn State.merge(edit self, other: State, source: PeerNumber = no_peer) -> ign
 
   stamp = @new_stamp(source)
   has_departures = @departed.merge(other.departed)
+  proof rosters.has_nobody(@rosters)
+  proof rosters.has_nobody(other.rosters)
+  var pairs = pairs_of(@counters, other.counters)
+  if has_departures { pairs.add((@latest, other.latest)) }
+  unions = @rosters.merge(other.rosters, pairs)
   if has_departures {
-    @latest = @rosters.add(@departed)
+    @latest = unions[(@latest, other.latest)]
     @departed_stamp = if other.departed.has_all(@departed) { stamp } else { stamp.without_source() }
   }
 
-  var unions = Unions(replace(edit @rosters, Rosters.new()), other.rosters)
-  merge_each(edit @counters, other.counters, edit unions, stamp)
+  merge_each(edit @counters, other.counters, unions, @rosters, stamp)
   drop_departed(edit @counters, @departed)
+  prove every key: Text {
+    if @counters.get(key) is some(counter) {
+      spec (ours, theirs) = pair_at(key, old @counters, other.counters)
+      @rosters.has(counter.roster) and every replica: ReplicaId {
+        @rosters.contains(counter.roster, replica)
+          == ((old @rosters).contains(ours, replica) or other.rosters.contains(theirs, replica))
+      }
+    }
+  } by {
+    prove (old @rosters).has(pair_at(key, old @counters, other.counters).0)
+    cases other.counters.has(key)
+  }
 
   // The keys that weren't visited are still consistent too.
   prove every key: Text {
-    if @counters.get(key) is some(counter) {
-      unions.ours.has(counter.roster)
-        and counter.is_consistent(unions.ours.at(counter.roster), @departed)
-    }
+    if @counters.get(key) is some(counter) { counter.is_consistent(@rosters, @departed) }
+  } by {
+    cases other.counters.has(key)
   }
 
-  @rosters = unions.ours
+  prove @is_merge_of(old self, other)
+  @drop_unused_rosters()
+  has_departures
+}
+
+fn State.drop_unused_rosters(edit self) {
+  claim identical(@counters, old @counters) and identical(@departed, old @departed)
+  claim @departed_stamp == old @departed_stamp and @next_version == old @next_version
+  claim every key: Text {
+    every replica: ReplicaId { @cleared(key, replica) == (old self).cleared(key, replica) }
+  }
+
   var used = rosters_of(@counters)
   used.add(@latest)
   @rosters.keep_only(used)
-  has_departures
+  prove every _, counter in @counters {
+    used.has(counter.roster) and @rosters.agrees_at(counter.roster, old @rosters)
+  }
+}
+
+// Returns our roster and theirs for each of their keys.
+fn pairs_of(ours: Map<Text, Counter>, theirs: Map<Text, Counter>) -> Set<Pair> {
+  claim every key, _ in theirs { result.has(pair_at(key, ours, theirs)) }
+  claim every pair in result {
+    any key, _ in theirs { pair == pair_at(key, ours, theirs) }
+  }
+
+  var pairs = Set<Pair>()
+  for at in 0..theirs.size {
+    invariant every done in 0..at { pairs.has(pair_at(theirs.key_at(done), ours, theirs)) }
+    invariant every pair in pairs {
+      any key, _ in theirs { pair == pair_at(key, ours, theirs) }
+    }
+
+    place = position_of(theirs.key_at(at), ours, guess: at)
+    roster = if place is some(found) { ours.value_at(found).roster } else { nobody }
+    pairs.add((roster, theirs.value_at(at).roster))
+  }
+
+  pairs
 }
 
 // This only visits the keys that `theirs` has, which may be far fewer than ours.
 fn merge_each(
   edit ours: Map<Text, Counter>,
   theirs: Map<Text, Counter>,
-  edit unions: Unions,
+  unions: Map<Pair, RosterId>,
+  rosters: Rosters,
   stamp: Stamp,
 ) {
-  claim unions.ours.extends(old unions.ours) and identical(unions.theirs, old unions.theirs)
   claim every key: Text {
     if theirs.get(key) is some(news) {
       ours.get(key) is some(now)
-        and now.is_merge_of((old ours).get(key) else Counter {}, news, unions)
+        and now.is_merge_of((old ours).get(key) else Counter {}, news, unions, rosters)
         and now.follows((old ours).get(key) else Counter {}, stamp, news)
     } else {
       identical(ours.get(key), (old ours).get(key))
@@ -162,29 +212,33 @@ fn merge_each(
   }
 
   for key, counter in theirs {
-    invariant unions.ours.extends(old unions.ours) and identical(unions.theirs, old unions.theirs)
     invariant every each: Text {
       if theirs.get(each) is some(news) and not _rest.has(each) {
         ours.get(each) is some(now)
-          and now.is_merge_of((old ours).get(each) else Counter {}, news, unions)
+          and now.is_merge_of((old ours).get(each) else Counter {}, news, unions, rosters)
           and now.follows((old ours).get(each) else Counter {}, stamp, news)
       } else {
         identical(ours.get(each), (old ours).get(each))
       }
     }
 
-    ours.get_or_insert(key, Counter {}).merge(counter, edit unions, stamp)
+    ours.get_or_insert(key, Counter {}).merge(counter, unions, rosters, stamp)
   }
 }
 
-fn Counter.merge(edit self, other: Counter, edit unions: Unions, stamp: Stamp) {
-  claim @is_merge_of(old self, other, unions) and @follows(old self, stamp, other)
-  claim unions.ours.extends(old unions.ours) and identical(unions.theirs, old unions.theirs)
+fn Counter.merge(
+  edit self,
+  other: Counter,
+  unions: Map<Pair, RosterId>,
+  rosters: Rosters,
+  stamp: Stamp,
+) {
+  claim @is_merge_of(old self, other, unions, rosters) and @follows(old self, stamp, other)
 
   @counted.merge(other.counted, stamp)
-  @roster = unions.of(@roster, other.roster)
+  @roster = unions[(@roster, other.roster)]
   @cleared.merge(other.cleared, stamp)
-  @cleared.drop_departed(unions.ours.at(@roster))
+  @cleared.drop_roster(rosters, @roster)
 }
 
 fn drop_departed(edit counters: Map<Text, Counter>, departed: Roster) {
@@ -233,7 +287,7 @@ pub fn State.retire(edit self, device: DeviceId, heir: Str) {
 
   if not @departed.has(:device(device)) { @departed_stamp = stamp }
   @departed.add(device)
-  @latest = @rosters.add(@departed)
+  @latest = @rosters.add_departure(@latest, device)
 }
 
 // Drops departed devices' entries from the keys that are wholly cleared, by resetting those again.
@@ -382,9 +436,11 @@ fn Counter.is_wholly_cleared(self) -> Bool { @counted.has_same_gross(@cleared) }
 pub spec fn State.has_left(self, replica: ReplicaId) -> Bool { @departed.contains(replica) }
 
 // No departed device has an entry that it needn't have, and nothing is cleared that isn't counted.
-spec fn Counter.is_consistent(self, roster: Roster, departed: Roster) -> Bool {
+spec fn Counter.is_consistent(self, rosters: Rosters, departed: Roster) -> Bool {
   every replica: ReplicaId {
-    (if roster.contains(replica) { departed.contains(replica) and not @cleared.lists(replica) })
+    (if rosters.contains(@roster, replica) {
+      departed.contains(replica) and not @cleared.lists(replica)
+    })
       and if departed.contains(replica) {
         not @counted.lists(replica)
       } else {
@@ -393,15 +449,25 @@ spec fn Counter.is_consistent(self, roster: Roster, departed: Roster) -> Bool {
   }
 }
 
-spec fn Counter.is_merge_of(self, a: Counter, b: Counter, unions: Unions) -> Bool {
-  unions.is_union(@roster, a.roster, b.roster) and every replica: ReplicaId {
+spec fn Counter.is_merge_of(
+  self,
+  a: Counter,
+  b: Counter,
+  unions: Map<Pair, RosterId>,
+  rosters: Rosters,
+) -> Bool {
+  unions.get((a.roster, b.roster)) == @roster and every replica: ReplicaId {
     @counted.of(replica) == a.counted.of(replica).newer(b.counted.of(replica))
-      and if unions.ours.contains(@roster, replica) {
+      and if rosters.contains(@roster, replica) {
         not @cleared.lists(replica)
       } else {
         @cleared.of(replica) == a.cleared.of(replica).newer(b.cleared.of(replica))
       }
   }
+}
+
+spec fn pair_at(key: Str, ours: Map<Text, Counter>, theirs: Map<Text, Counter>) -> Pair {
+  ((ours.get(key) else Counter {}).roster, (theirs.get(key) else Counter {}).roster)
 }
 
 spec fn Counter.is_reset_of(self, was: Counter, latest: RosterId) -> Bool {

@@ -139,7 +139,11 @@ test "a state reads back with each key's own roster" {
   for key, counter in state.counters {
     same = restored.counters[key]
     expect is_same(same.counted, counter.counted) and is_same(same.cleared, counter.cleared)
-    expect restored.rosters.at(same.roster) == state.rosters.at(counter.roster)
+    for number in 0..4 {
+      device = ReplicaId.device(DeviceId { issuer: "hub", number })
+      expect restored.rosters.has_in(same.roster, device)
+        == state.rosters.has_in(counter.roster, device)
+    }
   }
 }
 
@@ -216,7 +220,7 @@ test "it has the departed ids only after a departure or a reset" {
 
   hub.reset("votes")
   news = hub.sent_news(Wanted { since: 4 })
-  expect news.rosters.at(news.counters["votes"].roster).has(:device(phone_id))
+  expect news.rosters.has_in(news.counters["votes"].roster, :device(phone_id))
 }
 
 test "an entry that was cleared is written once, unless more was counted" {

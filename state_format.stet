@@ -4,9 +4,9 @@
 part of state
 
 import bytes { Bytes }
-import ./differences {
-  Difference, are_valid, are_within, differences_of, last_contains, refer_back, rosters_from,
-}
+import ./chain { Chain }
+import ./differences { Difference, are_valid, are_within, gives, refer_back, rosters_from }
+import ./whole_rosters { WholeRosters }
 
 // `roster` is a position in the state's `rosters`, followed by its `differences`.
 data WrittenCounter { counted: Tallies, cleared: Tallies, roster: Size }
@@ -43,14 +43,14 @@ spec fn WrittenCounter.is_copy_of(
     and identical(@cleared, counter.cleared)
     and @roster < written.size
     and every replica: ReplicaId {
-      kept.contains(counter.roster, replica) == last_contains(written[..@roster + 1], replica)
+      kept.contains(counter.roster, replica) == gives(written, @roster, replica)
     }
 }
 
 spec fn WrittenState.is_consistent(self) -> Bool {
   refer_back(@listed()) and are_within(@listed(), @departed) and every _, entry in @counters {
     entry.roster < @listed().size and every replica: ReplicaId {
-      is_in_roster = last_contains(@listed()[..entry.roster + 1], replica)
+      is_in_roster = gives(@listed(), entry.roster, replica)
       not (is_in_roster and entry.cleared.lists(replica))
         and if @departed.contains(replica) {
           not entry.counted.lists(replica)
@@ -73,9 +73,7 @@ pub State is StandIn {
     claim result.is_consistent()
 
     // A roster that no key has is left out.
-    order = in_order(rosters_of(@counters), @rosters)
-    listed = order.map(id => copy @rosters.at(id))
-    sketches = order.map(id => @rosters.sketch_at(id))
+    (order, changes) = @rosters.written(rosters_of(@counters))
     var positions = Map<RosterId, Size>()
     for at, id in order {
       invariant every kept, position in positions { position < at and order[position] == kept }
@@ -88,11 +86,12 @@ pub State is StandIn {
       counters: Map(),
       departed: @departed,
       rosters: [],
-      differences: differences_of(listed, sketches),
+      differences: changes,
     }
 
     prove identical(written.listed(), written.differences)
-    proof differences.within_alike(written.differences, listed, @departed)
+    proof differences.within_alike(written.differences, @departed)
+    prove are_within(written.differences, @departed)
     for key, counter in @counters {
       invariant every each: Text {
         written.counters.has(each) == (@counters.has(each) and not _rest.has(each))
@@ -126,13 +125,10 @@ pub State is StandIn {
     if not are_valid(changes, departed) { return none }
     if not entries.all((_, entry) => entry.fits(changes.size, departed)) { return none }
 
-    listed = rosters_from(changes)
-    proof differences.within_alike(changes, listed, departed)
-    if entries.any((_, entry) => entry.cleared.lists_any(listed[entry.roster])) { return none }
-
-    var rosters = Rosters.new()
-    roster_ids = rosters.add_all(listed)
-    latest = rosters.add(departed)
+    proof differences.within_alike(changes, departed)
+    proof differences.with_one_more(changes, Difference.whole(departed))
+    (rosters, roster_ids) = try read_rosters(changes + [Difference.whole(departed)], entries)
+    latest = roster_ids[changes.size]
     counters = counters_from(entries, roster_ids)
     State { counters, departed, rosters, latest }
   }
@@ -140,12 +136,38 @@ pub State is StandIn {
 
 pub State is Bytes
 
-// Puts the rosters with the fewest devices first. One hub's are then in the order it made them.
-fn in_order(used: Set<RosterId>, kept: Rosters) -> List<RosterId> {
-  claim every id: RosterId { result.has(id) == used.has(id) }
+// Returns the rosters and each one's id, or none if a key has a cleared entry for a device that's
+// in its roster.
+fn read_rosters(
+  changes: [Difference],
+  entries: Map<Text, WrittenCounter>,
+) -> (Rosters, List<RosterId>)? {
+  proved require refer_back(changes) and every _, entry in entries { entry.roster < changes.size }
+  claim if result is some((rosters, roster_ids)) {
+    rosters.is_written_as(roster_ids, changes) and every id in roster_ids { rosters.has(id) }
+  }
 
-  counts = used.keys().map(id => (id, kept.sketch_at(id).devices))
-  counts.sorted_by(((_, devices)) => devices).map(((id, _)) => id)
+  claim (result is none) == any _, entry in entries {
+    any replica: ReplicaId {
+      entry.cleared.lists(replica) and gives(changes, entry.roster, replica)
+    }
+  }
+
+  if Chain.from_differences(changes) is some((chain, levels)) {
+    rosters = Rosters.chain(chain)
+    if entries.any((_, entry) => entry.cleared.lists_any_of_roster(rosters, levels[entry.roster])) {
+      return none
+    }
+
+    return (rosters, levels)
+  }
+
+  listed = rosters_from(changes)
+  if entries.any((_, entry) => entry.cleared.lists_any(listed[entry.roster])) { return none }
+
+  var whole = WholeRosters.new()
+  roster_ids = whole.add_all(listed)
+  (:whole(whole), roster_ids)
 }
 
 fn counters_from(

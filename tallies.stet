@@ -4,6 +4,7 @@ import big { Integer, Nat }
 import bytes { Bytes }
 import ./ids { ReplicaId }
 import ./roster { Roster }
+import ./rosters { RosterId, Rosters }
 import ./stamps { Stamp, Wanted }
 
 // Both totals only grow, and only one replica changes them, so the larger is always the newer.
@@ -218,6 +219,26 @@ pub fn Tallies.lists_any(self, departed: Roster) -> Bool {
   claim result == any replica: ReplicaId { @lists(replica) and departed.contains(replica) }
 
   @by_replica.any((replica, _) => departed.has(replica))
+}
+
+// These two do the same for one of a state's rosters.
+
+pub fn Tallies.drop_roster(edit self, rosters: Rosters, id: RosterId) {
+  claim every replica: ReplicaId {
+    if rosters.contains(id, replica) {
+      not @lists(replica)
+    } else {
+      @of(replica) == (old self).of(replica) and @stamp_of(replica) == (old self).stamp_of(replica)
+    }
+  }
+
+  @by_replica.retain((replica, _) => not rosters.has_in(id, replica))
+}
+
+pub fn Tallies.lists_any_of_roster(self, rosters: Rosters, id: RosterId) -> Bool {
+  claim result == any replica: ReplicaId { @lists(replica) and rosters.contains(id, replica) }
+
+  @by_replica.any((replica, _) => rosters.has_in(id, replica))
 }
 
 // Whether each of the other's tallies is no newer than the one here, or is of a departed device.

@@ -1,0 +1,111 @@
+// The histories of tests/one_hub.tests at full size, with limits in real time and memory.
+
+import bytes
+import counters { Device, Permanent }
+import error
+import tasks
+
+type Departures = unenrolled | with_gaps
+
+// Returns the devices with the first to leave last.
+fn new_devices(edit hub: Permanent, count: Size, kind: Departures) -> List<Device> {
+  var devices = List<Device>()
+  for serial in 1..=count {
+    if kind is :with_gaps {
+      _ = hub.enroll(_ => {})
+    }
+
+    devices.push(match kind {
+      :unenrolled => Device.unenrolled("kiosk-{serial}")
+      :with_gaps => hub.enroll(_ => {})
+    })
+  }
+
+  devices.reverse()
+  devices
+}
+
+fn next_of(edit devices: List<Device>) -> Device { devices.pop() else panic("enough were made") }
+
+fn see_off(edit hub: Permanent, take device: Device) {
+  _ = hub.accept(device.hand_off("H", _ => {}), _ => {})
+}
+
+fn bill(edit hub: Permanent, key: Str) {
+  hub.reset(key)
+  hub.add(key, 1)
+}
+
+fn open<T: bytes.Bytes<bytes.Anywhere> + Owned>(written: [u8]) -> T {
+  bytes.try_decode<T>(written) else panic("it was just written")
+}
+
+fn read_back<T: bytes.Bytes<bytes.Anywhere> + Owned>(value: T) -> T { open<T>(bytes.encode(value)) }
+
+fn check_all_are_one(values: [Int], keys: Size) {
+  if values != List.filled(keys, 1) { fail error.other("not every key reads 1") }
+}
+
+type Reunion = merge | catch_up | accept
+
+fn reunite(reunion: Reunion, edit hub: Permanent, edit phone: Device) {
+  match reunion {
+    :merge => phone.merge(read_back(hub.share(_ => {})))
+    :catch_up => phone.catch_up(read_back(hub.answer(phone.request(:permanent("H")), _ => {})))
+    :accept => _ = hub.accept(read_back(phone.hand_off("H", _ => {})), _ => {})
+  }
+}
+
+fn check_billing_in_another_order(departures: Size, kind: Departures) {
+  (keys, days) = (20_000, 200)
+  var hub = Permanent("H"), saved_phone = List<u8>()
+  var devices = new_devices(edit hub, departures + 2 * days, kind)
+  for _ in 0..departures { see_off(edit hub, next_of(edit devices)) }
+  for number in 0..keys { hub.add("key-{number}", 1) }
+  for stride in [1, 7919] {
+    saved_phone = bytes.encode(hub.enroll(_ => {}))
+    for place in 0..keys {
+      if place % (keys / days) == 0 { see_off(edit hub, next_of(edit devices)) }
+      bill(edit hub, "key-{place * stride % keys}")
+    }
+  }
+
+  for reunion in Reunion.all {
+    var phone = open<Device>(saved_phone)
+    start = Clock.monotonic()
+    reunite(reunion, edit hub, edit phone)
+    time = Clock.monotonic() - start
+    Console.print("{departures} {kind.name}: {reunion.name} took {time}")
+    if time >= 1s { fail error.other("it should take under a second") }
+    check_all_are_one(phone.keys().map(key => phone.value(key)), keys)
+    check_all_are_one(hub.keys().map(key => hub.value(key)), keys)
+  }
+}
+
+fn check_billing_after_each_departure(count: Size, kind: Departures, memory: Int) {
+  saved = tasks.isolated(limits: tasks.Limits { memory }, () => {
+    var hub = Permanent("H"), devices = new_devices(edit hub, count, kind)
+    for serial in 1..=count {
+      var device = next_of(edit devices)
+      device.add("usage-{serial}", 3)
+      see_off(edit hub, device)
+      bill(edit hub, "usage-{serial}")
+    }
+
+    bytes.encode(hub.enroll(_ => {}))
+  })
+
+  values = tasks.isolated(limits: tasks.Limits { memory }, () => {
+    phone = read_back(open<Device>(saved))
+    phone.keys().map(key => phone.value(key))
+  })
+
+  check_all_are_one(values, count)
+}
+
+fn main() {
+  check_billing_in_another_order(5000, :unenrolled)
+  check_billing_in_another_order(20_000, :with_gaps)
+  check_billing_after_each_departure(10_000, :unenrolled, memory: 100_000_000)
+  check_billing_after_each_departure(10_000, :with_gaps, memory: 100_000_000)
+}
