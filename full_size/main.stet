@@ -3,6 +3,7 @@
 import bytes
 import counters { Device, Permanent }
 import error
+import fnv
 import tasks
 
 type Departures = unenrolled | with_gaps
@@ -46,6 +47,11 @@ fn check_all_are_one(values: [Int], keys: Size) {
   if values != List.filled(keys, 1) { fail error.other("not every key reads 1") }
 }
 
+// The hashes are of what the last build that kept every key's departed ids whole wrote.
+fn check_hash(written: [u8], hash: u64) {
+  if fnv.hash_64(written) != hash { fail error.other("the bytes aren't as they were") }
+}
+
 type Reunion = merge | catch_up | accept
 
 fn reunite(reunion: Reunion, edit hub: Permanent, edit phone: Device) {
@@ -56,7 +62,7 @@ fn reunite(reunion: Reunion, edit hub: Permanent, edit phone: Device) {
   }
 }
 
-fn check_billing_in_another_order(departures: Size, kind: Departures) {
+fn check_billing_in_another_order(departures: Size, kind: Departures, update_hash: u64) {
   (keys, days) = (20_000, 200)
   var hub = Permanent("H"), saved_phone = List<u8>()
   var devices = new_devices(edit hub, departures + 2 * days, kind)
@@ -70,6 +76,7 @@ fn check_billing_in_another_order(departures: Size, kind: Departures) {
     }
   }
 
+  check_hash(bytes.encode(hub.share(_ => {})), update_hash)
   for reunion in Reunion.all {
     var phone = open<Device>(saved_phone)
     start = Clock.monotonic()
@@ -82,7 +89,8 @@ fn check_billing_in_another_order(departures: Size, kind: Departures) {
   }
 }
 
-fn check_billing_after_each_departure(count: Size, kind: Departures, memory: Int) {
+fn check_billing_after_each_departure(count: Size, kind: Departures, saved_hash: u64) {
+  memory = 100_000_000
   saved = tasks.isolated(limits: tasks.Limits { memory }, () => {
     var hub = Permanent("H"), devices = new_devices(edit hub, count, kind)
     for serial in 1..=count {
@@ -95,6 +103,7 @@ fn check_billing_after_each_departure(count: Size, kind: Departures, memory: Int
     bytes.encode(hub.enroll(_ => {}))
   })
 
+  check_hash(saved, saved_hash)
   values = tasks.isolated(limits: tasks.Limits { memory }, () => {
     phone = read_back(open<Device>(saved))
     phone.keys().map(key => phone.value(key))
@@ -104,8 +113,9 @@ fn check_billing_after_each_departure(count: Size, kind: Departures, memory: Int
 }
 
 fn main() {
-  check_billing_in_another_order(5000, :unenrolled)
-  check_billing_in_another_order(20_000, :with_gaps)
-  check_billing_after_each_departure(10_000, :unenrolled, memory: 100_000_000)
-  check_billing_after_each_departure(10_000, :with_gaps, memory: 100_000_000)
+  check_billing_in_another_order(5000, :unenrolled, update_hash: 13_349_018_885_558_627_570)
+  check_billing_in_another_order(20_000, :with_gaps, update_hash: 15_546_717_390_140_577_228)
+  check_billing_after_each_departure(5000, :unenrolled, saved_hash: 12_159_333_292_327_545_773)
+  check_billing_after_each_departure(10_000, :unenrolled, saved_hash: 3_673_984_429_995_548_265)
+  check_billing_after_each_departure(10_000, :with_gaps, saved_hash: 8_278_267_768_475_416_305)
 }
