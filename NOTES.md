@@ -38,7 +38,7 @@ None.
     changed since the asker last caught up from that sender, or since one enrolled the other, and
     with the departed ids if a device left or a key was reset meanwhile. It leaves out what the
     sender learned from the asker's catch-ups, and closed keys that a handoff dropped nothing from.
-15. Updates, whole offers and receipts are written as they were before there were catch-ups.
+15. Updates, whole offers and receipts have the format that they had before there were catch-ups.
 16. No message carries a change that its sender hasn't saved. Updates, enrollments, offers of either
     kind and receipts always save first, and so does a catch-up that has something to tell.
 17. An answer with nothing to tell, which is one with no entries and no departed ids, never saves,
@@ -50,6 +50,10 @@ None.
 18. Requests and catch-ups work in both directions with the build in which every answer saved.
 19. Taking a catch-up saves nothing, and says yes just when it has any entry or departed id, even if
     it's a repeat. So a taker that's saved on each yes loses nothing that a catch-up told it.
+20. With one hub, a replica's memory, and the time to read it, write it or merge it, grow about as
+    its entries plus its departures do, whichever keys were reset, in whatever order and by whichever
+    replica. With several hubs, and for bytes that are refused, a replica takes no noticeably more
+    time or memory than it would with each distinct set of departed ids kept whole.
 
 ## Other rules
 - A device that learns from an update that it has already left refuses changes with `Leaving`, but

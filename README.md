@@ -135,10 +135,10 @@ replicas and messages with `bytes.encode`, and read them with `bytes.try_decode`
 
 ## Upgrading a fleet
 This build opens all that earlier builds saved or sent, with the same values. It has the same
-formats as the build in which every answer saved, so those two mix freely.
+formats as every build that has catch-ups, so those mix freely.
 
-Its updates, whole offers and receipts are byte for byte those of the last build that had no
-catch-ups, so the two can share and hand off in both directions, and be upgraded in any order. But:
+Its updates, whole offers and receipts have the format of the last build that had no catch-ups, so
+the two can share and hand off in both directions, and be upgraded in any order. But:
 - That build can't use requests, catch-ups or short offers. Use the whole messages with a replica
   that hasn't been upgraded.
 - It refuses this one's saved replicas: `bytes.try_decode` returns none. That includes a newly
@@ -205,20 +205,44 @@ keys' ids need then be close, so at worst each pays for all who left while the h
 such hubs that reset the same daily keys took 290 kB after two years apart, and 3.1 MB after eight.
 
 ## What a call costs
-Only the bytes have differences. In memory, each distinct set of departed ids is whole. So a
-replica's memory, and the time to write it, read it or merge all of its keys, grow with its entries
-plus **the number of those sets times the gaps and unenrolled names in each**. That's in proportion
-to the bytes where keys stay closed, or are reset together. It can be as much as their square where
-keys are reset at different times and used again, so a small message may take a lot to open. With a
-new key and an unenrolled device each day, two years took 77 kB, and opened in 20 ms and 33 MB. Ten
-years took 400 kB, and opened in 0.5 s and 900 MB.
+**With one hub,** a replica's memory, and the time to write it, read it or merge all of its keys,
+grow about as its entries plus its departures do. It doesn't matter which keys were reset, in what
+order or by which replica. A phone of 566 kB, whose hub billed a key after each of 5,000 kiosks
+left, opened and saved again in 10 MB. A phone that was away for a year, while 100,000 keys were
+reset in a new order after 10,000 departures, took 0.2 s to read and merge its hub's update. A *hub*
+here is a permanent replica that accepts handoffs.
 
-Apart from your `save`, `merge` and `accept` take time for the entries plus the departures, and for
-the ids of just the keys that the message has. So do `catch_up` and `accept_short`, and `answer`
-looks at every entry: a small message saves bytes, but your `save` still writes the whole replica.
-With a million entries, answering took 8 ms, even with nothing to tell, and taking the answer 36 ms.
-A message that tells of another hub's handoff also takes time for the replicas that its taker has
-caught up from.
+**With several hubs,** that only lasts while, of any two keys' departed ids, one has all of the
+other's. The first merge that breaks this makes each distinct set of ids whole in memory, even if
+its message is small, and so does reading bytes that break it. Memory and time then grow with the
+entries plus **the number of those sets times the gaps and unenrolled names in each**.
+- That's in proportion to the bytes where keys stay closed, or are reset together. It can be as much
+  as their square where keys are reset at different times and used again, so a small message may
+  take a lot to open. Two hubs that each billed 1,000 kiosks, and heard from each other after every
+  tenth, saved 243 kB, and that took 263 MB to open.
+- A merge takes that time for each distinct *pair* of sets that a key has on the two sides. So it can
+  take minutes if many keys were reset in another order since the two last met.
+- Replicas in one process each make their own whole sets.
+
+Apart from that and your `save`, `merge` and `accept` take time for the entries plus the departures,
+and for the ids of just the keys that the message has. So do `catch_up` and `accept_short`. A small
+message saves bytes, but your `save` still writes the whole replica. A message that tells of another
+hub's handoff also takes time for the replicas that its taker has caught up from.
+
+## Limits
+- **A further short offer delivers nothing that the device has since heard from others.** Once the
+  hub has the device's tally, it only sends another receipt. If those others are lost, so are their
+  counts. A whole offer does deliver them.
+- **A reset may make a catch-up carry all of the departed ids.** After 10,000 unenrolled devices had
+  left, an add took 94 bytes and a reset 438 kB.
+- **A name that's used twice loses counts, and still gets a receipt.** If an unenrolled "k" adds 5
+  and leaves, and another "k" adds 3 and leaves, the hub reads 5.
+- **After an old backup, catch-ups may stay wrong with no refusal.** The restored replica and those
+  that it exchanges with can each go on lacking the other's changes.
+- **Hubs that were apart may grow when they meet.** Two that reset the same 2,920 keys in unrelated
+  orders went from 237 kB for one to 1.3 MB.
+- **An answer or a handoff visits every entry.** An idle answer took 41 ms with a million keys. So
+  the time for a whole fleet to call in can grow as the square of its size.
 
 ## What's proved
 The proofs stop short of the bytes themselves, and don't rule out a panic or running out of memory.
@@ -300,10 +324,11 @@ restart brings them back, and that an earlier build's save opens with blank ones
 - That the state doesn't grow as enrolled devices come and go, and that keys with the same departed
   ids share one copy.
 - That the bytes grow with the entries plus the departures, where keys are reset and used again.
-- What a call costs in time and memory.
+- What a call costs in time and memory, and that one hub's departed ids are never made whole for
+  each key. The values are proved the same whether they are or not.
 - That replicas and messages read back from bytes, including those of an older build, and that an
-  older build's records refuse what they can't read. That the whole messages' bytes haven't changed,
-  nor those of a request or of a catch-up with something to tell.
+  older build's records refuse what they can't read. That the bytes of sample saves and messages
+  haven't changed. Others may, since a key's departed ids can be written in more than one way.
 
 ## What's checked at run time
 A state that contradicts itself, as by clearing more of a present replica's tally than it counts, is
@@ -312,4 +337,5 @@ tally isn't checked, and damaged bytes can pass for a state with other values.
 
 The checks come before each key's departed ids are worked out, except for one: that a key has no
 cleared entry for a device that's among its ids. So bytes with only that fault take as long to
-refuse, and as much memory, as they would to open without it.
+refuse, and as much memory, as they would to open without it. Bytes that no build wrote can cost as
+much as those of several hubs.
