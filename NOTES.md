@@ -51,8 +51,8 @@ None.
 19. Taking a catch-up saves nothing, and says yes just when it has any entry or departed id, even if
     it's a repeat. So a taker that's saved on each yes loses nothing that a catch-up told it.
 20. With one hub, a replica's memory, and the time to read it, write it or merge it, grow about as
-    its entries plus its departures do, whichever keys were reset, in whatever order and by whichever
-    replica. With several hubs, and for bytes that are refused, a replica takes no noticeably more
+    its entries plus its departures do, whichever keys were reset, in whatever order and by whom.
+    With several hubs, and for bytes that are refused, a replica doesn't take noticeably more
     time or memory than it would with each distinct set of departed ids kept whole.
 
 ## Other rules

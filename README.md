@@ -86,7 +86,7 @@ offers of either kind and receipts always save.
 So a replica that has answered may not have saved what the asker told it, and `catch_up` saves
 nothing. It returns true just when the catch-up has any entry or departed id, even if it's a repeat.
 **Save the taker then,** as `sync` does. If that save fails, try it again, since the next catch-up
-may return false. A taker that crashes first is sent the same again, unless the sender has been lost.
+may return false. A taker that crashes first is sent the same again, unless the sender is lost.
 
 ## The calls
 | On either kind of replica | |
@@ -220,8 +220,8 @@ entries plus **the number of those sets times the gaps and unenrolled names in e
   as their square where keys are reset at different times and used again, so a small message may
   take a lot to open. Two hubs that each billed 1,000 kiosks, and heard from each other after every
   tenth, saved 243 kB, and that took 263 MB to open.
-- A merge takes that time for each distinct *pair* of sets that a key has on the two sides. So it can
-  take minutes if many keys were reset in another order since the two last met.
+- A merge takes that time for each distinct *pair* of sets that a key has on the two sides. So it
+  can take minutes if many keys were reset in another order since the two last met.
 - Replicas in one process each make their own whole sets.
 
 Apart from that and your `save`, `merge` and `accept` take time for the entries plus the departures,
