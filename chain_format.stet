@@ -268,14 +268,6 @@ proof fn has_one_rank(
     prove every span in ranks.spans {
       if span.first <= id.number <= span.last { has_rank(spans, span.rank, replica) }
     }
-
-    prove every step in steps {
-      if step.added.contains(replica) {
-        any span in ranks.spans {
-          span.rank == step.level and span.first <= id.number <= span.last
-        }
-      }
-    }
   }
 }
 

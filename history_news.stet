@@ -74,8 +74,6 @@ pub proof fn explains_catch_up(
     explains_news(history, Twin { ..after, state: heard }, taker, sender, news, wanted, whole)
     explains_forgetting(history, after, Twin { ..after, state: heard })
   }
-
-  prove after.state.has_same_totals(whole, history.key)
 }
 
 // A short offer is accepted as a whole one would be, if that had all that the hub has then heard.

@@ -448,8 +448,5 @@ proof fn news_fills_in(
 
   prove every replica: ReplicaId {
     now.counted(key, replica).covers(sender.counted(key, replica))
-  } by {
-    prove now.counted(key, replica).covers(was.counted(key, replica))
-      and now.counted(key, replica).covers(news.state.counted(key, replica))
   }
 }

@@ -100,6 +100,8 @@ pub fn Ranks.lowest(self, other: Ranks) -> Ranks {
   var spans = List<Span>(), done = -1, our_at = 0, their_at = 0
   while our_at < @spans.size or their_at < other.spans.size {
     invariant is_next(@spans, our_at, done) and is_next(other.spans, their_at, done)
+
+    // What's been made so far ends at `done`, so the next span can go after it.
     invariant are_in_order(spans) and is_next(spans, spans.size, done) and done >= -1
     invariant every level: Rank {
       every number: Number {

@@ -181,9 +181,6 @@ fn pairs_of(ours: Map<Text, Counter>, theirs: Map<Text, Counter>) -> Set<Pair> {
   var pairs = Set<Pair>()
   for at in 0..theirs.size {
     invariant every done in 0..at { pairs.has(pair_at(theirs.key_at(done), ours, theirs)) }
-    invariant every pair in pairs {
-      any key, _ in theirs { pair == pair_at(key, ours, theirs) }
-    }
 
     place = position_of(theirs.key_at(at), ours, guess: at)
     roster = if place is some(found) { ours.value_at(found).roster } else { nobody }

@@ -118,7 +118,6 @@ pub State is StandIn {
 
     WrittenState { counters: entries, departed, rosters: whole, differences: others } = take written
     changes = whole.map(roster => Difference.whole(roster)) + others
-    prove identical(changes, (old written).listed())
 
     // The rosters may take far more room than their bytes did, so all that can be checked without
     // them is checked first.
@@ -126,7 +125,6 @@ pub State is StandIn {
     if not entries.all((_, entry) => entry.fits(changes.size, departed)) { return none }
 
     proof differences.within_alike(changes, departed)
-    proof differences.with_one_more(changes, Difference.whole(departed))
     (rosters, roster_ids) = try read_rosters(changes + [Difference.whole(departed)], entries)
     latest = roster_ids[changes.size]
     counters = counters_from(entries, roster_ids)

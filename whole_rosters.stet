@@ -31,11 +31,6 @@ pub fn WholeRosters.of(chain: Chain) -> WholeRosters {
 
   var by_id = Map<RosterId, Kept>(), moved = Map<u64, RosterId>()
   listed = rosters_from(chain.differences(chain.levels))
-  prove every at in 0..listed.size {
-    every replica: ReplicaId {
-      listed[at].contains(replica) == chain.contains(chain.levels[at], replica)
-    }
-  }
 
   for at, roster in listed {
     invariant every level in chain.levels[..at] {
