@@ -200,7 +200,7 @@ pub proof fn within_alike(differences: [Difference], departed: Roster) {
   }
 }
 
-pub proof fn with_one_more(differences: [Difference], next: Difference) {
+proof fn with_one_more(differences: [Difference], next: Difference) {
   require refer_back(differences + [next])
   claim every replica: ReplicaId {
     gives(differences + [next], differences.size, replica)

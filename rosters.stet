@@ -19,11 +19,7 @@ pub const nobody: RosterId = 0
 // in which they don't, until they're next read from bytes.
 pub type Rosters = chain(Chain) | whole(WholeRosters)
 
-pub fn Rosters.new() -> Rosters {
-  claim result.has(nobody) and every replica: ReplicaId { not result.contains(nobody, replica) }
-
-  :chain(Chain.new())
-}
+pub fn Rosters.new() -> Rosters { :chain(Chain.new()) }
 
 // A key that a state doesn't have has that roster too.
 pub proof fn has_nobody(rosters: Rosters) {

@@ -40,6 +40,10 @@ pub fn State.news(self, wanted: Wanted) -> News {
     State { counters }
   }
 
+  // The news invents nothing, since a key that's sent with no reset has nobody in its roster.
+  proof rosters.has_nobody(state.rosters)
+  prove @has_heard(state)
+
   // Empty news is sent without a save, so it mustn't move its taker on. After a crash, the versions
   // that weren't saved go to other changes, which the taker would then never ask for.
   until = if state.is_empty() { wanted.since } else { @next_version }
