@@ -1,13 +1,13 @@
 // Helpers that take each message of an exchange through bytes.
 
 import bytes
-import counters { CatchUp, CatchUpError, Device, Permanent, ReplicaId, Request }
+import counters { CatchUp, CatchUpError, Device, Permanent, ReplicaId, Request, ShortOffer }
 
 pub trait Replica {
   address(self) -> ReplicaId
   ask(self, sender: ReplicaId) -> Request
   reply(self, request: Request, edit saves: Int) -> CatchUp fails CatchUpError
-  hear(edit self, answer: CatchUp) fails CatchUpError
+  hear(edit self, answer: CatchUp) -> Bool fails CatchUpError
 }
 
 pub Permanent is Replica {
@@ -18,7 +18,7 @@ pub Permanent is Replica {
     @answer(request, _ => { saves += 1 })
   }
 
-  fn hear(edit self, answer: CatchUp) fails CatchUpError { @catch_up(answer) }
+  fn hear(edit self, answer: CatchUp) -> Bool fails CatchUpError { @catch_up(answer) }
 }
 
 pub Device is Replica {
@@ -29,7 +29,7 @@ pub Device is Replica {
     @answer(request, _ => { saves += 1 })
   }
 
-  fn hear(edit self, answer: CatchUp) fails CatchUpError { @catch_up(answer) }
+  fn hear(edit self, answer: CatchUp) -> Bool fails CatchUpError { @catch_up(answer) }
 }
 
 pub fn read_back<T: bytes.Bytes<bytes.Anywhere> + Owned>(value: T) -> T {
@@ -38,19 +38,19 @@ pub fn read_back<T: bytes.Bytes<bytes.Anywhere> + Owned>(value: T) -> T {
 
 pub fn size_of<T: bytes.Bytes<bytes.Anywhere>>(value: T) -> Int { bytes.encode(value).size }
 
-// The size of an answer, and how often its sender saved.
-pub data Cost { size: Int, saves: Int }
+// The size of an answer, how often its sender saved, and whether its taker got a yes.
+pub data Outcome { size: Int, saves: Int, is_told: Bool }
 
-pub fn cost_of_catch_up<Asker: Replica, Sender: Replica>(
+pub fn outcome_of_catch_up<Asker: Replica, Sender: Replica>(
   edit asker: Asker,
   sender: Sender,
-) -> Cost {
+) -> Outcome {
   request = asker.ask(sender.address())
   expect size_of(request) < 200
   var saves = 0
   answer = sender.reply(read_back(request), edit saves)
-  asker.hear(read_back(answer))
-  Cost { size: size_of(answer), saves }
+  is_told = asker.hear(read_back(answer))
+  Outcome { size: size_of(answer), saves, is_told }
 }
 
 // Returns the size of the answer.
@@ -58,7 +58,7 @@ pub fn catch_up<Asker: Replica, Sender: Replica>(
   edit asker: Asker,
   sender: Sender,
 ) -> ignorable Int {
-  cost_of_catch_up(edit asker, sender).size
+  outcome_of_catch_up(edit asker, sender).size
 }
 
 pub fn enroll(edit hub: Permanent, count: Size) -> List<Device> {
@@ -68,4 +68,15 @@ pub fn enroll(edit hub: Permanent, count: Size) -> List<Device> {
   }
 
   phones
+}
+
+pub fn short_offer(edit phone: Device, hub: Permanent) -> ShortOffer {
+  request = hub.request(phone.address())
+  expect size_of(request) < 200
+  read_back(phone.hand_off_short(read_back(request), _ => {}))
+}
+
+pub fn leave(edit phone: Device, edit hub: Permanent) {
+  phone.confirm(read_back(hub.accept_short(short_offer(edit phone, hub), _ => {})))
+  expect phone.may_leave()
 }

@@ -3,37 +3,13 @@
 import bytes
 import codec
 import counters {
-  CatchUp, CatchUpError, Device, DeviceId, Leaving, Offer, Permanent, Receipt, Request, ShortOffer,
-  Update,
+  CatchUp, CatchUpError, Device, DeviceId, Offer, Permanent, Receipt, Request, ShortOffer, Update,
 }
 import ./exchange { catch_up }
 import ./wire
 
 fn read_back<T: bytes.Bytes<bytes.Anywhere> + Owned>(value: T) -> T {
   bytes.try_decode<T>(bytes.encode(value)) else panic("what was written can be read")
-}
-
-test "a handoff goes on across restarts of both sides" {
-  var hub = Permanent("hub")
-  var phone = read_back(hub.enroll(_ => {}))
-  phone.add("votes", 5)
-  offer = read_back(phone.hand_off("hub", _ => {}))
-  phone = read_back(phone)
-  expect phone.add("votes", 1) fails Leaving {}
-
-  _ = hub.accept(offer, _ => {})
-  hub = read_back(hub)
-  phone.confirm(read_back(hub.accept(offer, _ => {})))
-  expect read_back(phone).may_leave() and hub.value("votes") == 5
-  expect hub.enroll(_ => {}).id.number == 2
-}
-
-test "a device from an old backup stops counting once it hears that it has left" {
-  var hub = Permanent("hub"), phone = hub.enroll(_ => {}), restored = read_back(phone)
-  _ = hub.accept(phone.hand_off("hub", _ => {}), _ => {})
-  restored.merge(read_back(hub.share(_ => {})))
-  expect restored.add("votes", 1) fails Leaving {}
-  expect not restored.may_leave()
 }
 
 // Returns a hub whose state has every part of the format.

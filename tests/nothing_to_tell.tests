@@ -2,7 +2,7 @@
 
 import bytes
 import counters { CatchUpError, Device, Permanent }
-import ./exchange { Replica, catch_up, cost_of_catch_up, enroll, read_back }
+import ./exchange { Replica, catch_up, outcome_of_catch_up, enroll, read_back }
 
 data DiskFull {}
 
@@ -20,8 +20,8 @@ test "none of 2,000 answers saves once 1,000 phones have heard each other's vote
   }
 
   for edit phone in phones {
-    for cost in [cost_of_catch_up(edit phone, hub), cost_of_catch_up(edit hub, phone)] {
-      expect cost.saves == 0 and cost.size < 100
+    for outcome in [outcome_of_catch_up(edit phone, hub), outcome_of_catch_up(edit hub, phone)] {
+      expect outcome.saves == 0 and outcome.size < 100
     }
   }
 
@@ -30,12 +30,12 @@ test "none of 2,000 answers saves once 1,000 phones have heard each other's vote
 
 test "either kind of replica saves once for a change of its own, and not for the asker's" {
   var hub = Permanent("H"), ann = read_back(hub.enroll(_ => {}))
-  expect cost_of_catch_up(edit hub, ann).saves == 0
+  expect outcome_of_catch_up(edit hub, ann).saves == 0
   ann.add("x", 5)
-  expect cost_of_catch_up(edit hub, ann).saves == 1 and hub.value("x") == 5
-  expect cost_of_catch_up(edit ann, hub).saves == 0
+  expect outcome_of_catch_up(edit hub, ann).saves == 1 and hub.value("x") == 5
+  expect outcome_of_catch_up(edit ann, hub).saves == 0
   hub.add("x", 1)
-  expect cost_of_catch_up(edit ann, hub).saves == 1 and ann.value("x") == 6
+  expect outcome_of_catch_up(edit ann, hub).saves == 1 and ann.value("x") == 6
 }
 
 test "a hub whose saves fail still answers until it has something to tell" {
@@ -59,11 +59,11 @@ test "calls that change no entry leave nothing to tell, but changes that cancel 
   hub.reset("y")
   hub.merge(read_back(ann.share(_ => {})))
   _ = hub.enroll(_ => {})
-  expect cost_of_catch_up(edit ann, hub).saves == 0
+  expect outcome_of_catch_up(edit ann, hub).saves == 0
 
   hub.add("x", 3)
   hub.add("x", -3)
-  expect cost_of_catch_up(edit ann, hub).saves == 1 and ann.value("x") == 5
+  expect outcome_of_catch_up(edit ann, hub).saves == 1 and ann.value("x") == 5
 }
 
 test "a reset is something to tell, and so is a departure that changes no counter" {
@@ -71,11 +71,11 @@ test "a reset is something to tell, and so is a departure that changes no counte
   hub.add("x", 5)
   var ann = read_back(hub.enroll(_ => {})), bo = read_back(hub.enroll(_ => {}))
   hub.reset("x")
-  expect cost_of_catch_up(edit ann, hub).saves == 1 and ann.value("x") == 0
+  expect outcome_of_catch_up(edit ann, hub).saves == 1 and ann.value("x") == 0
 
   bo.confirm(read_back(hub.accept(read_back(bo.hand_off("H", _ => {})), _ => {})))
-  expect cost_of_catch_up(edit ann, hub).saves == 1
-  expect cost_of_catch_up(edit ann, hub).saves == 0
+  expect outcome_of_catch_up(edit ann, hub).saves == 1
+  expect outcome_of_catch_up(edit ann, hub).saves == 0
 }
 
 test "what one device told the hub is something to tell another" {
@@ -83,8 +83,8 @@ test "what one device told the hub is something to tell another" {
   var ann = read_back(hub.enroll(_ => {})), bo = read_back(hub.enroll(_ => {}))
   ann.add("x", 5)
   catch_up(edit hub, ann)
-  expect cost_of_catch_up(edit ann, hub).saves == 0
-  expect cost_of_catch_up(edit bo, hub).saves == 1 and bo.value("x") == 5
+  expect outcome_of_catch_up(edit ann, hub).saves == 0
+  expect outcome_of_catch_up(edit bo, hub).saves == 1 and bo.value("x") == 5
 }
 
 test "with nothing to tell, a stray request is still refused, and the other messages still save" {
@@ -144,15 +144,15 @@ test "an answer with nothing to tell is refused by an asker that has forgotten w
   catch_up(edit ann, hub)
   unsaved = read_back(hub.answer(ann.request(hub.address()), _ => fail DiskFull {}))
   expect restarted.catch_up(unsaved) fails CatchUpError.ask_again
-  expect cost_of_catch_up(edit restarted, hub).saves == 1 and restarted.value("x") == 5
+  expect outcome_of_catch_up(edit restarted, hub).saves == 1 and restarted.value("x") == 5
 }
 
 test "the asker's own news is sent back once if a crash lost whose it was" {
   var hub = Permanent("H"), ann = read_back(hub.enroll(_ => {})), restarted = read_back(hub)
   ann.add("x", 5)
   catch_up(edit hub, ann)
-  expect cost_of_catch_up(edit ann, hub).saves == 0
+  expect outcome_of_catch_up(edit ann, hub).saves == 0
   restarted.merge(read_back(ann.share(_ => {})))
-  expect cost_of_catch_up(edit ann, restarted).saves == 1 and ann.value("x") == 5
-  expect cost_of_catch_up(edit ann, restarted).saves == 0
+  expect outcome_of_catch_up(edit ann, restarted).saves == 1 and ann.value("x") == 5
+  expect outcome_of_catch_up(edit ann, restarted).saves == 0
 }

@@ -1,21 +1,10 @@
 // Leaving by a short offer. Every message goes through bytes.
 
 import bytes
-import counters { CatchUpError, Device, HandoffError, Leaving, Permanent, ShortOffer }
-import ./exchange { Replica, catch_up, enroll, read_back, size_of }
+import counters { CatchUpError, Device, HandoffError, Leaving, Permanent }
+import ./exchange { Replica, catch_up, enroll, leave, read_back, short_offer, size_of }
 
 data DiskFull {}
-
-fn short_offer(edit phone: Device, hub: Permanent) -> ShortOffer {
-  request = hub.request(phone.address())
-  expect size_of(request) < 200
-  read_back(phone.hand_off_short(read_back(request), _ => {}))
-}
-
-fn leave(edit phone: Device, edit hub: Permanent) {
-  phone.confirm(read_back(hub.accept_short(short_offer(edit phone, hub), _ => {})))
-  expect phone.may_leave()
-}
 
 test "where one key has 2,000 devices, a catch-up and a short offer take under 500 bytes" {
   set_time_limit(120s)
@@ -160,4 +149,21 @@ test "a further short offer just gets another receipt" {
   before = bytes.encode(hub)
   leave(edit phone, edit hub)
   expect bytes.encode(hub) == before
+}
+
+test "what the device has heard since then only comes with a whole offer" {
+  var hub = Permanent("H")
+  var ann = read_back(hub.enroll(_ => {}))
+  var bo = read_back(hub.enroll(_ => {}))
+  ann.add("x", 5)
+  leave(edit ann, edit hub)
+  bo.add("x", 3)
+  ann.merge(read_back(bo.share(_ => {})))
+  leave(edit ann, edit hub)
+  expect hub.value("x") == 5
+
+  for offer in [ann.hand_off("H", _ => {}), bo.hand_off("H", _ => {})] {
+    _ = hub.accept(read_back(offer), _ => {})
+    expect hub.value("x") == 8
+  }
 }

@@ -2,7 +2,7 @@
 
 import bytes
 import counters { Device, Permanent }
-import ./exchange { read_back }
+import ./exchange { outcome_of_catch_up, read_back }
 import ./wire
 
 type Disk { contents: List<u8> = [], saves: Int = 0 }
@@ -55,6 +55,17 @@ test "a hub that restarts still has what a phone told it" {
   answer = pair.hub.answer(pair.phone.request(:permanent("H")), _ => {})
   for _ in 0..2 { expect pair.phone.catch_up(read_back(answer)) }
   expect pair.phone.value("x") == 101
+}
+
+test "a hub that isn't saved on a yes gets no second one, until it restarts and is told again" {
+  var pair = Pair.new()
+  pair.phone.add("x", 5)
+  expect outcome_of_catch_up(edit pair.hub, pair.phone).is_told
+  expect not outcome_of_catch_up(edit pair.hub, pair.phone).is_told
+
+  pair.hub = pair.hub_disk.open<Permanent>()
+  expect pair.hub.value("x") == 0
+  expect outcome_of_catch_up(edit pair.hub, pair.phone).is_told and pair.hub.value("x") == 5
 }
 
 test "a departure gets a yes, though it changes no key" {
