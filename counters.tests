@@ -1,4 +1,4 @@
-import bytes
+import ./tests/helpers { DiskFull, read_back }
 
 fn Permanent.update(self) -> Update {
   @share(_ => {})
@@ -19,8 +19,6 @@ fn Device.offer_to(edit self, recipient: Str) -> Offer {
 fn Permanent.receipt_for(edit self, offer: Offer) -> Receipt {
   @accept(offer, _ => {})
 }
-
-data DiskFull {}
 
 test "a counter starts at 0, and can be raised and lowered past it" {
   var hub = Permanent("hub")
@@ -129,9 +127,7 @@ test "no id is given out twice, whichever devices have left and after a restart"
     ids.add(phone.id)
     if turn % 2 == 0 { phone.confirm(hub.receipt_for(phone.offer_to("hub"))) }
     if turn % 3 == 0 { kiosk.confirm(hub.receipt_for(kiosk.offer_to("hub"))) }
-    if turn % 7 == 0 {
-      hub = bytes.try_decode<Permanent>(bytes.encode(hub)) else panic("it reads")
-    }
+    if turn % 7 == 0 { hub = read_back(hub) }
   }
 
   expect ids.size == 200 and ids.all(id => id.issuer == "hub")
@@ -239,10 +235,6 @@ test "failures say what went wrong" {
   expect "{TooLarge { key: "votes" }}".contains("votes doesn't fit")
   expect "{HandoffError.already_offered_to("east")}".ends_with("offered its tally to east")
   expect "{HandoffError.offer_is_for("east")}".ends_with("another replica, east")
-}
-
-fn read_back<T: Bytes<bytes.Anywhere> + Owned>(value: T) -> T {
-  bytes.try_decode<T>(bytes.encode(value)) else panic("what was written can be read")
 }
 
 test "a replica's stamps are saved with it" {

@@ -1,5 +1,6 @@
 import bytes
 import tasks
+import ./tests/helpers { read_back }
 
 const phone_id = DeviceId { issuer: "hub", number: 1 }
 
@@ -134,7 +135,7 @@ test "a state reads back with each key's own roster" {
   }
 
   expect state.stand_in().differences.size == 2
-  restored = bytes.try_decode<State>(bytes.encode(state)) else panic("it reads")
+  restored = read_back(state)
   expect restored.departed == state.departed and restored.counters.keys() == state.counters.keys()
   for key, counter in state.counters {
     same = restored.counters[key]
@@ -193,7 +194,7 @@ test "and so is that of the departed ids" {
 }
 
 fn State.sent_news(self, wanted: Wanted) -> State {
-  news = bytes.try_decode<News>(bytes.encode(@news(wanted))) else panic("it reads")
+  news = read_back(@news(wanted))
   expect news.since == wanted.since and news.until == @next_version
   news.state
 }

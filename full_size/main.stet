@@ -5,43 +5,17 @@ import counters { Device, Permanent }
 import error
 import fnv
 import tasks
-
-type Departures = unenrolled | with_gaps
+import ../tests/helpers { Departures, bill, decoded, hand_off, new_device, read_back }
 
 // Returns the devices with the first to leave last.
 fn new_devices(edit hub: Permanent, count: Size, kind: Departures) -> List<Device> {
   var devices = List<Device>()
-  for serial in 1..=count {
-    if kind is :with_gaps {
-      _ = hub.enroll(_ => {})
-    }
-
-    devices.push(match kind {
-      :unenrolled => Device.unenrolled("kiosk-{serial}")
-      :with_gaps => hub.enroll(_ => {})
-    })
-  }
-
+  for serial in 1..=count { devices.push(new_device(edit hub, "kiosk-{serial}", kind)) }
   devices.reverse()
   devices
 }
 
 fn next_of(edit devices: List<Device>) -> Device { devices.pop() else panic("enough were made") }
-
-fn see_off(edit hub: Permanent, take device: Device) {
-  _ = hub.accept(device.hand_off("H", _ => {}), _ => {})
-}
-
-fn bill(edit hub: Permanent, key: Str) {
-  hub.reset(key)
-  hub.add(key, 1)
-}
-
-fn open<T: bytes.Bytes<bytes.Anywhere> + Owned>(written: [u8]) -> T {
-  bytes.try_decode<T>(written) else panic("it was just written")
-}
-
-fn read_back<T: bytes.Bytes<bytes.Anywhere> + Owned>(value: T) -> T { open<T>(bytes.encode(value)) }
 
 fn check_all_are_one(values: [Int], keys: Size) {
   if values != List.filled(keys, 1) { fail error.other("not every key reads 1") }
@@ -66,19 +40,27 @@ fn check_billing_in_another_order(departures: Size, kind: Departures, update_has
   (keys, days) = (20_000, 200)
   var hub = Permanent("H"), saved_phone = List<u8>()
   var devices = new_devices(edit hub, departures + 2 * days, kind)
-  for _ in 0..departures { see_off(edit hub, next_of(edit devices)) }
+  for _ in 0..departures {
+    var leaver = next_of(edit devices)
+    hand_off(edit leaver, edit hub)
+  }
+
   for number in 0..keys { hub.add("key-{number}", 1) }
   for stride in [1, 7919] {
     saved_phone = bytes.encode(hub.enroll(_ => {}))
     for place in 0..keys {
-      if place % (keys / days) == 0 { see_off(edit hub, next_of(edit devices)) }
+      if place % (keys / days) == 0 {
+        var leaver = next_of(edit devices)
+        hand_off(edit leaver, edit hub)
+      }
+
       bill(edit hub, "key-{place * stride % keys}")
     }
   }
 
   check_hash(bytes.encode(hub.share(_ => {})), update_hash)
   for reunion in Reunion.all {
-    var phone = open<Device>(saved_phone)
+    var phone = decoded<Device>(saved_phone)
     start = Clock.monotonic()
     reunite(reunion, edit hub, edit phone)
     time = Clock.monotonic() - start
@@ -96,7 +78,7 @@ fn check_billing_after_each_departure(count: Size, kind: Departures, saved_hash:
     for serial in 1..=count {
       var device = next_of(edit devices)
       device.add("usage-{serial}", 3)
-      see_off(edit hub, device)
+      hand_off(edit device, edit hub)
       bill(edit hub, "usage-{serial}")
     }
 
@@ -105,7 +87,7 @@ fn check_billing_after_each_departure(count: Size, kind: Departures, saved_hash:
 
   check_hash(saved, saved_hash)
   values = tasks.isolated(limits: tasks.Limits { memory }, () => {
-    phone = read_back(open<Device>(saved))
+    phone = read_back(decoded<Device>(saved))
     phone.keys().map(key => phone.value(key))
   })
 

@@ -4,18 +4,10 @@ import bytes
 import counters { Device, Permanent }
 import fnv
 import tasks
+import ./helpers { bill, decoded, hand_off, read_back, size_of, size_of_update, tell }
 import ./wire
 
 const days = 730
-
-fn read_back<T: bytes.Bytes<bytes.Anywhere> + Owned>(value: T) -> T {
-  bytes.try_decode<T>(bytes.encode(value)) else panic("what was written can be read")
-}
-
-fn bill(edit hub: Permanent, key: Str) {
-  hub.reset(key)
-  hub.add(key, 1)
-}
 
 // Whether a hub has this many keys, and each has this value.
 fn reads(hub: Permanent, keys: Int, value: Int) -> Bool {
@@ -40,10 +32,6 @@ test "two years of offers with one key each are accepted quickly" {
   expect tasks.isolated(limits, () => reads(hub_that_billed_kiosks(), days, 1))
 }
 
-fn hand_off(edit phone: Device, edit hub: Permanent) {
-  phone.confirm(hub.accept(phone.hand_off(hub.name, _ => {}), _ => {}))
-}
-
 // Two devices each add 3 and hand off, and two are lost.
 fn use_for_a_day(edit hub: Permanent, key: Str) {
   for _ in 0..2 {
@@ -52,14 +40,6 @@ fn use_for_a_day(edit hub: Permanent, key: Str) {
     phone.add(key, 3)
     hand_off(edit phone, edit hub)
   }
-}
-
-fn tell(teller: Permanent, edit hearer: Permanent) {
-  hearer.merge(teller.share(_ => {}))
-}
-
-fn size_of(hub: Permanent) -> Int {
-  bytes.encode(hub.share(_ => {})).size
 }
 
 fn hub_that_billed_phones() -> Permanent {
@@ -76,7 +56,7 @@ test "a hub that bills each day's key stays small, though devices are lost" {
   set_time_limit(120s)
   hub = hub_that_billed_phones()
   expect reads(hub, days, 1)
-  expect size_of(hub) < 150_000
+  expect size_of_update(hub) < 150_000
 }
 
 test "so does one that an earlier build had let grow, once it's saved again" {
@@ -85,15 +65,15 @@ test "so does one that an earlier build had let grow, once it's saved again" {
 
   // This is the hash of the 3 MB that such a build really saved.
   expect fnv.hash_64(grown) == 17_968_167_970_348_724_696
-  hub = bytes.try_decode<Permanent>(grown) else panic("what was saved still opens")
+  hub = decoded<Permanent>(grown)
   expect reads(hub, days, 1)
-  expect bytes.encode(hub).size < 150_000
+  expect size_of(hub) < 150_000
 }
 
 test "so does one whose devices are unenrolled" {
   hub = hub_that_billed_kiosks()
   expect reads(hub, days, 1)
-  expect size_of(hub) < 150_000
+  expect size_of_update(hub) < 150_000
 }
 
 test "so does a replica that resets the keys, and only ever listens" {
@@ -106,7 +86,7 @@ test "so does a replica that resets the keys, and only ever listens" {
   }
 
   expect reads(hub, days, 6) and listener.keys().is_empty()
-  expect size_of(listener) < 150_000
+  expect size_of_update(listener) < 150_000
 }
 
 test "keys don't each pay for the devices that were lost before any of them" {
@@ -126,7 +106,7 @@ test "keys don't each pay for the devices that were lost before any of them" {
   }
 
   expect reads(hub, 1000, 1)
-  expect size_of(hub) < 200_000
+  expect size_of_update(hub) < 200_000
 }
 
 test "two hubs that bill their own keys, and hear from each other every fifth day, stay small" {
@@ -144,7 +124,7 @@ test "two hubs that bill their own keys, and hear from each other every fifth da
   }
 
   expect reads(east, 2 * days, 1) and reads(west, 2 * days, 1)
-  expect size_of(east) < 500_000 and size_of(west) < 500_000
+  expect size_of_update(east) < 500_000 and size_of_update(west) < 500_000
 }
 
 test "late resets stay exact after a restart, on keys that were billed at different times" {

@@ -2,10 +2,9 @@
 
 import bytes
 import counters { CatchUpError, Device, Permanent, ReplicaId }
-import ./exchange { Replica, catch_up, enroll, read_back, size_of }
+import ./exchange { Replica, catch_up }
+import ./helpers { DiskFull, decoded, enroll, read_back, size_of, size_of_update }
 import ./wire
-
-data DiskFull {}
 
 test "answers are taken in any order, and only by their asker" {
   var hub = Permanent("H"), ann = hub.enroll(_ => {}), bo = hub.enroll(_ => {})
@@ -40,7 +39,7 @@ test "an asker that has forgotten what it had asks again" {
   phone.add("x", 5)
   catch_up(edit hub, phone)
   request = hub.request(:device(phone.id))
-  hub = bytes.try_decode<Permanent>(saved) else panic("it was just written")
+  hub = decoded<Permanent>(saved)
   phone.add("y", 2)
   late = read_back(phone.answer(request, _ => {}))
   expect hub.catch_up(late) fails CatchUpError.ask_again
@@ -74,7 +73,7 @@ test "neither of two replicas sends back what the other sent, even after restart
   east.catch_up(west.answer(to_west, _ => {}))
   east = read_back(east)
   answer = east.answer(to_east, _ => {})
-  expect size_of(answer) < size_of(east.share(_ => {})) / 2 + 100
+  expect size_of(answer) < size_of_update(east) / 2 + 100
   west.catch_up(answer)
   west = read_back(west)
   expect catch_up(edit east, west) < 100 and catch_up(edit west, east) < 100
@@ -98,7 +97,7 @@ test "with 1,000 phones on 200 keys, one vote takes under 500 bytes each way" {
   expect hub.value("k0") == 101 and second.value("k0") == 101
 
   // A save has a few bytes for each entry, and a small record for each peer.
-  update_size = size_of(hub.share(_ => {}))
+  update_size = size_of_update(hub)
   expect size_of(hub) < update_size + 6 * 20_000 + 30 * 1000
   expect size_of(first) < update_size + 3 * 20_000
 }
@@ -115,7 +114,7 @@ test "a new device and its hub have nothing to tell each other, but it passes al
   var phone = read_back(hub.enroll(_ => {}))
   expect catch_up(edit hub, phone) < 100 and catch_up(edit phone, hub) < 100
   catch_up(edit other, phone)
-  expect other.keys() == hub.keys() and size_of(other.share(_ => {})) == size_of(hub.share(_ => {}))
+  expect other.keys() == hub.keys() and size_of_update(other) == size_of_update(hub)
 }
 
 test "a reset is sent without the changes that it clears, and doesn't come back" {

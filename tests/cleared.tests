@@ -1,33 +1,12 @@
 // A handoff that finds a key wholly cleared leaves no entry under it, and changes no value.
 
-import bytes
 import counters { Device, Permanent }
+import ./helpers { enroll, hand_off, size_of_update, tell }
 import ./wire
-
-fn enroll(edit hub: Permanent, count: Size) -> List<Device> {
-  var phones = List<Device>()
-  for _ in 0..count {
-    phones.push(hub.enroll(_ => {}))
-  }
-
-  phones
-}
 
 fn add_and_tell(edit phone: Device, key: Str, amount: Int, edit hub: Permanent) {
   phone.add(key, amount)
   hub.merge(phone.share(_ => {}))
-}
-
-fn tell(teller: Permanent, edit hearer: Permanent) {
-  hearer.merge(teller.share(_ => {}))
-}
-
-fn hand_off(edit phone: Device, edit hub: Permanent) {
-  phone.confirm(hub.accept(phone.hand_off(hub.name, _ => {}), _ => {}))
-}
-
-fn size_of(hub: Permanent) -> Int {
-  bytes.encode(hub.share(_ => {})).size
 }
 
 test "a poll that was closed keeps nothing of the devices that then leave" {
@@ -36,7 +15,7 @@ test "a poll that was closed keeps nothing of the devices that then leave" {
   hub.reset("votes")
   for edit phone in phones { hand_off(edit phone, edit hub) }
   expect hub.value("votes") == 0
-  expect size_of(hub) < 300
+  expect size_of_update(hub) < 300
 }
 
 test "nor does each day's key, once it's billed" {
@@ -49,7 +28,7 @@ test "nor does each day's key, once it's billed" {
   }
 
   expect hub.keys().is_empty()
-  expect size_of(hub) < 10_000
+  expect size_of_update(hub) < 10_000
 }
 
 test "the reset may be the device's own, and arrive with its offer" {
@@ -61,7 +40,7 @@ test "the reset may be the device's own, and arrive with its offer" {
   }
 
   expect hub.value("votes") == 0
-  expect size_of(hub) < 300
+  expect size_of_update(hub) < 300
 }
 
 test "two hubs that share the handoffs each drop the other's entries too" {
@@ -76,7 +55,7 @@ test "two hubs that share the handoffs each drop the other's entries too" {
   tell(hub, edit other)
   tell(other, edit hub)
   expect hub.value("votes") == 0 and other.value("votes") == 0
-  expect size_of(hub) < 300 and size_of(other) < 300
+  expect size_of_update(hub) < 300 and size_of_update(other) < 300
 }
 
 test "an old update and a second reset of a dropped entry change nothing" {
@@ -166,18 +145,18 @@ fn hub_with_gaps(key_of: fn(Int) -> Text) -> (Permanent, List<Device>) {
 
 test "keys that were closed together don't each keep the ids from when their last device left" {
   var (hub, present) = hub_with_gaps(at => "key {at}")
-  before = size_of(hub)
+  before = size_of_update(hub)
   for at in 0..100 { hand_off(edit present[at], edit hub) }
-  expect size_of(hub) < before
+  expect size_of_update(hub) < before
 }
 
 test "nor do keys that are used again one by one, while a closed poll's devices leave" {
   var (hub, present) = hub_with_gaps(_ => "poll")
-  before = size_of(hub)
+  before = size_of_update(hub)
   for at in 0..100 {
     hand_off(edit present[at], edit hub)
     hub.add("key {at}", 1)
   }
 
-  expect size_of(hub) < before
+  expect size_of_update(hub) < before
 }

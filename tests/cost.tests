@@ -4,21 +4,12 @@
 import bytes
 import counters { Device, Permanent, Update }
 import tasks
+import ./helpers { Departures, bill, decoded, hand_off, new_device }
 import ./wire
 
-// What makes the list of departed devices long.
-type Departures = unenrolled | with_gaps
-
 fn see_one_leave(edit hub: Permanent, serial: Int, kind: Departures) {
-  var device = match kind {
-    :unenrolled => Device.unenrolled("{hub.name} kiosk {serial}")
-    :with_gaps => {
-      _ = hub.enroll(_ => {})
-      hub.enroll(_ => {})
-    }
-  }
-
-  _ = hub.accept(device.hand_off(hub.name, _ => {}), _ => {})
+  var device = new_device(edit hub, "{hub.name} kiosk {serial}", kind)
+  hand_off(edit device, edit hub)
 }
 
 // Returns a hub that has reset each of its keys, since it saw those devices leave.
@@ -87,7 +78,7 @@ fn run(call: Call, edit hub: Permanent, keys: Size, news: Update) {
 // Restarts a hub and makes one call, within the limits. Returns how many keys then aren't 0.
 fn open_keys_after(call: Call, saved: [u8], keys: Size, news: Update, limits: tasks.Limits) -> Int {
   tasks.isolated(limits, () => {
-    var hub = bytes.try_decode<Permanent>(saved) else panic("it was just written")
+    var hub = decoded<Permanent>(saved)
     run(call, edit hub, keys, news)
     hub.keys().size
   })
@@ -112,8 +103,7 @@ fn hub_with_staggered_resets(name: Str, keys: [Int], kind: Departures) -> Perman
   for at in keys {
     see_one_leave(edit hub, at, kind)
     hub.add("key {at}", 1)
-    hub.reset("key {at}")
-    hub.add("key {at}", 1)
+    bill(edit hub, "key {at}")
   }
 
   hub

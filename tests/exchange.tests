@@ -1,7 +1,7 @@
 // Helpers that take each message of an exchange through bytes.
 
-import bytes
 import counters { CatchUp, CatchUpError, Device, Permanent, ReplicaId, Request, ShortOffer }
+import ./helpers { read_back, size_of }
 
 pub trait Replica {
   address(self) -> ReplicaId
@@ -32,12 +32,6 @@ pub Device is Replica {
   fn hear(edit self, answer: CatchUp) -> Bool fails CatchUpError { @catch_up(answer) }
 }
 
-pub fn read_back<T: bytes.Bytes<bytes.Anywhere> + Owned>(value: T) -> T {
-  bytes.try_decode<T>(bytes.encode(value)) else panic("what was written can be read")
-}
-
-pub fn size_of<T: bytes.Bytes<bytes.Anywhere>>(value: T) -> Int { bytes.encode(value).size }
-
 // The size of an answer, how often its sender saved, and whether its taker got a yes.
 pub data Outcome { size: Int, saves: Int, is_told: Bool }
 
@@ -59,15 +53,6 @@ pub fn catch_up<Asker: Replica, Sender: Replica>(
   sender: Sender,
 ) -> ignorable Int {
   outcome_of_catch_up(edit asker, sender).size
-}
-
-pub fn enroll(edit hub: Permanent, count: Size) -> List<Device> {
-  var phones = List<Device>()
-  for _ in 0..count {
-    phones.push(read_back(hub.enroll(_ => {})))
-  }
-
-  phones
 }
 
 pub fn short_offer(edit phone: Device, hub: Permanent) -> ShortOffer {

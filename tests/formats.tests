@@ -6,11 +6,8 @@ import counters {
   CatchUp, CatchUpError, Device, DeviceId, Offer, Permanent, Receipt, Request, ShortOffer, Update,
 }
 import ./exchange { catch_up }
+import ./helpers { decoded, read_back }
 import ./wire
-
-fn read_back<T: bytes.Bytes<bytes.Anywhere> + Owned>(value: T) -> T {
-  bytes.try_decode<T>(bytes.encode(value)) else panic("what was written can be read")
-}
 
 // Returns a hub whose state has every part of the format.
 fn busy_hub() -> Permanent {
@@ -127,7 +124,7 @@ const old_offer: List<Text> = [
 
 fn from_hex<T: bytes.Bytes<bytes.Anywhere> + Owned>(lines: [Text]) -> T {
   written = codec.from_hex(lines.join("")) else panic("it's hex")
-  bytes.try_decode<T>(written) else panic("what was saved still opens")
+  decoded<T>(written)
 }
 
 test "a hub that was saved with a departed device's entry drops it at its next handoff" {

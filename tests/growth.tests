@@ -1,9 +1,9 @@
 // Whoever resets the keys, and whenever they're used again, a state grows no faster than its
 // entries plus its departures. These draw long histories, since the model's are too short to grow.
 
-import bytes
 import counters { Device, Permanent }
 import random
+import ./helpers { bill, hand_off, read_back, size_of }
 import ./wire
 
 const keys = 120
@@ -48,14 +48,13 @@ fn Fleet.turn_over(edit self, at: Int, key: Str) {
   if present.size <= 5 { return }
 
   var leaver = present.swap_remove(@rng.below(present.size))
-  _ = hub.accept(leaver.hand_off(hub.name, _ => {}), _ => {})
+  hand_off(edit leaver, edit hub)
   @departures += 1
 }
 
 fn Fleet.bill(edit self, at: Int, key: Str) {
   @hubs[at].add(key, 1)
-  @hubs[at].reset(key)
-  @hubs[at].add(key, 1)
+  bill(edit @hubs[at], key)
 }
 
 fn Fleet.tell(edit self, teller: Int, hearer: Int) {
@@ -75,10 +74,7 @@ fn Fleet.step(edit self) {
     85..=89 => @hubs[anyone].reset(key)
     90..=95 => @tell(hub, anyone)
     96..=98 => @roam(hub, @pick_hub())
-    else => {
-      saved = bytes.encode(@hubs[anyone])
-      @hubs[anyone] = bytes.try_decode<Permanent>(saved) else panic("it was just written")
-    }
+    else => @hubs[anyone] = read_back(@hubs[anyone])
   }
 }
 
@@ -93,9 +89,9 @@ fn Fleet.check_sizes(edit self) {
 
     limit = 30 * entries + 20 * departures
     var phone = hub.enroll(_ => {})
-    expect bytes.encode(update).size < limit and bytes.encode(hub).size < limit
-    expect bytes.encode(phone.hand_off(hub.name, _ => {})).size < limit
-    expect bytes.encode(phone).size < limit
+    expect size_of(update) < limit and size_of(hub) < limit
+    expect size_of(phone.hand_off(hub.name, _ => {})) < limit
+    expect size_of(phone) < limit
   }
 }
 

@@ -1,7 +1,8 @@
 // A reset clears just what its author had seen, whichever handoffs happen before it arrives.
 
 import counters { Permanent }
-import ./exchange { catch_up, read_back }
+import ./exchange { catch_up }
+import ./helpers { read_back }
 
 test "old updates change nothing after two hubs' resets and a restart" {
   var hub = Permanent("H"), other = Permanent("G")

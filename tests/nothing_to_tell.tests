@@ -1,10 +1,8 @@
 // An answer only saves if it has something to tell. Every message goes through bytes.
 
-import bytes
-import counters { CatchUpError, Device, Permanent }
-import ./exchange { Replica, catch_up, outcome_of_catch_up, enroll, read_back }
-
-data DiskFull {}
+import counters { CatchUpError, Permanent }
+import ./exchange { Replica, catch_up, outcome_of_catch_up }
+import ./helpers { DiskFull, enroll, read_back }
 
 test "none of 2,000 answers saves once 1,000 phones have heard each other's votes" {
   set_time_limit(120s)

@@ -6,32 +6,14 @@ import bytes
 import counters { Device, Permanent }
 import random
 import tasks
-import ./exchange { read_back }
-
-// What makes the list of departed devices long.
-type Departures = unenrolled | with_gaps
-
-fn new_device(edit hub: Permanent, serial: Int, kind: Departures) -> Device {
-  if kind is :unenrolled { return Device.unenrolled("kiosk-{serial}") }
-  _ = hub.enroll(_ => {})
-  hub.enroll(_ => {})
-}
-
-fn see_off(edit hub: Permanent, take device: Device) {
-  _ = hub.accept(device.hand_off(hub.name, _ => {}), _ => {})
-}
-
-fn bill(edit hub: Permanent, key: Str) {
-  hub.reset(key)
-  hub.add(key, 1)
-}
+import ./helpers { Departures, bill, decoded, hand_off, new_device, read_back }
 
 type Reunion = merge | catch_up | accept
 
 // Brings a saved hub and phone together, and returns the values at the one that hears.
 fn values_after(reunion: Reunion, saved_hub: [u8], saved_phone: [u8]) -> List<Int> {
-  var hub = bytes.try_decode<Permanent>(saved_hub) else panic("it was just written")
-  var phone = bytes.try_decode<Device>(saved_phone) else panic("it was just written")
+  var hub = decoded<Permanent>(saved_hub)
+  var phone = decoded<Device>(saved_phone)
   match reunion {
     :merge => phone.merge(read_back(hub.share(_ => {})))
     :catch_up => phone.catch_up(read_back(hub.answer(phone.request(:permanent("H")), _ => {})))
@@ -49,13 +31,24 @@ test "a phone that was away while the keys were billed in another order merges q
   (kind, stride) = (each(Departures.all), each(1, 7919))
   (departures, days, keys) = (500, 40, 1600)
   var hub = Permanent("H"), devices = List<Device>(), saved_phone = List<u8>()
-  for serial in 0..departures + 2 * days { devices.push(new_device(edit hub, serial, kind)) }
-  for _ in 0..departures { see_off(edit hub, devices.remove(0)) }
+  for serial in 0..departures + 2 * days {
+    devices.push(new_device(edit hub, "kiosk-{serial}", kind))
+  }
+
+  for _ in 0..departures {
+    var leaver = devices.remove(0)
+    hand_off(edit leaver, edit hub)
+  }
+
   for number in 0..keys { hub.add("key-{number}", 1) }
   for step in [1, stride] {
     saved_phone = bytes.encode(hub.enroll(_ => {}))
     for place in 0..keys {
-      if place % (keys / days) == 0 { see_off(edit hub, devices.remove(0)) }
+      if place % (keys / days) == 0 {
+        var leaver = devices.remove(0)
+        hand_off(edit leaver, edit hub)
+      }
+
       bill(edit hub, "key-{place * step % keys}")
     }
   }
@@ -71,10 +64,10 @@ test "a phone that was away while the keys were billed in another order merges q
 // Each device adds to its own key and hands off, and the hub bills that key.
 fn phone_after_billing(devices: Size, kind: Departures) -> List<u8> {
   var hub = Permanent("H"), leavers = List<Device>()
-  for serial in 0..devices { leavers.push(new_device(edit hub, serial, kind)) }
+  for serial in 0..devices { leavers.push(new_device(edit hub, "kiosk-{serial}", kind)) }
   for serial, edit device in leavers {
     device.add("usage-{serial}", 3)
-    _ = hub.accept(device.hand_off("H", _ => {}), _ => {})
+    hand_off(edit device, edit hub)
     bill(edit hub, "usage-{serial}")
   }
 
@@ -89,7 +82,7 @@ test "a hub that bills a key after each departure stays small in memory, and so 
   })
 
   values = tasks.isolated(limits: tasks.Limits { memory: 4_000_000 }, () => {
-    phone = read_back(bytes.try_decode<Device>(saved) else panic("it was just written"))
+    phone = read_back(decoded<Device>(saved))
     phone.keys().map(key => phone.value(key))
   })
 
@@ -113,11 +106,12 @@ fn Fleet.new(seed: Int) -> Fleet {
 
 // A visitor comes, and once there are more than `crowd`, any one of them leaves.
 fn Fleet.turn_over(edit self, serial: Int, kind: Departures, crowd: Size) {
-  var visitor = new_device(edit @hub, serial, kind)
+  var visitor = new_device(edit @hub, "kiosk-{serial}", kind)
   visitor.add("key-{@rng.below(fleet_keys)}", 3)
   @visitors.push(visitor)
   if @visitors.size > crowd {
-    see_off(edit @hub, @visitors.swap_remove(@rng.below(@visitors.size)))
+    var leaver = @visitors.swap_remove(@rng.below(@visitors.size))
+    hand_off(edit leaver, edit @hub)
   }
 }
 

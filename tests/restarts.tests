@@ -3,7 +3,8 @@
 
 import bytes
 import counters { Device, Leaving, Permanent, TooLarge }
-import ./exchange { catch_up, outcome_of_catch_up, leave, read_back, short_offer }
+import ./exchange { catch_up, leave, outcome_of_catch_up, short_offer }
+import ./helpers { decoded, read_back }
 
 test "a handoff goes on across restarts of both sides" {
   var hub = Permanent("hub")
@@ -30,7 +31,7 @@ test "a sum beyond 64 bits is still exact after a restart" {
   var saved = List<u8>()
   _ = hub.accept_short(short_offer(edit bo, hub), replica => { saved = bytes.encode(replica) })
 
-  hub = bytes.try_decode<Permanent>(saved) else panic("it was just written")
+  hub = decoded<Permanent>(saved)
   expect hub.keys() == ["x"] and "{hub.exact_value("x")}" == "18446744073709551614"
   expect hub.value("x") fails TooLarge { key: "x" }
   hub.add("x", -Int.max_value())

@@ -1,10 +1,9 @@
 // Leaving by a short offer. Every message goes through bytes.
 
 import bytes
-import counters { CatchUpError, Device, HandoffError, Leaving, Permanent }
-import ./exchange { Replica, catch_up, enroll, leave, read_back, short_offer, size_of }
-
-data DiskFull {}
+import counters { CatchUpError, HandoffError, Leaving, Permanent }
+import ./exchange { Replica, catch_up, leave, short_offer }
+import ./helpers { DiskFull, decoded, enroll, read_back, size_of }
 
 test "where one key has 2,000 devices, a catch-up and a short offer take under 500 bytes" {
   set_time_limit(120s)
@@ -59,7 +58,7 @@ test "a hub that has forgotten what it had refuses a short offer, which still bi
   phone.add("x", 5)
   catch_up(edit hub, phone)
   request = read_back(hub.request(phone.address()))
-  hub = bytes.try_decode<Permanent>(saved) else panic("it was just written")
+  hub = decoded<Permanent>(saved)
   phone.add("y", 2)
   expect hub.catch_up(read_back(phone.answer(request, _ => {}))) fails CatchUpError.ask_again
   offer = read_back(phone.hand_off_short(request, _ => {}))

@@ -1,7 +1,7 @@
 // The state doesn't grow with the number of devices that have come and gone.
 
-import bytes
 import counters { Device, Permanent }
+import ./helpers { hand_off, size_of, size_of_update }
 
 // Returns the size of an update after this many devices have left. Ten are present at a time, they
 // leave out of order, and for either hub. Some of them reset the counter.
@@ -17,8 +17,7 @@ fn size_after(departures: Int, resets: Bool) -> Int {
 
     if present.size > 10 {
       var leaver = present.remove(turn * 7 % present.size)
-      edit hub = hubs[turn / 2 % 2]
-      leaver.confirm(hub.accept(leaver.hand_off(hub.name, _ => {}), _ => {}))
+      hand_off(edit leaver, edit hubs[turn / 2 % 2])
     }
 
     update = hubs[turn % 2].share(_ => {})
@@ -27,7 +26,7 @@ fn size_after(departures: Int, resets: Bool) -> Int {
 
   hubs[0].merge(hubs[1].share(_ => {}))
   if not resets { expect hubs[0].value("votes") == 3 * (departures + 10) }
-  bytes.encode(hubs[0].share(_ => {})).size
+  size_of_update(hubs[0])
 }
 
 test "an update is about as small after 2,000 departures as after 100" {
@@ -48,11 +47,9 @@ test "once every device has left, only the hub's tally and one run of ids remain
     hub.merge(phone.share(_ => {}))
   }
 
-  for at in 0..200 {
-    _ = hub.accept(phones[at * 77 % 200].hand_off("hub", _ => {}), _ => {})
-  }
+  for at in 0..200 { hand_off(edit phones[at * 77 % 200], edit hub) }
 
-  expect hub.value("votes") == 200 and bytes.encode(hub.share(_ => {})).size < 100
+  expect hub.value("votes") == 200 and size_of_update(hub) < 100
 }
 
 test "resetting every key doesn't multiply the state by the devices that are present" {
@@ -63,13 +60,13 @@ test "resetting every key doesn't multiply the state by the devices that are pre
     if turn % 2 == 0 {
       hub.merge(phone.share(_ => {}))
     } else {
-      _ = hub.accept(phone.hand_off("hub", _ => {}), _ => {})
+      hand_off(edit phone, edit hub)
     }
   }
 
-  before = bytes.encode(hub).size
+  before = size_of(hub)
   for key in hub.keys() { hub.reset(key) }
-  expect bytes.encode(hub).size < 2 * before
+  expect size_of(hub) < 2 * before
 }
 
 // Returns the size of a hub that bills each day's key once that day's devices have gone. One of
@@ -82,13 +79,13 @@ fn size_after_billing(days: Int) -> Int {
     lost.add("usage {day}", 1)
     phone.add("usage {day}", 1)
     kiosk.add("usage {day}", 1)
-    _ = hub.accept(phone.hand_off("hub", _ => {}), _ => {})
-    _ = hub.accept(kiosk.hand_off("hub", _ => {}), _ => {})
+    hand_off(edit phone, edit hub)
+    hand_off(edit kiosk, edit hub)
     hub.reset("usage {day}")
   }
 
   expect hub.keys().is_empty()
-  bytes.encode(hub).size
+  size_of(hub)
 }
 
 test "keys that are closed after their devices have left take as much room each, however many" {

@@ -2,7 +2,8 @@
 
 import bytes
 import counters { Device, Permanent }
-import ./exchange { outcome_of_catch_up, read_back }
+import ./exchange { outcome_of_catch_up }
+import ./helpers { decoded, read_back }
 import ./wire
 
 type Disk { contents: List<u8> = [], saves: Int = 0 }
@@ -12,9 +13,7 @@ fn Disk.save<T: bytes.Bytes<bytes.Anywhere>>(edit self, replica: T) {
   @saves += 1
 }
 
-fn Disk.open<T: bytes.Bytes<bytes.Anywhere> + Owned>(self) -> T {
-  bytes.try_decode<T>(@contents) else panic("a replica was saved")
-}
+fn Disk.open<T: bytes.Bytes<bytes.Anywhere> + Owned>(self) -> T { decoded<T>(@contents) }
 
 type Pair { hub: Permanent, phone: Device, hub_disk: Disk, phone_disk: Disk }
 
