@@ -7,52 +7,22 @@ import counters { Device, Permanent }
 import random
 import tasks
 import ./helpers { Departures, bill, decoded, hand_off, new_device, read_back }
-
-type Reunion = merge | catch_up | accept
+import ./histories { Reunion, bill_after_each_departure, bill_in_two_orders, reunite }
 
 // Brings a saved hub and phone together, and returns the values at the one that hears.
 fn values_after(reunion: Reunion, saved_hub: [u8], saved_phone: [u8]) -> List<Int> {
   var hub = decoded<Permanent>(saved_hub)
   var phone = decoded<Device>(saved_phone)
-  match reunion {
-    :merge => phone.merge(read_back(hub.share(_ => {})))
-    :catch_up => phone.catch_up(read_back(hub.answer(phone.request(:permanent("H")), _ => {})))
-    :accept => {
-      _ = hub.accept(read_back(phone.hand_off("H", _ => {})), _ => {})
-      return hub.keys().map(key => hub.value(key))
-    }
-  }
-
+  reunite(reunion, edit hub, edit phone)
+  if reunion is :accept { return hub.keys().map(key => hub.value(key)) }
   phone.keys().map(key => phone.value(key))
 }
 
 test "a phone that was away while the keys were billed in another order merges quickly" {
   set_time_limit(120s)
   (kind, stride) = (each(Departures.all), each(1, 7919))
-  (departures, days, keys) = (500, 40, 1600)
-  var hub = Permanent("H"), devices = List<Device>(), saved_phone = List<u8>()
-  for serial in 0..departures + 2 * days {
-    devices.push(new_device(edit hub, "kiosk-{serial}", kind))
-  }
-
-  for _ in 0..departures {
-    var leaver = devices.remove(0)
-    hand_off(edit leaver, edit hub)
-  }
-
-  for number in 0..keys { hub.add("key-{number}", 1) }
-  for step in [1, stride] {
-    saved_phone = bytes.encode(hub.enroll(_ => {}))
-    for place in 0..keys {
-      if place % (keys / days) == 0 {
-        var leaver = devices.remove(0)
-        hand_off(edit leaver, edit hub)
-      }
-
-      bill(edit hub, "key-{place * step % keys}")
-    }
-  }
-
+  keys = 1600
+  (hub, saved_phone) = bill_in_two_orders(500, kind, days: 40, keys: keys, stride: stride)
   saved_hub = bytes.encode(hub)
   for reunion in Reunion.all {
     limits = tasks.Limits { cpu: :total(50ms) }
@@ -61,24 +31,11 @@ test "a phone that was away while the keys were billed in another order merges q
   }
 }
 
-// Each device adds to its own key and hands off, and the hub bills that key.
-fn phone_after_billing(devices: Size, kind: Departures) -> List<u8> {
-  var hub = Permanent("H"), leavers = List<Device>()
-  for serial in 0..devices { leavers.push(new_device(edit hub, "kiosk-{serial}", kind)) }
-  for serial, edit device in leavers {
-    device.add("usage-{serial}", 3)
-    hand_off(edit device, edit hub)
-    bill(edit hub, "usage-{serial}")
-  }
-
-  bytes.encode(hub.enroll(_ => {}))
-}
-
 test "a hub that bills a key after each departure stays small in memory, and so does its phone" {
   set_time_limit(120s)
   kind = each(Departures.all)
   saved = tasks.isolated(limits: tasks.Limits { memory: 5_000_000 }, () => {
-    phone_after_billing(1000, kind)
+    bill_after_each_departure(1000, kind)
   })
 
   values = tasks.isolated(limits: tasks.Limits { memory: 4_000_000 }, () => {
