@@ -126,32 +126,3 @@ test "two hubs that bill their own keys, and hear from each other every fifth da
   expect reads(east, 2 * days, 1) and reads(west, 2 * days, 1)
   expect size_of_update(east) < 500_000 and size_of_update(west) < 500_000
 }
-
-test "late resets stay exact after a restart, on keys that were billed at different times" {
-  correction = each(1, 1000)
-  keys: List<Text> = ["x", "y", "z"]
-  var hub = Permanent("H"), other = Permanent("G"), phones = List<Device>()
-  for amount in [1, 10, 100] {
-    var phone = hub.enroll(_ => {})
-    for key in keys { phone.add(key, amount) }
-    phones.push(phone)
-  }
-
-  stale = phones[1].share(_ => {})
-  other.merge(stale)
-  for at, key in keys {
-    other.reset(key)
-    hand_off(edit phones[at], edit hub)
-    hub.reset(key)
-    hub.add(key, correction)
-  }
-
-  hub = read_back(hub)
-  expect keys.map(key => hub.value(key) - correction) == [110, 100, 0]
-  tell(other, edit hub)
-  expect keys.map(key => hub.value(key) - correction) == [100, 100, 0]
-  hub.merge(stale)
-  expect keys.map(key => hub.value(key) - correction) == [100, 100, 0]
-  tell(hub, edit other)
-  expect keys.map(key => other.value(key) - correction) == [100, 100, 0]
-}

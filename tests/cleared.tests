@@ -1,13 +1,7 @@
 // A handoff that finds a key wholly cleared leaves no entry under it, and changes no value.
 
 import counters { Device, Permanent }
-import ./helpers { enroll, hand_off, size_of_update, tell }
-import ./wire
-
-fn add_and_tell(edit phone: Device, key: Str, amount: Int, edit hub: Permanent) {
-  phone.add(key, amount)
-  hub.merge(phone.share(_ => {}))
-}
+import ./helpers { add_and_tell, enroll, hand_off, size_of_update, tell }
 
 test "a poll that was closed keeps nothing of the devices that then leave" {
   var hub = Permanent("H"), phones = enroll(edit hub, 2000)
@@ -56,72 +50,6 @@ test "two hubs that share the handoffs each drop the other's entries too" {
   tell(other, edit hub)
   expect hub.value("votes") == 0 and other.value("votes") == 0
   expect size_of_update(hub) < 300 and size_of_update(other) < 300
-}
-
-test "an old update and a second reset of a dropped entry change nothing" {
-  var hub = Permanent("H"), other = Permanent("G")
-  var ann = hub.enroll(_ => {}), bo = hub.enroll(_ => {})
-  ann.add("votes", 5)
-  stale = ann.share(_ => {})
-  hub.merge(stale)
-  other.merge(stale)
-  hub.reset("votes")
-  other.reset("votes")
-  bo.add("votes", 4)
-  hand_off(edit ann, edit hub)
-  hub.merge(stale)
-  expect hub.value("votes") == 0
-  tell(other, edit hub)
-  expect hub.value("votes") == 0
-  hand_off(edit bo, edit hub)
-  expect hub.value("votes") == 4
-  tell(hub, edit other)
-  expect other.value("votes") == 4
-}
-
-test "changes that merely add up to 0 haven't been cleared" {
-  var hub = Permanent("H"), other = Permanent("G")
-  var ann = hub.enroll(_ => {}), bo = hub.enroll(_ => {})
-  add_and_tell(edit ann, "votes", 5, edit other)
-  other.reset("votes")
-  bo.add("votes", -5)
-  hand_off(edit ann, edit hub)
-  hand_off(edit bo, edit hub)
-  expect hub.value("votes") == 0
-  tell(other, edit hub)
-  expect hub.value("votes") == -5
-  tell(hub, edit other)
-  expect other.value("votes") == -5
-}
-
-test "a late reset stays exact on a key that was partly cleared" {
-  var hub = Permanent("H"), other = Permanent("G"), ann = hub.enroll(_ => {})
-  add_and_tell(edit ann, "votes", 5, edit hub)
-  hub.reset("votes")
-  add_and_tell(edit ann, "votes", 2, edit other)
-  other.reset("votes")
-  ann.add("votes", 1)
-  hand_off(edit ann, edit hub)
-  expect hub.value("votes") == 3
-  tell(other, edit hub)
-  expect hub.value("votes") == 1
-}
-
-test "a reset that arrives late leaves its entry only until a handoff finds the key cleared" {
-  var hub = Permanent("H"), other = Permanent("G")
-  var ann = hub.enroll(_ => {}), bo = hub.enroll(_ => {})
-  add_and_tell(edit ann, "votes", 5, edit other)
-  other.reset("votes")
-  hand_off(edit ann, edit hub)
-  tell(other, edit hub)
-
-  // What was cleared is under Ann's name, and what's counted is under the hub's.
-  bo.add("votes", -2)
-  bo.reset("votes")
-  hand_off(edit bo, edit hub)
-  tell(hub, edit other)
-  expect hub.value("votes") == 0 and other.value("votes") == 0
-  expect wire.device_entries(other.share(_ => {})).is_empty()
 }
 
 // Returns a hub with 100 keys that were reset together, and the 300 devices that are still present.

@@ -33,6 +33,11 @@ pub fn tell(teller: Permanent, edit hearer: Permanent) {
   hearer.merge(teller.share(_ => {}))
 }
 
+pub fn add_and_tell(edit phone: Device, key: Str, amount: Int, edit hub: Permanent) {
+  phone.add(key, amount)
+  hub.merge(phone.share(_ => {}))
+}
+
 pub fn hand_off(edit device: Device, edit hub: Permanent) {
   device.confirm(hub.accept(device.hand_off(hub.name, _ => {}), _ => {}))
 }

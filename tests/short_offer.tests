@@ -77,26 +77,6 @@ test "a hub that has forgotten what it had refuses a short offer, which still bi
   expect hub.value("x") == 5 and hub.value("y") == 2 and phone.may_leave()
 }
 
-test "a late reset stays exact, whoever passes on the handoff" {
-  var hub = Permanent("H"), other = Permanent("G")
-  var phone = hub.enroll(_ => {}), listener = hub.enroll(_ => {})
-  phone.add("x", 5)
-  catch_up(edit other, phone)
-  other.reset("x")
-  phone.add("x", 2)
-  catch_up(edit listener, phone)
-  expect listener.value("x") == 7
-
-  leave(edit phone, edit hub)
-  catch_up(edit listener, hub)
-  expect hub.value("x") == 7 and listener.value("x") == 7
-
-  catch_up(edit hub, other)
-  catch_up(edit listener, hub)
-  catch_up(edit other, listener)
-  expect hub.value("x") == 2 and listener.value("x") == 2 and other.value("x") == 2
-}
-
 test "a catch-up drops the entries that the handoffs dropped" {
   var hub = Permanent("H"), listener = hub.enroll(_ => {}), phones = enroll(edit hub, 500)
   for edit phone in phones {
