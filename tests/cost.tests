@@ -4,7 +4,8 @@
 import bytes
 import counters { Device, Permanent, Update }
 import tasks
-import ./helpers { Departures, bill, decoded, hand_off, new_device }
+import ./helpers { Departures, bill, decoded, hand_off, new_device, reads }
+import ./histories { hub_that_billed_kiosks }
 import ./wire
 
 fn see_one_leave(edit hub: Permanent, serial: Int, kind: Departures) {
@@ -175,6 +176,12 @@ test "a call about one key takes time for the keys plus the departures, and not 
 
     expect open_keys == if call is :reset { 0 } else { keys.size }
   }
+}
+
+test "two years of offers with one key each are accepted quickly" {
+  days = 730
+  limits = tasks.Limits { cpu: :total(200ms) }
+  expect tasks.isolated(limits, () => reads(hub_that_billed_kiosks(days), days, 1))
 }
 
 test "a hub doesn't hold on to the departed ids that no key has any more" {

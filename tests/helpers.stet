@@ -48,6 +48,11 @@ pub fn bill(edit hub: Permanent, key: Str) {
   hub.add(key, 1)
 }
 
+// Whether a hub has this many keys, and each has this value.
+pub fn reads(hub: Permanent, keys: Int, value: Int) -> Bool {
+  hub.keys().size == keys and hub.keys().all(key => hub.value(key) == value)
+}
+
 // The two ways that the departed ids get long: each device has a name of its own, or a device is
 // lost between any two that leave.
 pub type Departures = unenrolled | with_gaps

@@ -1,5 +1,4 @@
-// Long histories of one hub, H. The tests of cost run them small, and full_size/main.stet runs them
-// large.
+// Long histories of one hub, H, which the tests of size and cost share with full_size/main.stet.
 
 import bytes
 import counters { Device, Permanent }
@@ -56,6 +55,20 @@ pub fn bill_after_each_departure(departures: Size, kind: Departures) -> List<u8>
   }
 
   bytes.encode(hub.enroll(_ => {}))
+}
+
+// Each day, an unenrolled device adds to that day's key and hands off, and the hub bills the key.
+pub fn hub_that_billed_kiosks(days: Size) -> Permanent {
+  var hub = Permanent("H")
+  for day in 1..=days {
+    var kiosk = Device.unenrolled("kiosk-{day}")
+    kiosk.add("usage-{day}", 3)
+    offer = read_back(kiosk.hand_off("H", _ => {}))
+    kiosk.confirm(read_back(hub.accept(offer, _ => {})))
+    bill(edit hub, "usage-{day}")
+  }
+
+  hub
 }
 
 // The ways that a phone that was away can meet its hub again.
