@@ -12,7 +12,7 @@ fn check_all_are_one(values: [Int], keys: Size) {
   if values != List.filled(keys, 1) { fail error.other("not every key reads 1") }
 }
 
-// The hashes are of what the last build that kept every key's departed ids whole wrote.
+// The hashes are of bytes from the same build as tests/samples/before_chains.tests.
 fn check_hash(written: [u8], hash: u64) {
   if fnv.hash_64(written) != hash { fail error.other("the bytes aren't as they were") }
 }
