@@ -222,7 +222,7 @@ test "a hub that bills each day's key stays small, though devices are lost" {
   expect size_of_update(hub) < 150_000
 }
 
-test "so does one that had grown under a build that wrote each roster whole, once it's saved again" {
+test "so does one that grew under the build before differences, once it's saved again" {
   set_time_limit(120s)
   grown = wire.in_earlier_format(bytes.encode(hub_that_billed_phones()))
 
