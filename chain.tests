@@ -1,9 +1,9 @@
 import random
 import tasks
 import ./differences { differences_of, rosters_from }
+import ./roster { Issuer }
 
 type Small = Int where 0 <= it < 8
-type Issuer = east | west
 
 // The devices in the order they left, and whether to keep the level that each one makes.
 type Log = List<(Issuer, Small, Bool)>

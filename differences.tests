@@ -1,14 +1,6 @@
 import tasks
 import ./ids { DeviceId }
-
-type Small = Int where 0 <= it < 12
-type Issuer = east | west
-
-fn roster_of(devices: [(Issuer, Small)]) -> Roster {
-  var roster = Roster.new()
-  for (issuer, number) in devices { roster.add(DeviceId { issuer: issuer.name, number }) }
-  roster
-}
+import ./roster { Issuer, Small, roster_of }
 
 fn written(rosters: [Roster]) -> List<Difference> {
   differences_of(rosters, rosters.map(roster => roster.sketch()))

@@ -1,3 +1,13 @@
+// The tests of several modules use these. With few devices, generated rosters often overlap.
+pub type Issuer = east | west
+pub type Small = Int where 0 <= it < 12
+
+pub fn roster_of<Name: Shown>(devices: [(Name, Small)]) -> Roster {
+  var roster = Roster.new()
+  for (issuer, number) in devices { roster.add(DeviceId { issuer: "{issuer}", number }) }
+  roster
+}
+
 test "each issuer's devices are kept apart" {
   var ours = Roster.new(), theirs = Roster.new()
   ours.add(DeviceId { issuer: "east", number: 1 })
@@ -9,25 +19,16 @@ test "each issuer's devices are kept apart" {
   expect not ours.has(:permanent(issuer))
 }
 
-type Small = Int where 0 <= it < 6
+type Hub = Int where 0 <= it < 6
 
-fn roster_of(devices: [(Small, Small)]) -> Roster {
-  var roster = Roster.new()
-  for (issuer, number) in devices { roster.add(DeviceId { issuer: "hub {issuer}", number }) }
-  roster
-}
-
-test "a device is in either but not both" (
-  ours: List<(Small, Small)>,
-  theirs: List<(Small, Small)>,
-) {
+test "a device is in either but not both" (ours: List<(Hub, Small)>, theirs: List<(Hub, Small)>) {
   // An issuer with no such device takes no room.
   expected = (ours + theirs).filter(device => ours.has(device) != theirs.has(device))
   expect roster_of(ours).either_but_not_both(roster_of(theirs)) == roster_of(expected)
 }
 
 test "a sketch never rules out that a roster has all of one that it has" (
-  devices: List<(Small, Small)>,
+  devices: List<(Hub, Small)>,
 ) {
   whole = roster_of(devices).sketch()
   expect whole.devices == Set.of(devices).size
@@ -38,8 +39,8 @@ test "a sketch never rules out that a roster has all of one that it has" (
 }
 
 test "adding to a roster leaves its copies as they were" (
-  ours: List<(Small, Small)>,
-  theirs: List<(Small, Small)>,
+  ours: List<(Hub, Small)>,
+  theirs: List<(Hub, Small)>,
 ) {
   var roster = roster_of(ours)
   earlier = copy roster

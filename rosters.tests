@@ -1,5 +1,6 @@
+import ./roster { Issuer }
+
 type Small = Int where 0 <= it < 6
-type Issuer = east | west
 type Log = List<(Issuer, Small)>
 
 // Returns the rosters of a replica that saw these devices leave, and the id of each in turn.

@@ -1,17 +1,12 @@
-import ./ids { DeviceId }
+import ./roster { Issuer, Small, roster_of }
 
-type Small = Int where 0 <= it < 3
-type Issuer = east | west
+// Any more, and two rosters would seldom be equal.
+type Tiny = Int where 0 <= it < 3
 
-fn roster_of(devices: [(Issuer, Small)]) -> Roster {
-  var roster = Roster.new()
-  for (issuer, number) in devices { roster.add(DeviceId { issuer: issuer.name, number }) }
-  roster
-}
-
-test "rosters share an id just if they're equal" (lists: List<List<(Issuer, Small)>>) {
+test "rosters share an id just if they're equal" (lists: List<List<(Issuer, Tiny)>>) {
   var rosters = WholeRosters.new()
-  added = lists.map(devices => roster_of(devices)) + [Roster.new()]
+  widened = lists.map(devices => devices.map(((issuer, number)) => (issuer, Small(number))))
+  added = widened.map(devices => roster_of(devices)) + [Roster.new()]
   given = rosters.add_all(added)
   for one, roster in added {
     expect rosters.at(given[one]) == roster
