@@ -1,4 +1,5 @@
 import bytes
+import sim
 import tasks
 import ./tests/helpers { read_back }
 
@@ -106,21 +107,40 @@ test "nor one that has an entry for a device that's in the base of its key's ros
   expect State.from_stand_in(written) is not none
 }
 
+// One more roster, with a device that the others lack, makes them all have to be read whole.
+fn broken_chain_of(length: Size) -> WrittenState {
+  var written = chain_of(length), stranger = Roster.new()
+  stranger.add(kiosk_id(length))
+  written.departed.add(kiosk_id(length))
+  written.differences.push(Difference.whole(stranger))
+  written
+}
+
+// If this fails, the test below may no longer show when the checks are made.
+test "rosters that don't make a chain take over 40 MB to work out" {
+  written = broken_chain_of(1000)
+  sim.allow_panics(1)
+  limits = tasks.Limits { memory: 40_000_000 }
+  expect tasks.isolated(limits, () => State.from_stand_in(written) is none) fails tasks.StopReport {
+    reason: :memory,
+    ..,
+  }
+}
+
 type Damage = own_base | circle | missing_base | not_departed | missing_roster | counted | uncounted
 
 test "other contradictions are refused before the differences are worked out" {
-  var written = chain_of(1000)
+  var written = broken_chain_of(1000)
   match each(Damage.all) {
     :own_base => written.differences[999].base = 999
     :circle => written.differences[998].base = 999
-    :missing_base => written.differences[999].base = 1000
+    :missing_base => written.differences[999].base = 1001
     :not_departed => written.differences[999].changed.add(phone_id)
-    :missing_roster => written.counters["votes"].roster = 1000
+    :missing_roster => written.counters["votes"].roster = 1001
     :counted => written.counters["votes"].counted.add(:device(kiosk_id(0)), 5)
     :uncounted => written.counters["votes"].cleared.add(:device(phone_id), 5)
   }
 
-  // The rosters would take over 40 MB.
   limits = tasks.Limits { memory: 2_000_000 }
   expect tasks.isolated(limits, () => State.from_stand_in(written) is none)
 }

@@ -3,8 +3,9 @@
 
 import bytes
 import counters { Device, Permanent, Update }
+import sim
 import tasks
-import ./helpers { Departures, bill, decoded, hand_off, new_device, reads }
+import ./helpers { Departures, bill, decoded, hand_off, new_device, reads, tell }
 import ./histories { hub_that_billed_kiosks }
 import ./wire
 
@@ -184,11 +185,35 @@ test "two years of offers with one key each are accepted quickly" {
   expect tasks.isolated(limits, () => reads(hub_that_billed_kiosks(days), days, 1))
 }
 
+// Returns a hub whose departed ids don't make a chain, so that it keeps each set of them whole.
+fn hub_that_heard_from_another() -> Permanent {
+  var hub = hub_with("east", 1, 1, :unenrolled)
+  tell(hub_with("west", 1, 1, :unenrolled), edit hub)
+  hub
+}
+
 test "a hub doesn't hold on to the departed ids that no key has any more" {
-  // Those from each of its handoffs would take over 40 MB.
+  is_whole = each(false, true)
   expect tasks.isolated(limits: tasks.Limits { memory: 2_000_000 }, () => {
-    hub_with("east", 1, 1000, :unenrolled).keys().is_empty()
+    var hub = if is_whole { hub_that_heard_from_another() } else { Permanent("east") }
+    for serial in 1..=1000 { see_one_leave(edit hub, serial, :unenrolled) }
+    hub.add("key", 1)
+    hub.reset("key")
+    hub.keys().is_empty()
   })
+}
+
+// If this fails, the test above may no longer notice whole sets that are never dropped.
+test "those whole sets take over 40 MB, if keys do hold on to them" {
+  sim.allow_panics(1)
+  expect tasks.isolated(limits: tasks.Limits { memory: 40_000_000 }, () => {
+    var hub = hub_that_heard_from_another()
+    for serial in 1..=1000 {
+      see_one_leave(edit hub, serial, :unenrolled)
+      hub.add("key {serial}", 1)
+      bill(edit hub, "key {serial}")
+    }
+  }) fails tasks.StopReport { reason: :memory, .. }
 }
 
 test "a hub's calls take no time for the devices that it has caught up from" {
