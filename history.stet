@@ -111,8 +111,9 @@ spec fn History.explains_entry(self, half: Half, replica: ReplicaId) -> Bool {
     }
 }
 
-// States only travel whole. So one that knows of a handoff knows all that its two replicas did
-// before it, and one that doesn't knows nothing that they did after.
+// Every message that's taken has the effect of its sender's whole state. So a state that knows of a
+// handoff knows all that its two replicas did before it, and one that doesn't knows nothing that
+// they did after.
 spec fn Half.sees_all_or_none(self, handoff: Handoff) -> Bool {
   (given, own) = (handoff.given(), handoff.changes.of(handoff.heir))
   if @has_seen(handoff) {

@@ -50,20 +50,6 @@ pub fn State.news(self, wanted: Wanted) -> News {
   News { since: wanted.since, until, state }
 }
 
-fn Counter.news(self, wanted: Wanted, departed: Roster) -> Counter? {
-  claim (result else Counter {}).is_news_of(self, wanted, departed)
-  claim (result is not none) == @has_news(wanted)
-
-  var counted = @counted.only(wanted)
-  cleared = @cleared.only(wanted)
-  if cleared.is_empty() {
-    return if counted.is_empty() { none } else { Counter { counted } }
-  }
-
-  counted.cover(cleared, departed)
-  Counter { counted, cleared, roster: @roster }
-}
-
 // Returns this state as it would be if all of it had come in one change.
 pub fn State.stamped_all(take self, stamp: Stamp) -> State {
   claim result.is_copy_of(old self) and result.next_version == stamp.version + 1
@@ -105,34 +91,10 @@ pub News is Bytes
 
 // The claims are written in terms of these definitions, which are never compiled.
 
-spec fn Counter.is_news_of(self, whole: Counter, wanted: Wanted, departed: Roster) -> Bool {
-  has_reset = any replica: ReplicaId { @cleared.lists(replica) }
-  @roster == (if has_reset { whole.roster } else { nobody }) and every replica: ReplicaId {
-    (counted, cleared) = (whole.counted.of(replica), whole.cleared.of(replica))
-    @cleared.of(replica)
-        == (if wanted.has(whole.cleared.stamp_of(replica)) { cleared } else { totals_of(0) })
-      and (not @cleared.lists(replica) or whole.cleared.lists(replica))
-      and @counted.of(replica)
-        == (if wanted.has(whole.counted.stamp_of(replica)) { counted } else { totals_of(0) }).newer(
-          if departed.contains(replica) { totals_of(0) } else { @cleared.of(replica) }
-        )
-      and (not departed.contains(replica)
-        or not @counted.lists(replica)
-        or whole.counted.lists(replica))
-  }
-}
-
 // Whether any entry or departed id is wanted.
 pub spec fn State.has_news(self, wanted: Wanted) -> Bool {
   (wanted.has(@departed_stamp) and any replica: ReplicaId { @has_left(replica) })
     or any _, counter in @counters { counter.has_news(wanted) }
-}
-
-spec fn Counter.has_news(self, wanted: Wanted) -> Bool {
-  any replica: ReplicaId {
-    (@counted.lists(replica) and wanted.has(@counted.stamp_of(replica)))
-      or (@cleared.lists(replica) and wanted.has(@cleared.stamp_of(replica)))
-  }
 }
 
 // Whether this is a part of a state, with all of it that's wanted.
@@ -214,11 +176,6 @@ pub spec fn State.follows(self, before: State, source: PeerNumber, told: State) 
       @all_counted(key).follows(before.all_counted(key), change, told.all_counted(key))
         and @all_cleared(key).follows(before.all_cleared(key), change, told.all_cleared(key))
     }
-}
-
-spec fn Counter.follows(self, before: Counter, change: Stamp, told: Counter) -> Bool {
-  @counted.follows(before.counted, change, told.counted)
-    and @cleared.follows(before.cleared, change, told.cleared)
 }
 
 // Whether nothing has been forgotten, and each change has a later stamp with no source.
