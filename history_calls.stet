@@ -113,7 +113,8 @@ pub proof fn explains_reset(history: History, after: Twin, before: Twin) {
 // The plain counter needn't be reset again, since that would leave it as it is.
 pub proof fn explains_forgetting(history: History, after: Twin, before: Twin) {
   require history.is_sound() and history.explains(before)
-  require after.state.is_after_tidying(before.state) and identical(after.plain, before.plain)
+  require after.state.is_after_redundant_resets(before.state)
+    and identical(after.plain, before.plain)
   claim history.explains(after)
 
   (now, was) = (history.cleared(after), history.cleared(before))
@@ -187,7 +188,7 @@ pub proof fn explains_accept(
     every retired: State {
       if heard.is_merge_of(before.state, offer.state)
           and retired.is_after_handoff(heard, device, heir)
-          and after.state.is_after_forgetting(retired) {
+          and after.state.is_after_dropping_entries(retired) {
         later.is_sound()
           and later.explains(after)
           and later.extends(history)

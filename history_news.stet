@@ -67,7 +67,8 @@ pub proof fn explains_catch_up(
 
   explains_merge(history, Twin { ..after, state: whole }, taker, sender)
   prove every heard: State {
-    if heard.is_merge_of(taker.state, news.state) and after.state.is_after_sharing(heard) {
+    if heard.is_merge_of(taker.state, news.state)
+        and after.state.is_after_changing_only_rosters(heard) {
       history.explains(after) and after.state.has_same_totals(whole, history.key)
     }
   } by {

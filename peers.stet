@@ -62,7 +62,7 @@ pub fn Peers.take_news(edit self, edit state: State, sender: ReplicaId, news: Ne
   has_departures = @merge(edit state, news.state, peer.number)
   spec heard = state
   if has_departures { state.share_latest_roster() }
-  prove state.is_after_sharing(heard)
+  prove state.is_after_changing_only_rosters(heard)
   if state.has_departed(sender) { @drop(sender) }
 }
 

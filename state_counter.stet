@@ -97,6 +97,7 @@ spec fn Counter.is_merge_of(
   }
 }
 
+// What it means to be settled.
 spec fn Counter.has_nothing_left(self, departed: Roster) -> Bool {
   @counted.gross() == @cleared.gross()
     and every replica: ReplicaId { not (@cleared.lists(replica) and departed.contains(replica)) }

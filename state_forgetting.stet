@@ -6,7 +6,7 @@ part of state
 // Drops departed devices' entries from the keys that are wholly cleared, by resetting those again.
 // Such a reset has seen no change that an earlier one hadn't, so it clears nothing more anywhere.
 pub fn State.forget_cleared(edit self) {
-  claim @is_after_forgetting(old self)
+  claim @is_after_dropping_entries(old self)
   claim @is_after_change(old self)
   claim @keeps_no_spare_roster()
   claim every key: Text {
@@ -23,7 +23,7 @@ pub fn State.forget_cleared(edit self) {
 // A catch-up leaves out the keys to which a handoff only gave the latest roster, so its taker does
 // the same for itself. That changes no entry.
 pub fn State.share_latest_roster(edit self) {
-  claim @is_after_sharing(old self) and @is_after_change(old self)
+  claim @is_after_changing_only_rosters(old self) and @is_after_change(old self)
   claim if every _, counter in old @counters {
     counter.has_nothing_left(@departed) or counter.counted.gross() != counter.cleared.gross()
   } {
@@ -82,7 +82,7 @@ fn share_roster(edit counters: Map<Text, Counter>, departed: Roster, latest: Ros
   claim every key: Text {
     counters.has(key) == (old counters).has(key)
       and if counters.get(key) is some(now) and (old counters).get(key) is some(was) {
-        if is_held(was.roster, old counters, departed) {
+        if is_roster_of_unsettled_key(was.roster, old counters, departed) {
           identical(now, was)
         } else {
           identical(now, Counter { ..was, roster: latest })
@@ -114,13 +114,16 @@ fn rosters_to_keep(
   latest: RosterId,
 ) -> Set<RosterId> {
   claim every roster: RosterId {
-    result.has(roster) == (roster == latest or is_held(roster, counters, departed))
+    result.has(roster)
+      == (roster == latest or is_roster_of_unsettled_key(roster, counters, departed))
   }
 
   var kept: Set<RosterId> = Set.of([latest])
   for _, counter in counters {
-    invariant kept.has(latest)
-      and every roster in kept { roster == latest or is_held(roster, counters, departed) }
+    invariant kept.has(latest) and every roster in kept {
+      roster == latest or is_roster_of_unsettled_key(roster, counters, departed)
+    }
+
     invariant every key: Text {
       if counters.get(key) is some(seen) and not _rest.has(key) {
         kept.has(seen.roster) or seen.has_nothing_left(departed)
@@ -137,8 +140,9 @@ fn rosters_to_keep(
 
 // The claims are written in terms of these definitions, which are never compiled.
 
-// A key that's wholly cleared may have been reset again, and nothing else has changed.
-pub spec fn State.is_after_tidying(self, before: State) -> Bool {
+// A key that's wholly cleared may have been reset again, and nothing else has changed. The next two
+// say more about which keys were.
+pub spec fn State.is_after_redundant_resets(self, before: State) -> Bool {
   every key: Text {
     is_kept = every replica: ReplicaId { @cleared(key, replica) == before.cleared(key, replica) }
     @net(key) == before.net(key)
@@ -147,9 +151,9 @@ pub spec fn State.is_after_tidying(self, before: State) -> Bool {
   }
 }
 
-// Each such key has been reset, if it had an entry to drop.
-pub spec fn State.is_after_forgetting(self, before: State) -> Bool {
-  @is_after_tidying(before) and every key: Text {
+// What `forget_cleared` does: every such key that had an entry to drop has been reset.
+pub spec fn State.is_after_dropping_entries(self, before: State) -> Bool {
+  @is_after_redundant_resets(before) and every key: Text {
     every replica: ReplicaId {
       if before.is_wholly_cleared(key)
           and before.has_left(replica)
@@ -160,9 +164,9 @@ pub spec fn State.is_after_forgetting(self, before: State) -> Bool {
   }
 }
 
-// No key has been reset that had an entry to drop.
-pub spec fn State.is_after_sharing(self, before: State) -> Bool {
-  @is_after_tidying(before) and every key: Text {
+// What `share_latest_roster` does: no key that had an entry to drop has been reset.
+pub spec fn State.is_after_changing_only_rosters(self, before: State) -> Bool {
+  @is_after_redundant_resets(before) and every key: Text {
     identical(@all_counted(key), before.all_counted(key))
       and identical(@all_cleared(key), before.all_cleared(key))
   }
@@ -175,7 +179,7 @@ spec fn State.is_reset_at(self, key: Str, before: State) -> Bool {
 // Whether the wholly cleared keys keep no roster but the latest, and those of keys that are in use.
 pub spec fn State.keeps_no_spare_roster(self) -> Bool {
   every _, counter in @counters {
-    counter.roster == @latest or is_needed(counter.roster, @counters)
+    counter.roster == @latest or is_roster_of_uncleared_key(counter.roster, @counters)
   }
 }
 
@@ -186,7 +190,8 @@ pub spec fn State.keeps_nothing_spare(self, device: DeviceId) -> Bool {
   }
 }
 
-spec fn is_needed(roster: RosterId, counters: Map<Text, Counter>) -> Bool {
+// Whether a key with this roster has a change that hasn't been cleared.
+spec fn is_roster_of_uncleared_key(roster: RosterId, counters: Map<Text, Counter>) -> Bool {
   any key: Text {
     counters.get(key) is some(counter)
       and counter.roster == roster
@@ -194,7 +199,12 @@ spec fn is_needed(roster: RosterId, counters: Map<Text, Counter>) -> Bool {
   }
 }
 
-spec fn is_held(roster: RosterId, counters: Map<Text, Counter>, departed: Roster) -> Bool {
+// Whether a key with this roster has such a change, or else a departed device's entry to drop.
+spec fn is_roster_of_unsettled_key(
+  roster: RosterId,
+  counters: Map<Text, Counter>,
+  departed: Roster,
+) -> Bool {
   any key: Text {
     counters.get(key) is some(counter)
       and counter.roster == roster

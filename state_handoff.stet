@@ -54,7 +54,7 @@ pub spec fn State.is_after_accepting(
     any retired: State {
       heard.is_merge_of(before, offer)
         and retired.is_after_handoff(heard, device, heir)
-        and @is_after_forgetting(retired)
+        and @is_after_dropping_entries(retired)
     }
   }
 }

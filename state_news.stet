@@ -129,7 +129,7 @@ pub spec fn News.tells_nothing(self) -> Bool { @state.is_blank() and @until == @
 // rosters.
 pub spec fn State.has_taken(self, before: State, news: News) -> Bool {
   any heard: State {
-    heard.is_merge_of(before, news.state) and @is_after_sharing(heard)
+    heard.is_merge_of(before, news.state) and @is_after_changing_only_rosters(heard)
   }
 }
 
