@@ -70,10 +70,7 @@ pub fn Permanent.answer<E>(self, request: Request, save: fn(Permanent) fails E) 
       and result.news.is_from(@state, request.wanted(@peers))
   }
 
-  check_address(request.sender, :permanent(@name))
-  answer = request.answer(@state, @peers)
-  if not answer.news.state.is_empty() { call_save(self, save) }
-  answer
+  request.answer(:permanent(@name), @state, @peers, self, save)
 }
 
 // Takes the answer to any of this replica's requests, which has the effect of the sender's update.
@@ -117,10 +114,7 @@ pub fn Device.answer<E>(self, request: Request, save: fn(Device) fails E) -> Cat
       and result.news.is_from(@state, request.wanted(@peers))
   }
 
-  check_address(request.sender, :device(@id))
-  answer = request.answer(@state, @peers)
-  if not answer.news.state.is_empty() { call_save(self, save) }
-  answer
+  request.answer(:device(@id), @state, @peers, self, save)
 }
 
 // Takes the answer to any of this device's requests, which has the effect of the sender's update.
@@ -173,7 +167,7 @@ pub fn Device.hand_off_short<E>(edit self, request: Request, save: fn(Device) fa
   :permanent(recipient) = request.asker else fail CatchUpError.asker_is_a_device
   @stage.choose(recipient)
   call_save(self, save)
-  ShortOffer { device: @id, recipient, news: @peers.news_for(@state, request.asker, request.since) }
+  ShortOffer { device: @id, recipient, news: request.news(@state, @peers) }
 }
 
 // Like `accept`, but it refuses an offer that leaves out anything that this replica may lack. Once
@@ -220,8 +214,22 @@ internal spec fn Request.wanted(self, peers: Peers) -> Wanted {
   Wanted { since: @since, asker: peers.number_of(@asker) }
 }
 
-fn Request.answer(self, state: State, peers: Peers) -> CatchUp {
-  CatchUp { asker: @asker, sender: @sender, news: peers.news_for(state, @asker, @since) }
+// What the asker lacks, for a catch-up or a short offer.
+fn Request.news(self, state: State, peers: Peers) -> News { peers.news_for(state, @asker, @since) }
+
+// Answers for either kind of replica. The id, the state and the peers are that replica's.
+fn Request.answer<Replica: Any, E>(
+  self,
+  id: ReplicaId,
+  state: State,
+  peers: Peers,
+  replica: Replica,
+  save: fn(Replica) fails E,
+) -> CatchUp fails CatchUpError | E {
+  check_address(@sender, id)
+  news = @news(state, peers)
+  if news.has_something_to_tell() { call_save(replica, save) }
+  CatchUp { asker: @asker, sender: @sender, news }
 }
 
 fn CatchUp.deliver(self, taker: ReplicaId, edit state: State, edit peers: Peers) -> Bool
@@ -229,5 +237,5 @@ fn CatchUp.deliver(self, taker: ReplicaId, edit state: State, edit peers: Peers)
   check_address(@asker, taker)
   if not peers.can_take(@sender, @news) { fail CatchUpError.ask_again }
   peers.take_news(edit state, @sender, @news)
-  not @news.state.is_empty()
+  @news.has_something_to_tell()
 }

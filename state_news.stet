@@ -10,6 +10,9 @@ pub type News {
   pub readonly state: State,
 }
 
+// Whether it has any entry or departed id. Only then does its sender save, or its taker need to.
+pub fn News.has_something_to_tell(self) -> Bool { not @state.is_empty() }
+
 // A key's roster goes just with its cleared entries. A roster that gains a device which changed
 // that key also moves the device's tally to a permanent replica's cleared entry, which is then
 // news. Any other device makes no difference to the key.
