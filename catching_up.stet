@@ -236,6 +236,6 @@ fn CatchUp.deliver(self, taker: ReplicaId, edit state: State, edit peers: Peers)
     fails CatchUpError {
   check_address(@asker, taker)
   if not peers.can_take(@sender, @news) { fail CatchUpError.ask_again }
-  peers.take_news(edit state, @sender, @news)
+  hear_news(edit state, edit peers, @sender, @news)
   @news.has_something_to_tell()
 }

@@ -12,7 +12,7 @@ part catching_up
 import big { Integer }
 import bytes { Bytes }
 import ./ids
-import ./peers { Peers, Side, enrolled_by }
+import ./peers { Peers, Side, enrolled_by, hear_news, hear_state }
 import ./stamps { Version, Wanted }
 import ./state { News, Stamps, State }
 
@@ -185,7 +185,7 @@ pub fn Permanent.share<E>(self, save: fn(Permanent) fails E) -> Update fails E {
 pub fn Permanent.merge(edit self, update: Update) {
   claim @state.is_merge_of(old @state, update.state)
 
-  @peers.merge(edit @state, update.state)
+  hear_state(edit @state, edit @peers, update.state)
 }
 
 // Saves this replica, and returns a new device that has heard all that it has. Send that to just
@@ -251,7 +251,7 @@ fn Permanent.take_over(edit self, device: DeviceId, offered: State) {
   claim @state.is_after_accepting(old @state, offered, device, @name)
   claim @state.keeps_nothing_spare(device)
 
-  @peers.merge(edit @state, offered)
+  hear_state(edit @state, edit @peers, offered)
   prove @side().is_after_change((old self).side())
   @state.retire(device, @name)
   @peers.drop(:device(device))
@@ -392,7 +392,7 @@ pub fn Device.share<E>(self, save: fn(Device) fails E) -> Update fails E {
 pub fn Device.merge(edit self, update: Update) {
   claim @state.is_merge_of(old @state, update.state)
 
-  @peers.merge(edit @state, update.state)
+  hear_state(edit @state, edit @peers, update.state)
 }
 
 // Makes this device's tally final, saves the device, and returns an offer for the permanent replica

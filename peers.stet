@@ -17,16 +17,6 @@ pub Peers is Bytes
 
 pub fn Peers.new() -> Peers { Peers {} }
 
-// Returns a new device's state and peers, which are as if it had caught up from the hub. So the hub
-// needn't remember the device, for either to send the other only what has changed since.
-pub fn enrolled_by(hub: Str, state: State) -> (State, Peers) {
-  claim Side { state: result.0, peers: result.1 }.is_enrolled_by(:permanent(hub), state)
-
-  peer = Peer { number: 1, heard_until: state.next_version }
-  by_id: Map<ReplicaId, Peer> = Map.of_pairs([(:permanent(hub), peer)])
-  (state.stamped_all(Stamp { version: peer.number, source: peer.number }), Peers { by_id })
-}
-
 // Returns the first of a sender's versions that this replica may lack.
 pub fn Peers.heard_until(self, sender: ReplicaId) -> Version {
   @by_id.get(sender)?.heard_until else 0
@@ -49,36 +39,38 @@ pub fn Peers.can_take(self, sender: ReplicaId, news: News) -> Bool {
   news.since <= @heard_until(sender)
 }
 
-pub fn Peers.take_news(edit self, edit state: State, sender: ReplicaId, news: News) {
-  proved require @can_take(sender, news)
-  claim Side { state, peers: self }.is_after_news(
-    Side { state: old state, peers: old self },
-    sender,
-    news,
-  )
+pub fn Peers.drop(edit self, peer: ReplicaId) {
+  claim @is_among(old self)
+  claim every other: ReplicaId { @has(other) == (other != peer and (old self).has(other)) }
 
-  edit peer = @by_id.get_or_insert(sender, Peer { number: state.next_version })
-  peer.heard_until = max(peer.heard_until, news.until)
-  has_departures = @merge(edit state, news.state, peer.number)
-  spec heard = state
-  if has_departures { state.share_latest_roster() }
-  prove state.is_after_changing_only_rosters(heard)
-  if state.has_departed(sender) { @drop(sender) }
+  @by_id.swap_remove(peer)
+}
+
+// These three keep a replica's state and its peers in step.
+
+// Returns a new device's state and peers, which are as if it had caught up from the hub. So the hub
+// needn't remember the device, for either to send the other only what has changed since.
+pub fn enrolled_by(hub: Str, state: State) -> (State, Peers) {
+  claim Side { state: result.0, peers: result.1 }.is_enrolled_by(:permanent(hub), state)
+
+  peer = Peer { number: 1, heard_until: state.next_version }
+  by_id: Map<ReplicaId, Peer> = Map.of_pairs([(:permanent(hub), peer)])
+  (state.stamped_all(Stamp { version: peer.number, source: peer.number }), Peers { by_id })
 }
 
 // Merges another state into this replica's, and drops the peers that it then knows have left.
 // Returns whether it heard of any departure.
-pub fn Peers.merge(
-  edit self,
+pub fn hear_state(
   edit state: State,
+  edit peers: Peers,
   other: State,
   source: PeerNumber = no_peer,
 ) -> ignorable Bool {
   claim state.is_merge_of(old state, other) and state.follows(old state, source, other)
   claim state.next_version > old state.next_version
-  claim @is_among(old self) and every peer: ReplicaId {
-    if (old self).has(peer) {
-      if @has(peer) {
+  claim peers.is_among(old peers) and every peer: ReplicaId {
+    if (old peers).has(peer) {
+      if peers.has(peer) {
         state.has_left(peer) == (old state).has_left(peer) or not state.has_left(peer)
       } else {
         state.has_left(peer)
@@ -87,16 +79,32 @@ pub fn Peers.merge(
   }
 
   has_departures = state.merge(other, source)
-  if has_departures { @by_id.retain((peer, _) => not state.has_departed(peer)) }
+  if has_departures {
+    peers.by_id.retain((peer, _) => not state.has_departed(peer))
+  }
+
   has_departures
 }
 
-pub fn Peers.drop(edit self, peer: ReplicaId) {
-  claim @is_among(old self)
-  claim every other: ReplicaId { @has(other) == (other != peer and (old self).has(other)) }
+// Merges a sender's news in the same way, and notes how far this replica has now heard from it.
+pub fn hear_news(edit state: State, edit peers: Peers, sender: ReplicaId, news: News) {
+  proved require peers.can_take(sender, news)
+  claim Side { state, peers }.is_after_news(
+    Side { state: old state, peers: old peers },
+    sender,
+    news,
+  )
 
-  @by_id.swap_remove(peer)
+  edit peer = peers.by_id.get_or_insert(sender, Peer { number: state.next_version })
+  peer.heard_until = max(peer.heard_until, news.until)
+  has_departures = hear_state(edit state, edit peers, news.state, peer.number)
+  spec heard = state
+  if has_departures { state.share_latest_roster() }
+  prove state.is_after_changing_only_rosters(heard)
+  if state.has_departed(sender) { peers.drop(sender) }
 }
+
+// The claims are written in terms of these definitions, which are never compiled.
 
 pub spec fn Peers.has(self, peer: ReplicaId) -> Bool { @by_id.has(peer) }
 
