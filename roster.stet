@@ -15,6 +15,15 @@ pub type Roster { pub readonly by_issuer: Frozen<Map<Text, NumberSet>> }
 
 pub Roster is Bytes
 
+// How a key names its roster. It only has a meaning in one state.
+pub type RosterId = u64
+
+// The id of the roster that has nobody.
+pub const nobody: RosterId = 0
+
+// The id of one of our rosters, and of one of another state's.
+pub type Pair = (RosterId, RosterId)
+
 pub fn Roster.new() -> Roster {
   claim every replica: ReplicaId { not result.contains(replica) }
 
@@ -44,9 +53,9 @@ pub fn Roster.has_all(self, other: Roster) -> Bool {
     if other.contains(replica) { @contains(replica) }
   }
 
-  nobody = NumberSet.new()
+  no_numbers = NumberSet.new()
   for issuer, theirs in other.by_issuer.value {
-    ours = @by_issuer.get(issuer) else nobody
+    ours = @by_issuer.get(issuer) else no_numbers
     prove every number: Number {
       spec replica = ReplicaId.device(DeviceId { issuer, number })
       @contains(replica) == ours.contains(number)

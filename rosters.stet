@@ -6,17 +6,11 @@
 import ./chain { Chain }
 import ./differences { Difference, gives, refer_back }
 import ./ids { DeviceId, ReplicaId }
-import ./roster { Roster }
+import ./roster { Pair, Roster, RosterId, nobody }
 import ./whole_rosters { WholeRosters }
 
-// It only has a meaning in one state. In a chain, it's the roster's level.
-pub type RosterId = u64
-
-// The id of the roster that has nobody.
-pub const nobody: RosterId = 0
-
-// One hub's rosters always make a chain. Those of several hubs are kept whole from the first merge
-// in which they don't, until they're next read from bytes.
+// One hub's rosters always make a chain, where an id is a level. Those of several hubs are kept
+// whole from the first merge in which they don't, until they're next read from bytes.
 pub type Rosters = chain(Chain) | whole(WholeRosters)
 
 pub fn Rosters.new() -> Rosters { :chain(Chain.new()) }
@@ -65,9 +59,6 @@ pub fn Rosters.keep_only(edit self, used: Set<RosterId>) {
   }
 }
 
-// The id of one of our rosters, and of one of another state's.
-pub type Pair = (RosterId, RosterId)
-
 // Adds the union of each pair, and returns their ids.
 pub fn Rosters.merge(edit self, other: Rosters, pairs: Set<Pair>) -> Map<Pair, RosterId> {
   proved require every pair in pairs { @has(pair.0) and other.has(pair.1) }
@@ -91,8 +82,8 @@ pub fn Rosters.merge(edit self, other: Rosters, pairs: Set<Pair>) -> Map<Pair, R
 
   :whole(whole) = edit self else panic("it was just made whole")
   match other {
-    :chain(theirs) => unions_with_chain(edit whole, theirs, pairs)
-    :whole(theirs) => unions_with_whole(edit whole, theirs, pairs)
+    :chain(theirs) => whole.merge_chain(theirs, pairs)
+    :whole(theirs) => whole.merge(theirs, pairs)
   }
 }
 
@@ -101,97 +92,6 @@ fn unions_within(pairs: Set<Pair>) -> Map<Pair, RosterId> {
   claim every pair in pairs { result.get(pair) == max(pair.0, pair.1) }
 
   Map.of(pairs.keys(), pair => (pair, max(pair.0, pair.1)))
-}
-
-fn unions_with_whole(
-  edit ours: WholeRosters,
-  theirs: WholeRosters,
-  pairs: Set<Pair>,
-) -> Map<Pair, RosterId> {
-  proved require every pair in pairs { ours.has(pair.0) and theirs.has(pair.1) }
-  claim ours.extends(old ours)
-  claim every pair in pairs { has_union(result, pair, :whole(ours), :whole(theirs)) }
-
-  var unions = Map<Pair, RosterId>()
-  for pair in pairs {
-    invariant ours.extends(old ours) and every done in pairs {
-      _rest.has(done) or has_union(unions, done, :whole(ours), :whole(theirs))
-    }
-
-    unions[pair] = ours.add_union(pair.0, theirs.at(pair.1))
-  }
-
-  unions
-}
-
-// This grows one roster through the chain's levels. Making each afresh would take several times as
-// long as comparing it with ours, which mostly has it already.
-fn unions_with_chain(
-  edit ours: WholeRosters,
-  chain: Chain,
-  pairs: Set<Pair>,
-) -> Map<Pair, RosterId> {
-  proved require every pair in pairs { ours.has(pair.0) }
-  claim ours.extends(old ours)
-  claim every pair in pairs { has_union(result, pair, :whole(ours), :chain(chain)) }
-
-  by_level = by_their_id(pairs)
-  levels = by_level.keys().sorted()
-  prove every pair in pairs { levels.has(pair.1) }
-  var unions = Map<Pair, RosterId>(), theirs = Roster.new()
-  for at, step in chain.steps(levels) {
-    invariant ours.extends(old ours) and every replica: ReplicaId {
-      theirs.contains(replica) == (at > 0 and chain.contains(levels[at - 1], replica))
-    }
-
-    invariant every pair in pairs {
-      if at > 0 and pair.1 <= levels[at - 1] {
-        has_union(unions, pair, :whole(ours), :chain(chain))
-      }
-    }
-
-    theirs.add_all(step)
-    prove every replica: ReplicaId {
-      theirs.contains(replica) == chain.contains(levels[at], replica)
-    }
-
-    prove every pair in pairs {
-      pair.1 >= levels[at] or (at > 0 and pair.1 <= levels[at - 1])
-    }
-
-    add_unions(edit ours, edit unions, by_level[levels[at]], theirs)
-  }
-
-  unions
-}
-
-fn by_their_id(pairs: Set<Pair>) -> Map<RosterId, List<Pair>> {
-  claim every pair in pairs { result.has(pair.1) }
-  claim every id, group in result {
-    every pair: Pair { group.has(pair) == (pairs.has(pair) and pair.1 == id) }
-  }
-
-  pairs.keys().group_by(pair => pair.1)
-}
-
-fn add_unions(
-  edit ours: WholeRosters,
-  edit unions: Map<Pair, RosterId>,
-  pairs: [Pair],
-  theirs: Roster,
-) {
-  proved require every pair in pairs { ours.has(pair.0) }
-  claim ours.extends(old ours) and every pair: Pair {
-    if pairs.has(pair) {
-      unions.get(pair) is some(id) and ours.has(id) and every replica: ReplicaId {
-        ours.contains(id, replica) == (ours.contains(pair.0, replica) or theirs.contains(replica))
-      }
-    } else {
-      unions.get(pair) == (old unions).get(pair)
-    }
-  }
-
-  for pair in pairs { unions[pair] = ours.add_union(pair.0, theirs) }
 }
 
 // Returns these ids in the order that they're written, and their rosters as differences.

@@ -6,8 +6,7 @@
 import ./chain { Chain }
 import ./differences { Difference, differences_of, gives, refer_back, rosters_from }
 import ./ids { ReplicaId }
-import ./roster { Roster }
-import ./rosters { Pair, RosterId, nobody }
+import ./roster { Pair, Roster, RosterId, nobody }
 import ./sketch { Sketch }
 
 data Kept { roster: Roster, sketch: Sketch }
@@ -81,8 +80,93 @@ pub fn WholeRosters.keep_only(edit self, used: Set<RosterId>) {
   @moved.retain((_, id) => used.has(id))
 }
 
+// Adds the union of each pair, and returns their ids.
+pub fn WholeRosters.merge(
+  edit self,
+  theirs: WholeRosters,
+  pairs: Set<Pair>,
+) -> Map<Pair, RosterId> {
+  proved require every pair in pairs { @has(pair.0) and theirs.has(pair.1) }
+  claim @extends(old self)
+  claim every pair in pairs { @has_union(result, pair, theirs) }
+
+  var unions = Map<Pair, RosterId>()
+  for pair in pairs {
+    invariant @extends(old self)
+      and every done in pairs { _rest.has(done) or @has_union(unions, done, theirs) }
+
+    unions[pair] = @add_union(pair.0, theirs.at(pair.1))
+  }
+
+  unions
+}
+
+// The same for a chain. It grows one roster through the levels, since making each afresh would take
+// several times as long as comparing it with ours, which mostly has it already.
+pub fn WholeRosters.merge_chain(edit self, chain: Chain, pairs: Set<Pair>) -> Map<Pair, RosterId> {
+  proved require every pair in pairs { @has(pair.0) }
+  claim @extends(old self)
+  claim every pair in pairs { @has_union_with_level(result, pair, chain) }
+
+  by_level = by_their_id(pairs)
+  levels = by_level.keys().sorted()
+  prove every pair in pairs { levels.has(pair.1) }
+  var unions = Map<Pair, RosterId>(), theirs = Roster.new()
+  for at, step in chain.steps(levels) {
+    invariant @extends(old self) and every replica: ReplicaId {
+      theirs.contains(replica) == (at > 0 and chain.contains(levels[at - 1], replica))
+    }
+
+    invariant every pair in pairs {
+      if at > 0 and pair.1 <= levels[at - 1] { @has_union_with_level(unions, pair, chain) }
+    }
+
+    theirs.add_all(step)
+    prove every replica: ReplicaId {
+      theirs.contains(replica) == chain.contains(levels[at], replica)
+    }
+
+    prove every pair in pairs {
+      pair.1 >= levels[at] or (at > 0 and pair.1 <= levels[at - 1])
+    }
+
+    @add_unions(edit unions, by_level[levels[at]], theirs)
+  }
+
+  unions
+}
+
+fn by_their_id(pairs: Set<Pair>) -> Map<RosterId, List<Pair>> {
+  claim every pair in pairs { result.has(pair.1) }
+  claim every id, group in result {
+    every pair: Pair { group.has(pair) == (pairs.has(pair) and pair.1 == id) }
+  }
+
+  pairs.keys().group_by(pair => pair.1)
+}
+
+fn WholeRosters.add_unions(
+  edit self,
+  edit unions: Map<Pair, RosterId>,
+  pairs: [Pair],
+  theirs: Roster,
+) {
+  proved require every pair in pairs { @has(pair.0) }
+  claim @extends(old self) and every pair: Pair {
+    if pairs.has(pair) {
+      unions.get(pair) is some(id) and @has(id) and every replica: ReplicaId {
+        @contains(id, replica) == (@contains(pair.0, replica) or theirs.contains(replica))
+      }
+    } else {
+      unions.get(pair) == (old unions).get(pair)
+    }
+  }
+
+  for pair in pairs { unions[pair] = @add_union(pair.0, theirs) }
+}
+
 // Adds the union of one of these rosters and another, and returns its id.
-pub fn WholeRosters.add_union(edit self, ours: RosterId, theirs: Roster) -> RosterId {
+fn WholeRosters.add_union(edit self, ours: RosterId, theirs: Roster) -> RosterId {
   claim @extends(old self) and @has(result) and every replica: ReplicaId {
     @contains(result, replica) == ((old self).contains(ours, replica) or theirs.contains(replica))
   }
@@ -116,6 +200,29 @@ pub spec fn WholeRosters.contains(self, id: RosterId, replica: ReplicaId) -> Boo
 // Whether the roster with an id has just the same devices as this one.
 pub spec fn WholeRosters.has_at(self, id: RosterId, roster: Roster) -> Bool {
   @has(id) and every replica: ReplicaId { @contains(id, replica) == roster.contains(replica) }
+}
+
+// Whether `unions` gives a pair the id of a roster with just the devices of both.
+pub spec fn WholeRosters.has_union(
+  self,
+  unions: Map<Pair, RosterId>,
+  pair: Pair,
+  theirs: WholeRosters,
+) -> Bool {
+  unions.get(pair) is some(id) and @has(id) and every replica: ReplicaId {
+    @contains(id, replica) == (@contains(pair.0, replica) or theirs.contains(pair.1, replica))
+  }
+}
+
+pub spec fn WholeRosters.has_union_with_level(
+  self,
+  unions: Map<Pair, RosterId>,
+  pair: Pair,
+  chain: Chain,
+) -> Bool {
+  unions.get(pair) is some(id) and @has(id) and every replica: ReplicaId {
+    @contains(id, replica) == (@contains(pair.0, replica) or chain.contains(pair.1, replica))
+  }
 }
 
 // Whether every earlier id still means what it did.
