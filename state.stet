@@ -6,8 +6,8 @@ part state_news, state_format, state_specs
 
 import big { Integer }
 import ./ids { DeviceId, ReplicaId }
-import ./roster { Pair, Roster, RosterId, nobody, position_of }
-import ./rosters { Rosters }
+import ./departed/roster { Pair, Roster, RosterId, nobody, position_of }
+import ./departed/rosters { Rosters }
 import ./stamps { PeerNumber, Stamp, Version, Wanted, no_peer }
 import ./tallies { Tallies, Totals, totals_of }
 

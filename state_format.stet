@@ -4,9 +4,9 @@
 part of state
 
 import bytes { Bytes }
-import ./chain { Chain }
-import ./differences { Difference, are_valid, are_within, gives, refer_back, rosters_from }
-import ./whole_rosters { WholeRosters }
+import ./departed/chain { Chain }
+import ./departed/differences { Difference, are_valid, are_within, gives, refer_back, rosters_from }
+import ./departed/whole_rosters { WholeRosters }
 
 // `roster` is a position in the state's `rosters`, followed by its `differences`.
 data WrittenCounter { counted: Tallies, cleared: Tallies, roster: Size }

@@ -3,8 +3,8 @@
 import big { Integer, Nat }
 import bytes { Bytes }
 import ./ids { ReplicaId }
-import ./roster { Roster, RosterId }
-import ./rosters { Rosters }
+import ./departed/roster { Roster, RosterId }
+import ./departed/rosters { Rosters }
 import ./stamps { Stamp, Wanted }
 
 // Both totals only grow, and only one replica changes them, so the larger is always the newer.

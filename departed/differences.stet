@@ -3,7 +3,7 @@
 // Keys that were reset around the same time have nearly the same departed ids. None can be given
 // another's, since a late reset would then clear too much or too little.
 
-import ./ids { ReplicaId }
+import ../ids { ReplicaId }
 import ./roster { Roster }
 import ./sketch { Sketch }
 
@@ -17,8 +17,8 @@ pub data Difference { base: Size?, changed: Roster }
 
 pub fn Difference.whole(roster: Roster) -> Difference { Difference { base: none, changed: roster } }
 
-// Any order reads back the same. But the differences are only small if the rosters are in order of
-// how many devices they have.
+// This is for whole rosters, since a chain has `Chain.differences`. Any order reads back the same,
+// but the differences are only small if the rosters are in order of how many devices they have.
 pub fn differences_of(rosters: [Roster], sketches: [Sketch]) -> List<Difference> {
   claim stand_for(result, rosters) and refer_back(result)
 
@@ -43,8 +43,8 @@ fn smallest_difference(rosters: [Roster], sketches: [Sketch], at: Size) -> Diffe
   smallest
 }
 
-// With one hub, each roster only adds to the one before, which is then tried whatever the estimates
-// say. With several, the one before may be another hub's.
+// These rosters come from several hubs, so the closest may be some way back. The one just before is
+// tried too if this may only add to it, since the estimates could miss that.
 fn likely_bases(sketches: [Sketch], at: Size) -> List<Size> {
   claim every base in result { base < at }
 

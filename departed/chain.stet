@@ -7,7 +7,7 @@
 
 part chain_format
 
-import ./ids { DeviceId, ReplicaId }
+import ../ids { DeviceId, ReplicaId }
 import ./ranks { Rank, Ranks, Span, are_rising, place_among }
 import ./roster { position_of }
 

@@ -6,7 +6,7 @@
 
 import bytes { Bytes }
 import fnv
-import ./ids { DeviceId, ReplicaId }
+import ../ids { DeviceId, ReplicaId }
 import ./number_set { Number, NumberSet }
 import ./sketch { Sketch }
 

@@ -2,10 +2,21 @@
 //
 // A roster may be far larger than a key's tallies, and any number of keys may have the same one. So
 // it mustn't be copied, compared or even counted once for each key.
+//
+// The files in this folder fit together like this.
+// - A *roster* is one set of departed devices (roster.stet). It has each issuer's numbers as runs
+//   (number_set.stet). A state has one for all who have left, and each key has the one from when it
+//   was last reset.
+// - This file keeps the keys' rosters in either of two ways, and only chooses between them.
+// - While each has all of the one before, they're a *chain* (chain.stet). That keeps each device
+//   once, with the first roster that had it (ranks.stet).
+// - Otherwise each is kept whole (whole_rosters.stet), and is found by its summary (sketch.stet).
+// - Either way, each is written as its *difference* from an earlier one (differences.stet). A chain
+//   goes to and from those without making its rosters whole (chain_format.stet).
 
 import ./chain { Chain }
 import ./differences { Difference, gives, refer_back }
-import ./ids { DeviceId, ReplicaId }
+import ../ids { DeviceId, ReplicaId }
 import ./roster { Pair, Roster, RosterId, nobody }
 import ./whole_rosters { WholeRosters }
 

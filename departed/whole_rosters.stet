@@ -5,7 +5,7 @@
 
 import ./chain { Chain }
 import ./differences { Difference, differences_of, gives, refer_back, rosters_from }
-import ./ids { ReplicaId }
+import ../ids { ReplicaId }
 import ./roster { Pair, Roster, RosterId, nobody }
 import ./sketch { Sketch }
 

@@ -1,5 +1,5 @@
 import tasks
-import ./ids { DeviceId }
+import ../ids { DeviceId }
 import ./roster { Issuer, Small, roster_of }
 
 fn written(rosters: [Roster]) -> List<Difference> {
@@ -17,7 +17,7 @@ test "any rosters read back, and none is written with more runs than it has" (
   }
 }
 
-test "one hub's longer rosters take a run at most for each new departure" (
+test "longer rosters that add to the one before take a run at most for each new departure" (
   groups: List<List<(Issuer, Small)>>,
 ) {
   var departed = Roster.new(), rosters = List<Roster>()
