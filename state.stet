@@ -5,9 +5,10 @@ part state_counter, state_merge, state_handoff, state_forgetting
 part state_news, state_format, state_specs
 
 import big { Integer }
-import ./ids { DeviceId, ReplicaId }
-import ./departed/roster { Pair, Roster, RosterId, nobody, position_of }
+import ./departed/roster { Pair, Roster, RosterId, nobody }
 import ./departed/rosters { Rosters }
+import ./ids { DeviceId, ReplicaId }
+import ./maps { position_of }
 import ./stamps { PeerNumber, Stamp, Version, Wanted, no_peer }
 import ./tallies { Tallies, Totals, totals_of }
 

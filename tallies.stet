@@ -2,9 +2,10 @@
 
 import big { Integer, Nat }
 import bytes { Bytes }
-import ./ids { ReplicaId }
 import ./departed/roster { Roster, RosterId }
 import ./departed/rosters { Rosters }
+import ./ids { ReplicaId }
+import ./maps { position_of }
 import ./stamps { Stamp, Wanted }
 
 // Both totals only grow, and only one replica changes them, so the larger is always the newer.
@@ -98,12 +99,11 @@ pub fn Tallies.set_to(edit self, other: Tallies, stamp: Stamp) {
   proof same_gross(self, other)
 }
 
-// What's cleared is mostly in the same order as what's counted, so a guess saves most hashing.
+// What's cleared is mostly in the same order as what's counted.
 fn Tallies.find(self, replica: ReplicaId, guess: Size) -> read Tally? {
   claim identical(result, @by_replica.get(replica))
 
-  if guess < @size() and @by_replica.key_at(guess) == replica { return @by_replica.value_at(guess) }
-  @by_replica.get(replica)
+  @by_replica.value_at(try position_of(replica, @by_replica, guess))
 }
 
 pub fn Tallies.size(self) -> Size { @by_replica.size }

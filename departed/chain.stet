@@ -8,14 +8,14 @@
 part chain_format
 
 import ../ids { DeviceId, ReplicaId }
-import ./ranks { Rank, Ranks, Span, are_rising, place_among }
-import ./roster { position_of }
+import ../maps { position_of }
+import ./ranks { Level, Rank, Ranks, Span, are_rising, place_among }
 
 // Most handoffs drop a level, and rounding every rank each time would be most of their work.
 const max_dropped = 16
 
 pub type Chain {
-  pub readonly levels: List<Rank>,
+  pub readonly levels: List<Level>,
   // It's frozen because each update and new device has a copy, and those should share their memory.
   by_issuer: Frozen<Map<Text, Ranks>>,
   // How many dropped levels may still be ranks, including any that came with another chain.
@@ -30,9 +30,9 @@ pub fn Chain.new() -> Chain {
   Chain { levels: [0], by_issuer: Frozen.of(Map<Text, Ranks>()) }
 }
 
-pub fn Chain.top(self) -> Rank { @levels[@levels.size - 1] }
+pub fn Chain.top(self) -> Level { @levels[@levels.size - 1] }
 
-pub fn Chain.has(self, level: Rank, replica: ReplicaId) -> Bool {
+pub fn Chain.has(self, level: Level, replica: ReplicaId) -> Bool {
   claim result == @contains(level, replica)
 
   replica is :device(id)
@@ -49,12 +49,12 @@ pub fn Chain.push(edit self, device: DeviceId) {
   }
 
   if @has(@top(), :device(device)) { return }
-  rank = @top() + 1
+  level = @top() + 1
   @by_issuer.edit_value(by_issuer => {
-    by_issuer.get_or_insert(device.issuer, Ranks.new()).insert(device.number, rank)
+    by_issuer.get_or_insert(device.issuer, Ranks.new()).insert(device.number, rank: level)
   })
 
-  @levels.push(rank)
+  @levels.push(level)
 }
 
 // Adds the other's levels. Returns false, and changes nothing, unless they all make one chain.
@@ -75,9 +75,9 @@ pub fn Chain.merge(edit self, other: Chain) -> Bool {
   true
 }
 
-fn all_levels(ours: [Rank], theirs: [Rank]) -> List<Rank> {
+fn all_levels(ours: [Level], theirs: [Level]) -> List<Level> {
   claim are_rising(result)
-  claim every level: Rank { result.has(level) == (ours.has(level) or theirs.has(level)) }
+  claim every level: Level { result.has(level) == (ours.has(level) or theirs.has(level)) }
 
   var levels = ours + theirs
   levels.sort()
@@ -112,7 +112,7 @@ fn Chain.admits(self, other: Chain) -> Bool {
 }
 
 fn lower_each(edit ours: Map<Text, Ranks>, theirs: Map<Text, Ranks>) {
-  claim every level: Rank {
+  claim every level: Level {
     every replica: ReplicaId {
       lists(ours, level, replica)
         == (lists(old ours, level, replica) or lists(theirs, level, replica))
@@ -120,7 +120,7 @@ fn lower_each(edit ours: Map<Text, Ranks>, theirs: Map<Text, Ranks>) {
   }
 
   for issuer, ranks in theirs {
-    invariant every level: Rank {
+    invariant every level: Level {
       every replica: ReplicaId {
         spec is_done = replica is :device(id) and not _rest.has(id.issuer)
         lists(ours, level, replica)
@@ -135,7 +135,7 @@ fn lower_each(edit ours: Map<Text, Ranks>, theirs: Map<Text, Ranks>) {
 
 // Drops the other levels, apart from the top. Once there are enough of those, it also forgets the
 // order in which their devices left.
-pub fn Chain.keep_only(edit self, used: Set<Rank>) {
+pub fn Chain.keep_only(edit self, used: Set<Level>) {
   claim every level in old @levels { not used.has(level) or @agrees_at(level, old self) }
 
   levels = @levels.filter(level => level == 0 or level == @top() or used.has(level))
@@ -148,7 +148,7 @@ pub fn Chain.keep_only(edit self, used: Set<Rank>) {
   @levels = levels
 }
 
-fn round_each(edit by_issuer: Map<Text, Ranks>, levels: [Rank]) {
+fn round_each(edit by_issuer: Map<Text, Ranks>, levels: [Level]) {
   proved require are_rising(levels) and levels.size > 0
   claim is_within(by_issuer, levels[levels.size - 1])
   claim every level in levels {
@@ -160,19 +160,19 @@ fn round_each(edit by_issuer: Map<Text, Ranks>, levels: [Rank]) {
   for _, edit ranks in by_issuer { ranks = ranks.rounded(levels) }
 }
 
-pub spec fn Chain.contains(self, level: Rank, replica: ReplicaId) -> Bool {
+pub spec fn Chain.contains(self, level: Level, replica: ReplicaId) -> Bool {
   lists(@by_issuer.value, level, replica)
 }
 
-spec fn lists(by_issuer: Map<Text, Ranks>, level: Rank, replica: ReplicaId) -> Bool {
+spec fn lists(by_issuer: Map<Text, Ranks>, level: Level, replica: ReplicaId) -> Bool {
   replica is :device(id)
     and by_issuer.get(id.issuer) is some(ranks)
     and ranks.contains(level, id.number)
 }
 
 // Whether no device is ranked above a level.
-spec fn is_within(by_issuer: Map<Text, Ranks>, top: Rank) -> Bool {
-  every level: Rank {
+spec fn is_within(by_issuer: Map<Text, Ranks>, top: Level) -> Bool {
+  every level: Level {
     every replica: ReplicaId {
       if lists(by_issuer, level, replica) { lists(by_issuer, top, replica) }
     }
@@ -184,7 +184,7 @@ pub spec fn Chain.extends(self, other: Chain) -> Bool {
   every level in other.levels { @agrees_at(level, other) }
 }
 
-pub spec fn Chain.agrees_at(self, level: Rank, other: Chain) -> Bool {
+pub spec fn Chain.agrees_at(self, level: Level, other: Chain) -> Bool {
   @levels.has(level)
     and every replica: ReplicaId { @contains(level, replica) == other.contains(level, replica) }
 }

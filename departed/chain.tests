@@ -9,7 +9,7 @@ type Small = Int where 0 <= it < 8
 type Log = List<(Issuer, Small, Bool)>
 
 fn chain_of(log: [(Issuer, Small, Bool)]) -> Chain {
-  var chain = Chain.new(), used = Set<Rank>()
+  var chain = Chain.new(), used = Set<Level>()
   for (issuer, number, is_kept) in log {
     chain.push(DeviceId { issuer: issuer.name, number })
     if is_kept { used.add(chain.top()) }
@@ -19,7 +19,7 @@ fn chain_of(log: [(Issuer, Small, Bool)]) -> Chain {
   chain
 }
 
-fn Chain.devices(self, level: Rank) -> Set<(Issuer, Int)> {
+fn Chain.devices(self, level: Level) -> Set<(Issuer, Int)> {
   var devices = Set<(Issuer, Int)>()
   for issuer in Issuer.all {
     for number in 0..8 {
@@ -93,7 +93,7 @@ test "any two merge just if of any two rosters, one has all of the other" (east:
   expect check_merge(ours, theirs) == are_nested
 }
 
-fn Chain.roster(self, level: Rank) -> Roster {
+fn Chain.roster(self, level: Level) -> Roster {
   var roster = Roster.new()
   for (issuer, number) in @devices(level) { roster.add(DeviceId { issuer: issuer.name, number }) }
   roster
@@ -137,7 +137,7 @@ test "a chain reads back as one, whichever build wrote it" (log: Log, format: Fo
 
 test "and so does a long one, however its devices overlap" (seed: Int) {
   var rng = random.new(seed), chain = Chain.new(), departed = Roster.new()
-  var present = List<Int>(), used = Set<Rank>(), rosters: List<Roster> = [Roster.new()]
+  var present = List<Int>(), used = Set<Level>(), rosters: List<Roster> = [Roster.new()]
   (crowd, lost_in_ten, between_resets) =
     (rng.below(4).pow(3), rng.below(3), rng.below(4).pow(2) + 1)
   for number in 1..=400 {

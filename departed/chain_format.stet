@@ -2,13 +2,15 @@
 
 part of chain
 
-import ./differences { Difference, few_runs, gives, net_change, path_between, refer_back }
+import ./differences {
+  Difference, base_gives, few_runs, gives, is_before, net_change, path_between, refer_back,
+}
 import ./number_set { NumberSet, Run }
 import ./ranks { covers }
 import ./roster { Roster }
 
 // Returns the devices that each of these levels adds to the one before.
-pub fn Chain.steps(self, levels: [Rank]) -> List<Roster> {
+pub fn Chain.steps(self, levels: [Level]) -> List<Roster> {
   proved require are_rising(levels)
   claim result.size == levels.size and every at in 0..levels.size {
     every replica: ReplicaId { result[at].contains(replica) == @adds(levels, at, replica) }
@@ -31,7 +33,12 @@ pub fn Chain.steps(self, levels: [Rank]) -> List<Roster> {
   rosters
 }
 
-fn add_to_steps(edit steps: List<Map<Text, NumberSet>>, issuer: Str, ranks: Ranks, levels: [Rank]) {
+fn add_to_steps(
+  edit steps: List<Map<Text, NumberSet>>,
+  issuer: Str,
+  ranks: Ranks,
+  levels: [Level],
+) {
   proved require are_rising(levels) and steps.size == levels.size
   claim steps.size == levels.size and every at in 0..levels.size {
     every replica: ReplicaId {
@@ -58,7 +65,7 @@ fn add_to_steps(edit steps: List<Map<Text, NumberSet>>, issuer: Str, ranks: Rank
 
 // Each of these levels is written as its difference from the one before, or whole if that's as
 // short.
-pub fn Chain.differences(self, levels: [Rank]) -> List<Difference> {
+pub fn Chain.differences(self, levels: [Level]) -> List<Difference> {
   proved require are_rising(levels)
   claim @is_written_as(levels, result) and refer_back(result)
 
@@ -69,7 +76,7 @@ pub fn Chain.differences(self, levels: [Rank]) -> List<Difference> {
 
     runs += gained_runs[at]
     if at > 0 and runs <= max(step.run_count(), few_runs) {
-      previous = net_change(path_between(differences, -1, at - 1))
+      previous = net_change(path_between(differences, none, at - 1))
       differences.push(Difference.whole(previous.either_but_not_both(step)))
     } else {
       differences.push(Difference { base: Size.of(at - 1), changed: step })
@@ -81,7 +88,7 @@ pub fn Chain.differences(self, levels: [Rank]) -> List<Difference> {
 
 // Returns how many more runs each level's roster has than the one before. It has fewer if it fills
 // gaps.
-fn Chain.gained_runs(self, levels: [Rank]) -> List<Int> {
+fn Chain.gained_runs(self, levels: [Level]) -> List<Int> {
   proved require are_rising(levels)
 
   var gained = List.filled(levels.size + 1, 0)
@@ -99,7 +106,7 @@ fn Chain.gained_runs(self, levels: [Rank]) -> List<Int> {
 }
 
 // What a level adds to the one before.
-data Step { level: Rank, added: Roster }
+data Step { level: Level, added: Roster }
 
 // Going from each of one hub's rosters to the next visits a difference two or three times. Other
 // bytes could have it visit most of them each time, which would be slower than reading them whole.
@@ -107,7 +114,7 @@ const visits_per_difference = 8
 
 // Returns the chain that these make, and each one's level. Returns none if they don't make one, or
 // if it would take too long to tell.
-pub fn Chain.from_differences(differences: [Difference]) -> (Chain, List<Rank>)? {
+pub fn Chain.from_differences(differences: [Difference]) -> (Chain, List<Level>)? {
   proved require refer_back(differences)
   claim if result is some((chain, levels)) {
     chain.is_written_as(levels, differences) and every level in levels { chain.levels.has(level) }
@@ -116,16 +123,16 @@ pub fn Chain.from_differences(differences: [Difference]) -> (Chain, List<Rank>)?
   levels = try levels_of(differences)
   var work_left =
     visits_per_difference * differences.sum(difference => work_for(difference.changed))
-  var steps = List<Step>(), previous = -1, top: Rank = 0
+  var steps = List<Step>(), previous: Size? = none, top: Level = 0
 
   // Builds that wrote each roster whole had them in any order.
   order = List.filled_by(levels.size, at => at).sorted_by(at => levels[at])
   for done, at in order {
-    invariant -1 <= previous < levels.size and levels_in(steps).last() == top
+    invariant is_before(previous, levels.size) and levels_in(steps).last() == top
     invariant are_rising(levels_in(steps))
     invariant every replica: ReplicaId {
       not is_added_once(steps, replica)
-        or gives(differences, previous, replica) == adds_up_to(steps, top, replica)
+        or base_gives(differences, previous, replica) == adds_up_to(steps, top, replica)
     }
 
     invariant every earlier in order[..done] {
@@ -154,14 +161,14 @@ fn work_for(roster: Roster) -> Int { 1 + roster.by_issuer.size + roster.run_coun
 
 // Counts each roster's devices, supposing that it only adds to its base. Returns none if a count
 // would leave no room for more handoffs, which only damaged bytes can do.
-fn levels_of(differences: [Difference]) -> List<Rank>? {
+fn levels_of(differences: [Difference]) -> List<Level>? {
   proved require refer_back(differences)
   claim if result is some(levels) { levels.size == differences.size }
 
-  var levels = List<Rank>()
+  var levels = List<Level>()
   for difference in differences {
     below = if difference.base is some(base) { levels[base] } else { 0 }
-    levels.push(Rank(try Int.of(i128(below) + difference.changed.device_count())))
+    levels.push(Level(try Int.of(i128(below) + difference.changed.device_count())))
   }
 
   levels
@@ -172,7 +179,7 @@ fn Chain.of_steps(steps: [Step]) -> Chain? {
   proved require are_rising(levels_in(steps))
   claim if result is some(chain) {
     chain.levels == levels_in(steps) and every replica: ReplicaId {
-      is_added_once(steps, replica) and every level: Rank {
+      is_added_once(steps, replica) and every level: Level {
         chain.contains(level, replica) == adds_up_to(steps, level, replica)
       }
     }
@@ -192,7 +199,7 @@ fn Chain.of_steps(steps: [Step]) -> Chain? {
   spec unsorted = spans
   by_issuer = try ranks_from(spans)
   prove every replica: ReplicaId {
-    is_added_once(steps, replica) and every level: Rank {
+    is_added_once(steps, replica) and every level: Level {
       lists(by_issuer, level, replica) == adds_up_to(steps, level, replica)
     }
   } by {
@@ -256,7 +263,7 @@ proof fn has_one_rank(
   }
 
   claim is_added_once(steps, replica)
-  claim every level: Rank {
+  claim every level: Level {
     lists(by_issuer, level, replica) == adds_up_to(steps, level, replica)
   }
 
@@ -272,21 +279,21 @@ proof fn has_one_rank(
 }
 
 // Whether a replica is in one of these levels, and not in the one before.
-pub spec fn Chain.adds(self, levels: [Rank], at: Int, replica: ReplicaId) -> Bool {
+pub spec fn Chain.adds(self, levels: [Level], at: Int, replica: ReplicaId) -> Bool {
   0 <= at < levels.size
     and @contains(levels[at], replica)
     and not (at > 0 and @contains(levels[at - 1], replica))
 }
 
-spec fn adds(spans: [Span], levels: [Rank], at: Int, number: Int) -> Bool {
+spec fn adds(spans: [Span], levels: [Level], at: Int, number: Int) -> Bool {
   0 <= at < levels.size
     and covers(spans, levels[at], number)
     and not (at > 0 and covers(spans, levels[at - 1], number))
 }
 
-spec fn levels_in(steps: [Step]) -> [Rank] { [0] + steps.map(step => step.level) }
+spec fn levels_in(steps: [Step]) -> [Level] { [0] + steps.map(step => step.level) }
 
-spec fn adds_up_to(steps: [Step], level: Rank, replica: ReplicaId) -> Bool {
+spec fn adds_up_to(steps: [Step], level: Level, replica: ReplicaId) -> Bool {
   any step in steps { step.level <= level and step.added.contains(replica) }
 }
 
@@ -308,7 +315,7 @@ spec fn has_rank(spans: Map<Text, List<Span>>, rank: Rank, replica: ReplicaId) -
     and any span in list { span.rank == rank and span.first <= id.number <= span.last }
 }
 
-pub spec fn Chain.is_written_as(self, levels: [Rank], differences: [Difference]) -> Bool {
+pub spec fn Chain.is_written_as(self, levels: [Level], differences: [Difference]) -> Bool {
   levels.size == differences.size and every at in 0..levels.size {
     every replica: ReplicaId {
       @contains(levels[at], replica) == gives(differences, at, replica)

@@ -100,30 +100,42 @@ pub fn rosters_from(differences: [Difference]) -> List<Roster> {
   rosters
 }
 
-// Returns the changes that lead from one position's roster to another's, through their bases. The
-// position -1 has the roster that has nobody.
-pub fn path_between(differences: [Difference], from: Int, to: Int) -> List<Roster> {
+// Returns the changes that lead from one position's roster to another's, through their bases. As
+// for a base, none stands for the roster that has nobody.
+pub fn path_between(differences: [Difference], from: Size?, to: Size?) -> List<Roster> {
   proved require refer_back(differences)
-  proved require -1 <= from < differences.size and -1 <= to < differences.size
+  proved require is_before(from, differences.size) and is_before(to, differences.size)
   claim every replica: ReplicaId {
     toggles(result, replica)
-      == (gives(differences, from, replica) != gives(differences, to, replica))
+      == (base_gives(differences, from, replica) != base_gives(differences, to, replica))
   }
 
-  var path = List<Roster>(), earlier = min(from, to), later = max(from, to)
-  while earlier < later {
-    invariant -1 <= earlier <= later < differences.size and every replica: ReplicaId {
-      spec remains = gives(differences, earlier, replica) != gives(differences, later, replica)
+  var path = List<Roster>()
+  var (earlier, later) = in_order(from, to)
+  while later is some(at) and earlier != later {
+    invariant is_before(later, differences.size)
+      and (earlier == later or later is some(last) and is_before(earlier, last))
+    invariant every replica: ReplicaId {
+      spec remains =
+        base_gives(differences, earlier, replica) != base_gives(differences, later, replica)
       (toggles(path, replica) != remains)
-        == (gives(differences, from, replica) != gives(differences, to, replica))
+        == (base_gives(differences, from, replica) != base_gives(differences, to, replica))
     }
 
-    path.push(differences[later].changed)
-    base = differences[later].base else -1
-    (earlier, later) = (min(earlier, base), max(earlier, base))
+    path.push(differences[at].changed)
+    (earlier, later) = in_order(earlier, differences[at].base)
   }
 
   path
+}
+
+// None comes before any position.
+fn in_order(a: Size?, b: Size?) -> (Size?, Size?) {
+  if a is some(first) and (b is none or b is some(second) and second < first) {
+    (b, a)
+  } else {
+    (a, b)
+  }
 }
 
 // Returns the devices that are in an odd number of these. It works by halves, since adding each to
@@ -144,6 +156,15 @@ pub spec fn toggles(path: [Roster], replica: ReplicaId) -> Bool {
 // Whether a replica is in the roster that a position stands for.
 pub spec fn gives(differences: [Difference], at: Int, replica: ReplicaId) -> Bool {
   0 <= at < differences.size and last_contains(differences[..at + 1], replica)
+}
+
+// The same for a base, which has nobody if it's none.
+pub spec fn base_gives(differences: [Difference], base: Size?, replica: ReplicaId) -> Bool {
+  base is some(at) and gives(differences, at, replica)
+}
+
+pub spec fn is_before(base: Size?, end: Int) -> Bool {
+  if base is some(at) { at < end }
 }
 
 pub spec fn refer_back(differences: [Difference]) -> Bool {
@@ -204,7 +225,7 @@ proof fn with_one_more(differences: [Difference], next: Difference) {
   require refer_back(differences + [next])
   claim every replica: ReplicaId {
     gives(differences + [next], differences.size, replica)
-        == (gives(differences, next.base else -1, replica) != next.changed.contains(replica))
+        == (base_gives(differences, next.base, replica) != next.changed.contains(replica))
       and every at in 0..differences.size {
         gives(differences + [next], at, replica) == gives(differences, at, replica)
       }

@@ -3,7 +3,11 @@
 
 import ./number_set { Number }
 
-pub type Rank = u64
+// Names one of the sets. A higher level has all that a lower one does.
+pub type Level = u64
+
+// Belongs to a number, and is the lowest level that has it.
+pub type Rank = Level
 
 pub data Span { first: Number, last: Number, rank: Rank } where first <= last and rank > 0
 
@@ -28,7 +32,7 @@ pub fn Ranks.of(take spans: List<Span>) -> Ranks? {
   Ranks { spans }
 }
 
-pub fn Ranks.has(self, level: Rank, number: Number) -> Bool {
+pub fn Ranks.has(self, level: Level, number: Number) -> Bool {
   claim result == @contains(level, number)
 
   at = @spans.partition_point(span => span.last < number)
@@ -36,8 +40,8 @@ pub fn Ranks.has(self, level: Rank, number: Number) -> Bool {
 }
 
 pub fn Ranks.insert(edit self, number: Number, rank: Rank) {
-  proved require rank > 0 and every level: Rank { not @contains(level, number) }
-  claim every level: Rank {
+  proved require rank > 0 and every level: Level { not @contains(level, number) }
+  claim every level: Level {
     every each: Number {
       @contains(level, each)
         == ((old self).contains(level, each) or (each == number and rank <= level))
@@ -50,7 +54,7 @@ pub fn Ranks.insert(edit self, number: Number, rank: Rank) {
 }
 
 // Whether each of these levels already has all of the numbers that the other ranks no higher.
-pub fn Ranks.admits(self, other: Ranks, levels: [Rank]) -> Bool {
+pub fn Ranks.admits(self, other: Ranks, levels: [Level]) -> Bool {
   proved require are_rising(levels)
   claim if result {
     every level in levels {
@@ -90,7 +94,7 @@ pub fn Ranks.admits(self, other: Ranks, levels: [Rank]) -> Bool {
 
 // Gives each number the lower of its two ranks.
 pub fn Ranks.lowest(self, other: Ranks) -> Ranks {
-  claim every level: Rank {
+  claim every level: Level {
     every number: Number {
       result.contains(level, number) == (@contains(level, number) or other.contains(level, number))
     }
@@ -103,7 +107,7 @@ pub fn Ranks.lowest(self, other: Ranks) -> Ranks {
 
     // What's been made so far ends at `done`, so the next span can go after it.
     invariant are_in_order(spans) and is_next(spans, spans.size, done) and done >= -1
-    invariant every level: Rank {
+    invariant every level: Level {
       every number: Number {
         covers(spans, level, number)
           == (number <= done and (@contains(level, number) or other.contains(level, number)))
@@ -142,7 +146,7 @@ fn first_of(a: Span, b: Span) -> Span {
 
 // Raises each rank to the next of these levels, and drops the numbers that are above them all. So
 // it takes no more room than those levels' sets need.
-pub fn Ranks.rounded(self, levels: [Rank]) -> Ranks {
+pub fn Ranks.rounded(self, levels: [Level]) -> Ranks {
   proved require are_rising(levels)
   claim every level in levels {
     every number: Number { result.contains(level, number) == @contains(level, number) }
@@ -171,7 +175,7 @@ pub fn Ranks.rounded(self, levels: [Rank]) -> Ranks {
 }
 
 // Returns the position of the first level that's no lower than a rank, or else how many there are.
-pub fn place_among(levels: [Rank], rank: Rank) -> Size {
+pub fn place_among(levels: [Level], rank: Rank) -> Size {
   proved require are_rising(levels)
   claim result <= levels.size
     and every at in 0..levels.size { (rank <= levels[at]) == (result <= at) }
@@ -187,7 +191,7 @@ fn append(edit spans: List<Span>, span: Span) {
     now.rank == span.rank or any was in old spans { was.rank == now.rank }
   }
 
-  claim every level: Rank {
+  claim every level: Level {
     every number: Number {
       covers(spans, level, number) == (covers(old spans, level, number) or span.has(level, number))
     }
@@ -200,17 +204,19 @@ fn append(edit spans: List<Span>, span: Span) {
   }
 }
 
-pub spec fn Ranks.contains(self, level: Rank, number: Int) -> Bool { covers(@spans, level, number) }
+pub spec fn Ranks.contains(self, level: Level, number: Int) -> Bool {
+  covers(@spans, level, number)
+}
 
-pub spec fn covers(spans: [Span], level: Rank, number: Int) -> Bool {
+pub spec fn covers(spans: [Span], level: Level, number: Int) -> Bool {
   any span in spans { span.has(level, number) }
 }
 
-pub spec fn Span.has(self, level: Rank, number: Int) -> Bool {
+pub spec fn Span.has(self, level: Level, number: Int) -> Bool {
   @first <= number <= @last and @rank <= level
 }
 
-pub spec fn are_rising(levels: [Rank]) -> Bool {
+pub spec fn are_rising(levels: [Level]) -> Bool {
   every at in 1..levels.size { levels[at - 1] < levels[at] }
 }
 

@@ -7,6 +7,7 @@
 import bytes { Bytes }
 import fnv
 import ../ids { DeviceId, ReplicaId }
+import ../maps { position_of }
 import ./number_set { Number, NumberSet }
 import ./sketch { Sketch }
 
@@ -189,14 +190,6 @@ pub fn Roster.either_but_not_both(self, other: Roster) -> Roster {
   }
 
   Roster.of(by_issuer)
-}
-
-// Maps that are alike have their names in much the same order, so a guess saves most hashing.
-pub fn position_of<V: Any>(name: Str, by_name: Map<Text, V>, guess: Size) -> Int? {
-  claim result == by_name.position(name)
-
-  if guess < by_name.size and by_name.key_at(guess) == name { return guess }
-  by_name.position(name)
 }
 
 pub spec fn Roster.contains(self, replica: ReplicaId) -> Bool { lists(@by_issuer.value, replica) }
