@@ -78,7 +78,13 @@ fn run(call: Call, edit hub: Permanent, keys: Size, news: Update) {
 }
 
 // Restarts a hub and makes one call, within the limits. Returns how many keys then aren't 0.
-fn open_keys_after(call: Call, saved: [u8], keys: Size, news: Update, limits: tasks.Limits) -> Int {
+fn open_keys_after(
+  call: Call,
+  saved: List<u8>,
+  keys: Size,
+  news: Update,
+  limits: tasks.Limits,
+) -> Int {
   tasks.isolated(limits, () => {
     var hub = decoded<Permanent>(saved)
     run(call, edit hub, keys, news)

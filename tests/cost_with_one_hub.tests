@@ -10,7 +10,7 @@ import ./helpers { Departures, bill, decoded, hand_off, new_device, read_back }
 import ./histories { Reunion, bill_after_each_departure, bill_in_two_orders, reunite }
 
 // Brings a saved hub and phone together, and returns the values at the one that hears.
-fn values_after(reunion: Reunion, saved_hub: [u8], saved_phone: [u8]) -> List<Int> {
+fn values_after(reunion: Reunion, saved_hub: List<u8>, saved_phone: List<u8>) -> List<Int> {
   var hub = decoded<Permanent>(saved_hub)
   var phone = decoded<Device>(saved_phone)
   reunite(reunion, edit hub, edit phone)

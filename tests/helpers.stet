@@ -7,7 +7,9 @@ import counters { Device, Permanent }
 // The failure of a save.
 pub data DiskFull {}
 
-pub fn decoded<T: Bytes<Anywhere> + Owned>(written: [u8]) -> T {
+// It takes a List since a thorough run damages a slice, and would report this panic. formats.tests
+// has the tests of damaged bytes.
+pub fn decoded<T: Bytes<Anywhere> + Owned>(written: List<u8>) -> T {
   bytes.try_decode<T>(written) else panic("what was written can be read")
 }
 
